@@ -1,0 +1,36 @@
+# Notes
+
+## Open questions about the spec
+
+- **Which are a topic's "last ten threads"?** We take the ten that were posted last, open or closed. A topic with fewer than ten still needs three.
+- **What is a "round of clarification"?** We count one each time staff put clarifying questions to the asker. Questions that are added before the asker has written back join the same round. A reply in plain words is never a round.
+- **Which threads are charted?** Only closed ones, since an open one may take more rounds yet.
+- **Does an asker have to answer the up-front questions?** No. Someone who doesn't know the answer still needs help.
+- **May staff overrule the count?** Only by retiring a question, as when its machine has gone. It then isn't asked anywhere, whatever its count.
+- **Are any threads confidential?** No. Anyone can join, and everyone who has joined reads every thread.
+
+## Rules that always hold
+
+Who may see and do what:
+
+- A visitor sees nothing until they sign in.
+- A researcher (the role "member") reads every thread and chart, posts problems, and replies to anyone's.
+- Only staff ask clarifying questions, close threads, move them, and look after the topics and the questions.
+- Only staff see email addresses. An admin is staff, and also gives out roles.
+- Nobody writes in someone else's name, or changes what someone else wrote.
+- Only the asker or staff can reopen a thread.
+
+Clarifying questions:
+
+- New askers meet a question up front when it was needed in at least three of that topic's last ten threads.
+- A question was needed in a thread if staff asked it there, or marked its up-front answer as helpful. It counts once per thread, however often either happened.
+- Only the asker can answer a clarifying question. Not even an admin can do it for them.
+- Only staff mark which details helped, only as they close the thread, and only among those that were answered.
+- A closed thread takes no new questions or answers.
+- A change in the up-front questions never rejects or erases a post that's being written.
+- An answer always stays under the wording that the asker was shown.
+- Topics and questions are never deleted.
+
+## Other rules that a user would notice
+
+- No two topics have the same name, whatever their capitals or spacing.

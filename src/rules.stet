@@ -1,0 +1,21 @@
+// The rules that every change to the saved data has to follow. Each is guarded as the server runs,
+// and `proved require` has the prover show that no mutation can break it.
+import server/saved_state { Tx }
+import ./roles { Role }
+import ./state { State }
+
+fn is_by_staff(tx: Tx) -> Bool { tx.role >= Role.staff.rank() }
+
+pub fn for_names(before: State, after: State, edit tx: Tx) {
+  only_own = after.names.all_changes(before.names, (id, _, _) => id == tx.user_id)
+  tx.guard_rule("only staff can set someone else's name", only_own or is_by_staff(tx))
+}
+
+pub fn for_topics(before: State, after: State, edit tx: Tx) {
+  is_allowed = after.topics.all_changes(before.topics, (_, _, topic) => {
+    is_by_staff(tx) and topic is not none
+  })
+
+  kept = tx.keeps_rule("only staff change topics, and nobody deletes one", is_allowed)
+  proved require kept
+}

@@ -1,0 +1,34 @@
+// These tests break each rule on purpose. The mutations never do, so nothing else would notice if a
+// rule were weakened or removed. Sam is staff, and Ann and Bo are researchers.
+import ./rows { Topic }
+
+const storage = Topic { name: "Full storage", summary: "" }
+
+fn sample() -> State {
+  var db = State {}
+  db.topics.insert("jobs", Topic { name: "Stalled jobs", summary: "" })
+  db
+}
+
+fn is_allowed(user_id: Str, make_edit: fn(edit State)) -> Bool {
+  (before, role) = (sample(), if user_id == "sam" { Role.staff } else { Role.member })
+  var after = copy before, tx = saved_state.fake_tx(user_id, Moment.epoch(), role.rank())
+  make_edit(edit after)
+  saved_state.run_rules(before, after, edit tx)
+  tx.broken_rule is none
+}
+
+// Returns those of Ann, Bo and Sam whom the rules let make this edit.
+fn who_may(make_edit: fn(edit State)) -> Text {
+  ["ann", "bo", "sam"].filter(id => is_allowed(id, make_edit)).join(" ")
+}
+
+test "only staff can set someone else's name" {
+  expect who_may(db => db.names.put("ann", "Ann")) == "ann sam"
+}
+
+test "only staff change topics, and nobody deletes one" {
+  expect who_may(db => db.topics.put("storage", storage)) == "sam"
+  expect who_may(db => db.topics.put("jobs", storage)) == "sam"
+  expect who_may(db => db.topics.remove("jobs")) == ""
+}

@@ -1,0 +1,41 @@
+// The topics that problems are posted under.
+import calls { Edit }
+import server/backend { Staff, Tx, User }
+import ./rows { Summary, Topic, TopicName }
+import ./state { State }
+
+pub data TopicText { name: TopicName, summary: Summary = "" }
+pub data ListedTopic { key id: Text, name: TopicName, summary: Summary }
+
+export query list(_: User, db: State) -> List<ListedTopic> {
+  db.topics.all()
+    .to_list()
+    .map(((id, topic)) => ListedTopic { id, name: topic.name, summary: topic.summary })
+}
+
+export mutation add(_: Staff, edit db: State, edit tx: Tx, text: TopicText) -> Text {
+  id = tx.new_id()
+  save(edit db, id, text)
+  id
+}
+
+export mutation update(_: Staff, edit db: State, id: Text, change: Edit<TopicText>) -> TopicText {
+  saved = find(db, id)
+  text = change.over(TopicText { name: saved.name, summary: saved.summary })
+  save(edit db, id, text)
+  text
+}
+
+pub fn find(db: State, id: Str) -> Topic {
+  db.topics.get(id) else fail calls.not_found("There's no such topic.")
+}
+
+fn save(edit db: State, id: Str, text: TopicText) {
+  for row in db.topics.all() {
+    if row.key() != id and rows.read_the_same(row.value().name, text.name) {
+      fail calls.invalid("There's already a topic with that name.", field: "name")
+    }
+  }
+
+  db.topics.put(id, Topic { name: text.name, summary: text.summary })
+}

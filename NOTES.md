@@ -33,4 +33,6 @@ Clarifying questions:
 
 ## Other rules that a user would notice
 
-- No two topics have the same name, whatever their capitals or spacing.
+- No two topics have the same name, and no two questions the same wording, whatever their capitals or spacing.
+- While there are no topics, staff can load four usual ones and eight questions.
+- A reworded question keeps its count.

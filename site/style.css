@@ -18,3 +18,4 @@ h1, h2, h3, dt, label { overflow-wrap: anywhere }
 .tiles { display: grid; gap: 1rem; grid-template-columns: repeat(auto-fill, minmax(min(20rem, 100%), 1fr)) }
 .tiles > .card { --gap: 0.6rem; align-content: start }
 .heading { flex-wrap: nowrap }
+.two-lines { display: grid; gap: 0.1rem; padding-block: 0.3rem; overflow-wrap: anywhere }

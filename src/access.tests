@@ -13,6 +13,7 @@ test "each route keeps users apart" with scenarios {
     :shared("/_calls/account/join"),
     :shared("/_calls/reset/*"),
     :shared("/_calls/topics/list"),
+    :shared("/_calls/questions/list"),
   ])
 }
 
@@ -47,7 +48,10 @@ fn set_up_users(name: Str) -> Customer {
   Customer {
     people: [user],
     staff: [copy admin, copy clerk],  // They may see every user's data.
-    staff_only: ["/_calls/people/*", "/_calls/topics/add", "/_calls/topics/update"],
+    staff_only: [
+      "/_calls/people/*", "/_calls/topics/add", "/_calls/topics/update", "/_calls/questions/add",
+      "/_calls/questions/update", "/_calls/questions/set_retired", "/_calls/starter_set/load",
+    ],
     refused: [(signed_out, "/_calls/account/my_name"), (clerk, only_for_admins)],
     leavers: [(leaver, admin.new_call(Server.people.set_disabled(leaver_id, true)))],
   }

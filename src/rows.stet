@@ -8,6 +8,20 @@ pub type Summary = Text where it.char_count() <= 160, "Keep this to 160 characte
 
 pub data Topic { name: TopicName, summary: Summary }
 
+pub type Wording = Text
+  where not it.is_blank() and it.char_count() <= 160, "Enter a question of up to 160 characters."
+
+pub type Hint = Text where it.char_count() <= 300, "Keep this to 300 characters."
+
+// Someone may still be answering one of the `earlier_wordings`, in a post that they began before it
+// was changed.
+pub data Question {
+  wording: Wording,
+  hint: Hint,
+  earlier_wordings: List<Text> = [],
+  is_retired: Bool = false,
+}
+
 // Whether two names differ only in their capitals or their spacing.
 pub fn read_the_same(first: Str, second: Str) -> Bool { name_key(first) == name_key(second) }
 

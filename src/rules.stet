@@ -19,3 +19,12 @@ pub fn for_topics(before: State, after: State, edit tx: Tx) {
   kept = tx.keeps_rule("only staff change topics, and nobody deletes one", is_allowed)
   proved require kept
 }
+
+pub fn for_questions(before: State, after: State, edit tx: Tx) {
+  is_allowed = after.questions.all_changes(before.questions, (_, _, question) => {
+    is_by_staff(tx) and question is not none
+  })
+
+  kept = tx.keeps_rule("only staff change questions, and nobody deletes one", is_allowed)
+  proved require kept
+}

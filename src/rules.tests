@@ -1,12 +1,13 @@
 // These tests break each rule on purpose. The mutations never do, so nothing else would notice if a
 // rule were weakened or removed. Sam is staff, and Ann and Bo are researchers.
-import ./rows { Topic }
+import ./rows { Question, Topic }
 
 const storage = Topic { name: "Full storage", summary: "" }
 
 fn sample() -> State {
   var db = State {}
   db.topics.insert("jobs", Topic { name: "Stalled jobs", summary: "" })
+  db.questions.insert("nodes", Question { wording: "How many nodes?", hint: "" })
   db
 }
 
@@ -31,4 +32,10 @@ test "only staff change topics, and nobody deletes one" {
   expect who_may(db => db.topics.put("storage", storage)) == "sam"
   expect who_may(db => db.topics.put("jobs", storage)) == "sam"
   expect who_may(db => db.topics.remove("jobs")) == ""
+}
+
+test "only staff change questions, and nobody deletes one" {
+  (id, question) = (each("nodes", "queue"), Question { wording: "Which queue?", hint: "" })
+  expect who_may(db => db.questions.put(id, question)) == "sam"
+  expect who_may(db => db.questions.remove("nodes")) == ""
 }

@@ -4,7 +4,7 @@ import server/members
 import server/saved_state
 import server/store
 import ./roles { Role }
-import ./rows { Topic }
+import ./rows { Question, Topic }
 import ./rules
 
 // A form shows the message that follows each `where`.
@@ -15,7 +15,8 @@ pub type UserName = Text
 pub type State {
   // By user id. Show these to others, and not email addresses.
   pub names: store.Table<Text, UserName> = store.Table(),
-  pub topics: store.Table<Text, Topic> = store.Table(),  // by id
+  pub topics: store.Table<Text, Topic> = store.Table(),        // by id
+  pub questions: store.Table<Text, Question> = store.Table(),  // by id
 }
 
 pub State is store.Tables
@@ -42,9 +43,10 @@ pub State is saved_state.Stored {
   // nothing is saved.
   fn rules(before: State, after: State, edit tx: saved_state.Tx) {
     // A new table won't compile until it's listed here, as a reminder to give it rules.
-    State { names: _, topics: _ } = after
+    State { names: _, topics: _, questions: _ } = after
 
     rules.for_names(before, after, edit tx)
     rules.for_topics(before, after, edit tx)
+    rules.for_questions(before, after, edit tx)
   }
 }

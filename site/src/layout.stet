@@ -38,6 +38,9 @@ pub view Shell(children: view()) in Layout {
       <a class="brand" href="/"><Icon name={icons.server}/>"What Helpers Always Ask"</a>
       <nav>
         <NavLink href="/topics" section="topics"><Icon name={icons.layers}/>"Topics"</NavLink>
+        <NavLink href="/questions" section="questions">
+          <Icon name={icons.library}/>"Questions"
+        </NavLink>
         if @is_staff {
           <NavLink href="/people" section="people"><Icon name={icons.users}/>"People"</NavLink>
         }

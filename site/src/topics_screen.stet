@@ -3,6 +3,7 @@ import editing { Draft }
 import icons { Icon }
 import widgets/dialog { Dialog }
 import ../../src/account
+import ../../src/starter_set
 import ../../src/topics { ListedTopic, TopicText }
 import ./layout { Field, SaveOrCancel, Shell }
 
@@ -26,9 +27,16 @@ view TopicsScreen() at "/topics" in Shell {
 }
 
 pub view NoTopics() {
+  live is_staff = Server.account.is_staff()
+
   <div class="empty">
     <h2>"There are no topics yet"</h2>
     <p>"Support staff have to add one before a problem can be posted."</p>
+    if @is_staff == true {
+      <button on.click={await Server.starter_set.load()}>
+        "Start with the usual topics and questions"
+      </button>
+    }
   </div>
 }
 

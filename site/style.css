@@ -19,3 +19,5 @@ h1, h2, h3, dt, label { overflow-wrap: anywhere }
 .tiles > .card { --gap: 0.6rem; align-content: start }
 .heading { flex-wrap: nowrap }
 .two-lines { display: grid; gap: 0.1rem; padding-block: 0.3rem; overflow-wrap: anywhere }
+.prose { display: grid; gap: 0.75rem; grid-template-columns: minmax(0, 1fr); --code-max-height: 24rem }
+.prose > p { white-space: pre-wrap; overflow-wrap: anywhere }

@@ -3,6 +3,7 @@ import extra/data_table { DataTable }
 import ../../src/account
 import ../../src/questions { ListedQuestion }
 import ./layout { Shell }
+import ./prose { Inline }
 import ./question_forms { NewQuestion, QuestionEditor }
 
 view QuestionsScreen() at "/questions" in Shell {
@@ -50,7 +51,7 @@ view WordingCell(question: ListedQuestion) {
       <strong>{question.wording}</strong>
       if question.is_retired { " " <span class="badge">"Retired"</span> }
     </div>
-    <small class="muted">{question.hint}</small>
+    <small class="muted"><Inline text={question.hint}/></small>
   </div>
 }
 

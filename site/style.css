@@ -21,3 +21,19 @@ h1, h2, h3, dt, label { overflow-wrap: anywhere }
 .two-lines { display: grid; gap: 0.1rem; padding-block: 0.3rem; overflow-wrap: anywhere }
 .prose { display: grid; gap: 0.75rem; grid-template-columns: minmax(0, 1fr); --code-max-height: 24rem }
 .prose > p { white-space: pre-wrap; overflow-wrap: anywhere }
+.reading { width: 100%; max-width: 46rem; margin-inline: auto; --gap: 1.5rem }
+.with-aside { display: grid; gap: 1.5rem 2rem; grid-template-columns: minmax(0, 1fr); align-items: start }
+@media (min-width: 60rem) { .with-aside { grid-template-columns: minmax(0, 1fr) 19rem } }
+form.roomy { max-width: none }
+textarea.tall { min-height: 8rem }
+
+/* Asking for help */
+.topic-choices { display: grid; gap: 0.5rem; grid-template-columns: repeat(auto-fill, minmax(min(17rem, 100%), 1fr)) }
+.choice { display: flex; gap: 0.6rem; align-items: start; width: auto; padding: 0.7rem 0.8rem; border: 1px solid var(--border); border-radius: var(--radius); cursor: pointer }
+.choice:has(:checked) { border-color: var(--ring); background: var(--selected) }
+.choice > span { display: grid; gap: 0.1rem; min-width: 0 }
+
+/* A thread */
+.post { --gap: 0.75rem; grid-template-columns: minmax(0, 1fr) }
+.byline { --gap: 0.5rem }
+.byline time { font-size: 0.85em }

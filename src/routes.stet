@@ -4,10 +4,12 @@ import server/http
 import ./account
 import ./account_mail
 import ./people
+import ./posting
 import ./questions
 import ./reset
 import ./starter_set
 import ./state { database }
+import ./thread_page
 import ./topics
 
 // To keep one user from filling the server, add `calls_per_tenant` (`stet doc OVERLOAD`).
@@ -21,9 +23,11 @@ pub fn config() -> http.Config {
 pub fn add(edit router: backend.Router) {
   account.add_routes(edit router)
   people.add_routes(edit router)
+  posting.add_routes(edit router)
   questions.add_routes(edit router)
   reset.add_routes(edit router)
   starter_set.add_routes(edit router)
+  thread_page.add_routes(edit router)
   topics.add_routes(edit router)
   backend.add_sign_out(edit router, database)
   router.background(() => account_mail.send_codes(database))

@@ -22,6 +22,26 @@ pub data Question {
   is_retired: Bool = false,
 }
 
+pub type Title = Text
+  where not it.is_blank() and it.char_count() <= 140, "Enter a title of up to 140 characters."
+
+pub type Body = Text
+  where not it.is_blank() and it.char_count() <= 20_000, "Write up to 20,000 characters here."
+
+pub data Problem { title: Title, body: Body }
+
+// Whose turn it is in a thread.
+pub type Status = needs_staff | needs_details | replied | closed
+
+pub data Thread {
+  topic_id: Text,
+  asker_id: Text,
+  problem: Problem,
+  posted_at: Moment,
+  active_at: Moment,
+  status: Status = :needs_staff,
+}
+
 // Whether two names differ only in their capitals or their spacing.
 pub fn read_the_same(first: Str, second: Str) -> Bool { name_key(first) == name_key(second) }
 

@@ -28,3 +28,15 @@ pub fn for_questions(before: State, after: State, edit tx: Tx) {
   kept = tx.keeps_rule("only staff change questions, and nobody deletes one", is_allowed)
   proved require kept
 }
+
+pub fn for_threads(before: State, after: State, edit tx: Tx) {
+  is_own = after.threads.all_changes(before.threads, (_, old_thread, new_thread) => {
+    thread = new_thread else return false
+    previous = old_thread else return thread.asker_id == tx.user_id
+    thread.asker_id == previous.asker_id
+      and (thread.problem == previous.problem or thread.asker_id == tx.user_id)
+  })
+
+  kept_own = tx.keeps_rule("only its asker writes a thread's problem", is_own)
+  proved require kept_own
+}

@@ -1,13 +1,22 @@
 // These tests break each rule on purpose. The mutations never do, so nothing else would notice if a
 // rule were weakened or removed. Sam is staff, and Ann and Bo are researchers.
-import ./rows { Question, Topic }
+import ./rows { Problem, Question, Thread, Topic }
 
 const storage = Topic { name: "Full storage", summary: "" }
+
+const anns_thread = Thread {
+  topic_id: "jobs",
+  asker_id: "ann",
+  problem: Problem { title: "It hangs", body: "Help." },
+  posted_at: Moment.epoch(),
+  active_at: Moment.epoch(),
+}
 
 fn sample() -> State {
   var db = State {}
   db.topics.insert("jobs", Topic { name: "Stalled jobs", summary: "" })
   db.questions.insert("nodes", Question { wording: "How many nodes?", hint: "" })
+  db.threads.insert("open", anns_thread)
   db
 }
 
@@ -38,4 +47,11 @@ test "only staff change questions, and nobody deletes one" {
   (id, question) = (each("nodes", "queue"), Question { wording: "Which queue?", hint: "" })
   expect who_may(db => db.questions.put(id, question)) == "sam"
   expect who_may(db => db.questions.remove("nodes")) == ""
+}
+
+test "only its asker writes a thread's problem" {
+  problem = Problem { title: "It works", body: "Never mind." }
+  expect who_may(db => db.threads.put("new", anns_thread)) == "ann"
+  expect who_may(db => db.threads.put("open", Thread { ..anns_thread, problem })) == "ann"
+  expect who_may(db => db.threads.put("open", Thread { ..anns_thread, asker_id: "bo" })) == ""
 }

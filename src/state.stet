@@ -4,12 +4,21 @@ import server/members
 import server/saved_state
 import server/store
 import ./roles { Role }
-import ./rows { Question, Topic }
+import ./rows { Question, Thread, Topic }
 import ./rules
 
 // A form shows the message that follows each `where`.
 pub type UserName = Text
   where not it.is_blank() and it.char_count() <= 100, "Enter a name of up to 100 characters."
+
+pub data ThreadIndexes { topic: store.Index<Text>, asker: store.Index<Text> }
+
+pub ThreadIndexes is store.Indexes<Text, Thread> {
+  fn add_keys(edit self, _id: Text, thread: Thread) {
+    @topic.add(thread.topic_id)
+    @asker.add(thread.asker_id)
+  }
+}
 
 // Everyone who is signed in may read all of these rows, so none of the tables is private.
 pub type State {
@@ -17,6 +26,9 @@ pub type State {
   pub names: store.Table<Text, UserName> = store.Table(),
   pub topics: store.Table<Text, Topic> = store.Table(),        // by id
   pub questions: store.Table<Text, Question> = store.Table(),  // by id
+
+  // By id. Ids sort in the order that they were made, so this is the order of posting.
+  pub threads: store.Table<Text, Thread, store.InMemory, ThreadIndexes> = store.Table(),
 }
 
 pub State is store.Tables
@@ -43,10 +55,11 @@ pub State is saved_state.Stored {
   // nothing is saved.
   fn rules(before: State, after: State, edit tx: saved_state.Tx) {
     // A new table won't compile until it's listed here, as a reminder to give it rules.
-    State { names: _, topics: _, questions: _ } = after
+    State { names: _, topics: _, questions: _, threads: _ } = after
 
     rules.for_names(before, after, edit tx)
     rules.for_topics(before, after, edit tx)
     rules.for_questions(before, after, edit tx)
+    rules.for_threads(before, after, edit tx)
   }
 }

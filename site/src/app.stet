@@ -4,10 +4,12 @@ import calls { CallError }
 import site
 import ./layout { Lobby }
 import ./account_screen
+import ./ask_screen
 import ./people_screen
 import ./questions_screen
 import ./reset_screens
 import ./sign_in { SignInForm }
+import ./thread_screen
 import ./topics_screen
 
 // The page's settings, which an ordinary app leaves as they are.

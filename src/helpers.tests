@@ -1,0 +1,36 @@
+// What the scenes share.
+import server/scenarios { TestClient }
+import ./account { joined }
+import ./people { invited }
+import ./posting { Post }
+import ./questions { QuestionText }
+import ./thread_page { ThreadPage }
+import ./topics { TopicText }
+
+// Sam is staff, and Ann and Bo are researchers. The rest are the ids of two topics and two
+// questions.
+pub data Forum {
+  sam: TestClient,
+  ann: TestClient,
+  bo: TestClient,
+  jobs: Text,
+  storage: Text,
+  nodes: Text,
+  queue: Text,
+}
+
+pub fn Forum.new() -> Forum {
+  (sam, _) = invited("Sam", :staff)
+  jobs = sam.send(Server.topics.add(TopicText { name: "Stalled jobs" }))
+  storage = sam.send(Server.topics.add(TopicText { name: "Full storage" }))
+  nodes = sam.send(Server.questions.add(QuestionText { wording: "How many nodes?" }))
+  queue = sam.send(Server.questions.add(QuestionText { wording: "Which queue?" }))
+  Forum { sam, ann: joined("Ann"), bo: joined("Bo"), jobs, storage, nodes, queue }
+}
+
+// Ann posts a problem, under "Stalled jobs" unless a topic is given. Returns its thread's id.
+pub fn Forum.post(self, title: Str = "It hangs", topic_id: Str? = none) -> Text {
+  @ann.send(Server.posting.post(Post { topic_id: topic_id else @jobs, title, body: "Help." }))
+}
+
+pub fn Forum.thread(self, id: Str) -> ThreadPage { @sam.send(Server.thread_page.get(id)) }

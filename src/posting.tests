@@ -1,0 +1,41 @@
+import test_tabs { css }
+import server/scenarios { anonymous, kill, start }
+import ./helpers { Forum }
+import ./main { play }
+import ./thread_page
+
+with scenarios
+
+test "a researcher posts a problem, after being told what's missing" with test_tabs {
+  play(() => {
+    tab = Forum().ann.open_tab("/ask")
+    tab.type("Title", "Scratch is full")
+    tab.type("What happened?", "I can't write a byte.")
+    tab.click("Post")
+    expect tab.address() == "/ask" and tab.is_visible("Choose a topic.")
+
+    tab.click("Full storage")
+    tab.click("Post")
+    expect tab.texts(css("h1")) == ["Scratch is full"] and tab.is_visible("Full storage")
+    expect tab.texts(css(".post .prose")) == ["I can't write a byte."]
+    expect tab.texts(css(".post .author")) == ["Ann"]
+  })
+}
+
+test "a thread outlasts a restart, and a visitor can't read it" {
+  play(() => {
+    forum = Forum()
+    id = forum.post()
+    kill()
+    start([])
+    expect forum.bo.send(Server.thread_page.get(id)).problem.title == "It hangs"
+    expect anonymous().send(Server.thread_page.get(id)) fails e and e.kind is :signed_out
+  })
+}
+
+test "a problem can't be posted under a topic that doesn't exist" {
+  play(() => {
+    post = Post { topic_id: "made-up", title: "It hangs", body: "Help." }
+    expect Forum().ann.send(Server.posting.post(post)) fails e and e.kind is :not_found
+  })
+}

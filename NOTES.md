@@ -36,3 +36,4 @@ Clarifying questions:
 - No two topics have the same name, and no two questions the same wording, whatever their capitals or spacing.
 - While there are no topics, staff can load four usual ones and eight questions.
 - A reworded question keeps its count.
+- A search looks for all of its words in each thread's title and opening post.

@@ -10,6 +10,7 @@ import ./reset
 import ./starter_set
 import ./state { database }
 import ./thread_page
+import ./threads
 import ./topics
 
 // To keep one user from filling the server, add `calls_per_tenant` (`stet doc OVERLOAD`).
@@ -28,6 +29,7 @@ pub fn add(edit router: backend.Router) {
   reset.add_routes(edit router)
   starter_set.add_routes(edit router)
   thread_page.add_routes(edit router)
+  threads.add_routes(edit router)
   topics.add_routes(edit router)
   backend.add_sign_out(edit router, database)
   router.background(() => account_mail.send_codes(database))

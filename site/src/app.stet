@@ -10,6 +10,7 @@ import ./questions_screen
 import ./reset_screens
 import ./sign_in { SignInForm }
 import ./thread_screen
+import ./threads_screen
 import ./topics_screen
 
 // The page's settings, which an ordinary app leaves as they are.

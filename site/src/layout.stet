@@ -37,6 +37,7 @@ pub view Shell(children: view()) in Layout {
     <header>
       <a class="brand" href="/"><Icon name={icons.server}/>"What Helpers Always Ask"</a>
       <nav>
+        <NavLink href="/" section="threads"><Icon name={icons.messages_square}/>"Threads"</NavLink>
         <NavLink href="/topics" section="topics"><Icon name={icons.layers}/>"Topics"</NavLink>
         <NavLink href="/questions" section="questions">
           <Icon name={icons.library}/>"Questions"

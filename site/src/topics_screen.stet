@@ -105,5 +105,3 @@ view TopicFields(edit topic: Draft<TopicText>) {
   <Field label="Name" value={edit @topic.name} required/>
   <Field label="What belongs here" value={edit @topic.summary}/>
 }
-
-view Home() at "/" in Shell { <a href="/topics">"See the topics"</a> }

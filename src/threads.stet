@@ -1,0 +1,66 @@
+// The list of threads, which is searched, filtered and sent a page at a time.
+import fields
+import text_search
+import extra/data_table { Query, ServerPage }
+import server/backend { User }
+import ./account
+import ./rows { Status, Thread }
+import ./state { State }
+import ./topics
+
+pub data ListedThread {
+  key id: Text,
+  title: Text,
+  asker: Text,
+  topic: Text,
+  status: Status,
+  active_at: Moment,
+}
+
+pub ListedThread is fields.Fields
+
+export query list(user: User, db: State, query: Query) -> ServerPage<ListedThread> {
+  filter = Filter(query, user.id)
+  var found = List<ListedThread>()
+  for row in db.threads.all() {
+    thread = row.value()
+    if filter.matches(thread) { found.push(listed(db, row.key(), thread)) }
+  }
+
+  found.sort_by(thread => thread.active_at)
+  if query.order("-active_at").is_descending { found.reverse() }
+  query.page_of(found)
+}
+
+fn listed(db: State, id: Str, thread: Thread) -> ListedThread {
+  ListedThread {
+    id,
+    title: thread.problem.title,
+    asker: account.name_of(db, thread.asker_id),
+    topic: topics.find(db, thread.topic_id).name,
+    status: thread.status,
+    active_at: thread.active_at,
+  }
+}
+
+// A part that's empty lets every thread through.
+type Filter { topic_ids: List<Text>, statuses: List<Text>, asker_id: Text?, words: List<Text> }
+
+fn Filter.new(query: Query, user_id: Str) -> Filter {
+  Filter {
+    topic_ids: query.filter_values("topic"),
+    statuses: query.filter_values("status"),
+    asker_id: if query.filter_value("by") == "me" { user_id } else { none },
+    words: query.search_words(),
+  }
+}
+
+fn Filter.matches(self, thread: Thread) -> Bool {
+  (@topic_ids.is_empty() or @topic_ids.has(thread.topic_id))
+    and (@statuses.is_empty() or @statuses.has(thread.status.name))
+    and (@asker_id is none or @asker_id == thread.asker_id)
+    and @words.all(word => {
+      text_search.contains(thread.problem.title, word)
+        or text_search.contains(thread.problem.body, word)
+    })
+}

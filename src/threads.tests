@@ -1,0 +1,45 @@
+import test_tabs { css }
+import server/scenarios { wait }
+import ./helpers { Forum }
+import ./main { play }
+import ./posting { Post }
+
+with scenarios
+
+test "the list has the newest first, and narrows by topic, words and asker" with test_tabs {
+  play(() => {
+    forum = Forum()
+    tab = forum.bo.open_tab("/")
+    expect tab.is_visible("Nobody has asked for help yet.")
+
+    _ = (forum.post("Hangs"), forum.post("No space", forum.storage))
+    _ = forum.bo.send(Server.posting.post(Post {
+      topic_id: forum.jobs,
+      title: "Pending",
+      body: "GROMACS waits.",
+    }))
+
+    tab.reload()
+    titles = css("td a")
+    expect tab.texts(titles) == ["Pending", "No space", "Hangs"]
+
+    tab.visit("/?filter=topic:{forum.jobs}")
+    expect tab.texts(titles) == ["Pending", "Hangs"]
+    tab.click("Only mine")
+    expect tab.texts(titles) == ["Pending"]
+
+    tab.visit("/")
+    tab.type("Search", "gromacs pend")
+    wait(1s)
+    expect tab.texts(titles) == ["Pending"]
+  })
+}
+
+test "the second page starts where the first one ends" {
+  play(() => {
+    forum = Forum()
+    for number in 1..=5 { _ = forum.post("{number}") }
+    page = forum.bo.send(Server.threads.list(Query { page: 2, page_size: 3 }))
+    expect page.rows.map(row => row.title) == ["2", "1"] and page.total == 5
+  })
+}

@@ -52,14 +52,29 @@ pub State is saved_state.Stored {
   staff_role = Role.staff.rank()  // The lowest rank for an export that takes `Staff`.
 
   // This runs after every change, whichever mutation, job or sign-up made it. If a rule is broken,
-  // nothing is saved.
+  // nothing is saved. `proved require` also has the prover show that no mutation can break it.
   fn rules(before: State, after: State, edit tx: saved_state.Tx) {
     // A new table won't compile until it's listed here, as a reminder to give it rules.
     State { names: _, topics: _, questions: _, threads: _ } = after
 
-    rules.for_names(before, after, edit tx)
-    rules.for_topics(before, after, edit tx)
-    rules.for_questions(before, after, edit tx)
-    rules.for_threads(before, after, edit tx)
+    tx.guard_rule("only staff can set someone else's name", rules.own_name(before, after, tx))
+
+    kept_topics = tx.keeps_rule(
+      "only staff change topics, and nobody deletes one",
+      rules.staff_keep_topics(before, after, tx),
+    )
+    proved require kept_topics
+
+    kept_questions = tx.keeps_rule(
+      "only staff change questions, and nobody deletes one",
+      rules.staff_keep_questions(before, after, tx),
+    )
+    proved require kept_questions
+
+    kept_problems = tx.keeps_rule(
+      "only its asker writes a thread's problem",
+      rules.own_problem(before, after, tx),
+    )
+    proved require kept_problems
   }
 }

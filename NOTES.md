@@ -37,3 +37,4 @@ Clarifying questions:
 - While there are no topics, staff can load four usual ones and eight questions.
 - A reworded question keeps its count.
 - A search looks for all of its words in each thread's title and opening post.
+- A thread needs staff until they reply, and again whenever its asker writes. Another researcher's reply changes nothing.

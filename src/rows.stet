@@ -42,6 +42,14 @@ pub data Thread {
   status: Status = :needs_staff,
 }
 
+pub type Note = Text where it.char_count() <= 20_000, "Keep this to 20,000 characters."
+
+// What a message did in its thread.
+pub type Event = | replied
+
+// `is_from_staff` is about the time of writing, since roles change.
+pub data Message { author_id: Text, is_from_staff: Bool, at: Moment, event: Event, text: Note }
+
 // Whether two names differ only in their capitals or their spacing.
 pub fn read_the_same(first: Str, second: Str) -> Bool { name_key(first) == name_key(second) }
 

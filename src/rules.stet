@@ -28,3 +28,10 @@ pub fn own_problem(before: State, after: State, tx: Tx) -> Bool {
       and (thread.problem == previous.problem or thread.asker_id == tx.user_id)
   })
 }
+
+pub fn own_message(before: State, after: State, tx: Tx) -> Bool {
+  after.messages.all_changes(before.messages, (_, old_message, new_message) => {
+    new_message?.author_id == tx.user_id
+      and (old_message is none or old_message?.author_id == tx.user_id)
+  })
+}

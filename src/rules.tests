@@ -1,6 +1,6 @@
 // These tests break each rule on purpose. The mutations never do, so nothing else would notice if a
 // rule were weakened or removed. Sam is staff, and Ann and Bo are researchers.
-import ./rows { Problem, Question, Thread, Topic }
+import ./rows { Message, Problem, Question, Thread, Topic }
 
 const storage = Topic { name: "Full storage", summary: "" }
 
@@ -12,11 +12,20 @@ const anns_thread = Thread {
   active_at: Moment.epoch(),
 }
 
+const bos_reply = Message {
+  author_id: "bo",
+  is_from_staff: false,
+  at: Moment.epoch(),
+  event: :replied,
+  text: "Mine too.",
+}
+
 fn sample() -> State {
   var db = State {}
   db.topics.insert("jobs", Topic { name: "Stalled jobs", summary: "" })
   db.questions.insert("nodes", Question { wording: "How many nodes?", hint: "" })
   db.threads.insert("open", anns_thread)
+  db.messages.insert(("open", "1"), bos_reply)
   db
 }
 
@@ -54,4 +63,11 @@ test "only its asker writes a thread's problem" {
   expect who_may(db => db.threads.put("new", anns_thread)) == "ann"
   expect who_may(db => db.threads.put("open", Thread { ..anns_thread, problem })) == "ann"
   expect who_may(db => db.threads.put("open", Thread { ..anns_thread, asker_id: "bo" })) == ""
+}
+
+test "only its author writes a message" {
+  key = ("open", each("1", "2"))
+  expect who_may(db => db.messages.put(key, Message { ..bos_reply, text: "Fixed." })) == "bo"
+  expect who_may(db => db.messages.put(("open", "1"), Message { ..bos_reply, author_id: "ann" }))
+    == ""
 }

@@ -2,9 +2,19 @@
 import server/backend { User }
 import ./access
 import ./account
-import ./rows { Problem, Status }
+import ./rows { Event, Note, Problem, Status, Thread }
 import ./state { State }
 import ./topics
+
+pub data ShownMessage {
+  key id: Text,
+  author: Text,
+  is_from_staff: Bool,
+  is_from_asker: Bool,
+  at: Moment,
+  event: Event,
+  text: Note,
+}
 
 pub data ThreadPage {
   id: Text,
@@ -14,6 +24,7 @@ pub data ThreadPage {
   posted_at: Moment,
   problem: Problem,
   status: Status,
+  messages: List<ShownMessage>,
 }
 
 export query get(user: User, db: State, id: Text) -> ThreadPage {
@@ -26,5 +37,19 @@ export query get(user: User, db: State, id: Text) -> ThreadPage {
     posted_at: thread.posted_at,
     problem: thread.problem,
     status: thread.status,
+    messages: messages_of(db, id, thread),
   }
+}
+
+fn messages_of(db: State, id: Str, thread: Thread) -> List<ShownMessage> {
+  saved = db.messages.all().under(id).to_list()
+  saved.map(((key, message)) => ShownMessage {
+    id: key.1,
+    author: account.name_of(db, message.author_id),
+    is_from_staff: message.is_from_staff,
+    is_from_asker: message.author_id == thread.asker_id,
+    at: message.at,
+    event: message.event,
+    text: message.text,
+  })
 }

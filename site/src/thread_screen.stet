@@ -1,7 +1,8 @@
 // One thread, from its problem to its last reply.
-import ../../src/thread_page { ThreadPage }
+import ../../src/thread_page { ShownMessage, ThreadPage }
 import ./layout { Shell }
 import ./prose { Prose }
+import ./reply_form { ReplyForm }
 import ./thread_parts { Byline, StatusBadge }
 
 view ThreadScreen(id: Text) at "/threads/{id}" in Shell {
@@ -17,6 +18,8 @@ view ThreadScreen(id: Text) at "/threads/{id}" in Shell {
   <div class="with-aside">
     <div class="stack">
       <OpeningPost thread={@thread}/>
+      for message in @thread.messages { <MessageCard message={message}/> }
+      <ReplyForm thread={@thread}/>
     </div>
   </div>
 }
@@ -25,5 +28,15 @@ view OpeningPost(thread: ThreadPage) {
   <article class="card stack post">
     <Byline name={thread.asker} at={thread.posted_at}><span class="badge">"Asker"</span></Byline>
     <Prose text={thread.problem.body}/>
+  </article>
+}
+
+view MessageCard(message: ShownMessage) {
+  <article class="card stack post">
+    <Byline name={message.author} at={message.at}>
+      if message.is_from_asker { <span class="badge">"Asker"</span> }
+      if message.is_from_staff { <span class="badge primary">"Staff"</span> }
+    </Byline>
+    <Prose text={message.text}/>
   </article>
 }

@@ -37,3 +37,9 @@ textarea.tall { min-height: 8rem }
 .post { --gap: 0.75rem; grid-template-columns: minmax(0, 1fr) }
 .byline { --gap: 0.5rem }
 .byline time { font-size: 0.85em }
+.picker { --gap: 0.4rem }
+.details { display: grid; gap: 0.5rem; grid-template-columns: minmax(0, 1fr); margin: 0 }
+.details > div { display: grid; gap: 0.2rem; grid-template-columns: minmax(0, 1fr); padding: 0.6rem 0.8rem; border-radius: var(--radius); background: var(--muted) }
+.details > .unanswered { background: var(--warning-soft) }
+.details dt { color: var(--foreground); font-weight: 600 }
+.details dd { margin: 0 }

@@ -9,9 +9,30 @@ import ./turns { Move }
 
 pub fn is_staff(user: User) -> Bool { user.role >= Role.staff.rank() }
 
-// Everyone who is signed in may read every thread.
-pub fn thread(db: State, _user: User, id: Str) -> Thread {
-  db.threads.get(id) else fail calls.not_found("There's no such thread.")
+pub type Action = read | reply | ask
+
+// Returns why the user may not do this, or none if they may.
+fn refusal(user: User, saved: Thread, action: Action) -> Str? {
+  reasons(action, is_staff(user), saved.asker_id == user.id, saved.status == :closed)
+}
+
+// The first row that matches wins.
+table reasons(action: Action, staff: Bool, asker: Bool, closed: Bool) -> Str? {
+  :ask | false | _ | _    => "Only staff can ask a clarifying question."
+  :ask | _     | _ | true => "This thread has been closed. Reopen it first."
+  _    | _     | _ | _    => none
+}
+
+// The page offers just these, so it never shows a button that the server would refuse.
+pub fn allowed(user: User, saved: Thread) -> List<Action> {
+  Action.all.filter(action => refusal(user, saved, action) is none)
+}
+
+// Returns the thread if the user may do this in it. Otherwise the page shows why they may not.
+pub fn thread(db: State, user: User, id: Str, action: Action) -> Thread {
+  saved = db.threads.get(id) else fail calls.not_found("There's no such thread.")
+  if refusal(user, saved, action) is some(reason) { fail calls.forbidden(reason) }
+  saved
 }
 
 // In a thread of their own, staff reply as its asker.

@@ -1,14 +1,56 @@
 // What people write in a thread once it's posted.
+import calls
 import server/backend { Tx, User }
 import ./access
-import ./rows { Body, Event, Message, Note }
+import ./questions
+import ./rows { Detail, Event, Message, Note }
 import ./state { State }
 import ./turns
 
-export mutation reply(user: User, edit db: State, edit tx: Tx, id: Text, text: Body) {
-  thread = access.thread(db, user, id)
+pub data Reply { text: Note = "", question_ids: List<Text> = [] }
+
+export mutation reply(user: User, edit db: State, edit tx: Tx, id: Text, written: Reply) {
+  if not written.question_ids.is_empty() { return ask(edit db, edit tx, user, id, written) }
+  if written.text.is_blank() { fail calls.invalid("Write a reply first.") }
+  say(edit db, edit tx, user, id, written.text)
+}
+
+fn say(edit db: State, edit tx: Tx, user: User, id: Str, text: Note) {
+  thread = access.thread(db, user, id, :reply)
   db.threads.put(id, turns.after(thread, access.reply_move(user, thread), tx.now))
   _ = add_message(edit db, edit tx, user, id, :replied, text)
+}
+
+fn ask(edit db: State, edit tx: Tx, user: User, id: Str, written: Reply) {
+  thread = turns.after(access.thread(db, user, id, :ask), :staff_ask, tx.now)
+
+  // A colleague may have just asked the same thing, and the asker shouldn't get it twice.
+  new_ids =
+    Set.of(written.question_ids.filter(question_id => unanswered_key(db, id, question_id) is none))
+  if new_ids.is_empty() {
+    if written.text.is_blank() {
+      fail calls.invalid("That has been asked, and is still waiting for an answer.")
+    }
+
+    return say(edit db, edit tx, user, id, written.text)
+  }
+
+  db.threads.put(id, thread)
+  message_id = add_message(edit db, edit tx, user, id, :asked(thread.rounds), written.text)
+  for question_id in new_ids {
+    wording = questions.wording_to_ask(db, question_id)
+    db.details.insert((id, tx.new_id()), Detail { question_id, wording, asked_in: message_id })
+  }
+}
+
+// Finds where this question is waiting for an answer in the thread, if it is.
+fn unanswered_key(db: State, thread_id: Str, question_id: Str) -> (Text, Text)? {
+  for row in db.details.all().under(thread_id) {
+    detail = row.value()
+    if detail.question_id == question_id and detail.answer is none { return row.key() }
+  }
+
+  none
 }
 
 // Returns the message's id.

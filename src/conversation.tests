@@ -1,7 +1,9 @@
+import tasks
 import test_tabs { css }
 import server/scenarios { becomes_true, wait }
 import ./helpers { Forum }
 import ./main { play }
+import ./people { invited }
 
 with scenarios
 
@@ -10,9 +12,9 @@ test "replies reach everyone who is reading, and pass the turn" with test_tabs {
     forum = Forum()
     id = forum.post()
     ann = forum.ann.open_tab("/threads/{id}")
-    forum.bo.send(Server.conversation.reply(id, "Mine too."))
+    forum.bo.send(Server.conversation.reply(id, Reply { text: "Mine too." }))
     expect forum.thread(id).status is :needs_staff
-    forum.sam.send(Server.conversation.reply(id, "Try now."))
+    forum.sam.send(Server.conversation.reply(id, Reply { text: "Try now." }))
     expect becomes_true(15s, () => ann.is_visible("Staff replied"))
 
     ann.type("Your reply", "Still stuck.")
@@ -34,5 +36,56 @@ test "a reply is saved once, whatever the network does" with test_tabs {
     tab.click("Send reply")
     wait(45s)
     expect forum.thread(id).messages.size == 1 and tab.value("Your reply") == ""
+  })
+}
+
+test "staff pick one question and write another, and both go in one round" with test_tabs {
+  play(() => {
+    forum = Forum()
+    tab = forum.sam.open_tab("/threads/{forum.post()}")
+    tab.type("Clarifying questions", "nodes")
+    tab.click(css("[role=option]"))
+    tab.click("Write a new question")
+    tab.type("Question", "Which compiler?")
+    tab.click("Save")
+    tab.click("Send reply")
+    expect tab.texts(css(".details dt")) == ["How many nodes?", "Which compiler?"]
+    expect tab.is_visible("Round 1") and tab.is_visible("Needs details")
+    expect tab.count(css(".chip")) == 0
+  })
+}
+
+test "when staff ask the same thing at once, the asker gets it once and every reply is kept" {
+  play(() => {
+    forum = Forum()
+    staff = [copy forum.sam, invited("Tess", :staff).0, invited("Uma", :staff).0]
+    id = forum.post()
+    asking = Server.conversation.reply(id, Reply {
+      text: "Hello.",
+      question_ids: [forum.nodes, forum.nodes],
+    })
+
+    simulate(only: [], () => { _ = tasks.map_index(3, i => staff[i].post_call(asking)) })
+    thread = forum.thread(id)
+    expect (thread.messages.size, thread.details.size, thread.rounds) == (3, 1, 1)
+    expect forum.ask(id, forum.nodes) fails e and e.message.contains("still waiting")
+  })
+}
+
+test "a reply is refused if it's empty, or asks what its writer may not" with test_tabs {
+  play(() => {
+    forum = Forum()
+    id = forum.post()
+    expect forum.sam.send(Server.conversation.reply(id, Reply { text: " " })) fails e
+      and e.message == "Write a reply first."
+
+    expect not forum.bo.open_tab("/threads/{id}").is_visible("Clarifying questions")
+    expect forum.bo.send(Server.conversation.reply(id, Reply {
+      question_ids: [forum.nodes],
+    })) fails e and e.message == "Only staff can ask a clarifying question."
+
+    forum.sam.send(Server.questions.set_retired(forum.nodes, true))
+    expect forum.ask(id, forum.nodes) fails e and e.message.contains("has been retired")
+    expect forum.thread(id).rounds == 0
   })
 }

@@ -1,6 +1,7 @@
 // What the scenes share.
 import server/scenarios { TestClient }
 import ./account { joined }
+import ./conversation { Reply }
 import ./people { invited }
 import ./posting { Post }
 import ./questions { QuestionText }
@@ -34,3 +35,7 @@ pub fn Forum.post(self, title: Str = "It hangs", topic_id: Str? = none) -> Text 
 }
 
 pub fn Forum.thread(self, id: Str) -> ThreadPage { @sam.send(Server.thread_page.get(id)) }
+
+pub fn Forum.ask(self, id: Str, question_id: Str) {
+  @sam.send(Server.conversation.reply(id, Reply { question_ids: [question_id] }))
+}

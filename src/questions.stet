@@ -10,6 +10,9 @@ pub data ListedQuestion { key id: Text, wording: Wording, hint: Hint, is_retired
 
 pub ListedQuestion is fields.Fields
 
+// A question as it's put to an asker.
+pub data Prompt { key question_id: Text, wording: Text, hint: Text }
+
 export query list(_: User, db: State) -> List<ListedQuestion> {
   db.questions.all().keys().map(id => listed(db, id))
 }
@@ -46,6 +49,15 @@ export mutation set_retired(_: Staff, edit db: State, id: Text, is_retired: Bool
 
 pub fn find(db: State, id: Str) -> Question {
   db.questions.get(id) else fail calls.not_found("There's no such question.")
+}
+
+pub fn wording_to_ask(db: State, id: Str) -> Text {
+  question = find(db, id)
+  if question.is_retired {
+    fail calls.invalid("“{question.wording}” has been retired. Remove it from your reply.")
+  }
+
+  question.wording
 }
 
 // Two copies of a question would split its count, and so keep it from going up front.

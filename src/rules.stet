@@ -35,3 +35,13 @@ pub fn own_message(before: State, after: State, tx: Tx) -> Bool {
       and (old_message is none or old_message?.author_id == tx.user_id)
   })
 }
+
+pub fn staff_ask(before: State, after: State, tx: Tx) -> Bool {
+  after.details.all_changes(before.details, (_, old_detail, new_detail) => {
+    detail = new_detail else return false
+    previous = old_detail else return detail.asked_in is none or is_by_staff(tx)
+    detail.question_id == previous.question_id
+      and detail.wording == previous.wording
+      and detail.asked_in == previous.asked_in
+  })
+}

@@ -1,6 +1,6 @@
 // These tests break each rule on purpose. The mutations never do, so nothing else would notice if a
 // rule were weakened or removed. Sam is staff, and Ann and Bo are researchers.
-import ./rows { Message, Problem, Question, Thread, Topic }
+import ./rows { Detail, Message, Problem, Question, Thread, Topic }
 
 const storage = Topic { name: "Full storage", summary: "" }
 
@@ -20,12 +20,15 @@ const bos_reply = Message {
   text: "Mine too.",
 }
 
+const asked = Detail { question_id: "nodes", wording: "How many nodes?", asked_in: "1" }
+
 fn sample() -> State {
   var db = State {}
   db.topics.insert("jobs", Topic { name: "Stalled jobs", summary: "" })
   db.questions.insert("nodes", Question { wording: "How many nodes?", hint: "" })
   db.threads.insert("open", anns_thread)
   db.messages.insert(("open", "1"), bos_reply)
+  db.details.insert(("open", "1"), asked)
   db
 }
 
@@ -70,4 +73,16 @@ test "only its author writes a message" {
   expect who_may(db => db.messages.put(key, Message { ..bos_reply, text: "Fixed." })) == "bo"
   expect who_may(db => db.messages.put(("open", "1"), Message { ..bos_reply, author_id: "ann" }))
     == ""
+}
+
+test "only staff ask a clarifying question, and it stays as it was asked" {
+  expect who_may(db => db.details.put(("open", "new"), asked)) == "sam"
+
+  changed = each(
+    Detail { ..asked, wording: "Why?" },
+    Detail { ..asked, question_id: "queue" },
+    Detail { ..asked, asked_in: none },
+  )
+  expect who_may(db => db.details.put(("open", "1"), changed)) == ""
+  expect who_may(db => db.details.remove(("open", "1"))) == ""
 }

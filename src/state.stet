@@ -4,7 +4,7 @@ import server/members
 import server/saved_state
 import server/store
 import ./roles { Role }
-import ./rows { Message, Question, Thread, Topic }
+import ./rows { Detail, Message, Question, Thread, Topic }
 import ./rules
 
 // A form shows the message that follows each `where`.
@@ -30,6 +30,7 @@ pub type State {
   // By id. Ids sort in the order that they were made, so this is the order of posting.
   pub threads: store.Table<Text, Thread, store.InMemory, ThreadIndexes> = store.Table(),
   pub messages: store.Table<(Text, Text), Message> = store.Table(),  // by thread id, and then id
+  pub details: store.Table<(Text, Text), Detail> = store.Table(),    // by thread id, and then id
 }
 
 pub State is store.Tables
@@ -56,7 +57,7 @@ pub State is saved_state.Stored {
   // nothing is saved. `proved require` also has the prover show that no mutation can break it.
   fn rules(before: State, after: State, edit tx: saved_state.Tx) {
     // A new table won't compile until it's listed here, as a reminder to give it rules.
-    State { names: _, topics: _, questions: _, threads: _, messages: _ } = after
+    State { names: _, topics: _, questions: _, threads: _, messages: _, details: _ } = after
 
     tx.guard_rule("only staff can set someone else's name", rules.own_name(before, after, tx))
 
@@ -81,5 +82,11 @@ pub State is saved_state.Stored {
     kept_messages =
       tx.keeps_rule("only its author writes a message", rules.own_message(before, after, tx))
     proved require kept_messages
+
+    kept_asking = tx.keeps_rule(
+      "only staff ask a clarifying question, and it stays as it was asked",
+      rules.staff_ask(before, after, tx),
+    )
+    proved require kept_asking
   }
 }

@@ -1,8 +1,9 @@
 // One thread, as its screen shows it.
 import server/backend { User }
-import ./access
+import ./access { Action }
 import ./account
-import ./rows { Event, Note, Problem, Status, Thread }
+import ./questions { Prompt }
+import ./rows { Body, Event, Note, Problem, Status, Thread }
 import ./state { State }
 import ./topics
 
@@ -16,6 +17,8 @@ pub data ShownMessage {
   text: Note,
 }
 
+pub data ShownDetail { key id: Text, wording: Text, asked_in: Text?, answer: Body? }
+
 pub data ThreadPage {
   id: Text,
   topic_id: Text,
@@ -25,10 +28,14 @@ pub data ThreadPage {
   problem: Problem,
   status: Status,
   messages: List<ShownMessage>,
+  rounds: Int,
+  details: List<ShownDetail>,
+  unanswered: List<Prompt>,
+  allowed: List<Action>,
 }
 
 export query get(user: User, db: State, id: Text) -> ThreadPage {
-  thread = access.thread(db, user, id)
+  thread = access.thread(db, user, id, :read)
   ThreadPage {
     id,
     topic_id: thread.topic_id,
@@ -38,6 +45,10 @@ export query get(user: User, db: State, id: Text) -> ThreadPage {
     problem: thread.problem,
     status: thread.status,
     messages: messages_of(db, id, thread),
+    rounds: thread.rounds,
+    details: details_of(db, id),
+    unanswered: unanswered_in(db, id),
+    allowed: access.allowed(user, thread),
   }
 }
 
@@ -51,5 +62,24 @@ fn messages_of(db: State, id: Str, thread: Thread) -> List<ShownMessage> {
     at: message.at,
     event: message.event,
     text: message.text,
+  })
+}
+
+fn details_of(db: State, id: Str) -> List<ShownDetail> {
+  saved = db.details.all().under(id).to_list()
+  saved.map(((key, detail)) => ShownDetail {
+    id: key.1,
+    wording: detail.wording,
+    asked_in: detail.asked_in,
+    answer: detail.answer,
+  })
+}
+
+pub fn unanswered_in(db: State, id: Str) -> List<Prompt> {
+  waiting = db.details.all().under(id).values().filter(detail => detail.answer is none)
+  waiting.map(detail => Prompt {
+    question_id: detail.question_id,
+    wording: detail.wording,
+    hint: questions.find(db, detail.question_id).hint,
   })
 }

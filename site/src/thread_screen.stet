@@ -1,5 +1,5 @@
 // One thread, from its problem to its last reply.
-import ../../src/thread_page { ShownMessage, ThreadPage }
+import ../../src/thread_page { ShownDetail, ShownMessage, ThreadPage }
 import ./layout { Shell }
 import ./prose { Prose }
 import ./reply_form { ReplyForm }
@@ -18,7 +18,7 @@ view ThreadScreen(id: Text) at "/threads/{id}" in Shell {
   <div class="with-aside">
     <div class="stack">
       <OpeningPost thread={@thread}/>
-      for message in @thread.messages { <MessageCard message={message}/> }
+      for message in @thread.messages { <MessageCard thread={@thread} message={message}/> }
       <ReplyForm thread={@thread}/>
     </div>
   </div>
@@ -31,12 +31,34 @@ view OpeningPost(thread: ThreadPage) {
   </article>
 }
 
-view MessageCard(message: ShownMessage) {
+view MessageCard(thread: ThreadPage, message: ShownMessage) {
   <article class="card stack post">
     <Byline name={message.author} at={message.at}>
       if message.is_from_asker { <span class="badge">"Asker"</span> }
       if message.is_from_staff { <span class="badge primary">"Staff"</span> }
+      if message.event is :asked(round) { <span class="badge warning">"Round {round}"</span> }
     </Byline>
-    <Prose text={message.text}/>
+    if not message.text.is_blank() { <Prose text={message.text}/> }
+    <Details details={thread.details.filter(detail => detail.asked_in == message.id)}/>
   </article>
+}
+
+view Details(details: [ShownDetail]) {
+  if details.is_empty() { return }
+  <dl class="details">
+    for detail in details { <DetailRow detail={detail}/> }
+  </dl>
+}
+
+view DetailRow(detail: ShownDetail) {
+  <div class.unanswered={detail.answer is none}>
+    <dt>{detail.wording}</dt>
+    <dd>
+      if detail.answer is some(answer) {
+        <Prose text={answer}/>
+      } else {
+        <span class="muted">"Not answered"</span>
+      }
+    </dd>
+  </div>
 }

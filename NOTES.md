@@ -38,3 +38,4 @@ Clarifying questions:
 - A reworded question keeps its count.
 - A search looks for all of its words in each thread's title and opening post.
 - A thread needs staff until they reply, and again whenever its asker writes. Another researcher's reply changes nothing.
+- Staff can ask a question again once it's been answered, but not while it's still waiting. The asker may answer some now and the rest later.

@@ -43,3 +43,5 @@ textarea.tall { min-height: 8rem }
 .details > .unanswered { background: var(--warning-soft) }
 .details dt { color: var(--foreground); font-weight: 600 }
 .details dd { margin: 0 }
+.highlighted { border-color: var(--ring); background: var(--selected) }
+.answer-field textarea { min-height: 2.4rem }

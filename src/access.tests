@@ -2,9 +2,12 @@ import server/access_test { Customer }
 import server/scenarios { TestClient, anonymous }
 import server/two_worlds
 import ./account { joined, signed_in }
+import ./conversation { Reply }
+import ./helpers { answer_to }
 import ./main { play }
 import ./people { invited }
 import ./posting { Post }
+import ./questions { QuestionText }
 import ./topics { TopicText }
 
 // This fails if a user can see or change what's another's, or use what's only for staff. It finds
@@ -66,5 +69,10 @@ fn set_up_users(name: Str) -> Customer {
 
 fn fill_forum(name: Str, asker: TestClient, clerk: TestClient) {
   topic_id = clerk.send(Server.topics.add(TopicText { name }))
-  _ = asker.send(Server.posting.post(Post { topic_id, title: name, body: name }))
+  question_id = clerk.send(Server.questions.add(QuestionText { wording: name }))
+  id = asker.send(Server.posting.post(Post { topic_id, title: name, body: name }))
+  asking = Server.conversation.reply(id, Reply { question_ids: [question_id] })
+  clerk.send(asking)
+  asker.send(Server.conversation.answer(id, [answer_to(question_id)]))
+  clerk.send(asking)
 }

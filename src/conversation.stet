@@ -2,7 +2,7 @@
 import calls
 import server/backend { Tx, User }
 import ./access
-import ./questions
+import ./questions { Answer }
 import ./rows { Detail, Event, Message, Note }
 import ./state { State }
 import ./turns
@@ -26,7 +26,7 @@ fn ask(edit db: State, edit tx: Tx, user: User, id: Str, written: Reply) {
 
   // A colleague may have just asked the same thing, and the asker shouldn't get it twice.
   new_ids =
-    Set.of(written.question_ids.filter(question_id => unanswered_key(db, id, question_id) is none))
+    Set.of(written.question_ids.filter(question_id => unanswered_id(db, id, question_id) is none))
   if new_ids.is_empty() {
     if written.text.is_blank() {
       fail calls.invalid("That has been asked, and is still waiting for an answer.")
@@ -43,11 +43,28 @@ fn ask(edit db: State, edit tx: Tx, user: User, id: Str, written: Reply) {
   }
 }
 
-// Finds where this question is waiting for an answer in the thread, if it is.
-fn unanswered_key(db: State, thread_id: Str, question_id: Str) -> (Text, Text)? {
+// The asker may leave some questions blank, and come back to them.
+export mutation answer(user: User, edit db: State, edit tx: Tx, id: Text, answers: List<Answer>) {
+  thread = access.thread(db, user, id, :answer)
+  if answers.all(given => given.text.is_blank()) {
+    fail calls.invalid("Answer at least one question.")
+  }
+
+  for given in answers {
+    if given.text.is_blank() { continue }
+    detail_id = unanswered_id(db, id, given.question_id)
+      else fail calls.invalid("“{given.wording}” isn't waiting for an answer.")
+    _ = db.details.update((id, detail_id), detail => { detail.answer = given.text })
+  }
+
+  db.threads.put(id, turns.after(thread, :asker_writes, tx.now))
+}
+
+// Returns the id of the detail in which this question is waiting for an answer, if there is one.
+fn unanswered_id(db: State, thread_id: Str, question_id: Str) -> Text? {
   for row in db.details.all().under(thread_id) {
     detail = row.value()
-    if detail.question_id == question_id and detail.answer is none { return row.key() }
+    if detail.question_id == question_id and detail.answer is none { return row.key().1 }
   }
 
   none

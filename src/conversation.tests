@@ -1,7 +1,8 @@
 import tasks
 import test_tabs { css }
 import server/scenarios { becomes_true, wait }
-import ./helpers { Forum }
+import ./account { signed_in }
+import ./helpers { Forum, answer_to }
 import ./main { play }
 import ./people { invited }
 
@@ -87,5 +88,59 @@ test "a reply is refused if it's empty, or asks what its writer may not" with te
     forum.sam.send(Server.questions.set_retired(forum.nodes, true))
     expect forum.ask(id, forum.nodes) fails e and e.message.contains("has been retired")
     expect forum.thread(id).rounds == 0
+  })
+}
+
+test "the asker answers one question, and comes back for the other" with test_tabs {
+  play(() => {
+    forum = Forum()
+    id = forum.post()
+    forum.ask(id, forum.nodes)
+    tab = forum.ann.open_tab("/threads/{id}")
+    tab.click("Send answers")
+    expect tab.is_visible("Answer at least one question.")
+
+    tab.type("How many nodes?", "Sixteen")
+    forum.ask(id, forum.queue)
+    expect becomes_true(15s, () => tab.count(css(".answer-field")) == 2)
+    tab.click("Send answers")
+    expect tab.texts(css(".details dd")) == ["Sixteen", "Not answered"]
+    expect tab.texts(css(".answer-field label span")) == ["Which queue?"]
+
+    tab.type("Which queue?", "gpu")
+    tab.click("Send answers")
+    expect tab.texts(css(".details dd")) == ["Sixteen", "gpu"]
+    expect tab.is_visible("Needs staff") and not tab.is_visible("Send answers")
+  })
+}
+
+test "nobody but the asker can answer, and a late answer doesn't replace the first" with test_tabs {
+  play(() => {
+    forum = Forum()
+    id = forum.post()
+    forum.ask(id, forum.nodes)
+    answering = Server.conversation.answer(id, [answer_to(forum.nodes, "Nine")])
+    for other in [copy forum.bo, copy forum.sam, signed_in("admin")] {
+      expect not other.open_tab("/threads/{id}").is_visible("Send answers")
+      expect other.send(answering) fails e
+        and e.message == "Only the person who posted this problem can answer."
+    }
+
+    forum.answer(id, forum.nodes)
+    expect forum.ann.send(answering) fails e and e.message.contains("isn't waiting for an answer")
+    expect forum.thread(id).details[0].answer == "Four"
+  })
+}
+
+test "a new round begins only once the asker has written back" {
+  play(() => {
+    forum = Forum()
+    id = forum.post()
+    forum.ask(id, forum.nodes)
+    forum.ask(id, forum.queue)
+    forum.answer(id, forum.nodes)
+    forum.ask(id, forum.nodes)
+    expect forum.thread(id).messages.map(message => message.event)
+      == [:asked(1), :asked(1), :asked(2)]
   })
 }

@@ -4,7 +4,7 @@ import ./account { joined }
 import ./conversation { Reply }
 import ./people { invited }
 import ./posting { Post }
-import ./questions { QuestionText }
+import ./questions { Answer, QuestionText }
 import ./thread_page { ThreadPage }
 import ./topics { TopicText }
 
@@ -38,4 +38,12 @@ pub fn Forum.thread(self, id: Str) -> ThreadPage { @sam.send(Server.thread_page.
 
 pub fn Forum.ask(self, id: Str, question_id: Str) {
   @sam.send(Server.conversation.reply(id, Reply { question_ids: [question_id] }))
+}
+
+pub fn answer_to(question_id: Str, text: Str = "Four") -> Answer {
+  Answer { question_id, wording: "", text }
+}
+
+pub fn Forum.answer(self, id: Str, question_id: Str) {
+  @ann.send(Server.conversation.answer(id, [answer_to(question_id)]))
 }

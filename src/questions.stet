@@ -2,7 +2,7 @@
 import calls { Edit }
 import fields
 import server/backend { Staff, Tx, User }
-import ./rows { Hint, Question, Wording }
+import ./rows { Hint, Note, Question, Wording }
 import ./state { State }
 
 pub data QuestionText { wording: Wording, hint: Hint = "" }
@@ -12,6 +12,9 @@ pub ListedQuestion is fields.Fields
 
 // A question as it's put to an asker.
 pub data Prompt { key question_id: Text, wording: Text, hint: Text }
+
+// `wording` is the one that the asker was shown. A blank `text` means that they skipped it.
+pub data Answer { key question_id: Text, wording: Text, text: Note }
 
 export query list(_: User, db: State) -> List<ListedQuestion> {
   db.questions.all().keys().map(id => listed(db, id))

@@ -45,3 +45,9 @@ pub fn staff_ask(before: State, after: State, tx: Tx) -> Bool {
       and detail.asked_in == previous.asked_in
   })
 }
+
+pub fn asker_answers(before: State, after: State, tx: Tx) -> Bool {
+  after.details.all_changes(before.details, (key, old_detail, new_detail) => {
+    new_detail?.answer == old_detail?.answer or after.threads.get(key.0)?.asker_id == tx.user_id
+  })
+}

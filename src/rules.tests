@@ -86,3 +86,10 @@ test "only staff ask a clarifying question, and it stays as it was asked" {
   expect who_may(db => db.details.put(("open", "1"), changed)) == ""
   expect who_may(db => db.details.remove(("open", "1"))) == ""
 }
+
+test "only the asker answers" {
+  answered = Detail { ..asked, answer: "Four" }
+  expect who_may(db => db.details.put(("open", "1"), answered)) == "ann"
+  expect who_may(db => db.details.put(("open", "new"), Detail { ..answered, asked_in: none }))
+    == "ann"
+}

@@ -88,5 +88,8 @@ pub State is saved_state.Stored {
       rules.staff_ask(before, after, tx),
     )
     proved require kept_asking
+
+    kept_answers = tx.keeps_rule("only the asker answers", rules.asker_answers(before, after, tx))
+    proved require kept_answers
   }
 }

@@ -1,5 +1,6 @@
 // One thread, from its problem to its last reply.
 import ../../src/thread_page { ShownDetail, ShownMessage, ThreadPage }
+import ./answer_form { AnswerForm }
 import ./layout { Shell }
 import ./prose { Prose }
 import ./reply_form { ReplyForm }
@@ -19,6 +20,9 @@ view ThreadScreen(id: Text) at "/threads/{id}" in Shell {
     <div class="stack">
       <OpeningPost thread={@thread}/>
       for message in @thread.messages { <MessageCard thread={@thread} message={message}/> }
+      if @thread.allowed.has(:answer) and not @thread.unanswered.is_empty() {
+        <AnswerForm thread={@thread}/>
+      }
       <ReplyForm thread={@thread}/>
     </div>
   </div>

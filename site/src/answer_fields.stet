@@ -1,0 +1,72 @@
+// A field for each clarifying question, in a form whose questions may change while it's filled in.
+//
+// The draft only gets a row for a question once the asker types in its field. From then on that
+// row keeps the field on the screen, under the same wording, whatever happens to `prompts`.
+import editing { Draft }
+import ../../src/questions { Answer, Prompt }
+import ../../src/rows { Note }
+import ./prose { Inline }
+
+// `kept_note` goes under a field whose question is no longer among the prompts.
+pub view AnswerFields(prompts: [Prompt], edit answers: Draft<List<Answer>>, kept_note: Str) {
+  live typed = @answers.value() else []
+
+  fn enter(field: AnswerField, text: Note) {
+    if not @answers.any(row => row.question_id.text() == field.question_id) {
+      @answers.push(Draft.of(Answer {
+        question_id: field.question_id,
+        wording: field.wording,
+        text: "",
+      }))
+    }
+
+    at = @answers.find_where(row => row.question_id.text() == field.question_id) else return
+    @answers[at].text.set(text)
+  }
+
+  for field in fields_for(prompts, @typed, kept_note) {
+    <div class="answer-field">
+      <label>
+        <span>{field.wording}</span>
+        <textarea
+          rows="1"
+          maxlength="20000"
+          value={field.text}
+          on.input={enter(field, value)}
+        ></textarea>
+      </label>
+      <small class="muted"><Inline text={field.hint}/></small>
+    </div>
+  }
+}
+
+data AnswerField { key question_id: Text, wording: Text, hint: Text, text: Note }
+
+// The fields go in the order of their ids, so that none moves as the asker types.
+fn fields_for(prompts: [Prompt], typed: [Answer], kept_note: Str) -> List<AnswerField> {
+  // Whatever the prompts have become, everything that was typed is still shown.
+  claim every answer in typed {
+    any field in result {
+      field.question_id == answer.question_id
+        and field.wording == answer.wording
+        and field.text == answer.text
+    }
+  }
+
+  begun = typed.map(answer => AnswerField {
+    question_id: answer.question_id,
+    wording: answer.wording,
+    hint: prompts.first_where(it => it.question_id == answer.question_id)?.hint else kept_note,
+    text: answer.text,
+  })
+
+  untouched = prompts.filter(prompt => not typed.any(it => it.question_id == prompt.question_id))
+  blank = untouched.map(prompt => AnswerField {
+    question_id: prompt.question_id,
+    wording: prompt.wording,
+    hint: prompt.hint,
+    text: "",
+  })
+
+  (begun + blank).sorted_by(field => field.question_id)
+}

@@ -45,3 +45,12 @@ textarea.tall { min-height: 8rem }
 .details dd { margin: 0 }
 .highlighted { border-color: var(--ring); background: var(--selected) }
 .answer-field textarea { min-height: 2.4rem }
+.solution { border-color: var(--success-mark); background: var(--success-soft) }
+.event { padding-inline: 1.25rem }
+@media (min-width: 60rem) { .panel { position: sticky; top: 5rem } }
+.facts { display: grid; gap: 0.6rem; grid-template-columns: 1fr; margin: 0 }
+.facts > div { display: flex; gap: 1rem; justify-content: space-between }
+.facts dd { margin: 0; font-weight: 600; text-align: end }
+.helpful-choices { display: grid; gap: 0.5rem; grid-template-columns: minmax(0, 1fr) }
+.helpful-choices .choice small { overflow: hidden; white-space: nowrap; text-overflow: ellipsis }
+.helpful-choices .badge { flex: none }

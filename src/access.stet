@@ -9,7 +9,7 @@ import ./turns { Move }
 
 pub fn is_staff(user: User) -> Bool { user.role >= Role.staff.rank() }
 
-pub type Action = read | reply | ask | answer
+pub type Action = read | reply | ask | answer | close | reopen
 
 // Returns why the user may not do this, or none if they may.
 fn refusal(user: User, saved: Thread, action: Action) -> Str? {
@@ -18,10 +18,14 @@ fn refusal(user: User, saved: Thread, action: Action) -> Str? {
 
 // The first row that matches wins.
 table reasons(action: Action, staff: Bool, asker: Bool, closed: Bool) -> Str? {
-  :ask            | false | _     | _    => "Only staff can ask a clarifying question."
-  :answer         | _     | false | _    => "Only the person who posted this problem can answer."
-  :ask or :answer | _     | _     | true => "This thread has been closed. Reopen it first."
-  _               | _     | _     | _    => none
+  :ask            | false | _     | _     => "Only staff can ask a clarifying question."
+  :answer         | _     | false | _     => "Only the person who posted this problem can answer."
+  :ask or :answer | _     | _     | true  => "This thread has been closed. Reopen it first."
+  :close          | false | _     | _     => "Only staff can close a thread."
+  :close          | _     | _     | true  => "This thread has already been closed."
+  :reopen         | false | false | _     => "Only its asker or staff can reopen a thread."
+  :reopen         | _     | _     | false => "This thread is already open."
+  _               | _     | _     | _     => none
 }
 
 // The page offers just these, so it never shows a button that the server would refuse.

@@ -1,13 +1,16 @@
+import calls { Seen }
 import server/access_test { Customer }
 import server/scenarios { TestClient, anonymous }
 import server/two_worlds
 import ./account { joined, signed_in }
+import ./closing
 import ./conversation { Reply }
 import ./helpers { answer_to }
 import ./main { play }
 import ./people { invited }
 import ./posting { Post }
 import ./questions { QuestionText }
+import ./thread_page
 import ./topics { TopicText }
 
 // This fails if a user can see or change what's another's, or use what's only for staff. It finds
@@ -59,8 +62,9 @@ fn set_up_users(name: Str) -> Customer {
     people: [user],
     staff: [copy admin, copy clerk],  // They may see every user's data.
     staff_only: [
-      "/_calls/people/*", "/_calls/topics/add", "/_calls/topics/update", "/_calls/questions/add",
-      "/_calls/questions/update", "/_calls/questions/set_retired", "/_calls/starter_set/load",
+      "/_calls/people/*", "/_calls/topics/add", "/_calls/topics/update", "/_calls/closing/close",
+      "/_calls/questions/add", "/_calls/questions/update", "/_calls/questions/set_retired",
+      "/_calls/starter_set/load",
     ],
     refused: [(signed_out, "/_calls/account/my_name"), (clerk, only_for_admins)],
     leavers: [(leaver, admin.new_call(Server.people.set_disabled(leaver_id, true)))],
@@ -75,4 +79,7 @@ fn fill_forum(name: Str, asker: TestClient, clerk: TestClient) {
   clerk.send(asking)
   asker.send(Server.conversation.answer(id, [answer_to(question_id)]))
   clerk.send(asking)
+  revision = asker.send(Server.thread_page.get(id)).revision
+  clerk.send(Server.closing.close(id, Seen.of(revision), [], ""))
+  asker.send(Server.closing.reopen(id, Seen.of(revision + 1)))
 }

@@ -1,6 +1,8 @@
 // What the scenes share.
+import calls { Seen }
 import server/scenarios { TestClient }
 import ./account { joined }
+import ./closing
 import ./conversation { Reply }
 import ./people { invited }
 import ./posting { Post }
@@ -46,4 +48,11 @@ pub fn answer_to(question_id: Str, text: Str = "Four") -> Answer {
 
 pub fn Forum.answer(self, id: Str, question_id: Str) {
   @ann.send(Server.conversation.answer(id, [answer_to(question_id)]))
+}
+
+pub fn Forum.seen(self, id: Str) -> Seen<Int> { Seen.of(@thread(id).revision) }
+
+pub fn Forum.close(self, id: Str, all_helped: Bool = false) {
+  helpful = @thread(id).details.filter(detail => all_helped and detail.answer is not none)
+  @sam.send(Server.closing.close(id, @seen(id), helpful.map(detail => detail.id), ""))
 }

@@ -41,19 +41,26 @@ pub data Thread {
   active_at: Moment,
   status: Status = :needs_staff,
   rounds: Int = 0,
+  revision: Int = 0,  // This goes up whenever anything in the thread changes.
 }
 
 pub type Note = Text where it.char_count() <= 20_000, "Keep this to 20,000 characters."
 
 // What a message did in its thread.
-pub type Event = replied | asked(round: Int)
+pub type Event = replied | asked(round: Int) | closed | reopened
 
 // `is_from_staff` is about the time of writing, since roles change.
 pub data Message { author_id: Text, is_from_staff: Bool, at: Moment, event: Event, text: Note }
 
 // A clarifying question as it was put in one thread. `asked_in` is the id of the message that asked
 // it, or none if the asker answered it up front.
-pub data Detail { question_id: Text, wording: Text, asked_in: Text?, answer: Body? = none }
+pub data Detail {
+  question_id: Text,
+  wording: Text,
+  asked_in: Text?,
+  answer: Body? = none,
+  is_helpful: Bool = false,
+} where answer is not none or not is_helpful
 
 // Whether two names differ only in their capitals or their spacing.
 pub fn read_the_same(first: Str, second: Str) -> Bool { name_key(first) == name_key(second) }

@@ -51,3 +51,29 @@ pub fn asker_answers(before: State, after: State, tx: Tx) -> Bool {
     new_detail?.answer == old_detail?.answer or after.threads.get(key.0)?.asker_id == tx.user_id
   })
 }
+
+pub fn staff_close(before: State, after: State, tx: Tx) -> Bool {
+  after.threads.all_changes(before.threads, (_, old_thread, new_thread) => {
+    match (old_thread?.status == :closed, new_thread?.status == :closed) {
+      (false, true) => is_by_staff(tx)
+      (true, false) => is_by_staff(tx) or old_thread?.asker_id == tx.user_id
+      else => true
+    }
+  })
+}
+
+pub fn marked_at_closing(before: State, after: State, tx: Tx) -> Bool {
+  after.details.all_changes(before.details, (key, old_detail, new_detail) => {
+    detail = new_detail else return true
+    detail.is_helpful == (old_detail?.is_helpful else false)
+      or (is_by_staff(tx) and not is_closed(before, key.0) and is_closed(after, key.0))
+  })
+}
+
+pub fn closed_is_settled(before: State, after: State) -> Bool {
+  after.details.all_changes(before.details, (key, old_detail, _) => {
+    old_detail?.answer is not none or not is_closed(after, key.0)
+  })
+}
+
+fn is_closed(db: State, thread_id: Str) -> Bool { db.threads.get(thread_id)?.status == :closed }

@@ -29,6 +29,9 @@ fn sample() -> State {
   db.threads.insert("open", anns_thread)
   db.messages.insert(("open", "1"), bos_reply)
   db.details.insert(("open", "1"), asked)
+  db.details.insert(("open", "2"), Detail { ..asked, answer: "Two" })
+  db.threads.insert("closed", Thread { ..anns_thread, status: :closed })
+  db.details.insert(("closed", "1"), asked)
   db
 }
 
@@ -92,4 +95,26 @@ test "only the asker answers" {
   expect who_may(db => db.details.put(("open", "1"), answered)) == "ann"
   expect who_may(db => db.details.put(("open", "new"), Detail { ..answered, asked_in: none }))
     == "ann"
+}
+
+test "only staff close a thread, and only they or its asker reopen it" {
+  expect who_may(db => db.threads.put("open", Thread { ..anns_thread, status: :closed })) == "sam"
+  expect who_may(db => db.threads.put("closed", anns_thread)) == "ann sam"
+}
+
+test "only staff mark what helped, as they close the thread" {
+  helpful = Detail { ..asked, answer: "Two", is_helpful: true }
+  expect who_may(db => db.details.put(("open", "2"), helpful)) == ""
+
+  closers = who_may(db => {
+    db.details.put(("open", "2"), helpful)
+    db.threads.put("open", Thread { ..anns_thread, status: :closed })
+  })
+
+  expect closers == "sam"
+}
+
+test "a closed thread takes no new questions or answers" {
+  expect who_may(db => db.details.put(("closed", "new"), asked)) == ""
+  expect who_may(db => db.details.put(("closed", "1"), Detail { ..asked, answer: "Four" })) == ""
 }

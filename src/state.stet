@@ -91,5 +91,23 @@ pub State is saved_state.Stored {
 
     kept_answers = tx.keeps_rule("only the asker answers", rules.asker_answers(before, after, tx))
     proved require kept_answers
+
+    kept_closing = tx.keeps_rule(
+      "only staff close a thread, and only they or its asker reopen it",
+      rules.staff_close(before, after, tx),
+    )
+    proved require kept_closing
+
+    kept_marks = tx.keeps_rule(
+      "only staff mark what helped, as they close the thread",
+      rules.marked_at_closing(before, after, tx),
+    )
+    proved require kept_marks
+
+    kept_closed = tx.keeps_rule(
+      "a closed thread takes no new questions or answers",
+      rules.closed_is_settled(before, after),
+    )
+    proved require kept_closed
   }
 }

@@ -17,7 +17,13 @@ pub data ShownMessage {
   text: Note,
 }
 
-pub data ShownDetail { key id: Text, wording: Text, asked_in: Text?, answer: Body? }
+pub data ShownDetail {
+  key id: Text,
+  wording: Text,
+  asked_in: Text?,
+  answer: Body?,
+  is_helpful: Bool,
+}
 
 pub data ThreadPage {
   id: Text,
@@ -29,6 +35,7 @@ pub data ThreadPage {
   status: Status,
   messages: List<ShownMessage>,
   rounds: Int,
+  revision: Int,
   details: List<ShownDetail>,
   unanswered: List<Prompt>,
   allowed: List<Action>,
@@ -46,6 +53,7 @@ export query get(user: User, db: State, id: Text) -> ThreadPage {
     status: thread.status,
     messages: messages_of(db, id, thread),
     rounds: thread.rounds,
+    revision: thread.revision,
     details: details_of(db, id),
     unanswered: unanswered_in(db, id),
     allowed: access.allowed(user, thread),
@@ -72,6 +80,7 @@ fn details_of(db: State, id: Str) -> List<ShownDetail> {
     wording: detail.wording,
     asked_in: detail.asked_in,
     answer: detail.answer,
+    is_helpful: detail.is_helpful,
   })
 }
 

@@ -1,9 +1,11 @@
 // One thread, from its problem to its last reply.
+import icons { Icon }
 import ../../src/thread_page { ShownDetail, ShownMessage, ThreadPage }
 import ./answer_form { AnswerForm }
 import ./layout { Shell }
 import ./prose { Prose }
 import ./reply_form { ReplyForm }
+import ./thread_panel { ThreadPanel }
 import ./thread_parts { Byline, StatusBadge }
 
 view ThreadScreen(id: Text) at "/threads/{id}" in Shell {
@@ -13,18 +15,24 @@ view ThreadScreen(id: Text) at "/threads/{id}" in Shell {
   <header>
     <hgroup>
       <h1>{@thread.problem.title}</h1>
-      <p class="row"><StatusBadge status={@thread.status}/><span>{@thread.topic}</span></p>
+      <p class="row"><StatusBadge status={@thread.status}/></p>
     </hgroup>
   </header>
   <div class="with-aside">
     <div class="stack">
       <OpeningPost thread={@thread}/>
-      for message in @thread.messages { <MessageCard thread={@thread} message={message}/> }
+      for message in @thread.messages {
+        match message.event {
+          :reopened => <EventLine message={message} words="reopened this thread"/>
+          else => <MessageCard thread={@thread} message={message}/>
+        }
+      }
       if @thread.allowed.has(:answer) and not @thread.unanswered.is_empty() {
         <AnswerForm thread={@thread}/>
       }
       <ReplyForm thread={@thread}/>
     </div>
+    <ThreadPanel thread={@thread}/>
   </div>
 }
 
@@ -35,11 +43,18 @@ view OpeningPost(thread: ThreadPage) {
   </article>
 }
 
+view EventLine(message: ShownMessage, words: Str) {
+  <div class="event">
+    <Byline name={message.author} at={message.at}><span>{words}</span></Byline>
+  </div>
+}
+
 view MessageCard(thread: ThreadPage, message: ShownMessage) {
-  <article class="card stack post">
+  <article class="card stack post" class.solution={message.event is :closed}>
     <Byline name={message.author} at={message.at}>
       if message.is_from_asker { <span class="badge">"Asker"</span> }
       if message.is_from_staff { <span class="badge primary">"Staff"</span> }
+      if message.event is :closed { <span class="success">"closed this thread"</span> }
       if message.event is :asked(round) { <span class="badge warning">"Round {round}"</span> }
     </Byline>
     if not message.text.is_blank() { <Prose text={message.text}/> }
@@ -55,8 +70,13 @@ view Details(details: [ShownDetail]) {
 }
 
 view DetailRow(detail: ShownDetail) {
-  <div class.unanswered={detail.answer is none}>
-    <dt>{detail.wording}</dt>
+  <div class.unanswered={detail.answer is none} class.helpful={detail.is_helpful}>
+    <dt class="row">
+      <span class="wording">{detail.wording}</span>
+      if detail.is_helpful {
+        <span class="badge success"><Icon name={icons.check}/>"Helped"</span>
+      }
+    </dt>
     <dd>
       if detail.answer is some(answer) {
         <Prose text={answer}/>

@@ -42,3 +42,4 @@ Clarifying questions:
 - A thread can't be closed or reopened from a screen that hasn't shown its latest change.
 - A closed thread still takes plain replies, which don't reopen it.
 - A reopened thread keeps its helpful marks until staff close it again.
+- An up-front answer that's been typed stays on the form and is posted, even if its question stops being up front or the asker picks another topic.

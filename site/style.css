@@ -24,6 +24,8 @@ h1, h2, h3, dt, label { overflow-wrap: anywhere }
 .reading { width: 100%; max-width: 46rem; margin-inline: auto; --gap: 1.5rem }
 .with-aside { display: grid; gap: 1.5rem 2rem; grid-template-columns: minmax(0, 1fr); align-items: start }
 @media (min-width: 60rem) { .with-aside { grid-template-columns: minmax(0, 1fr) 19rem } }
+.with-icon { display: flex; gap: 0.4rem; align-items: center }
+.eyebrow { color: var(--muted-foreground); font-size: 0.75rem; font-weight: 600; letter-spacing: 0.04em; text-transform: uppercase }
 form.roomy { max-width: none }
 textarea.tall { min-height: 8rem }
 

@@ -23,6 +23,7 @@ test "each route keeps users apart" with scenarios {
     :shared("/_calls/topics/list"),
     :shared("/_calls/questions/list"),
     :shared_input("POST /_calls/posting/post", "topic_id"),
+    :shared_input("POST /_calls/posting/post", "question_id"),
     :shared("/_calls/thread_page/get"),
     :shared("/_calls/threads/list"),
     :shared("/_calls/conversation/reply"),

@@ -32,8 +32,18 @@ pub fn Forum.new() -> Forum {
 }
 
 // Ann posts a problem, under "Stalled jobs" unless a topic is given. Returns its thread's id.
-pub fn Forum.post(self, title: Str = "It hangs", topic_id: Str? = none) -> Text {
-  @ann.send(Server.posting.post(Post { topic_id: topic_id else @jobs, title, body: "Help." }))
+pub fn Forum.post(
+  self,
+  title: Str = "It hangs",
+  topic_id: Str? = none,
+  answers: List<Answer> = [],
+) -> Text {
+  @ann.send(Server.posting.post(Post {
+    topic_id: topic_id else @jobs,
+    title,
+    body: "Help.",
+    answers,
+  }))
 }
 
 pub fn Forum.thread(self, id: Str) -> ThreadPage { @sam.send(Server.thread_page.get(id)) }
@@ -55,4 +65,9 @@ pub fn Forum.seen(self, id: Str) -> Seen<Int> { Seen.of(@thread(id).revision) }
 pub fn Forum.close(self, id: Str, all_helped: Bool = false) {
   helpful = @thread(id).details.filter(detail => all_helped and detail.answer is not none)
   @sam.send(Server.closing.close(id, @seen(id), helpful.map(detail => detail.id), ""))
+}
+
+// Has Sam ask a question in that many new threads under "Stalled jobs".
+pub fn Forum.need(self, question_id: Str, times: Int = 1) {
+  for _ in 0..times { @ask(@post(), question_id) }
 }

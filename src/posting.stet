@@ -1,14 +1,18 @@
 // Posting a problem, which starts a thread.
 import server/backend { Tx, User }
-import ./rows { Body, Problem, Thread, Title }
+import ./questions { Answer }
+import ./rows { Body, Detail, Problem, Question, Thread, Title }
 import ./state { State }
 import ./topics
 
 pub type ChosenTopic = Text where not it.is_empty(), "Choose a topic."
-pub data Post { topic_id: ChosenTopic, title: Title, body: Body }
+pub data Post { topic_id: ChosenTopic, title: Title, body: Body, answers: List<Answer> = [] }
 
-// Returns the new thread's id.
+// Returns the new thread's id. This never asks which questions are up front, since they may have
+// changed while the post was being written.
 export mutation post(user: User, edit db: State, edit tx: Tx, written: Post) -> Text {
+  claim succeeds == (db.topics.row(written.topic_id) is not none)
+
   _ = topics.find(db, written.topic_id)
   id = tx.new_id()
   thread = Thread {
@@ -20,5 +24,28 @@ export mutation post(user: User, edit db: State, edit tx: Tx, written: Post) -> 
   }
 
   db.threads.insert(id, thread)
+  for detail in details_from(db, written.answers) { db.details.insert((id, tx.new_id()), detail) }
   id
+}
+
+// Questions are never deleted, so an id that's unknown didn't come from the page.
+fn details_from(db: State, answers: [Answer]) -> List<Detail> {
+  claim every answer in answers {
+    if not answer.text.is_blank() and db.questions.row(answer.question_id) is not none {
+      any detail in result {
+        detail.question_id == answer.question_id and detail.answer == answer.text
+      }
+    }
+  }
+
+  answers.filter_map(answer => detail_from(try db.questions.get(answer.question_id), answer))
+}
+
+fn detail_from(question: Question, answer: Answer) -> Detail? {
+  if answer.text.is_blank() { return none }
+
+  // The wording comes from the browser, so it's only kept if the question really had it.
+  was_worded_so = question.earlier_wordings.has(answer.wording)
+  wording = if was_worded_so { answer.wording } else { question.wording }
+  Detail { question_id: answer.question_id, wording, asked_in: none, answer: answer.text }
 }

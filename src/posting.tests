@@ -39,3 +39,15 @@ test "a problem can't be posted under a topic that doesn't exist" {
     expect Forum().ann.send(Server.posting.post(post)) fails e and e.kind is :not_found
   })
 }
+
+test "a caller can't make up a question or its wording, and a skipped answer isn't saved" {
+  play(() => {
+    forum = Forum()
+    id = forum.post(answers: [
+      Answer { question_id: forum.nodes, wording: "What's your password?", text: "Four" },
+      Answer { question_id: "made-up", wording: "Why?", text: "Because" },
+      Answer { question_id: forum.queue, wording: "Which queue?", text: " " },
+    ])
+    expect forum.thread(id).details.map(detail => detail.wording) == ["How many nodes?"]
+  })
+}

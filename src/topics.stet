@@ -1,16 +1,21 @@
 // The topics that problems are posted under.
 import calls { Edit }
 import server/backend { Staff, Tx, User }
+import ./questions { Prompt }
 import ./rows { Summary, Topic, TopicName }
 import ./state { State }
+import ./up_front
 
 pub data TopicText { name: TopicName, summary: Summary = "" }
-pub data ListedTopic { key id: Text, name: TopicName, summary: Summary }
+pub data ListedTopic { key id: Text, name: TopicName, summary: Summary, up_front: List<Prompt> }
 
 export query list(_: User, db: State) -> List<ListedTopic> {
-  db.topics.all()
-    .to_list()
-    .map(((id, topic)) => ListedTopic { id, name: topic.name, summary: topic.summary })
+  db.topics.all().to_list().map(((id, topic)) => ListedTopic {
+    id,
+    name: topic.name,
+    summary: topic.summary,
+    up_front: up_front.prompts(db, id),
+  })
 }
 
 export mutation add(_: Staff, edit db: State, edit tx: Tx, text: TopicText) -> Text {

@@ -4,14 +4,17 @@
 // row keeps the field on the screen, under the same wording, whatever happens to `prompts`.
 import editing { Draft }
 import ../../src/questions { Answer, Prompt }
-import ../../src/rows { Note }
 import ./prose { Inline }
 
 // `kept_note` goes under a field whose question is no longer among the prompts.
 pub view AnswerFields(prompts: [Prompt], edit answers: Draft<List<Answer>>, kept_note: Str) {
-  live typed = @answers.value() else []
+  live typed = @answers.map(row => Typed {
+    question_id: row.question_id.text(),
+    wording: row.wording.text(),
+    text: row.text.text(),
+  })
 
-  fn enter(field: AnswerField, text: Note) {
+  fn enter(field: AnswerField, text: Str) {
     if not @answers.any(row => row.question_id.text() == field.question_id) {
       @answers.push(Draft.of(Answer {
         question_id: field.question_id,
@@ -21,29 +24,32 @@ pub view AnswerFields(prompts: [Prompt], edit answers: Draft<List<Answer>>, kept
     }
 
     at = @answers.find_where(row => row.question_id.text() == field.question_id) else return
-    @answers[at].text.set(text)
+    editing.enter(edit @answers[at].text, text)
   }
 
   for field in fields_for(prompts, @typed, kept_note) {
     <div class="answer-field">
       <label>
         <span>{field.wording}</span>
-        <textarea
-          rows="1"
-          maxlength="20000"
-          value={field.text}
-          on.input={enter(field, value)}
-        ></textarea>
+        <textarea rows="1" value={field.text} on.input={enter(field, value)}></textarea>
       </label>
+
+      // A message about this answer goes here. The field itself may not have a row to name.
+      if @typed.find_where(it => it.question_id == field.question_id) is some(at) {
+        <span tabindex="-1" form-part={edit @answers[at].text}></span>
+      }
       <small class="muted"><Inline text={field.hint}/></small>
     </div>
   }
 }
 
-data AnswerField { key question_id: Text, wording: Text, hint: Text, text: Note }
+// An Answer as it stands in its field, where it may be too long.
+data Typed { question_id: Text, wording: Text, text: Text }
+
+data AnswerField { key question_id: Text, wording: Text, hint: Text, text: Text }
 
 // The fields go in the order of their ids, so that none moves as the asker types.
-fn fields_for(prompts: [Prompt], typed: [Answer], kept_note: Str) -> List<AnswerField> {
+fn fields_for(prompts: [Prompt], typed: [Typed], kept_note: Str) -> List<AnswerField> {
   // Whatever the prompts have become, everything that was typed is still shown.
   claim every answer in typed {
     any field in result {

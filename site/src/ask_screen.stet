@@ -1,9 +1,11 @@
 // Where a researcher writes a problem. The draft stays on their device until it's posted.
 import drafts
 import editing { Draft }
+import icons { Icon }
 import router
 import ../../src/posting { Post }
 import ../../src/topics { ListedTopic }
+import ./answer_fields { AnswerFields }
 import ./layout { Field, Shell }
 import ./topics_screen { NoTopics }
 
@@ -22,6 +24,8 @@ view AskScreen() at "/ask" in Shell {
 
 view AskForm(choices: [ListedTopic]) {
   var draft = Draft<Post>.blank()
+  live chosen = choices.first_where(topic => topic.id == @draft.topic_id.text())
+  live prompts = @chosen?.up_front else []
 
   <form
     class="roomy"
@@ -51,6 +55,21 @@ view AskForm(choices: [ListedTopic]) {
       <label>"What happened?" <textarea class="tall" value={edit @draft.body}></textarea></label>
       <small class="muted">"Put a log or a job script between two lines of ```."</small>
     </div>
+    if not @prompts.is_empty() or @draft.answers.size > 0 {
+      <div class="card stack highlighted">
+        <hgroup>
+          <h2 class="with-icon"><Icon name={icons.lightbulb}/>"What helpers always ask"</h2>
+          <p>
+            "Answering these now can save you a day of back and forth. Skip any that you don't know."
+          </p>
+        </hgroup>
+        <AnswerFields
+          prompts={@prompts}
+          answers={edit @draft.answers}
+          kept_note="This is no longer asked up front, but your answer will be posted."
+        />
+      </div>
+    }
     <drafts.Autosave name="post"/>
     <footer><button class="primary">"Post"</button></footer>
   </form>

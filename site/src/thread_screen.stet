@@ -37,9 +37,13 @@ view ThreadScreen(id: Text) at "/threads/{id}" in Shell {
 }
 
 view OpeningPost(thread: ThreadPage) {
+  live up_front = thread.details.filter(detail => detail.asked_in is none)
+
   <article class="card stack post">
     <Byline name={thread.asker} at={thread.posted_at}><span class="badge">"Asker"</span></Byline>
     <Prose text={thread.problem.body}/>
+    if not @up_front.is_empty() { <h2 class="eyebrow">"Answered up front"</h2> }
+    <Details details={@up_front}/>
   </article>
 }
 

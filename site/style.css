@@ -56,3 +56,19 @@ textarea.tall { min-height: 8rem }
 .helpful-choices { display: grid; gap: 0.5rem; grid-template-columns: minmax(0, 1fr) }
 .helpful-choices .choice small { overflow: hidden; white-space: nowrap; text-overflow: ellipsis }
 .helpful-choices .badge { flex: none }
+.suggestions { --gap: 0.4rem }
+.suggestions button { max-width: 100%; white-space: normal; text-align: start }
+
+/* What a topic has learned */
+.topic .eyebrow { margin-top: 0.5rem }
+.learned { display: grid; gap: 0.4rem; margin: 0; padding: 0; list-style: none }
+.learned li { display: flex; gap: 0.5rem; align-items: center; margin: 0; padding: 0.45rem 0.7rem; border-radius: var(--radius); background: var(--selected) }
+.legend { display: flex; flex-wrap: wrap; gap: 0.3rem 1.2rem; padding: 0; list-style: none; color: var(--muted-foreground); font-size: 0.85em }
+.legend li { display: flex; gap: 0.4rem; align-items: center; margin: 0 }
+.swatch { position: relative; flex: none; width: 0.85rem; height: 0.85rem; border-radius: 3px; print-color-adjust: exact }
+.strip { display: flex; gap: 3px }
+.strip .swatch { width: clamp(1rem, 4vw, 1.5rem); height: 1.5rem }
+.use-unused { background: var(--accent) }
+.use-answered { box-shadow: inset 0 0 0 2px var(--success-mark) }
+.use-helped { background: var(--success-mark) }
+.use-asked { background: var(--chart-1) }

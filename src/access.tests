@@ -27,6 +27,7 @@ test "each route keeps users apart" with scenarios {
     :shared("/_calls/thread_page/get"),
     :shared("/_calls/threads/list"),
     :shared("/_calls/conversation/reply"),
+    :shared("/_calls/tally/get"),
   ])
 }
 

@@ -11,6 +11,7 @@ import ./questions
 import ./reset
 import ./starter_set
 import ./state { database }
+import ./tally
 import ./thread_page
 import ./threads
 import ./topics
@@ -32,6 +33,7 @@ pub fn add(edit router: backend.Router) {
   questions.add_routes(edit router)
   reset.add_routes(edit router)
   starter_set.add_routes(edit router)
+  tally.add_routes(edit router)
   thread_page.add_routes(edit router)
   threads.add_routes(edit router)
   topics.add_routes(edit router)

@@ -19,6 +19,7 @@ pub data ShownMessage {
 
 pub data ShownDetail {
   key id: Text,
+  question_id: Text,
   wording: Text,
   asked_in: Text?,
   answer: Body?,
@@ -77,6 +78,7 @@ fn details_of(db: State, id: Str) -> List<ShownDetail> {
   saved = db.details.all().under(id).to_list()
   saved.map(((key, detail)) => ShownDetail {
     id: key.1,
+    question_id: detail.question_id,
     wording: detail.wording,
     asked_in: detail.asked_in,
     answer: detail.answer,

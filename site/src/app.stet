@@ -11,6 +11,7 @@ import ./reset_screens
 import ./sign_in { SignInForm }
 import ./thread_screen
 import ./threads_screen
+import ./topic_screen
 import ./topics_screen
 
 // The page's settings, which an ordinary app leaves as they are.

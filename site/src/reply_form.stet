@@ -1,10 +1,12 @@
 // The form at the foot of a thread. Staff can add clarifying questions to their reply.
 import drafts
 import editing { Draft }
+import icons { Icon }
 import text_search
 import widgets/combobox { MultiSelect, Option }
 import ../../src/conversation { Reply }
 import ../../src/questions
+import ../../src/tally
 import ../../src/thread_page { ThreadPage }
 import ./question_forms { NewQuestion }
 
@@ -73,6 +75,27 @@ view QuestionPicker(thread: ThreadPage, picked: List<Text>, on.pick: List<Text>)
       on.search={@typed = value}
       on.change={on.pick(value.map(option => option.value))}
     />
+    <Suggestions thread={thread} picked={picked} on.add={on.pick(picked + [value])}/>
+  </div>
+}
+
+// The questions that this topic has needed most, apart from those that the thread already has.
+view Suggestions(thread: ThreadPage, picked: [Text], on.add: Text) {
+  live counted = Server.tally.get(thread.topic_id)
+  live suggested = (@counted?.rows else []).filter(row => {
+    row.times_needed > 0
+      and not picked.has(row.question_id)
+      and not thread.details.any(detail => detail.question_id == row.question_id)
+  })
+
+  if @suggested.is_empty() { return }
+  <div class="row suggestions">
+    <small class="muted">"Often needed here"</small>
+    for row in @suggested[..min(3, @suggested.size)] {
+      <button type="button" class="small" on.click={on.add(row.question_id)}>
+        <Icon name={icons.plus}/>{row.wording}
+      </button>
+    }
   </div>
 }
 

@@ -12,7 +12,7 @@ pub view ThreadPanel(thread: ThreadPage) {
 
   <aside class="card stack panel" aria-label="About this thread">
     <dl class="facts">
-      <div><dt>"Topic"</dt><dd>{thread.topic}</dd></div>
+      <div><dt>"Topic"</dt><dd><a href="/topics/{thread.topic_id}">{thread.topic}</a></dd></div>
       <div><dt>"Rounds of clarification"</dt><dd>"{thread.rounds}"</dd></div>
       if not thread.details.is_empty() {
         <div><dt>"Questions answered"</dt><dd>"{@answered.size} of {thread.details.size}"</dd></div>

@@ -45,7 +45,7 @@ view TopicCard(topic: ListedTopic, may_edit: Bool) {
 
   <article class="card stack topic">
     <div class="row heading">
-      <h2>{topic.name}</h2>
+      <h2><a href="/topics/{topic.id}">{topic.name}</a></h2>
       if may_edit {
         <button
           class="ghost icon small end"
@@ -57,6 +57,14 @@ view TopicCard(topic: ListedTopic, may_edit: Bool) {
       }
     </div>
     <p class="muted">{topic.summary}</p>
+    <h3 class="eyebrow">"Asked up front"</h3>
+    if topic.up_front.is_empty() {
+      <p class="muted">"Nothing yet."</p>
+    } else {
+      <ul class="learned">
+        for prompt in topic.up_front { <li><Icon name={icons.lightbulb}/>{prompt.wording}</li> }
+      </ul>
+    }
     if @is_editing {
       <TopicEditor topic={topic} on.close={@is_editing = false}/>
     }

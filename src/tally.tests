@@ -1,0 +1,48 @@
+import test_tabs { css }
+import server/scenarios
+import ./helpers { Forum, answer_to }
+import ./main { play }
+
+with scenarios
+
+test "a topic shows what became of each question, oldest thread first" with test_tabs {
+  play(() => {
+    forum = Forum()
+    tab = forum.bo.open_tab("/topics/{forum.jobs}")
+    expect tab.is_visible("No clarifying question has come up here lately.")
+
+    first = forum.post("A")
+    forum.ask(first, forum.nodes)
+    forum.ask(first, forum.queue)
+    forum.close(forum.post("B", answers: [answer_to(forum.queue)]), all_helped: true)
+    forum.ask(forum.post("C", answers: [answer_to(forum.nodes)]), forum.queue)
+    forum.ask(forum.post("Elsewhere", forum.storage), forum.nodes)
+    tab.reload()
+
+    expect tab.texts(css("td strong")) == ["Which queue?", "How many nodes?"]
+    expect tab.texts(css(".needed")) == ["3 of 3", "1 of 3"]
+    expect tab.texts(css(".standing")) == ["Up front", "2 more to go"]
+    expect tab.texts(css(".strip a")) == [
+      "A: asked by staff", "B: answered up front, and helped", "C: asked by staff",
+      "A: asked by staff", "B: didn't come up", "C: answered up front, not marked",
+    ]
+    expect tab.count(css(".strip .use-asked")) == 3 and tab.count(css(".strip .use-helped")) == 1
+
+    tab.click("Topics")
+    expect tab.texts(css(".topic li")) == ["Which queue?"]
+  })
+}
+
+test "staff are offered the topic's usual questions, less those that the thread has"
+    with test_tabs {
+  play(() => {
+    forum = Forum()
+    forum.need(forum.nodes)
+    forum.need(forum.queue)
+    tab = forum.sam.open_tab("/threads/{forum.post(answers: [answer_to(forum.nodes)])}")
+    expect tab.texts(css(".suggestions button")) == ["Which queue?"]
+    tab.click("Which queue?")
+    tab.click("Send reply")
+    expect tab.texts(css(".unanswered dt")) == ["Which queue?"]
+  })
+}

@@ -43,3 +43,4 @@ Clarifying questions:
 - A closed thread still takes plain replies, which don't reopen it.
 - A reopened thread keeps its helpful marks until staff close it again.
 - An up-front answer that's been typed stays on the form and is posted, even if its question stops being up front or the asker picks another topic.
+- A topic's chart draws the last thirty of its closed threads. Its averages cover them all.

@@ -72,3 +72,23 @@ textarea.tall { min-height: 8rem }
 .use-answered { box-shadow: inset 0 0 0 2px var(--success-mark) }
 .use-helped { background: var(--success-mark) }
 .use-asked { background: var(--chart-1) }
+
+/* Charts */
+.bars { display: grid; gap: 0.9rem; padding: 0; list-style: none }
+.bars li { display: grid; gap: 0.3rem 1rem; grid-template-columns: 12rem minmax(0, 1fr) 7.5rem; align-items: center; margin: 0; overflow-wrap: anywhere }
+.bars .number { text-align: end }
+.bar { display: flex; gap: 2px; align-items: center; height: 2.25rem; overflow: hidden; border-radius: 6px; print-color-adjust: exact }
+.bar span { display: grid; place-items: center; min-width: fit-content; height: 100%; font-size: 0.85em; font-weight: 600 }
+@media (max-width: 44rem) {
+  .bars li { grid-template-columns: minmax(0, 1fr) auto }
+  .bar { grid-area: 2 / 1 / auto / -1 }
+}
+.band-0 { background: #bfe8d2; color: #12351f }
+.band-1 { background: #fbe3a4; color: #43300a }
+.band-2 { background: #f3a765; color: #3d1c04 }
+.band-3 { background: #b93c2b; color: white }
+.trend { display: flex; gap: clamp(2px, 0.6vw, 8px); height: 12rem; padding-top: 1.5rem; border-bottom: 1px solid var(--input) }
+.trend a { display: flex; flex: 1; flex-direction: column; justify-content: end; min-width: 0; max-width: 5rem; color: var(--muted-foreground); font-size: 0.8em; text-align: center; text-decoration: none }
+.trend a:hover { opacity: 0.8 }
+.column { flex: none; min-height: 4px; border-radius: 3px 3px 0 0; background: var(--chart-1); print-color-adjust: exact }
+.with-answers .column { background: var(--success-mark) }

@@ -28,6 +28,7 @@ test "each route keeps users apart" with scenarios {
     :shared("/_calls/threads/list"),
     :shared("/_calls/conversation/reply"),
     :shared("/_calls/tally/get"),
+    :shared("/_calls/rounds/*"),
   ])
 }
 

@@ -9,6 +9,7 @@ import ./people
 import ./posting
 import ./questions
 import ./reset
+import ./rounds
 import ./starter_set
 import ./state { database }
 import ./tally
@@ -32,6 +33,7 @@ pub fn add(edit router: backend.Router) {
   posting.add_routes(edit router)
   questions.add_routes(edit router)
   reset.add_routes(edit router)
+  rounds.add_routes(edit router)
   starter_set.add_routes(edit router)
   tally.add_routes(edit router)
   thread_page.add_routes(edit router)

@@ -8,6 +8,7 @@ import ./ask_screen
 import ./people_screen
 import ./questions_screen
 import ./reset_screens
+import ./rounds_screen
 import ./sign_in { SignInForm }
 import ./thread_screen
 import ./threads_screen

@@ -42,6 +42,7 @@ pub view Shell(children: view()) in Layout {
         <NavLink href="/questions" section="questions">
           <Icon name={icons.library}/>"Questions"
         </NavLink>
+        <NavLink href="/rounds" section="rounds"><Icon name={icons.chart_column}/>"Rounds"</NavLink>
         if @is_staff {
           <NavLink href="/people" section="people"><Icon name={icons.users}/>"People"</NavLink>
         }

@@ -36,7 +36,9 @@ pub view TallyTable(counted: Tally) {
   </data_table.Table>
   if @table.page_count > 1 { <data_table.Footer table={@table}/> }
   <ul class="legend">
-    for use in Use.all.reversed() { <li><span class="swatch use-{use.name}"></span>{use_label(use)}</li> }
+    for use in Use.all.reversed() {
+      <li><span class="swatch use-{use.name}"></span>{use_label(use)}</li>
+    }
   </ul>
 }
 

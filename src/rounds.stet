@@ -1,0 +1,75 @@
+// The figures behind the charts. Only closed threads count, since an open one may take more rounds.
+import server/backend { User }
+import ./state { State }
+import ./topics
+
+const most_columns = 30
+
+pub data ClosedThread { key id: Text, title: Text, rounds: Int, has_up_front_answers: Bool }
+
+// `bands` counts the threads that took no rounds, one, two, and three or more.
+pub data Spread { threads: Int, rounds: Int, bands: List<Int> }
+
+pub data Figures { all: Spread, with_answers: Spread, without_answers: Spread }
+pub data TopicSpread { key id: Text, name: Text, spread: Spread }
+pub data Overview { figures: Figures, by_topic: List<TopicSpread> }
+pub data Trend { figures: Figures, latest: List<ClosedThread> }
+
+export query overview(_: User, db: State) -> Overview {
+  var everything = List<ClosedThread>(), by_topic = List<TopicSpread>()
+  for row in db.topics.all() {
+    closed = closed_in(db, row.key())
+    by_topic.push(TopicSpread { id: row.key(), name: row.value().name, spread: Spread(closed) })
+    everything.append(closed)
+  }
+
+  Overview { figures: Figures(everything), by_topic }
+}
+
+export query trend(_: User, db: State, topic_id: Text) -> Trend {
+  _ = topics.find(db, topic_id)
+  closed = closed_in(db, topic_id)
+  Trend { figures: Figures(closed), latest: closed[max(0, closed.size - most_columns)..] }
+}
+
+// These are in the order that they were posted.
+fn closed_in(db: State, topic_id: Str) -> List<ClosedThread> {
+  var closed = List<ClosedThread>()
+  for row in db.threads.all_with_key(it => it.topic, topic_id) {
+    (id, thread) = (row.key(), row.value())
+    if thread.status != :closed { continue }
+    has_up_front_answers = db.details.all().under(id).values().any(it => it.asked_in is none)
+    closed.push(ClosedThread {
+      id,
+      title: thread.problem.title,
+      rounds: thread.rounds,
+      has_up_front_answers,
+    })
+  }
+
+  closed
+}
+
+fn Figures.new(closed: [ClosedThread]) -> Figures {
+  Figures {
+    all: Spread(closed),
+    with_answers: Spread(closed.filter(thread => thread.has_up_front_answers)),
+    without_answers: Spread(closed.filter(thread => not thread.has_up_front_answers)),
+  }
+}
+
+fn Spread.new(closed: [ClosedThread]) -> Spread {
+  // No thread is left out of a bar, or drawn in it twice.
+  claim result.bands.sum() == closed.size
+
+  Spread {
+    threads: closed.size,
+    rounds: closed.sum(thread => thread.rounds),
+    bands: [
+      closed.count(thread => thread.rounds <= 0),
+      closed.count(thread => thread.rounds == 1),
+      closed.count(thread => thread.rounds == 2),
+      closed.count(thread => thread.rounds >= 3),
+    ],
+  }
+}

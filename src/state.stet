@@ -83,14 +83,12 @@ pub State is saved_state.Stored {
       tx.keeps_rule("only its author writes a message", rules.own_message(before, after, tx))
     proved require kept_messages
 
-    kept_asking = tx.keeps_rule(
+    tx.guard_rule(
       "only staff ask a clarifying question, and it stays as it was asked",
       rules.staff_ask(before, after, tx),
     )
-    proved require kept_asking
 
-    kept_answers = tx.keeps_rule("only the asker answers", rules.asker_answers(before, after, tx))
-    proved require kept_answers
+    tx.guard_rule("only the asker answers", rules.asker_answers(before, after, tx))
 
     kept_closing = tx.keeps_rule(
       "only staff close a thread, and only they or its asker reopen it",
@@ -98,16 +96,14 @@ pub State is saved_state.Stored {
     )
     proved require kept_closing
 
-    kept_marks = tx.keeps_rule(
+    tx.guard_rule(
       "only staff mark what helped, as they close the thread",
       rules.marked_at_closing(before, after, tx),
     )
-    proved require kept_marks
 
-    kept_closed = tx.keeps_rule(
+    tx.guard_rule(
       "a closed thread takes no new questions or answers",
       rules.closed_is_settled(before, after),
     )
-    proved require kept_closed
   }
 }

@@ -15,7 +15,7 @@ Who may see and do what:
 
 - A visitor sees nothing until they sign in.
 - A researcher (the role "member") reads every thread and chart, posts problems, and replies to anyone's.
-- Only staff ask clarifying questions, close threads, move them, and look after the topics and the questions.
+- Only staff ask clarifying questions, close threads, and look after the topics and the questions.
 - Only staff see email addresses. An admin is staff, and also gives out roles.
 - Nobody writes in someone else's name, or changes what someone else wrote.
 - Only the asker or staff can reopen a thread.

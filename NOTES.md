@@ -3,7 +3,7 @@
 ## Open questions about the spec
 
 - **Which are a topic's "last ten threads"?** We take the ten that were posted last, open or closed. A topic with fewer than ten still needs three.
-- **What is a "round of clarification"?** We count one each time staff put clarifying questions to the asker. Questions that are added before the asker has written back join the same round. A reply in plain words is never a round.
+- **What is a "round of clarification"?** We count one each time staff put clarifying questions to the asker. Questions that are added before the asker has written back join the same round, even if the thread was closed and reopened in between. Reopening isn't writing back, whoever does it. A reply in plain words is never a round.
 - **Which threads are charted?** Only closed ones, since an open one may take more rounds yet.
 - **Does an asker have to answer the up-front questions?** No. Someone who doesn't know the answer still needs help.
 - **May staff overrule the count?** Only by retiring a question, as when its machine has gone. It then isn't asked anywhere, whatever its count.

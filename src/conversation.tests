@@ -5,6 +5,7 @@ import ./account { signed_in }
 import ./helpers { Forum, answer_to }
 import ./main { play }
 import ./people { invited }
+import ./closing
 
 with scenarios
 
@@ -142,5 +143,23 @@ test "a new round begins only once the asker has written back" {
     forum.ask(id, forum.nodes)
     expect forum.thread(id).messages.map(message => message.event)
       == [:asked(1), :asked(1), :asked(2)]
+  })
+}
+
+test "closing and reopening don't end a round, but the asker's reply to a closed thread does" {
+  play(() => {
+    (forum, asker_writes) = (Forum(), each(false, true))
+    id = forum.post()
+    forum.ask(id, forum.nodes)
+    forum.close(id)
+    if asker_writes {
+      forum.ann.send(Server.conversation.reply(id, Reply { text: "Not yet." }))
+    }
+
+    each(forum.sam, forum.ann).send(Server.closing.reopen(id, forum.seen(id)))
+    forum.ask(id, forum.queue)
+
+    (thread, rounds) = (forum.thread(id), if asker_writes { 2 } else { 1 })
+    expect thread.rounds == rounds and thread.messages.last()?.event == :asked(rounds)
   })
 }

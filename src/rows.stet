@@ -42,7 +42,13 @@ pub data Thread {
   status: Status = :needs_staff,
   rounds: Int = 0,
   revision: Int = 0,  // This goes up whenever anything in the thread changes.
+
+  // Staff closed the thread in the middle of a round, and its asker hasn't written since.
+  is_round_paused: Bool = false,
 }
+
+// Whether staff have asked for details, and the asker hasn't written since.
+pub fn Thread.is_in_round(self) -> Bool { @status == :needs_details or @is_round_paused }
 
 pub type Note = Text where it.char_count() <= 20_000, "Keep this to 20,000 characters."
 

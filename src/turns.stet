@@ -18,16 +18,58 @@ pub fn after(thread: Thread, move: Move, now: Moment) -> Thread {
   claim if move != :staff_ask { result.rounds == thread.rounds }
 
   status = status_after(thread.status, move)
-  starts_round = status == :needs_details and thread.status != :needs_details
-  rounds = if starts_round { thread.rounds + 1 } else { thread.rounds }
-  Thread { ..thread, status, rounds, active_at: now, revision: thread.revision + 1 }
+  is_waiting = status == :needs_details
+  Thread {
+    ..thread,
+    status,
+    rounds: if is_waiting and not thread.is_in_round() { thread.rounds + 1 } else { thread.rounds },
+    is_round_paused: thread.is_in_round() and not is_waiting and move != :asker_writes,
+    active_at: now,
+    revision: thread.revision + 1,
+  }
 }
 
-// Asking again is a new round if the asker has written in between, and isn't if anyone else has.
-pub proof fn a_round_is_one_exchange(thread: Thread, between: Move, now: Moment) {
-  require thread.status == :needs_details
+// ## The rounds of a whole history
 
-  spec rounds = after(after(thread, between, now), :staff_ask, now).rounds
-  claim if between == :asker_writes { rounds == thread.rounds + 1 }
-  claim if between is :staff_ask | :staff_reply | :peer_replies { rounds == thread.rounds }
+// Only the prover uses this. It shows that a thread has a round for each time that staff asked when
+// the asker had had the last word, whatever else happened in between.
+pub fn replay(posted: Thread, moves: [Move], now: Moment) -> Thread {
+  require posted.status == :needs_staff and posted.rounds == 0 and not posted.is_round_paused
+  claim result.rounds == rounds_in(moves)
+
+  // Staff can't be charted as going back and forth more often than the asker came back to them.
+  claim result.rounds <= moves.count(move => move == :asker_writes) + 1
+
+  var thread = copy posted
+  for done, move in moves {
+    invariant thread.rounds == rounds_in(moves[..done])
+    invariant thread.is_in_round() == staff_asked_last(moves[..done])
+    invariant (thread.status == :closed) == ends_closed(moves[..done])
+    invariant thread.rounds
+      <= moves[..done].count(it => it == :asker_writes) + (if thread.is_in_round() { 1 } else { 0 })
+
+    thread = after(thread, move, now)
+  }
+
+  thread
+}
+
+spec fn rounds_in(moves: [Move]) -> Int {
+  last = moves.last() else return 0
+  earlier = moves[..moves.size - 1]
+  is_new = last == :staff_ask and not ends_closed(earlier) and not staff_asked_last(earlier)
+  rounds_in(earlier) + (if is_new { 1 } else { 0 })
+}
+
+// Whether staff have asked since the asker last wrote. A closed thread takes no questions.
+spec fn staff_asked_last(moves: [Move]) -> Bool {
+  last = moves.last() else return false
+  earlier = moves[..moves.size - 1]
+  if last == :asker_writes { return false }
+  (last == :staff_ask and not ends_closed(earlier)) or staff_asked_last(earlier)
+}
+
+spec fn ends_closed(moves: [Move]) -> Bool {
+  last = moves.last() else return false
+  last == :close or (last != :reopen and ends_closed(moves[..moves.size - 1]))
 }

@@ -39,6 +39,7 @@ Clarifying questions:
 - A search looks for all of its words in each thread's title and opening post.
 - A thread needs staff until they reply, and again whenever its asker writes. Another researcher's reply changes nothing.
 - Staff can ask a question again once it's been answered, but not while it's still waiting. The asker may answer some now and the rest later.
+- If staff reword a question and ask it again, an answer that was typed under the earlier wording is refused. It stays on the form, and clearing it shows the new wording.
 - A thread can't be closed or reopened from a screen that hasn't shown its latest change.
 - A closed thread still takes plain replies, which don't reopen it.
 - A reopened thread keeps its helpful marks until staff close it again.

@@ -5,11 +5,10 @@ import server/two_worlds
 import ./account { joined, signed_in }
 import ./closing
 import ./conversation { Reply }
-import ./helpers { answer_to }
 import ./main { play }
 import ./people { invited }
 import ./posting { Post }
-import ./questions { QuestionText }
+import ./questions { Answer, QuestionText }
 import ./thread_page
 import ./topics { TopicText }
 
@@ -80,7 +79,7 @@ fn fill_forum(name: Str, asker: TestClient, clerk: TestClient) {
   id = asker.send(Server.posting.post(Post { topic_id, title: name, body: name }))
   asking = Server.conversation.reply(id, Reply { question_ids: [question_id] })
   clerk.send(asking)
-  asker.send(Server.conversation.answer(id, [answer_to(question_id)]))
+  asker.send(Server.conversation.answer(id, [Answer { question_id, wording: name, text: "Four" }]))
   clerk.send(asking)
   revision = asker.send(Server.thread_page.get(id)).revision
   clerk.send(Server.closing.close(id, Seen.of(revision), [], ""))

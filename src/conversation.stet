@@ -54,7 +54,14 @@ export mutation answer(user: User, edit db: State, edit tx: Tx, id: Text, answer
     if given.text.is_blank() { continue }
     detail_id = unanswered_id(db, id, given.question_id)
       else fail calls.invalid("“{given.wording}” isn't waiting for an answer.")
-    _ = db.details.update((id, detail_id), detail => { detail.answer = given.text })
+    _ = db.details.update((id, detail_id), detail => {
+      // They may have begun this answer for an earlier asking, in other words.
+      if detail.wording != given.wording {
+        fail calls.invalid("“{given.wording}” has been reworded. Clear your answer to see how.")
+      }
+
+      detail.answer = given.text
+    })
   }
 
   db.threads.put(id, turns.after(thread, :asker_writes, tx.now))

@@ -2,7 +2,7 @@ import tasks
 import test_tabs { css }
 import server/scenarios { becomes_true, wait }
 import ./account { signed_in }
-import ./helpers { Forum, answer_to }
+import ./helpers { Forum }
 import ./main { play }
 import ./people { invited }
 import ./closing
@@ -120,7 +120,7 @@ test "nobody but the asker can answer, and a late answer doesn't replace the fir
     forum = Forum()
     id = forum.post()
     forum.ask(id, forum.nodes)
-    answering = Server.conversation.answer(id, [answer_to(forum.nodes, "Nine")])
+    answering = Server.conversation.answer(id, [forum.answer_to(forum.nodes, "Nine")])
     for other in [copy forum.bo, copy forum.sam, signed_in("admin")] {
       expect not other.open_tab("/threads/{id}").is_visible("Send answers")
       expect other.send(answering) fails e
@@ -161,5 +161,31 @@ test "closing and reopening don't end a round, but the asker's reply to a closed
 
     (thread, rounds) = (forum.thread(id), if asker_writes { 2 } else { 1 })
     expect thread.rounds == rounds and thread.messages.last()?.event == :asked(rounds)
+  })
+}
+
+test "an answer that was typed under one wording is never saved under another" with test_tabs {
+  play(() => {
+    forum = Forum()
+    id = forum.post()
+    forum.ask(id, forum.nodes)
+    tab = forum.ann.open_tab("/threads/{id}")
+    tab.type("How many nodes?", "Sixteen")
+
+    // Ann answers on another device. Staff then reword the question, and ask it again.
+    forum.answer(id, forum.nodes)
+    forum.reword(forum.nodes, "How many nodes?", "How many cores?")
+    forum.ask(id, forum.nodes)
+    wait(15s)
+    tab.click("Send answers")
+    expect forum.thread(id).details[1].answer is none
+    expect tab.has_text(css(".highlighted"), "has been reworded")
+    expect tab.value("How many nodes?") == "Sixteen"
+
+    tab.type("How many nodes?", "")
+    tab.type("How many cores?", "512")
+    tab.click("Send answers")
+    expect tab.texts(css(".details dt")) == ["How many nodes?", "How many cores?"]
+    expect tab.texts(css(".details dd")) == ["Four", "512"]
   })
 }

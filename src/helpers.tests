@@ -1,5 +1,5 @@
 // What the scenes share.
-import calls { Seen }
+import calls { Edit, Seen }
 import server/scenarios { TestClient }
 import ./account { joined }
 import ./closing
@@ -7,6 +7,7 @@ import ./conversation { Reply }
 import ./people { invited }
 import ./posting { Post }
 import ./questions { Answer, QuestionText }
+import ./rows { Wording }
 import ./thread_page { ThreadPage }
 import ./topics { TopicText }
 
@@ -52,12 +53,14 @@ pub fn Forum.ask(self, id: Str, question_id: Str) {
   @sam.send(Server.conversation.reply(id, Reply { question_ids: [question_id] }))
 }
 
-pub fn answer_to(question_id: Str, text: Str = "Four") -> Answer {
-  Answer { question_id, wording: "", text }
+// An answer under the wording that the question began with.
+pub fn Forum.answer_to(self, question_id: Str, text: Str = "Four") -> Answer {
+  wording = if question_id == @nodes { "How many nodes?" } else { "Which queue?" }
+  Answer { question_id, wording, text }
 }
 
 pub fn Forum.answer(self, id: Str, question_id: Str) {
-  @ann.send(Server.conversation.answer(id, [answer_to(question_id)]))
+  @ann.send(Server.conversation.answer(id, [@answer_to(question_id)]))
 }
 
 pub fn Forum.seen(self, id: Str) -> Seen<Int> { Seen.of(@thread(id).revision) }
@@ -65,6 +68,11 @@ pub fn Forum.seen(self, id: Str) -> Seen<Int> { Seen.of(@thread(id).revision) }
 pub fn Forum.close(self, id: Str, all_helped: Bool = false) {
   helpful = @thread(id).details.filter(detail => all_helped and detail.answer is not none)
   @sam.send(Server.closing.close(id, @seen(id), helpful.map(detail => detail.id), ""))
+}
+
+pub fn Forum.reword(self, question_id: Str, from: Wording, to: Wording) {
+  change = Edit.of(QuestionText { wording: from }, QuestionText { wording: to })
+  _ = @sam.send(Server.questions.update(question_id, change))
 }
 
 // Has Sam ask a question in that many new threads under "Stalled jobs".

@@ -1,6 +1,6 @@
 import test_tabs { css }
 import server/scenarios
-import ./helpers { Forum, answer_to }
+import ./helpers { Forum }
 import ./main { play }
 
 with scenarios
@@ -20,8 +20,8 @@ fn charted_forum() -> Forum {
   forum = Forum()
   close_after(forum, forum.post("A"), 4)
   close_after(forum, forum.post("B"), 2)
-  close_after(forum, forum.post("C", answers: [answer_to(forum.nodes)]), 1)
-  close_after(forum, forum.post("D", answers: [answer_to(forum.nodes)]), 0)
+  close_after(forum, forum.post("C", answers: [forum.answer_to(forum.nodes)]), 1)
+  close_after(forum, forum.post("D", answers: [forum.answer_to(forum.nodes)]), 0)
   forum.need(forum.nodes)
   forum
 }

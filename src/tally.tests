@@ -1,6 +1,6 @@
 import test_tabs { css }
 import server/scenarios
-import ./helpers { Forum, answer_to }
+import ./helpers { Forum }
 import ./main { play }
 
 with scenarios
@@ -14,8 +14,8 @@ test "a topic shows what became of each question, oldest thread first" with test
     first = forum.post("A")
     forum.ask(first, forum.nodes)
     forum.ask(first, forum.queue)
-    forum.close(forum.post("B", answers: [answer_to(forum.queue)]), all_helped: true)
-    forum.ask(forum.post("C", answers: [answer_to(forum.nodes)]), forum.queue)
+    forum.close(forum.post("B", answers: [forum.answer_to(forum.queue)]), all_helped: true)
+    forum.ask(forum.post("C", answers: [forum.answer_to(forum.nodes)]), forum.queue)
     forum.ask(forum.post("Elsewhere", forum.storage), forum.nodes)
     tab.reload()
 
@@ -39,7 +39,7 @@ test "staff are offered the topic's usual questions, less those that the thread 
     forum = Forum()
     forum.need(forum.nodes)
     forum.need(forum.queue)
-    tab = forum.sam.open_tab("/threads/{forum.post(answers: [answer_to(forum.nodes)])}")
+    tab = forum.sam.open_tab("/threads/{forum.post(answers: [forum.answer_to(forum.nodes)])}")
     expect tab.texts(css(".suggestions button")) == ["Which queue?"]
     tab.click("Which queue?")
     tab.click("Send reply")

@@ -1,9 +1,8 @@
-import calls { Edit }
 import test_tabs { BrowserTab, css }
 import server/scenarios { becomes_true, wait }
-import ./helpers { Forum, answer_to }
+import ./helpers { Forum }
 import ./main { play }
-import ./questions { QuestionText }
+import ./questions
 import ./topics
 
 with scenarios
@@ -29,7 +28,7 @@ test "a question that's answered, asked twice and marked in one thread counts on
   play(() => {
     forum = Forum()
     forum.need(forum.nodes, times: 1)
-    id = forum.post(answers: [answer_to(forum.nodes)])
+    id = forum.post(answers: [forum.answer_to(forum.nodes)])
     for _ in 0..2 {
       forum.ask(id, forum.nodes)
       forum.answer(id, forum.nodes)
@@ -45,7 +44,7 @@ test "a question only stays up front while its answers are marked as helpful" {
     (forum, all_helped) = (Forum(), each(true, false))
     forum.need(forum.nodes, times: 3)
     for _ in 0..7 {
-      forum.close(forum.post(answers: [answer_to(forum.nodes)]), all_helped)
+      forum.close(forum.post(answers: [forum.answer_to(forum.nodes)]), all_helped)
     }
 
     expect up_front(forum)[0] == "How many nodes?"
@@ -80,13 +79,7 @@ fn make_change(forum: Forum, change: Change) {
     :added => forum.need(forum.queue, times: 3)
     :dropped => for _ in 0..8 { _ = forum.post() }
     :retired => forum.sam.send(Server.questions.set_retired(forum.nodes, true))
-    :reworded => {
-      rewording = Edit.of(
-        QuestionText { wording: "How many nodes?" },
-        QuestionText { wording: "How many cores?" },
-      )
-      _ = forum.sam.send(Server.questions.update(forum.nodes, rewording))
-    }
+    :reworded => forum.reword(forum.nodes, "How many nodes?", "How many cores?")
   }
 }
 

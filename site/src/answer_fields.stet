@@ -1,7 +1,8 @@
 // A field for each clarifying question, in a form whose questions may change while it's filled in.
 //
 // The draft only gets a row for a question once the asker types in its field. From then on that
-// row keeps the field on the screen, under the same wording, whatever happens to `prompts`.
+// row keeps the field on the screen, under the same wording, whatever happens to `prompts`. Once
+// it's cleared, a field goes back to its prompt, if it still has one.
 import editing { Draft }
 import ../../src/questions { Answer, Prompt }
 import ./prose { Inline }
@@ -15,6 +16,11 @@ pub view AnswerFields(prompts: [Prompt], edit answers: Draft<List<Answer>>, kept
   })
 
   fn enter(field: AnswerField, text: Str) {
+    if text.is_empty() and prompts.any(it => it.question_id == field.question_id) {
+      @answers.retain(row => row.question_id.text() != field.question_id)
+      return
+    }
+
     if not @answers.any(row => row.question_id.text() == field.question_id) {
       @answers.push(Draft.of(Answer {
         question_id: field.question_id,

@@ -3,7 +3,8 @@ import calls { Seen }
 import server/backend { Tx, User }
 import ./access
 import ./conversation { add_message }
-import ./rows { Detail, Note }
+import ./details
+import ./rows { Note }
 import ./state { State }
 import ./turns
 
@@ -24,12 +25,7 @@ export mutation close(
     fail calls.invalid("Only an answer in this thread can be marked as helpful.")
   }
 
-  for key in db.details.all().under(id).keys() {
-    detail = db.details.get(key) else continue
-    if detail.answer is none { continue }
-    db.details.put(key, Detail { ..detail, is_helpful: helpful_ids.has(key.1) })
-  }
-
+  details.mark(edit db.details, id, helpful_ids)
   db.threads.put(id, turns.after(thread, :close, tx.now))
   _ = add_message(edit db, edit tx, user, id, :closed, note)
 }

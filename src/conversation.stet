@@ -2,6 +2,7 @@
 import calls
 import server/backend { Tx, User }
 import ./access
+import ./details
 import ./questions { Answer }
 import ./rows { Detail, Event, Message, Note }
 import ./state { State }
@@ -25,8 +26,9 @@ fn ask(edit db: State, edit tx: Tx, user: User, id: Str, written: Reply) {
   thread = turns.after(access.thread(db, user, id, :ask), :staff_ask, tx.now)
 
   // A colleague may have just asked the same thing, and the asker shouldn't get it twice.
-  new_ids =
-    Set.of(written.question_ids.filter(question_id => unanswered_id(db, id, question_id) is none))
+  new_ids = Set.of(
+    written.question_ids.filter(question_id => details.waiting(db.details, id, question_id) is none)
+  )
   if new_ids.is_empty() {
     if written.text.is_blank() {
       fail calls.invalid("That has been asked, and is still waiting for an answer.")
@@ -37,10 +39,13 @@ fn ask(edit db: State, edit tx: Tx, user: User, id: Str, written: Reply) {
 
   db.threads.put(id, thread)
   message_id = add_message(edit db, edit tx, user, id, :asked(thread.rounds), written.text)
-  for question_id in new_ids {
-    wording = questions.wording_to_ask(db, question_id)
-    db.details.insert((id, tx.new_id()), Detail { question_id, wording, asked_in: message_id })
-  }
+  asked = new_ids.map(question_id => Detail {
+    question_id,
+    wording: questions.wording_to_ask(db, question_id),
+    asked_in: message_id,
+  })
+
+  details.add(edit db.details, edit tx, id, asked)
 }
 
 // The asker may leave some questions blank, and come back to them.
@@ -50,31 +55,8 @@ export mutation answer(user: User, edit db: State, edit tx: Tx, id: Text, answer
     fail calls.invalid("Answer at least one question.")
   }
 
-  for given in answers {
-    if given.text.is_blank() { continue }
-    detail_id = unanswered_id(db, id, given.question_id)
-      else fail calls.invalid("“{given.wording}” isn't waiting for an answer.")
-    _ = db.details.update((id, detail_id), detail => {
-      // They may have begun this answer for an earlier asking, in other words.
-      if detail.wording != given.wording {
-        fail calls.invalid("“{given.wording}” has been reworded. Clear your answer to see how.")
-      }
-
-      detail.answer = given.text
-    })
-  }
-
+  details.fill_in(edit db.details, id, answers)
   db.threads.put(id, turns.after(thread, :asker_writes, tx.now))
-}
-
-// Returns the id of the detail in which this question is waiting for an answer, if there is one.
-fn unanswered_id(db: State, thread_id: Str, question_id: Str) -> Text? {
-  for row in db.details.all().under(thread_id) {
-    detail = row.value()
-    if detail.question_id == question_id and detail.answer is none { return row.key().1 }
-  }
-
-  none
 }
 
 // Returns the message's id.

@@ -1,5 +1,6 @@
 // Posting a problem, which starts a thread.
 import server/backend { Tx, User }
+import ./details
 import ./questions { Answer }
 import ./rows { Body, Detail, Problem, Question, Thread, Title }
 import ./state { State }
@@ -24,12 +25,14 @@ export mutation post(user: User, edit db: State, edit tx: Tx, written: Post) -> 
   }
 
   db.threads.insert(id, thread)
-  for detail in details_from(db, written.answers) { db.details.insert((id, tx.new_id()), detail) }
+  answered = details_from(db, written.answers)
+  details.add(edit db.details, edit tx, id, answered)
   id
 }
 
 // Questions are never deleted, so an id that's unknown didn't come from the page.
 fn details_from(db: State, answers: [Answer]) -> List<Detail> {
+  claim every detail in result { detail.asked_in is none and not detail.is_helpful }
   claim every answer in answers {
     if not answer.text.is_blank() and db.questions.row(answer.question_id) is not none {
       any detail in result {

@@ -71,8 +71,9 @@ pub fn marked_at_closing(before: State, after: State, tx: Tx) -> Bool {
 }
 
 pub fn closed_is_settled(before: State, after: State) -> Bool {
-  after.details.all_changes(before.details, (key, old_detail, _) => {
-    old_detail?.answer is not none or not is_closed(after, key.0)
+  after.details.all_changes(before.details, (key, old_detail, new_detail) => {
+    is_just_marked = old_detail is not none and new_detail?.answer == old_detail?.answer
+    is_just_marked or not (is_closed(before, key.0) or is_closed(after, key.0))
   })
 }
 

@@ -32,6 +32,7 @@ fn sample() -> State {
   db.details.insert(("open", "2"), Detail { ..asked, answer: "Two" })
   db.threads.insert("closed", Thread { ..anns_thread, status: :closed })
   db.details.insert(("closed", "1"), asked)
+  db.details.insert(("closed", "2"), Detail { ..asked, answer: "Two" })
   db
 }
 
@@ -116,5 +117,7 @@ test "only staff mark what helped, as they close the thread" {
 
 test "a closed thread takes no new questions or answers" {
   expect who_may(db => db.details.put(("closed", "new"), asked)) == ""
-  expect who_may(db => db.details.put(("closed", "1"), Detail { ..asked, answer: "Four" })) == ""
+
+  key = ("closed", each("1", "2"))  // The second has an answer already.
+  expect who_may(db => db.details.put(key, Detail { ..asked, answer: "Four" })) == ""
 }

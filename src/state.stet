@@ -59,7 +59,9 @@ pub State is saved_state.Stored {
     // A new table won't compile until it's listed here, as a reminder to give it rules.
     State { names: _, topics: _, questions: _, threads: _, messages: _, details: _ } = after
 
-    tx.guard_rule("only staff can set someone else's name", rules.own_name(before, after, tx))
+    kept_names =
+      tx.keeps_rule("only staff can set someone else's name", rules.own_name(before, after, tx))
+    proved require kept_names
 
     kept_topics = tx.keeps_rule(
       "only staff change topics, and nobody deletes one",
@@ -83,12 +85,14 @@ pub State is saved_state.Stored {
       tx.keeps_rule("only its author writes a message", rules.own_message(before, after, tx))
     proved require kept_messages
 
-    tx.guard_rule(
+    kept_asking = tx.keeps_rule(
       "only staff ask a clarifying question, and it stays as it was asked",
       rules.staff_ask(before, after, tx),
     )
+    proved require kept_asking
 
-    tx.guard_rule("only the asker answers", rules.asker_answers(before, after, tx))
+    kept_answers = tx.keeps_rule("only the asker answers", rules.asker_answers(before, after, tx))
+    proved require kept_answers
 
     kept_closing = tx.keeps_rule(
       "only staff close a thread, and only they or its asker reopen it",
@@ -96,14 +100,16 @@ pub State is saved_state.Stored {
     )
     proved require kept_closing
 
-    tx.guard_rule(
+    kept_marks = tx.keeps_rule(
       "only staff mark what helped, as they close the thread",
       rules.marked_at_closing(before, after, tx),
     )
+    proved require kept_marks
 
-    tx.guard_rule(
+    kept_closed = tx.keeps_rule(
       "a closed thread takes no new questions or answers",
       rules.closed_is_settled(before, after),
     )
+    proved require kept_closed
   }
 }

@@ -11,6 +11,8 @@ pub type Details = store.Table<Key, Detail>
 
 pub fn add(edit details: Details, edit tx: Tx, thread_id: Str, added: [Detail]) {
   claim adds_only(old details, details, thread_id, added)
+  claim details.count_in(:under(thread_id))
+    == (old details).count_in(:under(thread_id)) + added.size
   claim every detail in added {
     any id: Text {
       (old details).row((thread_id, id)) is none
@@ -20,6 +22,8 @@ pub fn add(edit details: Details, edit tx: Tx, thread_id: Str, added: [Detail]) 
 
   for done, detail in added {
     invariant adds_only(old details, details, thread_id, added)
+    invariant details.count_in(:under(thread_id))
+      == (old details).count_in(:under(thread_id)) + done
     invariant every earlier in added[..done] {
       any id: Text {
         (old details).row((thread_id, id)) is none

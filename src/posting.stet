@@ -32,7 +32,13 @@ export mutation post(user: User, edit db: State, edit tx: Tx, written: Post) -> 
 
 // Questions are never deleted, so an id that's unknown didn't come from the page.
 fn details_from(db: State, answers: [Answer]) -> List<Detail> {
-  claim every detail in result { detail.asked_in is none and not detail.is_helpful }
+  claim every detail in result {
+    detail.asked_in is none
+      and detail.answer is not none
+      and not detail.is_helpful
+      and db.questions.has(detail.question_id)
+  }
+
   claim every answer in answers {
     if not answer.text.is_blank() and db.questions.row(answer.question_id) is not none {
       any detail in result {

@@ -22,6 +22,10 @@ pub data Question {
   is_retired: Bool = false,
 }
 
+pub fn Question.has_had(self, wording: Str) -> Bool {
+  @wording == wording or @earlier_wordings.has(wording)
+}
+
 pub type Title = Text
   where not it.is_blank() and it.char_count() <= 140, "Enter a title of up to 140 characters."
 

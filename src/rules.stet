@@ -20,6 +20,15 @@ pub fn staff_keep_questions(before: State, after: State, tx: Tx) -> Bool {
   })
 }
 
+// A post that was begun under any of a question's wordings is then saved under that one.
+pub fn wordings_are_kept(before: State, after: State) -> Bool {
+  after.questions.all_changes(before.questions, (_, old_question, new_question) => {
+    previous = old_question else return true
+    question = new_question else return false
+    question.has_had(previous.wording) and previous.earlier_wordings.all(it => question.has_had(it))
+  })
+}
+
 pub fn own_problem(before: State, after: State, tx: Tx) -> Bool {
   after.threads.all_changes(before.threads, (_, old_thread, new_thread) => {
     thread = new_thread else return false
@@ -29,10 +38,23 @@ pub fn own_problem(before: State, after: State, tx: Tx) -> Bool {
   })
 }
 
+pub fn stays_in_topic(before: State, after: State) -> Bool {
+  after.threads.all_changes(before.threads, (_, old_thread, new_thread) => {
+    old_thread is none or new_thread?.topic_id == old_thread?.topic_id
+  })
+}
+
 pub fn own_message(before: State, after: State, tx: Tx) -> Bool {
   after.messages.all_changes(before.messages, (_, old_message, new_message) => {
     new_message?.author_id == tx.user_id
       and (old_message is none or old_message?.author_id == tx.user_id)
+  })
+}
+
+pub fn true_staff_label(before: State, after: State, tx: Tx) -> Bool {
+  after.messages.all_changes(before.messages, (_, old_message, new_message) => {
+    message = new_message else return true
+    message.is_from_staff == (old_message?.is_from_staff else is_by_staff(tx))
   })
 }
 
@@ -49,6 +71,15 @@ pub fn staff_ask(before: State, after: State, tx: Tx) -> Bool {
 pub fn asker_answers(before: State, after: State, tx: Tx) -> Bool {
   after.details.all_changes(before.details, (key, old_detail, new_detail) => {
     new_detail?.answer == old_detail?.answer or after.threads.get(key.0)?.asker_id == tx.user_id
+  })
+}
+
+// The charts compare the threads that were posted with answers with those that weren't.
+pub fn up_front_comes_with_post(before: State, after: State) -> Bool {
+  after.details.all_changes(before.details, (key, old_detail, new_detail) => {
+    if old_detail is not none { return true }
+    detail = new_detail else return true
+    detail.asked_in is not none or (detail.answer is not none and not before.threads.has(key.0))
   })
 }
 
@@ -75,6 +106,74 @@ pub fn closed_is_settled(before: State, after: State) -> Bool {
     is_just_marked = old_detail is not none and new_detail?.answer == old_detail?.answer
     is_just_marked or not (is_closed(before, key.0) or is_closed(after, key.0))
   })
+}
+
+// ## Rounds
+
+// The count starts at 0, and moves only by going up 1 as a round begins.
+pub fn rounds_are_counted(before: State, after: State) -> Bool {
+  after.threads.all_changes(before.threads, (_, old_thread, new_thread) => {
+    thread = new_thread else return true
+    begins = thread.is_in_round() and old_thread?.is_in_round() != true
+    thread.rounds.checked_sub(old_thread?.rounds else 0) == (if begins { 1 } else { 0 })
+  })
+}
+
+// A round only begins with a question, and a question is never asked outside one.
+pub fn questions_begin_rounds(before: State, after: State) -> Bool {
+  begun_by_a_question = after.threads.all_changes(before.threads, (id, _, _) => {
+    is_in_round(before, id)
+      or not is_in_round(after, id)
+      or (before.threads.has(id) and after.details.count_under(id) > before.details.count_under(id))
+  })
+
+  begun_by_a_question
+    and after.details.all_changes(before.details, (key, old_detail, new_detail) => {
+      old_detail is not none or new_detail?.asked_in is none or is_in_round(after, key.0)
+    })
+}
+
+// Only the asker ends a round. Their answer or reply always does, and closing or reopening never
+// does.
+pub fn askers_end_rounds(before: State, after: State, tx: Tx) -> Bool {
+  ended_by_the_asker = after.threads.all_changes(before.threads, (id, old_thread, _) => {
+    is_in_round(after, id) or not is_in_round(before, id) or old_thread?.asker_id == tx.user_id
+  })
+
+  answers_end_it = after.details.all_changes(before.details, (key, old_detail, new_detail) => {
+    new_detail?.answer == old_detail?.answer or not is_in_round(after, key.0)
+  })
+
+  messages_agree = after.messages.all_changes(before.messages, (key, old_message, new_message) => {
+    if old_message is not none { return true }
+    message = new_message else return true
+    is_askers = message.author_id == after.threads.get(key.0)?.asker_id
+    match message.event {
+      :replied => is_in_round(after, key.0) == (is_in_round(before, key.0) and not is_askers)
+      :closed | :reopened => is_in_round(after, key.0) == is_in_round(before, key.0)
+      :asked(round) => round == after.threads.get(key.0)?.rounds
+    }
+  })
+
+  ended_by_the_asker and answers_end_it and messages_agree
+}
+
+// ## References
+
+// Topics, questions and threads are never deleted, so only a new reference could be broken.
+pub fn references_hold(before: State, after: State) -> Bool {
+  after.threads.all_new_values(before.threads, it => it.topic_id, id => after.topics.has(id))
+    and after.details.all_new_values(
+      before.details,
+      it => it.question_id,
+      id => after.questions.has(id),
+    )
+    and after.details.all_changes(before.details, (key, _, _) => after.threads.has(key.0))
+    and after.messages.all_changes(before.messages, (key, _, _) => after.threads.has(key.0))
+}
+
+fn is_in_round(db: State, thread_id: Str) -> Bool {
+  db.threads.get(thread_id)?.is_in_round() == true
 }
 
 fn is_closed(db: State, thread_id: Str) -> Bool { db.threads.get(thread_id)?.status == :closed }

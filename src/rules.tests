@@ -1,6 +1,6 @@
 // These tests break each rule on purpose. The mutations never do, so nothing else would notice if a
 // rule were weakened or removed. Sam is staff, and Ann and Bo are researchers.
-import ./rows { Detail, Message, Problem, Question, Thread, Topic }
+import ./rows { Detail, Event, Message, Problem, Question, Thread, Topic }
 
 const storage = Topic { name: "Full storage", summary: "" }
 
@@ -11,6 +11,11 @@ const anns_thread = Thread {
   posted_at: Moment.epoch(),
   active_at: Moment.epoch(),
 }
+
+const in_round = Thread { ..anns_thread, status: :needs_details, rounds: 1 }
+const written_back = Thread { ..in_round, status: :needs_staff }
+
+const nodes = Question { wording: "How many nodes?", hint: "", earlier_wordings: ["Nodes?"] }
 
 const bos_reply = Message {
   author_id: "bo",
@@ -25,28 +30,33 @@ const asked = Detail { question_id: "nodes", wording: "How many nodes?", asked_i
 fn sample() -> State {
   var db = State {}
   db.topics.insert("jobs", Topic { name: "Stalled jobs", summary: "" })
-  db.questions.insert("nodes", Question { wording: "How many nodes?", hint: "" })
+  db.topics.insert("login", Topic { name: "Logging in", summary: "" })
+  db.questions.insert("nodes", nodes)
+  db.questions.insert("quota", Question { wording: "What is your quota?", hint: "" })
   db.threads.insert("open", anns_thread)
   db.messages.insert(("open", "1"), bos_reply)
   db.details.insert(("open", "1"), asked)
   db.details.insert(("open", "2"), Detail { ..asked, answer: "Two" })
+  db.threads.insert("waiting", in_round)
+  db.details.insert(("waiting", "1"), asked)
   db.threads.insert("closed", Thread { ..anns_thread, status: :closed })
   db.details.insert(("closed", "1"), asked)
   db.details.insert(("closed", "2"), Detail { ..asked, answer: "Two" })
   db
 }
 
-fn is_allowed(user_id: Str, make_edit: fn(edit State)) -> Bool {
+// Returns the name of the first rule that this edit breaks, if it breaks any.
+fn broken_by(user_id: Str, make_edit: fn(edit State)) -> Text? {
   (before, role) = (sample(), if user_id == "sam" { Role.staff } else { Role.member })
   var after = copy before, tx = saved_state.fake_tx(user_id, Moment.epoch(), role.rank())
   make_edit(edit after)
   saved_state.run_rules(before, after, edit tx)
-  tx.broken_rule is none
+  tx.broken_rule.map(rule => "{rule.text()}")
 }
 
 // Returns those of Ann, Bo and Sam whom the rules let make this edit.
 fn who_may(make_edit: fn(edit State)) -> Text {
-  ["ann", "bo", "sam"].filter(id => is_allowed(id, make_edit)).join(" ")
+  ["ann", "bo", "sam"].filter(id => broken_by(id, make_edit) is none).join(" ")
 }
 
 test "only staff can set someone else's name" {
@@ -60,7 +70,7 @@ test "only staff change topics, and nobody deletes one" {
 }
 
 test "only staff change questions, and nobody deletes one" {
-  (id, question) = (each("nodes", "queue"), Question { wording: "Which queue?", hint: "" })
+  (id, question) = (each("nodes", "queue"), Question { ..nodes, hint: "Look in your script." })
   expect who_may(db => db.questions.put(id, question)) == "sam"
   expect who_may(db => db.questions.remove("nodes")) == ""
 }
@@ -80,11 +90,11 @@ test "only its author writes a message" {
 }
 
 test "only staff ask a clarifying question, and it stays as it was asked" {
-  expect who_may(db => db.details.put(("open", "new"), asked)) == "sam"
+  expect who_may(db => db.details.put(("waiting", "new"), asked)) == "sam"
 
   changed = each(
     Detail { ..asked, wording: "Why?" },
-    Detail { ..asked, question_id: "queue" },
+    Detail { ..asked, question_id: "quota" },
     Detail { ..asked, asked_in: none },
   )
   expect who_may(db => db.details.put(("open", "1"), changed)) == ""
@@ -94,8 +104,7 @@ test "only staff ask a clarifying question, and it stays as it was asked" {
 test "only the asker answers" {
   answered = Detail { ..asked, answer: "Four" }
   expect who_may(db => db.details.put(("open", "1"), answered)) == "ann"
-  expect who_may(db => db.details.put(("open", "new"), Detail { ..answered, asked_in: none }))
-    == "ann"
+  expect who_may(db => db.details.put(("open", "2"), answered)) == "ann"
 }
 
 test "only staff close a thread, and only they or its asker reopen it" {
@@ -117,7 +126,95 @@ test "only staff mark what helped, as they close the thread" {
 
 test "a closed thread takes no new questions or answers" {
   expect who_may(db => db.details.put(("closed", "new"), asked)) == ""
+  expect broken_by("sam", db => db.details.put(("closed", "new"), asked))
+    == "a closed thread takes no new questions or answers"
 
   key = ("closed", each("1", "2"))  // The second has an answer already.
   expect who_may(db => db.details.put(key, Detail { ..asked, answer: "Four" })) == ""
+}
+
+test "no wording of a question is forgotten" {
+  reword = Question { ..nodes, wording: "How many cores?" }
+  both: List<Text> = ["Nodes?", "How many nodes?"]
+  one = each(both)
+  expect who_may(db => db.questions.put("nodes", Question { ..reword, earlier_wordings: both }))
+    == "sam"
+  expect who_may(db => db.questions.put("nodes", Question { ..reword, earlier_wordings: [one] }))
+    == ""
+}
+
+test "a thread stays in its topic" {
+  expect who_may(db => db.threads.put("open", Thread { ..anns_thread, topic_id: "login" })) == ""
+}
+
+test "a message is labeled as from staff just if staff wrote it" {
+  (author_id, is_from_staff) = (each("bo", "sam"), each(false, true))
+  message = Message { ..bos_reply, author_id, is_from_staff }
+  is_allowed = broken_by(author_id, db => db.messages.put(("open", "new"), message)) is none
+  expect is_allowed == (is_from_staff == (author_id == "sam"))
+  expect who_may(db => db.messages.put(("open", "1"), Message { ..bos_reply, is_from_staff: true }))
+    == ""
+}
+
+test "an up-front answer only comes with its post" {
+  (up_front, answer) =
+    (Detail { ..asked, asked_in: none, answer: "Four" }, each(some("Four"), none))
+  expect who_may(db => db.details.put(("open", "new"), up_front)) == ""
+
+  posters = who_may(db => {
+    db.threads.put("new", anns_thread)
+    db.details.put(("new", "1"), Detail { ..up_front, answer })
+  })
+
+  expect posters == (if answer is none { "" } else { "ann" })
+}
+
+test "a thread counts each round once" {
+  rounds = each(-1, 0, 1, 2)
+  askers = who_may(db => {
+    db.threads.put("open", Thread { ..in_round, rounds })
+    db.details.put(("open", "new"), asked)
+  })
+
+  expect askers == (if rounds == 1 { "sam" } else { "" })
+  expect who_may(db => db.threads.put("new", Thread { ..anns_thread, rounds }))
+    == (if rounds == 0 { "ann" } else { "" })
+  expect who_may(db => db.threads.put("waiting", Thread { ..in_round, rounds }))
+    == (if rounds == 1 { "ann bo sam" } else { "" })
+}
+
+test "a round begins with a clarifying question" {
+  expect who_may(db => db.threads.put(each("open", "new"), in_round)) == ""
+  expect who_may(db => db.details.put(("open", "new"), asked)) == ""
+}
+
+test "a round ends when the asker writes back" {
+  key = ("waiting", "2")
+  anns_reply = Message { ..bos_reply, author_id: "ann" }
+  expect who_may(db => db.threads.put("waiting", written_back)) == "ann"
+  expect who_may(db => db.messages.put(key, bos_reply)) == "bo"
+  expect who_may(db => db.messages.put(key, anns_reply)) == ""
+  expect who_may(db => db.details.put(("waiting", "1"), Detail { ..asked, answer: "Four" })) == ""
+
+  event = each(Event.replied, :reopened)
+  enders = who_may(db => {
+    db.threads.put("waiting", written_back)
+    db.messages.put(key, Message { ..anns_reply, event })
+  })
+
+  expect enders == (if event is :replied { "ann" } else { "" })
+}
+
+test "a message has its own round's number" {
+  round = each(1, 2)
+  asking = Message { ..bos_reply, author_id: "sam", is_from_staff: true, event: :asked(round) }
+  expect who_may(db => db.messages.put(("waiting", "2"), asking))
+    == (if round == 1 { "sam" } else { "" })
+}
+
+test "every topic, question and thread that a row names exists" {
+  expect who_may(db => db.threads.put("new", Thread { ..anns_thread, topic_id: "gone" })) == ""
+  expect who_may(db => db.details.put(("waiting", "new"), Detail { ..asked, question_id: "gone" }))
+    == ""
+  expect who_may(db => db.messages.put(("gone", "1"), bos_reply)) == ""
 }

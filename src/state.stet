@@ -75,15 +75,29 @@ pub State is saved_state.Stored {
     )
     proved require kept_questions
 
+    kept_wordings =
+      tx.keeps_rule("no wording of a question is forgotten", rules.wordings_are_kept(before, after))
+    proved require kept_wordings
+
     kept_problems = tx.keeps_rule(
       "only its asker writes a thread's problem",
       rules.own_problem(before, after, tx),
     )
     proved require kept_problems
 
+    kept_in_topic =
+      tx.keeps_rule("a thread stays in its topic", rules.stays_in_topic(before, after))
+    proved require kept_in_topic
+
     kept_messages =
       tx.keeps_rule("only its author writes a message", rules.own_message(before, after, tx))
     proved require kept_messages
+
+    kept_labels = tx.keeps_rule(
+      "a message is labeled as from staff just if staff wrote it",
+      rules.true_staff_label(before, after, tx),
+    )
+    proved require kept_labels
 
     kept_asking = tx.keeps_rule(
       "only staff ask a clarifying question, and it stays as it was asked",
@@ -93,6 +107,12 @@ pub State is saved_state.Stored {
 
     kept_answers = tx.keeps_rule("only the asker answers", rules.asker_answers(before, after, tx))
     proved require kept_answers
+
+    kept_up_front = tx.keeps_rule(
+      "an up-front answer only comes with its post",
+      rules.up_front_comes_with_post(before, after),
+    )
+    proved require kept_up_front
 
     kept_closing = tx.keeps_rule(
       "only staff close a thread, and only they or its asker reopen it",
@@ -111,5 +131,30 @@ pub State is saved_state.Stored {
       rules.closed_is_settled(before, after),
     )
     proved require kept_closed
+
+    kept_counts =
+      tx.keeps_rule("a thread counts each round once", rules.rounds_are_counted(before, after))
+    proved require kept_counts
+
+    kept_beginnings = tx.keeps_rule(
+      "a round begins with a clarifying question",
+      rules.questions_begin_rounds(before, after),
+    )
+    proved require kept_beginnings
+
+    kept_endings = tx.keeps_rule(
+      "a round ends when the asker writes back",
+      rules.askers_end_rounds(before, after, tx),
+    )
+    proved require kept_endings
+  }
+
+  // A release also tests this on the rows that it starts with.
+  fn invariants(before: State, after: State, edit checks: saved_state.Checks) {
+    kept_references = checks.keeps_rule(
+      "every topic, question and thread that a row names exists",
+      rules.references_hold(before, after),
+    )
+    proved require kept_references
   }
 }

@@ -44,4 +44,6 @@ Clarifying questions:
 - A closed thread still takes plain replies, which don't reopen it.
 - A reopened thread keeps its helpful marks until staff close it again.
 - An up-front answer that's been typed stays on the form and is posted, even if its question stops being up front or the asker picks another topic.
+- The form sends one answer for each question. If a direct call sends two, both are kept and shown, staff mark each by itself, and the question still counts once.
+- If a direct call gives a wording that the question never had, the answer is saved under its current one. An answer to a question that doesn't exist is dropped.
 - A topic's chart draws the last thirty of its closed threads. Its averages cover them all.

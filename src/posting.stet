@@ -13,6 +13,36 @@ pub data Post { topic_id: ChosenTopic, title: Title, body: Body, answers: List<A
 // changed while the post was being written.
 export mutation post(user: User, edit db: State, edit tx: Tx, written: Post) -> Text {
   claim succeeds == (db.topics.row(written.topic_id) is not none)
+  claim if succeeds {
+    (old db).threads.row(result) is none
+      and db.threads.row(result) is some(saved)
+      and saved.topic_id == written.topic_id
+      and saved.asker_id == user.id
+      and saved.problem.title == written.title
+      and saved.problem.body == written.body
+      and saved.status == :needs_staff
+  }
+
+  // No answer is dropped, and none is made up.
+  claim if succeeds {
+    every given in written.answers {
+      if not given.text.is_blank() and db.questions.row(given.question_id) is some(question) {
+        any detail_id: Text {
+          db.details.row((result, detail_id)) is some(detail) and records(detail, given, question)
+        }
+      }
+    }
+  }
+
+  claim if succeeds {
+    every key: details.Key {
+      if (old db).details.row(key) is none and db.details.row(key) is some(detail) {
+        key.0 == result and any given in written.answers {
+          db.questions.row(given.question_id) is some(question) and records(detail, given, question)
+        }
+      }
+    }
+  }
 
   _ = topics.find(db, written.topic_id)
   id = tx.new_id()
@@ -30,20 +60,28 @@ export mutation post(user: User, edit db: State, edit tx: Tx, written: Post) -> 
   id
 }
 
+// The wording that an asker was shown is one that the question has had, and `State.rules` sees to
+// it that those are all kept. Any other was made up by the caller.
+spec fn records(detail: Detail, given: Answer, question: Question) -> Bool {
+  was_shown = given.wording == question.wording or question.earlier_wordings.has(given.wording)
+  detail.question_id == given.question_id
+    and detail.answer == given.text
+    and detail.wording == (if was_shown { given.wording } else { question.wording })
+    and detail.asked_in is none
+    and not detail.is_helpful
+}
+
 // Questions are never deleted, so an id that's unknown didn't come from the page.
 fn details_from(db: State, answers: [Answer]) -> List<Detail> {
-  claim every detail in result {
-    detail.asked_in is none
-      and detail.answer is not none
-      and not detail.is_helpful
-      and db.questions.has(detail.question_id)
+  claim every given in answers {
+    if not given.text.is_blank() and db.questions.row(given.question_id) is some(question) {
+      any detail in result { records(detail, given, question) }
+    }
   }
 
-  claim every answer in answers {
-    if not answer.text.is_blank() and db.questions.row(answer.question_id) is not none {
-      any detail in result {
-        detail.question_id == answer.question_id and detail.answer == answer.text
-      }
+  claim every detail in result {
+    any given in answers {
+      db.questions.row(given.question_id) is some(question) and records(detail, given, question)
     }
   }
 
@@ -54,7 +92,6 @@ fn detail_from(question: Question, answer: Answer) -> Detail? {
   if answer.text.is_blank() { return none }
 
   // The wording comes from the browser, so it's only kept if the question really had it.
-  was_worded_so = question.earlier_wordings.has(answer.wording)
-  wording = if was_worded_so { answer.wording } else { question.wording }
+  wording = if question.has_had(answer.wording) { answer.wording } else { question.wording }
   Detail { question_id: answer.question_id, wording, asked_in: none, answer: answer.text }
 }

@@ -2,6 +2,7 @@ import test_tabs { css }
 import server/scenarios { anonymous, kill, start }
 import ./helpers { Forum }
 import ./main { play }
+import ./tally
 import ./thread_page
 
 with scenarios
@@ -49,5 +50,27 @@ test "a caller can't make up a question or its wording, and a skipped answer isn
       Answer { question_id: forum.queue, wording: "Which queue?", text: " " },
     ])
     expect forum.thread(id).details.map(detail => detail.wording) == ["How many nodes?"]
+  })
+}
+
+test "two up-front answers to one question are both kept, and count once" with test_tabs {
+  play(() => {
+    forum = Forum()
+    id = forum.post(answers: [forum.answer_to(forum.nodes), forum.answer_to(forum.nodes, "Eight")])
+    tab = forum.sam.open_tab("/threads/{id}")
+    expect tab.texts(css(".details dt")) == ["How many nodes?", "How many nodes?"]
+    expect tab.texts(css(".details dd")) == ["Four", "Eight"]
+
+    tab.click("Close thread")
+    expect tab.texts(css(".helpful-choices .choice small")) == ["Four", "Eight"]
+    (ticks, details) = ([each(false, true), each(false, true)], forum.thread(id).details)
+    for i, detail in details {
+      if ticks[i] { tab.click(css("input[value='{detail.id}']")) }
+    }
+
+    tab.click("Close it")
+    expect forum.thread(id).details.map(detail => detail.is_helpful) == ticks
+    counts = forum.bo.send(Server.tally.get(forum.jobs)).rows.map(row => row.times_needed)
+    expect counts == [if ticks.has(true) { 1 } else { 0 }]
   })
 }

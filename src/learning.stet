@@ -41,7 +41,7 @@ pub fn is_up_front(newest_first: [List<Detail>], question_id: Str) -> Bool {
 }
 
 // In the spec's words, staff asked it there or marked its up-front answer as helpful.
-spec fn was_needed(thread: [Detail], question_id: Str) -> Bool {
+pub spec fn was_needed(thread: [Detail], question_id: Str) -> Bool {
   any detail in thread {
     detail.question_id == question_id and (detail.asked_in is not none or detail.is_helpful)
   }

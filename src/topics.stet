@@ -10,6 +10,12 @@ pub data TopicText { name: TopicName, summary: Summary = "" }
 pub data ListedTopic { key id: Text, name: TopicName, summary: Summary, up_front: List<Prompt> }
 
 export query list(_: User, db: State) -> List<ListedTopic> {
+  // This is what the form for a new post draws.
+  claim succeeds and every listed in result { up_front.are_prompts(db, listed.id, listed.up_front) }
+  claim succeeds and every id: Text {
+    db.topics.has(id) == (any listed in result { listed.id == id })
+  }
+
   db.topics.all().to_list().map(((id, topic)) => ListedTopic {
     id,
     name: topic.name,

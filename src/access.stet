@@ -30,11 +30,16 @@ table reasons(action: Action, staff: Bool, asker: Bool, closed: Bool) -> Str? {
 
 // The page offers just these, so it never shows a button that the server would refuse.
 pub fn allowed(user: User, saved: Thread) -> List<Action> {
+  claim every action: Action { result.has(action) == may(user, saved, action) }
+
   Action.all.filter(action => refusal(user, saved, action) is none)
 }
 
 // Returns the thread if the user may do this in it. Otherwise the page shows why they may not.
 pub fn thread(db: State, user: User, id: Str, action: Action) -> Thread {
+  claim succeeds == is_open_to(db, user, id, action)
+  claim if succeeds { identical(db.threads.row(id), some(result)) }
+
   saved = db.threads.get(id) else fail calls.not_found("There's no such thread.")
   if refusal(user, saved, action) is some(reason) { fail calls.forbidden(reason) }
   saved
@@ -44,4 +49,20 @@ pub fn thread(db: State, user: User, id: Str, action: Action) -> Thread {
 pub fn reply_move(user: User, saved: Thread) -> Move {
   if saved.asker_id == user.id { return :asker_writes }
   if is_staff(user) { :staff_reply } else { :peer_replies }
+}
+
+// ## Who may do what, as NOTES.md says it
+
+pub spec fn is_open_to(db: State, user: User, id: Str, action: Action) -> Bool {
+  db.threads.row(id) is some(saved) and may(user, saved, action)
+}
+
+spec fn may(user: User, saved: Thread, action: Action) -> Bool {
+  (by_staff, by_asker) = (user.role >= Role.staff.rank(), user.id == saved.asker_id)
+  match action {
+    :read | :reply => true
+    :ask | :close => by_staff and saved.status != :closed
+    :answer => by_asker and saved.status != :closed
+    :reopen => (by_staff or by_asker) and saved.status == :closed
+  }
 }

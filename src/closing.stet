@@ -19,6 +19,21 @@ export mutation close(
   helpful_ids: List<Text>,
   note: Note,
 ) {
+  spec are_answers = every detail_id in helpful_ids {
+    (old db).details.row((id, detail_id))?.answer is not none
+  }
+
+  claim succeeds
+    == (access.is_open_to(old db, user, id, :close)
+      and is_current(old db, id, seen)
+      and are_answers)
+  claim if succeeds { db.threads.row(id)?.status == :closed }
+  claim if succeeds {
+    every key: details.Key {
+      if key.0 == id { details.is_marked_as_listed(db.details, key, helpful_ids) }
+    }
+  }
+
   thread = access.thread(db, user, id, :close)
   seen.check_unchanged(thread.revision)
   if helpful_ids.any(detail_id => db.details.get((id, detail_id))?.answer is none) {
@@ -31,8 +46,15 @@ export mutation close(
 }
 
 export mutation reopen(user: User, edit db: State, edit tx: Tx, id: Text, seen: Seen<Int>) {
+  claim succeeds == (access.is_open_to(old db, user, id, :reopen) and is_current(old db, id, seen))
+  claim if succeeds { db.threads.row(id)?.status == :needs_staff }
+
   thread = access.thread(db, user, id, :reopen)
   seen.check_unchanged(thread.revision)
   db.threads.put(id, turns.after(thread, :reopen, tx.now))
   _ = add_message(edit db, edit tx, user, id, :reopened, "")
+}
+
+spec fn is_current(db: State, id: Str, seen: Seen<Int>) -> Bool {
+  db.threads.row(id)?.revision == seen.value
 }

@@ -11,6 +11,10 @@ import ./turns
 pub data Reply { text: Note = "", question_ids: List<Text> = [] }
 
 export mutation reply(user: User, edit db: State, edit tx: Tx, id: Text, written: Reply) {
+  claim if written.question_ids.is_empty() {
+    succeeds == ((old db).threads.has(id) and not written.text.is_blank())
+  }
+
   if not written.question_ids.is_empty() { return ask(edit db, edit tx, user, id, written) }
   if written.text.is_blank() { fail calls.invalid("Write a reply first.") }
   say(edit db, edit tx, user, id, written.text)
@@ -50,6 +54,12 @@ fn ask(edit db: State, edit tx: Tx, user: User, id: Str, written: Reply) {
 
 // The asker may leave some questions blank, and come back to them.
 export mutation answer(user: User, edit db: State, edit tx: Tx, id: Text, answers: List<Answer>) {
+  claim if succeeds {
+    every given in answers {
+      given.text.is_blank() or details.has_answer(db.details, id, given)
+    }
+  }
+
   thread = access.thread(db, user, id, :answer)
   if answers.all(given => given.text.is_blank()) {
     fail calls.invalid("Answer at least one question.")

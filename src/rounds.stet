@@ -34,8 +34,26 @@ export query trend(_: User, db: State, topic_id: Text) -> Trend {
 
 // These are in the order that they were posted.
 fn closed_in(db: State, topic_id: Str) -> List<ClosedThread> {
+  claim every charted in result {
+    is_closed_in(db, topic_id, charted.id) and db.threads.row(charted.id)?.rounds == charted.rounds
+  }
+
+  claim every id: Text {
+    if is_closed_in(db, topic_id, id) {
+      any charted in result { charted.id == id }
+    }
+  }
+
+  claim every i in 1..result.size { result[i - 1].id < result[i].id }
+
   var closed = List<ClosedThread>()
   for row in db.threads.all_with_key(it => it.topic, topic_id) {
+    invariant every id: Text {
+      if is_closed_in(db, topic_id, id) {
+        _rest.rows_left().has(id) or any charted in closed { charted.id == id }
+      }
+    }
+
     (id, thread) = (row.key(), row.value())
     if thread.status != :closed { continue }
     has_up_front_answers = db.details.all().under(id).values().any(it => it.asked_in is none)
@@ -48,6 +66,10 @@ fn closed_in(db: State, topic_id: Str) -> List<ClosedThread> {
   }
 
   closed
+}
+
+spec fn is_closed_in(db: State, topic_id: Str, id: Str) -> Bool {
+  db.threads.row(id) is some(thread) and thread.topic_id == topic_id and thread.status == :closed
 }
 
 fn Figures.new(closed: [ClosedThread]) -> Figures {

@@ -65,6 +65,10 @@ fn fields_for(prompts: [Prompt], typed: [Typed], kept_note: Str) -> List<AnswerF
     }
   }
 
+  claim every prompt in prompts {
+    any field in result { field.question_id == prompt.question_id }
+  }
+
   begun = typed.map(answer => AnswerField {
     question_id: answer.question_id,
     wording: answer.wording,

@@ -1,14 +1,17 @@
 import calls { Seen }
 import server/access_test { Customer }
-import server/scenarios { TestClient, anonymous }
+import server/request_search
+import server/scenarios { TestClient, anonymous, checkpoint }
 import server/two_worlds
-import ./account { joined, signed_in }
+import ./account { address_of, joined, mailed_code, signed_in }
 import ./closing
 import ./conversation { Reply }
+import ./helpers { Forum }
 import ./main { play }
 import ./people { invited }
 import ./posting { Post }
 import ./questions { Answer, QuestionText }
+import ./reset
 import ./thread_page
 import ./topics { TopicText }
 
@@ -46,10 +49,107 @@ test "only staff can tell what a member's email address is" with scenarios {
   })
 }
 
+test "nothing that someone writes gives away their email address" with scenarios {
+  set_time_limit(5m)
+  two_worlds.run(
+    play,
+    worlds => {
+      (admin, forum) = (signed_in("admin"), Forum())
+      _ = worlds.secretly_either(
+        owner: admin,
+        outsiders: [copy forum.bo, anonymous()],
+        () => take_part(forum, admin, "tess"),
+        () => take_part(forum, admin, "tara"),
+      )
+
+      // The test would have Bo repeat her own sign-in, password and all. So he guesses here
+      // instead.
+      _ = forum.bo.post_call(Server.account.sign_in(address_of("tess"), "a-wrong-guess"))
+    },
+    except: ["POST /_calls/account/sign_in"],
+  )
+}
+
+// Tess, whose address is made from `mailbox`, posts a problem, asks about it, answers and closes
+// it.
+fn take_part(forum: Forum, admin: TestClient, mailbox: Str) -> scenarios.Reply {
+  since = checkpoint()
+  admin.send(Server.people.invite("Tess", address_of(mailbox), :staff))
+  anonymous().send(Server.reset.set_password(mailed_code(mailbox, since), "a-password"))
+  tess = signed_in(mailbox)
+  id = tess.send(Server.posting.post(Post { topic_id: forum.jobs, title: "Mine", body: "Help." }))
+  tess.send(Server.conversation.reply(id, Reply { question_ids: [forum.nodes] }))
+  tess.send(Server.conversation.answer(id, [forum.answer_to(forum.nodes)]))
+  tess.post_call(Server.closing.close(id, forum.seen(id), [], "Fixed."))
+}
+
+type Fate = stays | demoted | disabled
+
+// Those who stay show that each call would otherwise have worked.
+test "staff who are demoted or disabled lose their powers at once" with scenarios {
+  play(() => {
+    (forum, admin, (tess, tess_id)) = (Forum(), signed_in("admin"), invited("Tess", :staff))
+    (open, closed) = (forum.post(), forum.post())
+    own = tess.send(Server.posting.post(Post {
+      topic_id: forum.jobs,
+      title: "Mine",
+      body: "Help.",
+    }))
+
+    forum.ask(own, forum.nodes)
+    tess.send(Server.conversation.reply(open, Reply { text: "Looking." }))
+    forum.close(closed)
+
+    fate = each(Fate.all)
+    if fate is :demoted { admin.send(Server.people.set_role(tess_id, :member)) }
+    if fate is :disabled { admin.send(Server.people.set_disabled(tess_id, true)) }
+
+    for_members = [
+      tess.post_call(Server.thread_page.get(open)),
+      tess.post_call(Server.conversation.reply(open, Reply { text: "Still looking." })),
+      tess.post_call(Server.conversation.answer(own, [forum.answer_to(forum.nodes)])),
+    ]
+    for_staff = [
+      tess.post_call(Server.conversation.reply(open, Reply { question_ids: [forum.nodes] })),
+      tess.post_call(Server.closing.close(open, forum.seen(open), [], "")),
+      tess.post_call(Server.closing.reopen(closed, forum.seen(closed))),
+      tess.post_call(Server.questions.set_retired(forum.queue, true)),
+      tess.post_call(Server.topics.add(TopicText { name: "Logging in" })),
+    ]
+
+    (as_member, as_staff) = match fate {
+      :stays => (200, 200)
+      :demoted => (200, 403)
+      :disabled => (401, 401)
+    }
+
+    for reply in for_members { expect reply.status() == as_member }
+    for reply in for_staff { expect reply.status() == as_staff }
+
+    // What they wrote as staff keeps its label.
+    labels = forum.thread(open).messages.map(message => message.is_from_staff)
+    expect labels == match fate {
+      :stays => [true, true, true, true]
+      :demoted => [true, false]
+      :disabled => [true]
+    }
+  })
+}
+
+test "no request breaks a rule" (seed: request_search.Seed) with scenarios {
+  set_time_limit(5m)
+  request_search.run(play, seed, set_up_users, requests: 250)
+}
+
 // List what a lower role may use after `except`, so that a route that's added later is refused too.
 const only_for_admins = """
   /_calls/people/* except /_calls/people/list /_calls/people/invite /_calls/people/withdraw
   /_calls/people/set_disabled
+  """
+
+const all_but_signing_in = """
+  /_calls/* except /_calls/account/join /_calls/account/sign_in /_calls/reset/* /_calls/session
+  /_calls/sign_out
   """
 
 // This is called for each of two users, on one server. If the test can't make an export work, it
@@ -59,6 +159,8 @@ fn set_up_users(name: Str) -> Customer {
   expect signed_out.post("/_calls/sign_out", "").status() == 204
   ((clerk, _), (leaver, leaver_id)) =
     (invited("clerk-{name}", :staff), invited("left-{name}", :staff))
+  (disabled, disabled_id) = invited("gone-{name}", :staff)
+  admin.send(Server.people.set_disabled(disabled_id, true))
   fill_forum(name, user, clerk)
   Customer {
     people: [user],
@@ -68,7 +170,14 @@ fn set_up_users(name: Str) -> Customer {
       "/_calls/questions/add", "/_calls/questions/update", "/_calls/questions/set_retired",
       "/_calls/starter_set/load",
     ],
-    refused: [(signed_out, "/_calls/account/my_name"), (clerk, only_for_admins)],
+
+    // A leaver may still use a `:shared` route, so these are what keep outsiders from the forum.
+    refused: [
+      (anonymous(), all_but_signing_in),
+      (signed_out, all_but_signing_in),
+      (disabled, all_but_signing_in),
+      (clerk, only_for_admins),
+    ],
     leavers: [(leaver, admin.new_call(Server.people.set_disabled(leaver_id, true)))],
   }
 }

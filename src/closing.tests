@@ -1,5 +1,7 @@
+import tasks
 import test_tabs { css }
 import server/scenarios { becomes_true }
+import ./conversation
 import ./helpers { Forum }
 import ./main { play }
 
@@ -89,5 +91,29 @@ test "a closed thread takes no questions or answers, but a half-written answer i
     expect becomes_true(15s, () => tab.is_visible("Reopen"))
     tab.click("Reopen")
     expect tab.value("How many nodes?") == "Sixteen"
+  })
+}
+
+test "of a closing and two answers that are sent at once, just one is saved" {
+  play(() => {
+    forum = Forum()
+    id = forum.post()
+    forum.ask(id, forum.nodes)
+    seen = forum.seen(id)
+    simulate(only: [], () => {
+      replies = tasks.map_index(3, i => match i {
+        0 => forum.sam.post_call(Server.closing.close(id, seen, [], ""))
+        else =>
+          forum.ann.post_call(Server.conversation.answer(id, [forum.answer_to(forum.nodes, "{i}")]))
+      })
+
+      thread = forum.thread(id)
+      expect (replies.map(it => it.status()), thread.status, thread.details[0].answer)
+        == match replies.find_where(it => it.status() == 200) {
+          some(0) => ([200, 403, 403], :closed, none)
+          some(1) => ([400, 200, 400], :needs_staff, "1")
+          else => ([400, 400, 200], :needs_staff, "2")
+        }
+    })
   })
 }

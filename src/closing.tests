@@ -1,7 +1,7 @@
 import tasks
 import test_tabs { css }
 import server/scenarios { becomes_true }
-import ./conversation
+import ./conversation { Reply }
 import ./helpers { Forum }
 import ./main { play }
 
@@ -115,5 +115,22 @@ test "of a closing and two answers that are sent at once, just one is saved" {
           else => ([400, 400, 200], :needs_staff, "2")
         }
     })
+  })
+}
+
+test "a thread isn't closed or reopened over a bystander's reply that hasn't been shown" {
+  play(() => {
+    (forum, is_closed) = (Forum(), each(false, true))
+    id = forum.post()
+    if is_closed { forum.close(id) }
+    seen = forum.seen(id)
+    forum.bo.send(Server.conversation.reply(id, Reply { text: "Mine too." }))
+    deciding = if is_closed {
+      Server.closing.reopen(id, seen)
+    } else {
+      Server.closing.close(id, seen, [], "")
+    }
+
+    expect forum.sam.send(deciding) fails e and e.code == "changed_elsewhere"
   })
 }

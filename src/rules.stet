@@ -108,6 +108,18 @@ pub fn closed_is_settled(before: State, after: State) -> Bool {
   })
 }
 
+// Closing and reopening go by the revision to tell whether a screen has shown everything.
+pub fn changes_are_revisions(before: State, after: State) -> Bool {
+  after.threads.all_changes(before.threads, (id, _, _) => is_revised(before, after, id))
+    and after.messages.all_changes(before.messages, (key, _, _) => is_revised(before, after, key.0))
+    and after.details.all_changes(before.details, (key, _, _) => is_revised(before, after, key.0))
+}
+
+fn is_revised(before: State, after: State, thread_id: Str) -> Bool {
+  previous = before.threads.get(thread_id) else return true
+  after.threads.get(thread_id) is some(thread) and thread.revision > previous.revision
+}
+
 // ## Rounds
 
 // The count starts at 0, and moves only by going up 1 as a round begins.

@@ -46,10 +46,16 @@ fn sample() -> State {
 }
 
 // Returns the name of the first rule that this edit breaks, if it breaks any.
-fn broken_by(user_id: Str, make_edit: fn(edit State)) -> Text? {
+fn broken_by(user_id: Str, make_edit: fn(edit State), revises: Bool = true) -> Text? {
   (before, role) = (sample(), if user_id == "sam" { Role.staff } else { Role.member })
   var after = copy before, tx = saved_state.fake_tx(user_id, Moment.epoch(), role.rank())
   make_edit(edit after)
+  if revises {
+    for id in after.threads.all().keys() {
+      _ = after.threads.update(id, it => { it.revision += 1 })
+    }
+  }
+
   saved_state.run_rules(before, after, edit tx)
   tx.broken_rule.map(rule => "{rule.text()}")
 }
@@ -217,4 +223,12 @@ test "every topic, question and thread that a row names exists" {
   expect who_may(db => db.details.put(("waiting", "new"), Detail { ..asked, question_id: "gone" }))
     == ""
   expect who_may(db => db.messages.put(("gone", "1"), bos_reply)) == ""
+}
+
+test "any change in a thread is a new revision" {
+  rule = "any change in a thread is a new revision"
+  replied = Thread { ..anns_thread, status: :replied }
+  expect broken_by("sam", db => db.threads.put("open", replied), revises: false) == rule
+  expect broken_by("bo", db => db.messages.put(("open", "2"), bos_reply), revises: false) == rule
+  expect broken_by("sam", db => db.details.put(("waiting", "2"), asked), revises: false) == rule
 }

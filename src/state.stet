@@ -147,6 +147,12 @@ pub State is saved_state.Stored {
       rules.askers_end_rounds(before, after, tx),
     )
     proved require kept_endings
+
+    kept_revisions = tx.keeps_rule(
+      "any change in a thread is a new revision",
+      rules.changes_are_revisions(before, after),
+    )
+    proved require kept_revisions
   }
 
   // A release also tests this on the rows that it starts with.

@@ -5,6 +5,7 @@ import ./account { signed_in }
 import ./helpers { Forum }
 import ./main { play }
 import ./people { invited }
+import ./questions { QuestionText }
 import ./closing
 
 with scenarios
@@ -187,5 +188,14 @@ test "an answer that was typed under one wording is never saved under another" w
     tab.click("Send answers")
     expect tab.texts(css(".details dt")) == ["How many nodes?", "How many cores?"]
     expect tab.texts(css(".details dd")) == ["Four", "512"]
+  })
+}
+
+test "the asker is told how to find an answer" with test_tabs {
+  play(() => {
+    (forum, question) = (Forum(), QuestionText { wording: "Which job?", hint: "Run squeue." })
+    id = forum.post()
+    forum.ask(id, forum.sam.send(Server.questions.add(question)))
+    expect forum.ann.open_tab("/threads/{id}").texts(css(".answer-field small")) == ["Run squeue."]
   })
 }

@@ -50,6 +50,13 @@ test "staff can't give a role, or change their equals or an admin" with scenario
   })
 }
 
+test "only an admin sets a role, even a researcher's" with scenarios {
+  play(() => {
+    ((ann, _), (_, bo_id)) = (invited("ann", :staff), invited("bo"))
+    expect ann.send(Server.people.set_role(bo_id, each(Role.all))) fails e and e.kind is :forbidden
+  })
+}
+
 test "an admin can disable another, even the first, but not themselves" with scenarios {
   play(() => {
     ((ann, ann_id), first) = (invited("ann", :admin), signed_in("admin"))

@@ -43,3 +43,20 @@ test "the second page starts where the first one ends" {
     expect page.rows.map(row => row.title) == ["2", "1"] and page.total == 5
   })
 }
+
+test "a reply moves a thread up, and the list narrows by status and by all of a search's words" {
+  play(() => {
+    forum = Forum()
+    (first, _) = (forum.post("Job hangs"), forum.post("Job fails"))
+    wait(1m)
+    forum.ask(first, forum.nodes)
+    expect titles(forum, Query {}) == ["Job hangs", "Job fails"]
+    expect titles(forum, Query { sort: "active_at" }) == ["Job fails", "Job hangs"]
+    expect titles(forum, Query { filter: "status:needs_staff" }) == ["Job fails"]
+    expect titles(forum, Query { search: "job fails" }) == ["Job fails"]
+  })
+}
+
+fn titles(forum: Forum, query: Query) -> List<Text> {
+  forum.bo.send(Server.threads.list(query)).rows.map(row => row.title)
+}

@@ -32,3 +32,16 @@ test "a topic is refused if its name is taken, or if a researcher adds it" {
       and e.kind is :forbidden
   })
 }
+
+test "a topic can't be renamed to another's name, but can change its own capitals" {
+  play(() => {
+    admin = signed_in("admin")
+    (jobs, storage) = (TopicText { name: "Stalled jobs" }, TopicText { name: "Full storage" })
+    (id, _) = (admin.send(Server.topics.add(jobs)), admin.send(Server.topics.add(storage)))
+    expect admin.send(Server.topics.update(id, Edit.of(jobs, storage))) fails e
+      and e.message == "There's already a topic with that name."
+    expect admin.send(Server.topics.update(id, Edit.of(jobs, TopicText {
+      name: "Stalled Jobs",
+    }))).name == "Stalled Jobs"
+  })
+}

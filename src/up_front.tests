@@ -131,3 +131,32 @@ test "an answer that's too long is kept, so that it can be shortened" with test_
     expect tab.is_visible("Keep this to 20,000 characters.") and tab.value("How many nodes?") == log
   })
 }
+
+test "a post outlasts two rewordings, and the question keeps its count" with test_tabs {
+  play(() => {
+    forum = Forum()
+    tab = begin_post(forum)
+    forum.reword(forum.nodes, "How many nodes?", "How many cores?")
+    forum.reword(forum.nodes, "How many cores?", "How many GPUs?")
+    tab.click("Post")
+    expect_posted_whole(tab)
+    expect up_front(forum) == ["How many GPUs?", ""]
+  })
+}
+
+test "an asker meets every question that's due, and rewording doesn't restore a retired one"
+    with test_tabs {
+  play(() => {
+    (forum, fields) = (Forum(), css(".answer-field label span"))
+    forum.need(forum.nodes, times: 3)
+    forum.need(forum.queue, times: 3)
+    tab = forum.bo.open_tab("/ask")
+    tab.click("Stalled jobs")
+    expect tab.texts(fields) == ["How many nodes?", "Which queue?"]
+
+    forum.sam.send(Server.questions.set_retired(forum.nodes, true))
+    forum.reword(forum.nodes, "How many nodes?", "How many cores?")
+    wait(15s)
+    expect tab.texts(fields) == ["Which queue?"]
+  })
+}

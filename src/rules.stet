@@ -149,7 +149,8 @@ pub fn questions_begin_rounds(before: State, after: State) -> Bool {
 // does.
 pub fn askers_end_rounds(before: State, after: State, tx: Tx) -> Bool {
   ended_by_the_asker = after.threads.all_changes(before.threads, (id, old_thread, _) => {
-    is_in_round(after, id) or not is_in_round(before, id) or old_thread?.asker_id == tx.user_id
+    if is_in_round(after, id) or not is_in_round(before, id) { return true }
+    old_thread?.asker_id == tx.user_id and is_closed(after, id) == is_closed(before, id)
   })
 
   answers_end_it = after.details.all_changes(before.details, (key, old_detail, new_detail) => {

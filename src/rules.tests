@@ -39,6 +39,7 @@ fn sample() -> State {
   db.details.insert(("open", "2"), Detail { ..asked, answer: "Two" })
   db.threads.insert("waiting", in_round)
   db.details.insert(("waiting", "1"), asked)
+  db.threads.insert("paused", Thread { ..in_round, status: :closed, is_round_paused: true })
   db.threads.insert("closed", Thread { ..anns_thread, status: :closed })
   db.details.insert(("closed", "1"), asked)
   db.details.insert(("closed", "2"), Detail { ..asked, answer: "Two" })
@@ -209,6 +210,12 @@ test "a round ends when the asker writes back" {
   })
 
   expect enders == (if event is :replied { "ann" } else { "" })
+}
+
+test "not even the asker ends a round by reopening" {
+  is_round_paused = each(false, true)
+  reopeners = who_may(db => db.threads.put("paused", Thread { ..written_back, is_round_paused }))
+  expect reopeners == (if is_round_paused { "ann sam" } else { "" })
 }
 
 test "a message has its own round's number" {

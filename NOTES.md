@@ -19,6 +19,8 @@ Who may see and do what:
 - Only staff see email addresses. An admin is staff, and also gives out roles.
 - Nobody writes in someone else's name, or changes what someone else wrote.
 - Only the asker or staff can reopen a thread.
+- A message is labeled "Staff" just if its author was staff when they wrote it.
+- Someone who has been disabled can see and do nothing.
 
 Clarifying questions:
 
@@ -29,7 +31,9 @@ Clarifying questions:
 - A closed thread takes no new questions or answers.
 - A change in the up-front questions never rejects or erases a post that's being written.
 - An answer always stays under the wording that the asker was shown.
-- Topics and questions are never deleted.
+- Up-front answers only come with their post.
+- Topics and questions are never deleted, and a thread stays in its topic.
+- A round begins when staff ask a question, and lasts until the asker replies or answers. A thread counts each round once.
 
 ## Other rules that a user would notice
 

@@ -9,26 +9,38 @@ Both need Node 22.15 or later. Sign in as the admin, choose "Start with the usua
 
 ## What's proved, and what's tested
 
-Proved:
+Proved of every mutation, including any that's added later, and also checked on every write:
 
-- No mutation lets anyone write or change a problem or a reply in someone else's name.
-- No mutation lets a researcher close a thread, reopen someone else's, or change a topic or a question. None deletes a topic or a question.
-- Given a topic's threads, a question qualifies exactly when at least three of the last ten needed it, each counting once. Fetching those threads and listing the questions that qualify is only tested.
-- The server accepts a well-formed post whenever its topic exists, whatever the up-front questions are. That its answers are then saved is only tested.
-- The answer fields that are worked out for a form include everything in its draft, whatever the questions have become. Keeping the draft and drawing the fields is only tested.
-- While staff are waiting for details, asking again adds a round if the asker has written in between, and not if someone else has. Telling who wrote is only tested.
+- Nobody writes or changes a problem or a reply in someone else's name, and a researcher can't change someone else's name.
+- Only the asker answers a clarifying question. Only staff ask one, and it stays as it was asked.
+- Only staff close a thread, and only they or its asker reopen it. Only staff mark what helped, as they close it.
+- A closed thread takes no new questions or answers, and up-front answers only come with their post.
+- Only staff change a topic or a question. None is deleted, no wording is forgotten, and a thread stays in its topic.
+- A message is labeled "Staff" just if its author was staff when they wrote it.
+- A thread's count of rounds goes up by one just when staff ask outside a round. Only the asker ends a round. Their reply or answer always does, and closing or reopening never does.
+- Whatever topic, question or thread a new row names exists. A release also checks that of the rows that it starts with. The other rules here say nothing of what an earlier release saved.
 
-Checked by the server on every write, and tested, but not proved:
+Proved of particular calls:
 
-- Only the asker answers a clarifying question, and only staff ask one.
-- Only staff mark what helped, as they close the thread.
-- A closed thread takes no new questions or answers.
+- The up-front questions that the server sends for a topic are just those that aren't retired and were needed in at least three of its last ten threads, each thread counting once. Each count in the tally is the true one, and "Up front" is on just those questions. The tally's squares and its order are only tested.
+- A well-formed post is accepted whenever its topic exists, whatever the up-front questions are. Its title and body are saved, and so is each answer to a question that exists, with no others. An answer keeps the wording that it was sent with, if the question ever had it.
+- A plain reply, a closing and a reopening are accepted just when NOTES.md allows them. The last two are refused if anything in the thread has changed since it was shown, and closing marks just the answers that were ticked. That a reply's text is saved is only tested.
+- When a later answer is accepted, it's saved under the wording that it was sent with. That a fair question or answer is accepted is only tested.
+- A topic's chart is worked out from all of its closed threads and no others, each once and with its own count of rounds. The averages, the bars and the split by up-front answers are only tested.
+- The answer fields that are worked out for a form include every question that it's given and everything in its draft. Keeping the draft and drawing the fields is only tested.
 
-Everything else is only tested, including the charts' figures, who may read what, and lost replies, races and restarts.
+The proofs take the store's word for what its tables do, and for ids sorting in the order of posting. They take the sign-in's word for who is calling and in what role, and say nothing of a call that panics.
+
+Everything else is only tested:
+
+- Visitors and disabled staff are refused by every route but those for signing in. Demoted staff lose their powers at once.
+- No reply to a researcher or a visitor depends on someone else's email address.
+- Random runs of a hundred steps agree with a plain model of the forum (src/routes.tests). That's what checks whose turn it is in a thread.
+- The screens, the search, distinct names and wordings, lost replies, races and restarts.
 
 ## The code
 
-src/rows.stet and src/state.stet have the saved data, src/rules.stet how it may change, and src/access.stet who may do what in a thread. src/learning.stet decides what goes up front. The screens are in site/src/. No table is private, since every member reads the whole forum.
+src/rows.stet and src/state.stet have the saved data, src/rules.stet how it may change, and src/access.stet who may do what in a thread. src/details.stet makes every change to a thread's questions and answers. src/learning.stet and src/up_front.stet decide what goes up front. The screens are in site/src/. No table is private, since every member reads the whole forum.
 
 The page uses Stet's look, data_table, code_view, combobox, dialog and menus. Stet has no part for charts, so those are drawn here. It leaves out tabs, since each screen has its own address, and the People screen is still the starter's list.
 

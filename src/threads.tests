@@ -57,6 +57,28 @@ test "a reply moves a thread up, and the list narrows by status and by all of a 
   })
 }
 
+test "a search, a filter or a sort that's long enough to stall the server is refused" {
+  play(() => {
+    query = each(
+      Query { search: "x".repeat(2_001) },
+      Query { filter: "topic:x,".repeat(1_251) },
+      Query { sort: "title,".repeat(1_667) },
+    )
+    expect Forum().bo.send(Server.threads.list(query)) fails e and e.kind is :invalid
+  })
+}
+
+test "a long error message can be searched for, with 250 topics ticked" {
+  play(() => {
+    (forum, error) = (Forum(), List.filled_by(400, i => "é{i.zero_pad(3)} ").join(""))
+    _ = forum.post()
+    _ = forum.bo.send(Server.posting.post(Post { topic_id: forum.jobs, title: "MPI", body: error }))
+    topic_ids = List.filled_by(249, i => i.zero_pad(32)) + [copy forum.jobs]
+    filter = topic_ids.map(id => "topic:{id}").join(",")
+    expect titles(forum, Query { search: error.replace("é", "E"), filter }) == ["MPI"]
+  })
+}
+
 fn titles(forum: Forum, query: Query) -> List<Text> {
   forum.bo.send(Server.threads.list(query)).rows.map(row => row.title)
 }

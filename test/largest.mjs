@@ -1,0 +1,112 @@
+#!/usr/bin/env node
+// Nothing that a researcher sends may stall the built server. This takes each of their calls, blows
+// up one text or list in it at a time, and fails if the answer is slow or is a server's error.
+import assert from "node:assert/strict"
+import { spawn } from "node:child_process"
+import { randomUUID } from "node:crypto"
+import { once } from "node:events"
+import { mkdtempSync, rmSync } from "node:fs"
+import { tmpdir } from "node:os"
+import { join } from "node:path"
+import { setTimeout as sleep } from "node:timers/promises"
+
+const { PROGRAM, URL } = process.env
+const admin = { email: "admin@example.com", password: "a-long-password" }
+const slowestMs = 5_000 // Each call should take a small part of this, even on a busy machine.
+const sizes = [2_000, 10_000, 20_000, 1_900_000] // The server takes a body of up to 2 MB.
+let cookie = ""
+
+async function call(path, args = {}) {
+  const response = await fetch(`${URL}/_calls/${path}`, {
+    method: "POST",
+    headers: { "content-type": "application/json", "idempotency-key": randomUUID(), cookie },
+    body: JSON.stringify(args),
+    signal: AbortSignal.timeout(slowestMs),
+  })
+  cookie = response.headers.get("set-cookie")?.split(";")[0] ?? cookie
+  return { status: response.status, text: await response.text() }
+}
+
+async function send(path, args) {
+  const { status, text } = await call(path, args)
+  assert(status < 300, `${path} got ${status} ${text}`)
+  return text && JSON.parse(text)
+}
+
+function textOf(size, piece) {
+  let text = ""
+  for (let i = 0; text.length < size; i++) text += piece(i)
+  return text.slice(0, size)
+}
+
+const longTexts = sizes.flatMap(size =>
+  [() => "a", i => `${i} `, i => `a${i},`, i => `topic:${i},`].map(piece => textOf(size, piece)))
+
+// Yields the value with each of its texts and lists made large in turn, and says which that is.
+function* blownUp(value, name) {
+  if (typeof value === "string") {
+    for (const text of longTexts) yield [text, `${name} = ${text.slice(0, 16)}… (${text.length})`]
+  } else if (Array.isArray(value)) {
+    const count = Math.floor(sizes.at(-1) / (JSON.stringify(value[0] ?? "").length + 1))
+    yield [Array(count).fill(value[0] ?? ""), `${count} of ${name}`]
+    for (const [item, what] of blownUp(value[0], `${name}[0]`)) yield [[item], what]
+  } else if (typeof value === "object") {
+    for (const field in value) {
+      for (const [part, what] of blownUp(value[field], `${name}.${field}`)) {
+        yield [{ ...value, [field]: part }, what]
+      }
+    }
+  }
+}
+
+async function run() {
+  await send("account/sign_in", admin)
+  await send("starter_set/load")
+  const topic_id = (await send("topics/list"))[0].id
+  const [{ id: question_id, wording }] = await send("questions/list")
+  const answers = [{ question_id, wording, text: "Four" }]
+  const written = { topic_id, title: "It hangs", body: textOf(2_000, i => `nœud ${i} `), answers }
+  for (let batch = 0; batch < 40; batch++) {
+    await Promise.all(Array.from({ length: 50 }, () => send("posting/post", { written })))
+  }
+
+  const id = await send("posting/post", { written })
+  await send("conversation/reply", { id, written: { text: "", question_ids: [question_id] } })
+  const calls = {
+    "threads/list": { query: { search: "", filter: "", sort: "", page: 1, page_size: 25 } },
+    "thread_page/get": { id },
+    "tally/get": { topic_id },
+    "rounds/trend": { topic_id },
+    "posting/post": { written },
+    "conversation/reply": { id, written: { text: "Hello.", question_ids: [] } },
+    "conversation/answer": { id, answers },
+  }
+
+  for (const [path, ordinary] of Object.entries(calls)) {
+    await send(path, ordinary)
+    for (const [args, what] of blownUp(ordinary, path)) {
+      const { status } = await call(path, args).catch(error => assert.fail(`${what}: ${error}`))
+      assert(status < 500 && status !== 422, `${what} got ${status}`) // 422 is the CPU limit.
+    }
+  }
+
+  await send("topics/list")
+  await send("rounds/overview")
+}
+
+const data = mkdtempSync(join(tmpdir(), "forum-"))
+const settings = { DATA: data, ADMIN_EMAIL: admin.email, ADMIN_PASSWORD: admin.password }
+const server = spawn(PROGRAM, { env: { ...process.env, ...settings }, stdio: "ignore" })
+const ended = once(server, "exit")
+try {
+  for (let tries = 0; !(await fetch(`${URL}/healthz`).catch(() => null))?.ok; tries++) {
+    assert(tries < 300, "the server didn't start")
+    await sleep(100)
+  }
+
+  await run()
+} finally {
+  server.kill("SIGKILL")
+  await ended
+  rmSync(data, { recursive: true })
+}

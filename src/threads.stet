@@ -1,10 +1,11 @@
 // The list of threads, which is searched, filtered and sent a page at a time.
+import calls
 import fields
 import text_search
 import extra/data_table { Query, ServerPage }
 import server/backend { User }
 import ./account
-import ./rows { Status, Thread }
+import ./rows { Problem, Status, Thread }
 import ./state { State }
 import ./topics
 
@@ -20,6 +21,7 @@ pub data ListedThread {
 pub ListedThread is fields.Fields
 
 export query list(user: User, db: State, query: Query) -> ServerPage<ListedThread> {
+  check_size(query)
   filter = Filter(query, user.id)
   var found = List<ListedThread>()
   for row in db.threads.all() {
@@ -30,6 +32,12 @@ export query list(user: User, db: State, query: Query) -> ServerPage<ListedThrea
   found.sort_by(thread => thread.active_at)
   if query.order("-active_at").is_descending { found.reverse() }
   query.page_of(found)
+}
+
+// The time to read a Query grows with the square of its size, so this has to come first.
+fn check_size(query: Query) {
+  if query.search.char_count() > 2_000 { fail calls.invalid("Search for up to 2,000 characters.") }
+  if query.filter.size + query.sort.size > 10_000 { fail calls.invalid("Choose fewer filters.") }
 }
 
 fn listed(db: State, id: Str, thread: Thread) -> ListedThread {
@@ -59,8 +67,11 @@ fn Filter.matches(self, thread: Thread) -> Bool {
   (@topic_ids.is_empty() or @topic_ids.has(thread.topic_id))
     and (@statuses.is_empty() or @statuses.has(thread.status.name))
     and (@asker_id is none or @asker_id == thread.asker_id)
-    and @words.all(word => {
-      text_search.contains(thread.problem.title, word)
-        or text_search.contains(thread.problem.body, word)
-    })
+    and (@words.is_empty() or has_words(thread.problem, @words))
+}
+
+// The words come folded. Folding the problem is the slow part, so it's done once for them all.
+fn has_words(problem: Problem, words: [Text]) -> Bool {
+  text = text_search.fold("{problem.title} {problem.body}")
+  words.all(word => text.contains(word))
 }

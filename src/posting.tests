@@ -53,6 +53,16 @@ test "a caller can't make up a question or its wording, and a skipped answer isn
   })
 }
 
+test "a post that answers one question twice is refused, and nothing of it is saved" {
+  play(() => {
+    forum = Forum()
+    (nodes, queue) = (forum.answer_to(forum.nodes), forum.answer_to(forum.queue))
+    expect forum.post(answers: [copy nodes, queue, Answer { ..nodes, text: "Eight" }]) fails e
+      and e.message == "Answer each question just once."
+    expect forum.bo.send(Server.tally.get(forum.jobs)).threads.is_empty()
+  })
+}
+
 test "two up-front answers to one question are both kept, and count once" with test_tabs {
   play(() => {
     forum = Forum()

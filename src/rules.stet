@@ -83,6 +83,16 @@ pub fn up_front_comes_with_post(before: State, after: State) -> Bool {
   })
 }
 
+// Every list of topics reads the details of the latest threads. With this rule, it's the library
+// that bounds how many a post brings, and not its asker.
+pub fn answered_once_up_front(before: State, after: State) -> Bool {
+  after.threads.all_changes(before.threads, (id, old_thread, _) => {
+    if old_thread is not none { return true }
+    question_ids = after.details.all().under(id).map(row => row.value().question_id)
+    Set.of(question_ids).size == question_ids.size
+  })
+}
+
 pub fn staff_close(before: State, after: State, tx: Tx) -> Bool {
   after.threads.all_changes(before.threads, (_, old_thread, new_thread) => {
     match (old_thread?.status == :closed, new_thread?.status == :closed) {

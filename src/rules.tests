@@ -176,6 +176,18 @@ test "an up-front answer only comes with its post" {
   expect posters == (if answer is none { "" } else { "ann" })
 }
 
+test "a post answers a question once" {
+  (up_front, question_id) =
+    (Detail { ..asked, asked_in: none, answer: "Four" }, each("nodes", "quota"))
+  posters = who_may(db => {
+    db.threads.put("new", anns_thread)
+    db.details.put(("new", "1"), up_front)
+    db.details.put(("new", "2"), Detail { ..up_front, question_id, answer: "Eight" })
+  })
+
+  expect posters == (if question_id == "nodes" { "" } else { "ann" })
+}
+
 test "a thread counts each round once" {
   rounds = each(-1, 0, 1, 2)
   askers = who_may(db => {

@@ -114,6 +114,8 @@ pub State is saved_state.Stored {
     )
     proved require kept_up_front
 
+    tx.guard_rule("a post answers a question once", rules.answered_once_up_front(before, after))
+
     kept_closing = tx.keeps_rule(
       "only staff close a thread, and only they or its asker reopen it",
       rules.staff_close(before, after, tx),

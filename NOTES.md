@@ -31,7 +31,7 @@ Clarifying questions:
 - A closed thread takes no new questions or answers.
 - A change in the up-front questions never rejects or erases a post that's being written.
 - An answer always stays under the wording that the asker was shown.
-- Up-front answers only come with their post.
+- Up-front answers only come with their post, at most one for each question. The form never sends two, and a direct call that does is refused.
 - Topics and questions are never deleted, and a thread stays in its topic.
 - A round begins when staff ask a question, and lasts until the asker replies or answers. A thread counts each round once.
 
@@ -48,6 +48,5 @@ Clarifying questions:
 - A closed thread still takes plain replies, which don't reopen it.
 - A reopened thread keeps its helpful marks until staff close it again.
 - An up-front answer that's been typed stays on the form and is posted, even if its question stops being up front or the asker picks another topic.
-- The form sends one answer for each question. If a direct call sends two, both are kept and shown, staff mark each by itself, and the question still counts once.
 - If a direct call gives a wording that the question never had, the answer is saved under its current one. An answer to a question that doesn't exist is dropped.
 - A topic's chart draws the last thirty of its closed threads. Its averages cover them all.

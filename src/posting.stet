@@ -1,4 +1,5 @@
 // Posting a problem, which starts a thread.
+import calls
 import server/backend { Tx, User }
 import ./details
 import ./questions { Answer }
@@ -12,7 +13,7 @@ pub data Post { topic_id: ChosenTopic, title: Title, body: Body, answers: List<A
 // Returns the new thread's id. This never asks which questions are up front, since they may have
 // changed while the post was being written.
 export mutation post(user: User, edit db: State, edit tx: Tx, written: Post) -> Text {
-  claim succeeds == (db.topics.row(written.topic_id) is not none)
+  claim succeeds == (db.topics.row(written.topic_id) is not none and are_distinct(written.answers))
   claim if succeeds {
     (old db).threads.row(result) is none
       and db.threads.row(result) is some(saved)
@@ -45,6 +46,7 @@ export mutation post(user: User, edit db: State, edit tx: Tx, written: Post) -> 
   }
 
   _ = topics.find(db, written.topic_id)
+  check_are_distinct(written.answers)
   id = tx.new_id()
   thread = Thread {
     topic_id: written.topic_id,
@@ -58,6 +60,28 @@ export mutation post(user: User, edit db: State, edit tx: Tx, written: Post) -> 
   answered = details_from(db, written.answers)
   details.add(edit db.details, edit tx, id, answered)
   id
+}
+
+// The form has one field for each question, so it never sends two answers to one.
+fn check_are_distinct(answers: [Answer]) {
+  claim succeeds == are_distinct(answers)
+
+  var seen = Set<Text>()
+  for done, answer in answers {
+    invariant every id: Text {
+      seen.has(id) == (any i in 0..done { answers[i].question_id == id })
+    }
+
+    invariant are_distinct(answers[..done])
+
+    if not seen.add(answer.question_id) { fail calls.invalid("Answer each question just once.") }
+  }
+}
+
+spec fn are_distinct(answers: [Answer]) -> Bool {
+  every later in 0..answers.size {
+    every earlier in 0..later { answers[earlier].question_id != answers[later].question_id }
+  }
 }
 
 // The wording that an asker was shown is one that the question has had, and `State.rules` sees to

@@ -1,5 +1,6 @@
 import test_tabs { css }
 import server/scenarios { anonymous, kill, start }
+import ./conversation
 import ./helpers { Forum }
 import ./main { play }
 import ./tally
@@ -63,10 +64,12 @@ test "a post that answers one question twice is refused, and nothing of it is sa
   })
 }
 
-test "two up-front answers to one question are both kept, and count once" with test_tabs {
+test "an up-front answer and a later one to its question are marked apart" with test_tabs {
   play(() => {
     forum = Forum()
-    id = forum.post(answers: [forum.answer_to(forum.nodes), forum.answer_to(forum.nodes, "Eight")])
+    id = forum.post(answers: [forum.answer_to(forum.nodes)])
+    forum.ask(id, forum.nodes)
+    forum.ann.send(Server.conversation.answer(id, [forum.answer_to(forum.nodes, "Eight")]))
     tab = forum.sam.open_tab("/threads/{id}")
     expect tab.texts(css(".details dt")) == ["How many nodes?", "How many nodes?"]
     expect tab.texts(css(".details dd")) == ["Four", "Eight"]
@@ -81,6 +84,6 @@ test "two up-front answers to one question are both kept, and count once" with t
     tab.click("Close it")
     expect forum.thread(id).details.map(detail => detail.is_helpful) == ticks
     counts = forum.bo.send(Server.tally.get(forum.jobs)).rows.map(row => row.times_needed)
-    expect counts == [if ticks.has(true) { 1 } else { 0 }]
+    expect counts == [1]
   })
 }

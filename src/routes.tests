@@ -97,8 +97,13 @@ fn Model.post(edit self, who: Person) {
     Sim.below(3),
     i => @forum.answer_to(sim.one_of([copy @forum.nodes, copy @forum.queue]), "{i}"),
   )
-  id = @client(who)
-    .send(Server.posting.post(Post { topic_id, title: "It hangs", body: "Help.", answers }))
+  posting = Server.posting.post(Post { topic_id, title: "It hangs", body: "Help.", answers })
+  if answers.size == 2 and answers[0].question_id == answers[1].question_id {
+    expect @client(who).post_call(posting).status() == 400
+    return @post(who)
+  }
+
+  id = @client(who).send(posting)
   details = answers.map(it => PlainDetail {
     question_id: it.question_id,
     is_up_front: true,

@@ -90,6 +90,14 @@ async function run() {
     }
   }
 
+  // Nor can a flood of replies keep staff out of a thread. JSON takes 6 bytes for this character.
+  const flood = { id, written: { text: "\x01".repeat(20_000), question_ids: [] } }
+  for (let batch = 0; batch < 200; batch++) {
+    await Promise.all(Array.from({ length: 10 }, () => send("conversation/reply", flood)))
+  }
+
+  const { revision } = await send("thread_page/get", { id })
+  await send("closing/close", { id, seen: revision, helpful_ids: [], note: "" })
   await send("topics/list")
   await send("rounds/overview")
 }

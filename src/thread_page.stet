@@ -43,6 +43,9 @@ pub data ThreadPage {
 }
 
 export query get(user: User, db: State, id: Text) -> ThreadPage {
+  // Anyone can reply, so what it takes to open a thread mustn't grow with its replies.
+  claim if succeeds { result.messages.size <= 100 }
+
   thread = access.thread(db, user, id, :read)
   ThreadPage {
     id,

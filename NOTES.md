@@ -41,6 +41,7 @@ Clarifying questions:
 - While there are no topics, staff can load four usual ones and eight questions.
 - A reworded question keeps its count.
 - A search looks for all of its words in each thread's title and opening post. It can be up to 2,000 characters long, and about 250 topics can be ticked at once.
+- A thread opens with its last hundred messages, and "Show earlier replies" adds a hundred at a time.
 - A thread needs staff until they reply, and again whenever its asker writes. Another researcher's reply changes nothing.
 - Staff can ask a question again once it's been answered, but not while it's still waiting. The asker may answer some now and the rest later.
 - If staff reword a question and ask it again, an answer that was typed under the earlier wording is refused. It stays on the form, and clearing it shows the new wording.

@@ -27,6 +27,7 @@ test "each route keeps users apart" with scenarios {
     :shared_input("POST /_calls/posting/post", "topic_id"),
     :shared_input("POST /_calls/posting/post", "question_id"),
     :shared("/_calls/thread_page/get"),
+    :shared("/_calls/thread_page/earlier"),
     :shared("/_calls/threads/list"),
     :shared("/_calls/conversation/reply"),
     :shared("/_calls/tally/get"),

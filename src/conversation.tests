@@ -29,6 +29,26 @@ test "replies reach everyone who is reading, and pass the turn" with test_tabs {
   })
 }
 
+test "a long thread opens at its end, and all of it can be read in order" with test_tabs {
+  set_time_limit(2m)
+  play(() => {
+    (forum, count, texts) = (Forum(), each(100, 201), css(".post .prose"))
+    (other, id) = (forum.post(), forum.post())
+    forum.bo.send(Server.conversation.reply(other, Reply { text: "Elsewhere." }))
+    said = List.filled_by(count, i => "{i}")
+    for text in said { forum.bo.send(Server.conversation.reply(id, Reply { text })) }
+
+    tab = forum.ann.open_tab("/threads/{id}")
+    expect tab.texts(texts)[1..] == said[count - 100..]
+    for _ in 0..(count - 1) / 100 { tab.click("Show earlier replies") }
+    expect tab.texts(texts)[1..] == said and not tab.is_visible("Show earlier replies")
+    if count == 100 { return }
+
+    forum.bo.send(Server.conversation.reply(id, Reply { text: "Last." }))
+    expect becomes_true(15s, () => tab.texts(texts)[1..] == said + ["Last."])
+  })
+}
+
 test "a reply is saved once, whatever the network does" with test_tabs {
   play(() => {
     forum = Forum()

@@ -7,6 +7,8 @@ import ./rows { Body, Event, Note, Problem, Status, Thread }
 import ./state { State }
 import ./topics
 
+const batch_size = 100
+
 pub data ShownMessage {
   key id: Text,
   author: Text,
@@ -26,6 +28,9 @@ pub data ShownDetail {
   is_helpful: Bool,
 }
 
+// `has_earlier` says whether the thread has messages from before these.
+pub data Batch { messages: List<ShownMessage>, has_earlier: Bool }
+
 pub data ThreadPage {
   id: Text,
   topic_id: Text,
@@ -34,7 +39,8 @@ pub data ThreadPage {
   posted_at: Moment,
   problem: Problem,
   status: Status,
-  messages: List<ShownMessage>,
+  messages: List<ShownMessage>,  // the latest batch
+  has_earlier: Bool,
   rounds: Int,
   revision: Int,
   details: List<ShownDetail>,
@@ -47,6 +53,7 @@ export query get(user: User, db: State, id: Text) -> ThreadPage {
   claim if succeeds { result.messages.size <= 100 }
 
   thread = access.thread(db, user, id, :read)
+  Batch { messages, has_earlier } = batch_of(db, id, thread, none)
   ThreadPage {
     id,
     topic_id: thread.topic_id,
@@ -55,7 +62,8 @@ export query get(user: User, db: State, id: Text) -> ThreadPage {
     posted_at: thread.posted_at,
     problem: thread.problem,
     status: thread.status,
-    messages: messages_of(db, id, thread),
+    messages,
+    has_earlier,
     rounds: thread.rounds,
     revision: thread.revision,
     details: details_of(db, id),
@@ -64,9 +72,19 @@ export query get(user: User, db: State, id: Text) -> ThreadPage {
   }
 }
 
-fn messages_of(db: State, id: Str, thread: Thread) -> List<ShownMessage> {
-  saved = db.messages.all().under(id).to_list()
-  saved.map(((key, message)) => ShownMessage {
+// The batch that comes just before one of the thread's messages.
+export query earlier(user: User, db: State, id: Text, message_id: Text) -> Batch {
+  claim if succeeds { result.messages.size <= 100 }
+
+  batch_of(db, id, access.thread(db, user, id, :read), message_id)
+}
+
+fn batch_of(db: State, id: Str, thread: Thread, before: Str?) -> Batch {
+  var walk = db.messages.all().under(id)
+  if before is some(message_id) { walk = walk.before((id, message_id)) }
+  newest_first = walk.reversed().limit(batch_size + 1).to_list()
+  saved = newest_first[..min(batch_size, newest_first.size)].reversed()
+  messages = saved.map(((key, message)) => ShownMessage {
     id: key.1,
     author: account.name_of(db, message.author_id),
     is_from_staff: message.is_from_staff,
@@ -75,6 +93,8 @@ fn messages_of(db: State, id: Str, thread: Thread) -> List<ShownMessage> {
     event: message.event,
     text: message.text,
   })
+
+  Batch { messages, has_earlier: newest_first.size > batch_size }
 }
 
 fn details_of(db: State, id: Str) -> List<ShownDetail> {

@@ -75,6 +75,7 @@ async function run() {
   const calls = {
     "threads/list": { query: { search: "", filter: "", sort: "", page: 1, page_size: 25 } },
     "thread_page/get": { id },
+    "thread_page/earlier": { id, message_id: "z" },
     "tally/get": { topic_id },
     "rounds/trend": { topic_id },
     "posting/post": { written },

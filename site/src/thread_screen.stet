@@ -1,4 +1,5 @@
 // One thread, from its problem to its last reply.
+import calls
 import icons { Icon }
 import ../../src/thread_page { ShownDetail, ShownMessage, ThreadPage }
 import ./answer_form { AnswerForm }
@@ -21,12 +22,7 @@ view ThreadScreen(id: Text) at "/threads/{id}" in Shell {
   <div class="with-aside">
     <div class="stack">
       <OpeningPost thread={@thread}/>
-      for message in @thread.messages {
-        match message.event {
-          :reopened => <EventLine message={message} words="reopened this thread"/>
-          else => <MessageCard thread={@thread} message={message}/>
-        }
-      }
+      <Messages thread={@thread} messages={@thread.messages} has_earlier={@thread.has_earlier}/>
       if @thread.allowed.has(:answer) and not @thread.unanswered.is_empty() {
         <AnswerForm thread={@thread}/>
       }
@@ -45,6 +41,37 @@ view OpeningPost(thread: ThreadPage) {
     if not @up_front.is_empty() { <h2 class="eyebrow">"Answered up front"</h2> }
     <Details details={@up_front}/>
   </article>
+}
+
+// A long thread comes a batch at a time, from its end.
+view Messages(thread: ThreadPage, messages: [ShownMessage], has_earlier: Bool) {
+  var shows_earlier = false
+
+  if has_earlier and messages.first() is some(first) {
+    if @shows_earlier {
+      <EarlierMessages thread={thread} before={first.id}/>
+    } else {
+      <button on.click={@shows_earlier = true}>"Show earlier replies"</button>
+    }
+  }
+  for message in messages {
+    match message.event {
+      :reopened => <EventLine message={message} words="reopened this thread"/>
+      else => <MessageCard thread={thread} message={message}/>
+    }
+  }
+}
+
+view EarlierMessages(thread: ThreadPage, before: Text) {
+  live loaded = Server.thread_page.earlier(thread.id, before)
+
+  // A new reply moves every batch along by one, which shouldn't blank what's being read.
+  live shown = calls.keep_previous(@loaded)
+
+  if @loaded.failure is some(error) { <p role="alert">{error.message}</p> }
+  if @shown.value is some(batch) {
+    <Messages thread={thread} messages={batch.messages} has_earlier={batch.has_earlier}/>
+  }
 }
 
 view EventLine(message: ShownMessage, words: Str) {

@@ -43,6 +43,16 @@ test "the library never has the same question twice" {
   })
 }
 
+test "a question that's pasted with a no-break space isn't a new one" {
+  play(() => {
+    admin = signed_in("admin")
+    _ = admin.send(Server.questions.add(QuestionText { wording: "Which queue?" }))
+    pasted = QuestionText { wording: each("Which\u{a0}queue?", "Which queue?\u{200b}") }
+    expect admin.send(Server.questions.add(pasted)) fails e
+      and e.message == "That question is already in the library."
+  })
+}
+
 test "the usual topics and questions load once, beside any that staff wrote" with test_tabs {
   play(() => {
     admin = signed_in("admin")

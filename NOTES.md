@@ -37,7 +37,7 @@ Clarifying questions:
 
 ## Other rules that a user would notice
 
-- No two topics have the same name, and no two questions the same wording, whatever their capitals or spacing.
+- No two topics have the same name, and no two questions the same wording, whatever their capitals, spacing or invisible marks.
 - While there are no topics, staff can load four usual ones and eight questions.
 - A reworded question keeps its count.
 - A search looks for all of its words in each thread's title and opening post. It can be up to 2,000 characters long, and about 250 topics can be ticked at once.

@@ -72,7 +72,10 @@ pub data Detail {
   is_helpful: Bool = false,
 } where answer is not none or not is_helpful
 
-// Whether two names differ only in their capitals or their spacing.
+// Whether two names differ only in their capitals, their spacing or marks that can't be seen.
 pub fn read_the_same(first: Str, second: Str) -> Bool { name_key(first) == name_key(second) }
 
-fn name_key(name: Str) -> Text { unicode.name_key(name.words().list().join(" ")) }
+fn name_key(name: Str) -> Text {
+  visible = unicode.split_where(name, unicode.is_default_ignorable).join("")
+  unicode.name_key(unicode.words(visible).join(" "))
+}

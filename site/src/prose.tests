@@ -16,3 +16,19 @@ test "only paired backticks mark a command" {
   expect pieces_of("Run `quota -s` first") == ["Run ", "quota -s", " first"]
   expect pieces_of("undefined reference to `main'") == ["undefined reference to `main'"]
 }
+
+test "a single word that touches a fence isn't lost" {
+  expect blocks_of("```Killed") == [:code("", "Killed")]
+  expect blocks_of("```killed") == [:code("", "killed")]
+  expect blocks_of("```\nlog\n```Thanks!") == [:code("", "log"), :words("Thanks!")]
+  expect blocks_of("```#!/bin/bash\nsrun a\n```") == [:code("", "#!/bin/bash\nsrun a")]
+}
+
+test "a pasted table keeps the indentation of its first line" {
+  expect blocks_of("\n  JOBID\n    417\n") == [:words("  JOBID\n    417")]
+}
+
+test "two names that a tool has quoted aren't taken for a command" {
+  error = each("reference to `foo'\nreference to `bar'", "cannot move `a' to `b'", "empty: ``")
+  expect pieces_of(error) == [error]
+}

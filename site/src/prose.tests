@@ -32,3 +32,48 @@ test "two names that a tool has quoted aren't taken for a command" {
   error = each("reference to `foo'\nreference to `bar'", "cannot move `a' to `b'", "empty: ``")
   expect pieces_of(error) == [error]
 }
+
+type Line = fence | fence_and_word | fence_and_words | word | indented | blank
+
+test "wherever the fences are, every word is shown once and in order" (lines: List<Line>) {
+  var text = ""
+  for i, line in lines {
+    text.add(match line {
+      :fence => "```\n"
+      :fence_and_word => "```w{i}\n"
+      :fence_and_words => "```w{i} x{i}\n"
+      :word => "w{i}\n"
+      :indented => "  w{i}\n"
+      :blank => "\n"
+    })
+  }
+
+  shown = blocks_of(text).map(block => match block {
+    :words(words) => words
+    :code(language, code) => "{language} {code}"
+  })
+
+  expect words_of(shown.join(" ")) == words_of(text)
+}
+
+fn words_of(text: Str) -> Text { text.replace("`", " ").words().list().join(" ") }
+
+// What each is typed as, and how it should look with its code in braces.
+table Phrase     | typed: Str     | shown: Str {
+  word           | "isn't "       | "isn't "
+  line_break     | "\n"           | "\n"
+  command        | "`quota -s` "  | "\{quota -s} "
+  quoting        | "`grep 'x'`, " | "\{grep 'x'}, "
+  tripled        | "```ls``` "    | "\{ls} "
+  quoted_name    | "`main' "      | "`main' "
+  in_parentheses | "(`/tmp') "    | "(`/tmp') "
+}
+
+test "commands are marked and all else is as typed, whatever is beside it" (phrases: List<Phrase>) {
+  var shown = ""
+  for i, piece in pieces_of(phrases.map(it => it.typed).join("")) {
+    shown.add(if i % 2 == 1 { "\{{piece}}" } else { piece })
+  }
+
+  expect shown == phrases.map(it => it.shown).join("")
+}

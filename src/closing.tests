@@ -48,6 +48,28 @@ test "a thread isn't closed over an answer that staff haven't seen" {
   })
 }
 
+test "staff who go back to read a late reply keep their note and their ticks" with test_tabs {
+  play(() => {
+    forum = Forum()
+    id = forum.post(answers: [forum.answer_to(forum.nodes)])
+    tab = forum.sam.open_tab("/threads/{id}")
+    tab.click("Close thread")
+    tab.click("How many nodes? helped")
+    tab.type("What solved it?", "The queue was drained.")
+    forum.bo.send(Server.conversation.reply(id, Reply { text: "Mine too." }))
+    expect becomes_true(15s, () => tab.is_visible("Mine too."))
+    tab.click("Close it")
+    expect tab.has_text(css("dialog"), "Please check it")
+
+    tab.press("escape")
+    tab.click("Close thread")
+    expect tab.value("What solved it?") == "The queue was drained."
+    tab.click("Close it")
+    expect tab.texts(css(".details .helpful .wording")) == ["How many nodes?"]
+    expect tab.texts(css(".solution .prose")) == ["The queue was drained."]
+  })
+}
+
 test "an unanswered question can't have helped, and nor can another thread's answer" {
   play(() => {
     forum = Forum()

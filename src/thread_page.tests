@@ -1,0 +1,51 @@
+import test_tabs { BrowserTab }
+import server/scenarios { wait }
+import ./helpers { Forum }
+import ./main { play }
+
+with scenarios
+
+// Each field for long text, and the button that has to be pressed to get to it.
+table Writing | label: Str        | opener: Str? {
+  problem     | "What happened?"  | none
+  answer      | "How many nodes?" | none
+  reply       | "Your reply"      | none
+  solution    | "What solved it?" | "Close thread"
+}
+
+type Interruption = escape | reload | other_screen | new_tab
+
+test "whatever someone is writing is still there after an interruption" with test_tabs {
+  set_time_limit(2m)
+  play(() => {
+    (forum, writing) = (Forum(), each(Writing.all))
+    id = forum.post()
+    forum.ask(id, forum.nodes)
+    writer = if writing is :solution { copy forum.sam } else { copy forum.ann }
+    address = if writing is :problem { Text("/ask") } else { "/threads/{id}" }
+    var tab = writer.open_tab(address)
+    open_form(tab, writing)
+    tab.type(writing.label, "A long story.")
+    wait(2s)
+
+    match each(Interruption.all) {
+      :escape => tab.press("escape")
+      :reload => tab.reload()
+      :other_screen => {
+        tab.visit("/topics")
+        tab.back()
+      }
+      :new_tab => {
+        tab.close()
+        tab = writer.open_tab(address)
+      }
+    }
+
+    open_form(tab, writing)
+    expect tab.value(writing.label) == "A long story."
+  })
+}
+
+fn open_form(tab: BrowserTab, writing: Writing) {
+  if writing.opener is some(button) { tab.click(button) }
+}

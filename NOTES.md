@@ -46,6 +46,7 @@ Clarifying questions:
 - Staff can ask a question again once it's been answered, but not while it's still waiting. The asker may answer some now and the rest later.
 - If staff reword a question and ask it again, an answer that was typed under the earlier wording is refused. It stays on the form, and clearing it shows the new wording.
 - A thread can't be closed or reopened from a screen that hasn't shown its latest change.
+- Staff who leave the dialog for closing a thread find their note and their ticks there when they come back.
 - A closed thread still takes plain replies, which don't reopen it.
 - A reopened thread keeps its helpful marks until staff close it again.
 - An up-front answer that's been typed stays on the form and is posted, even if its question stops being up front or the asker picks another topic.

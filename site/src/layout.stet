@@ -80,9 +80,9 @@ view AccountMenu(name: Str) {
 pub view Field(label: Str, ...input) {<div><label>{label} <input .../></label></div>}
 
 // The buttons at the foot of a form that can be put away.
-pub view SaveOrCancel(label: Str = "Save", on.cancel) {
+pub view SaveOrCancel(on.cancel) {
   <footer>
-    <button class="primary">{label}</button>
+    <button class="primary">"Save"</button>
     <button type="button" on.click={on.cancel()}>"Cancel"</button>
   </footer>
 }

@@ -1,9 +1,11 @@
 // The facts beside a thread, and the buttons that close and reopen it.
 import calls
+import drafts
+import editing { Draft }
 import widgets/dialog { Dialog }
 import ../../src/closing
+import ../../src/rows { Note }
 import ../../src/thread_page { ShownDetail, ThreadPage }
-import ./layout { SaveOrCancel }
 
 pub view ThreadPanel(thread: ThreadPage) {
   live decision = calls.deciding_on(thread.revision)
@@ -26,33 +28,55 @@ pub view ThreadPanel(thread: ThreadPage) {
     }
   </aside>
   if @is_closing {
-    <Dialog aria-label="Close this thread" on.close={@is_closing = false}>
-      <h2>"Close this thread"</h2>
-      <form
-        key={thread.id}
-        on.submit={
-          await Server.closing.close(thread.id, @decision.seen, form)
-          @is_closing = false
-        }
-      >
-        if not @answered.is_empty() { <HelpfulChoices answered={@answered}/> }
-        <div><label>"What solved it?" <textarea name="note"></textarea></label></div>
-        <SaveOrCancel label="Close it" on.cancel={@is_closing = false}/>
-      </form>
-    </Dialog>
+    <ClosingDialog
+      answered={@answered}
+      on.send={await Server.closing.close(thread.id, @decision.seen, value.helpful_ids, value.note)}
+      on.close={@is_closing = false}
+    />
   }
 }
 
-view HelpfulChoices(answered: [ShownDetail]) {
+data Closing { helpful_ids: List<Text>, note: Note = "" }
+
+// The thread is behind this, so staff can go back to read it without losing what they've entered.
+view ClosingDialog(answered: [ShownDetail], on.send: Closing, on.close) {
+  var draft = Draft.of(Closing {
+    helpful_ids: answered.filter(detail => detail.is_helpful).map(detail => detail.id),
+  })
+
+  <Dialog aria-label="Close this thread" on.close={on.close()}>
+    <h2>"Close this thread"</h2>
+    <form
+      edits={edit @draft}
+      key={1}
+      on.submit={
+        await on.send(form)
+        form.reset()
+        await on.close()
+      }
+    >
+      if not answered.is_empty() {
+        <HelpfulChoices answered={answered} ticked={edit @draft.helpful_ids}/>
+      }
+      <div><label>"What solved it?" <textarea value={edit @draft.note}></textarea></label></div>
+      <drafts.Autosave name="closing"/>
+      <footer>
+        <button class="primary">"Close it"</button>
+        <button type="button" on.click={on.close()}>"Back to the thread"</button>
+      </footer>
+    </form>
+  </Dialog>
+}
+
+view HelpfulChoices(answered: [ShownDetail], edit ticked: Draft<List<Text>>) {
   <fieldset class="helpful-choices">
     <legend>"Which details helped?"</legend>
     for detail in answered {
       <label class="choice">
         <input
           type="checkbox"
-          name="helpful_ids"
           value={detail.id}
-          checked={detail.is_helpful}
+          checked={edit @ticked}
           aria-label="{detail.wording} helped"
         />
         <span><strong>{detail.wording}</strong><small>{detail.answer else ""}</small></span>

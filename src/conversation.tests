@@ -211,6 +211,30 @@ test "an answer that was typed under one wording is never saved under another" w
   })
 }
 
+test "a field that was cleared earlier shows the wording that's now being asked" with test_tabs {
+  play(() => {
+    forum = Forum()
+    id = forum.post()
+    forum.ask(id, forum.nodes)
+    forum.ask(id, forum.queue)
+    tab = forum.ann.open_tab("/threads/{id}")
+    tab.type("How many nodes?", "Sixteen")
+
+    // Ann answers on another device, and clears the field here as she's told to.
+    forum.answer(id, forum.nodes)
+    expect becomes_true(15s, () => tab.has_text(css(".highlighted"), "Clear it"))
+    tab.type("How many nodes?", "")
+    forum.reword(forum.nodes, "How many nodes?", "How many cores?")
+    forum.ask(id, forum.nodes)
+    wait(15s)
+    expect tab.texts(css(".answer-field label span")) == ["How many cores?", "Which queue?"]
+
+    tab.type("How many cores?", "512")
+    tab.click("Send answers")
+    expect tab.texts(css(".details dd")) == ["Four", "Not answered", "512"]
+  })
+}
+
 test "the asker is told how to find an answer" with test_tabs {
   play(() => {
     (forum, question) = (Forum(), QuestionText { wording: "Which job?", hint: "Run squeue." })

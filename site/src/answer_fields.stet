@@ -60,13 +60,16 @@ fn fields_for(prompts: [Prompt], typed: [Typed], kept_note: Str) -> List<AnswerF
   claim every answer in typed {
     any field in result {
       field.question_id == answer.question_id
-        and field.wording == answer.wording
-        and field.text == answer.text
+        and (answer.text.is_empty() or (field.wording, field.text) == (answer.wording, answer.text))
     }
   }
 
+  // Every question is shown, and in its own words until the asker has begun an answer to it.
   claim every prompt in prompts {
-    any field in result { field.question_id == prompt.question_id }
+    any field in result {
+      field.question_id == prompt.question_id
+        and (field.wording == prompt.wording or not field.text.is_empty())
+    }
   }
 
   begun = typed.map(answer => AnswerField {

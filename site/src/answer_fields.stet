@@ -2,7 +2,7 @@
 //
 // The draft only gets a row for a question once the asker types in its field. From then on that
 // row keeps the field on the screen, under the same wording, whatever happens to `prompts`. Once
-// it's cleared, a field goes back to its prompt, if it still has one.
+// it's cleared, a field goes back to its prompt, whenever it has one.
 import editing { Draft }
 import ../../src/questions { Answer, Prompt }
 import ./prose { Inline }
@@ -30,6 +30,7 @@ pub view AnswerFields(prompts: [Prompt], edit answers: Draft<List<Answer>>, kept
     }
 
     at = @answers.find_where(row => row.question_id.text() == field.question_id) else return
+    @answers[at].wording.set(field.wording)  // An empty row may have had an earlier one.
     editing.enter(edit @answers[at].text, text)
   }
 
@@ -72,14 +73,18 @@ fn fields_for(prompts: [Prompt], typed: [Typed], kept_note: Str) -> List<AnswerF
     }
   }
 
-  begun = typed.map(answer => AnswerField {
+  kept = typed.filter(answer => {
+    not answer.text.is_empty() or not prompts.any(it => it.question_id == answer.question_id)
+  })
+
+  begun = kept.map(answer => AnswerField {
     question_id: answer.question_id,
     wording: answer.wording,
     hint: prompts.first_where(it => it.question_id == answer.question_id)?.hint else kept_note,
     text: answer.text,
   })
 
-  untouched = prompts.filter(prompt => not typed.any(it => it.question_id == prompt.question_id))
+  untouched = prompts.filter(prompt => not kept.any(it => it.question_id == prompt.question_id))
   blank = untouched.map(prompt => AnswerField {
     question_id: prompt.question_id,
     wording: prompt.wording,

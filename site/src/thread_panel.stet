@@ -40,9 +40,8 @@ data Closing { helpful_ids: List<Text>, note: Note = "" }
 
 // The thread is behind this, so staff can go back to read it without losing what they've entered.
 view ClosingDialog(answered: [ShownDetail], on.send: Closing, on.close) {
-  var draft = Draft.of(Closing {
-    helpful_ids: answered.filter(detail => detail.is_helpful).map(detail => detail.id),
-  })
+  live marked = answered.filter(detail => detail.is_helpful).map(detail => detail.id)
+  var draft = Draft<Closing>.blank().preset((edit new) => new.helpful_ids.set(@marked))
 
   <Dialog aria-label="Close this thread" on.close={on.close()}>
     <h2>"Close this thread"</h2>

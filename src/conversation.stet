@@ -43,13 +43,28 @@ fn ask(edit db: State, edit tx: Tx, user: User, id: Str, written: Reply) {
 
   db.threads.put(id, thread)
   message_id = add_message(edit db, edit tx, user, id, :asked(thread.rounds), written.text)
-  asked = new_ids.map(question_id => Detail {
+  asked = details_to_ask(db, new_ids, message_id)
+  details.add(edit db.details, edit tx, id, asked)
+}
+
+fn details_to_ask(db: State, question_ids: Set<Text>, message_id: Str) -> List<Detail> {
+  claim if succeeds { result.size == question_ids.size }
+  claim if succeeds {
+    every detail in result {
+      db.questions.row(detail.question_id) is some(question)
+        and not question.is_retired
+        and detail.wording == question.wording
+        and detail.asked_in == message_id
+        and detail.answer is none
+        and not detail.is_helpful
+    }
+  }
+
+  question_ids.map(question_id => Detail {
     question_id,
     wording: questions.wording_to_ask(db, question_id),
     asked_in: message_id,
   })
-
-  details.add(edit db.details, edit tx, id, asked)
 }
 
 // The asker may leave some questions blank, and come back to them.

@@ -58,6 +58,28 @@ pub fn true_staff_label(before: State, after: State, tx: Tx) -> Bool {
   })
 }
 
+// A thread draws these as its record of who asked, who closed it and who reopened it.
+pub fn true_events(before: State, after: State, tx: Tx) -> Bool {
+  after.messages.all_changes(before.messages, (key, old_message, new_message) => {
+    message = new_message else return true
+    if old_message is some(previous) { return message.event == previous.event }
+    match message.event {
+      :replied => true
+      :asked(_) => is_by_staff(tx) and is_in_round(after, key.0)
+      :closed => is_closed(after, key.0) and not is_closed(before, key.0)
+      :reopened => is_closed(before, key.0) and not is_closed(after, key.0)
+    }
+  })
+}
+
+pub fn retired_is_not_asked(before: State, after: State) -> Bool {
+  after.details.all_changes(before.details, (_, old_detail, new_detail) => {
+    if old_detail is not none { return true }
+    detail = new_detail else return true
+    detail.asked_in is none or after.questions.get(detail.question_id)?.is_retired != true
+  })
+}
+
 pub fn staff_ask(before: State, after: State, tx: Tx) -> Bool {
   after.details.all_changes(before.details, (_, old_detail, new_detail) => {
     detail = new_detail else return false
@@ -108,6 +130,13 @@ pub fn marked_at_closing(before: State, after: State, tx: Tx) -> Bool {
     detail = new_detail else return true
     detail.is_helpful == (old_detail?.is_helpful else false)
       or (is_by_staff(tx) and not is_closed(before, key.0) and is_closed(after, key.0))
+  })
+}
+
+// A reopened thread keeps its marks, and they go on counting.
+pub fn marked_answers_stay(before: State, after: State) -> Bool {
+  after.details.all_changes(before.details, (_, old_detail, new_detail) => {
+    old_detail?.is_helpful != true or new_detail?.answer == old_detail?.answer
   })
 }
 

@@ -26,6 +26,7 @@ const bos_reply = Message {
 }
 
 const asked = Detail { question_id: "nodes", wording: "How many nodes?", asked_in: "1" }
+const helped = Detail { ..asked, answer: "Two", is_helpful: true }
 
 fn sample() -> State {
   var db = State {}
@@ -33,10 +34,12 @@ fn sample() -> State {
   db.topics.insert("login", Topic { name: "Logging in", summary: "" })
   db.questions.insert("nodes", nodes)
   db.questions.insert("quota", Question { wording: "What is your quota?", hint: "" })
+  db.questions.insert("tape", Question { wording: "Which tape?", hint: "", is_retired: true })
   db.threads.insert("open", anns_thread)
   db.messages.insert(("open", "1"), bos_reply)
   db.details.insert(("open", "1"), asked)
   db.details.insert(("open", "2"), Detail { ..asked, answer: "Two" })
+  db.details.insert(("open", "3"), helped)
   db.threads.insert("waiting", in_round)
   db.details.insert(("waiting", "1"), asked)
   db.threads.insert("paused", Thread { ..in_round, status: :closed, is_round_paused: true })
@@ -120,15 +123,30 @@ test "only staff close a thread, and only they or its asker reopen it" {
 }
 
 test "only staff mark what helped, as they close the thread" {
-  helpful = Detail { ..asked, answer: "Two", is_helpful: true }
-  expect who_may(db => db.details.put(("open", "2"), helpful)) == ""
+  expect who_may(db => db.details.put(("open", "2"), helped)) == ""
 
   closers = who_may(db => {
-    db.details.put(("open", "2"), helpful)
+    db.details.put(("open", "2"), helped)
     db.threads.put("open", Thread { ..anns_thread, status: :closed })
   })
 
   expect closers == "sam"
+}
+
+test "an answer that's marked as helpful stays as staff read it" {
+  edited = Detail { ..helped, answer: "Never mind" }
+  expect who_may(db => db.details.put(("open", "3"), edited)) == ""
+}
+
+test "a message only says that it asked, closed or reopened if it did" {
+  key = ("open", each("1", "new"))
+  event = each(Event.asked(0), :closed, :reopened)
+  expect who_may(db => db.messages.put(key, Message { ..bos_reply, event })) == ""
+}
+
+test "a retired question isn't asked" {
+  expect who_may(db => db.details.put(("waiting", "new"), Detail { ..asked, question_id: "tape" }))
+    == ""
 }
 
 test "a closed thread takes no new questions or answers" {

@@ -99,6 +99,16 @@ pub State is saved_state.Stored {
     )
     proved require kept_labels
 
+    kept_events = tx.keeps_rule(
+      "a message only says that it asked, closed or reopened if it did",
+      rules.true_events(before, after, tx),
+    )
+    proved require kept_events
+
+    kept_retired =
+      tx.keeps_rule("a retired question isn't asked", rules.retired_is_not_asked(before, after))
+    proved require kept_retired
+
     kept_asking = tx.keeps_rule(
       "only staff ask a clarifying question, and it stays as it was asked",
       rules.staff_ask(before, after, tx),
@@ -127,6 +137,12 @@ pub State is saved_state.Stored {
       rules.marked_at_closing(before, after, tx),
     )
     proved require kept_marks
+
+    kept_marked = tx.keeps_rule(
+      "an answer that's marked as helpful stays as staff read it",
+      rules.marked_answers_stay(before, after),
+    )
+    proved require kept_marked
 
     kept_closed = tx.keeps_rule(
       "a closed thread takes no new questions or answers",

@@ -15,6 +15,13 @@ export mutation reply(user: User, edit db: State, edit tx: Tx, id: Text, written
     succeeds == ((old db).threads.has(id) and not written.text.is_blank())
   }
 
+  claim if succeeds {
+    any message_id: Text {
+      (old db).messages.row((id, message_id)) is none
+        and db.messages.row((id, message_id))?.text == written.text
+    }
+  }
+
   if not written.question_ids.is_empty() { return ask(edit db, edit tx, user, id, written) }
   if written.text.is_blank() { fail calls.invalid("Write a reply first.") }
   say(edit db, edit tx, user, id, written.text)

@@ -16,8 +16,22 @@ pub data Overview { figures: Figures, by_topic: List<TopicSpread> }
 pub data Trend { figures: Figures, latest: List<ClosedThread> }
 
 export query overview(_: User, db: State) -> Overview {
+  claim succeeds
+    and every topic in result.by_topic { adds_up(topic.spread, closed_in(db, topic.id)) }
+  claim succeeds and every id: Text {
+    if db.topics.has(id) {
+      any topic in result.by_topic { topic.id == id }
+    }
+  }
+
   var everything = List<ClosedThread>(), by_topic = List<TopicSpread>()
   for row in db.topics.all() {
+    invariant every id: Text {
+      if db.topics.has(id) {
+        _rest.rows_left().has(id) or any topic in by_topic { topic.id == id }
+      }
+    }
+
     closed = closed_in(db, row.key())
     by_topic.push(TopicSpread { id: row.key(), name: row.value().name, spread: Spread(closed) })
     everything.append(closed)
@@ -27,6 +41,13 @@ export query overview(_: User, db: State) -> Overview {
 }
 
 export query trend(_: User, db: State, topic_id: Text) -> Trend {
+  spec every_closed = closed_in(db, topic_id)
+  claim succeeds == db.topics.has(topic_id)
+  claim if succeeds { adds_up(result.figures.all, every_closed) }
+  claim if succeeds {
+    result.latest == every_closed[max(0, every_closed.size - 30)..]
+  }
+
   _ = topics.find(db, topic_id)
   closed = closed_in(db, topic_id)
   Trend { figures: Figures(closed), latest: closed[max(0, closed.size - most_columns)..] }
@@ -66,6 +87,10 @@ fn closed_in(db: State, topic_id: Str) -> List<ClosedThread> {
   }
 
   closed
+}
+
+spec fn adds_up(spread: Spread, closed: [ClosedThread]) -> Bool {
+  spread.threads == closed.size and spread.rounds == closed.sum(thread => thread.rounds)
 }
 
 spec fn is_closed_in(db: State, topic_id: Str, id: Str) -> Bool {

@@ -186,7 +186,10 @@ fn set_up_users(name: Str) -> Customer {
 fn fill_forum(name: Str, asker: TestClient, clerk: TestClient) {
   topic_id = clerk.send(Server.topics.add(TopicText { name }))
   question_id = clerk.send(Server.questions.add(QuestionText { wording: name }))
-  id = asker.send(Server.posting.post(Post { topic_id, title: name, body: name }))
+  other_id = clerk.send(Server.questions.add(QuestionText { wording: "{name}?" }))
+  answers =
+    [copy question_id, other_id].map(it => Answer { question_id: it, wording: name, text: name })
+  id = asker.send(Server.posting.post(Post { topic_id, title: name, body: name, answers }))
   asking = Server.conversation.reply(id, Reply { question_ids: [question_id] })
   clerk.send(asking)
   asker.send(Server.conversation.answer(id, [Answer { question_id, wording: name, text: "Four" }]))

@@ -39,6 +39,19 @@ test "an admin invites someone as staff, demotes them, and disables them"
   })
 }
 
+test "an invitation can be withdrawn, which ends its link, but a member can't be" with scenarios {
+  play(() => {
+    ((ann, _), (_, bo_id)) = (invited("ann", :staff), invited("bo"))
+    since = checkpoint()
+    ann.send(Server.people.invite("cy", address_of("cy"), :member))
+    code = mailed_code("cy", since)
+    ann.send(Server.people.withdraw(id_of(ann, "cy")))
+    expect anonymous().post_call(Server.reset.set_password(code, "a-password")).status() == 400
+    expect ann.send(Server.people.withdraw(bo_id)) fails e and e.code == "in_use"
+    expect ann.send(Server.people.list()).map(it => it.name) == ["Admin", "ann", "bo"]
+  })
+}
+
 test "staff can't give a role, or change their equals or an admin" with scenarios {
   play(() => {
     ((ann, _), _) = (invited("ann", :staff), invited("bo", :staff))

@@ -2,11 +2,13 @@
 
 ## Open questions about the spec
 
-- **Which are a topic's "last ten threads"?** We take the ten that were posted last, open or closed. A topic with fewer than ten still needs three.
+- **What stops a member who floods the forum?** Only being disabled, and anyone can join again with another address. There's no quota, and nothing can be hidden or deleted, not even a password that was pasted by mistake. One account can post about 45 MB a second until the server's memory is full, and eight junk posts can make a topic forget its up-front questions. The alternatives are joining by invitation (share/joining.stet), a daily allowance, and letting staff remove posts.
+- **Which are a topic's "last ten threads"?** We take the ten that were posted last, open or closed. A topic with fewer than ten still needs three. So a rush of threads that staff haven't reached yet, as in an outage, can push a question off the form. The alternative is to count only threads that staff have written in.
 - **What is a "round of clarification"?** We count one each time staff put clarifying questions to the asker. Questions that are added before the asker has written back join the same round, even if the thread was closed and reopened in between. Reopening isn't writing back, whoever does it. A reply in plain words is never a round.
+- **Is chasing an unanswered question another round?** We say no. If the asker answers one of two, staff can't ask the other again, and their reminder is a plain reply. The chart then has one round where the thread went back and forth twice, and the thread says "Staff replied". The alternative is to let that question be asked again once the asker has written back.
 - **Which threads are charted?** Only closed ones, since an open one may take more rounds yet.
 - **Does an asker have to answer the up-front questions?** No. Someone who doesn't know the answer still needs help.
-- **May staff overrule the count?** Only by retiring a question, as when its machine has gone. It then isn't asked anywhere, whatever its count.
+- **May staff overrule the count?** Only by retiring a question, as when its machine has gone. It then can't be asked or go up front, whatever its count. Where it's already waiting, the asker can still answer it.
 - **Are any threads confidential?** No. Anyone can join, and everyone who has joined reads every thread.
 
 ## Rules that always hold
@@ -19,7 +21,7 @@ Who may see and do what:
 - Only staff see email addresses. An admin is staff, and also gives out roles.
 - Nobody writes in someone else's name, or changes what someone else wrote.
 - Only the asker or staff can reopen a thread.
-- A message is labeled "Staff" just if its author was staff when they wrote it.
+- A message is labeled "Staff" just if its author was staff when they wrote it. It only says that it asked, closed or reopened if it did.
 - Someone who has been disabled can see and do nothing.
 
 Clarifying questions:
@@ -27,7 +29,7 @@ Clarifying questions:
 - New askers meet a question up front when it was needed in at least three of that topic's last ten threads.
 - A question was needed in a thread if staff asked it there, or marked its up-front answer as helpful. It counts once per thread, however often either happened.
 - Only the asker can answer a clarifying question. Not even an admin can do it for them.
-- Only staff mark which details helped, only as they close the thread, and only among those that were answered.
+- Only staff mark which details helped, only as they close the thread, and only among those that were answered. An answer that's marked never changes.
 - A closed thread takes no new questions or answers.
 - A change in the up-front questions never rejects or erases a post that's being written.
 - An answer always stays under the wording that the asker was shown.

@@ -12,22 +12,25 @@ Both need Node 22.15 or later. Sign in as the admin, choose "Start with the usua
 Proved of every mutation, including any that's added later, and also checked on every write:
 
 - Nobody writes or changes a problem or a reply in someone else's name, and a researcher can't change someone else's name.
-- Only the asker answers a clarifying question. Only staff ask one, and it stays as it was asked.
-- Only staff close a thread, and only they or its asker reopen it. Only staff mark what helped, as they close it.
+- Only the asker answers a clarifying question. Only staff ask one, never a retired one, and it stays as it was asked.
+- Only staff close a thread, and only they or its asker reopen it. Only staff mark what helped, as they close it, and a marked answer never changes.
 - A closed thread takes no new questions or answers, and up-front answers only come with their post.
 - Only staff change a topic or a question. None is deleted, no wording is forgotten, and a thread stays in its topic.
-- A message is labeled "Staff" just if its author was staff when they wrote it.
+- A message is labeled "Staff" just if its author was staff when they wrote it. It only says that it closed or reopened the thread if it did, and only one from staff during a round says that it asked.
 - A thread's count of rounds goes up by one just when staff ask outside a round. Only the asker ends a round. Their reply or answer always does, and closing or reopening never does.
 - Whatever topic, question or thread a new row names exists. A release also checks that of the rows that it starts with. The other rules here say nothing of what an earlier release saved.
+
+Checked on every write, but not proved: a new thread has at most one answer to each question.
 
 Proved of particular calls:
 
 - The up-front questions that the server sends for a topic are just those that aren't retired and were needed in at least three of its last ten threads, each thread counting once. Each count in the tally is the true one, and "Up front" is on just those questions. The tally's squares and its order are only tested.
-- A well-formed post is accepted whenever its topic exists, whatever the up-front questions are. Its title and body are saved, and so is each answer to a question that exists, with no others. An answer keeps the wording that it was sent with, if the question ever had it.
-- A plain reply, a closing and a reopening are accepted just when NOTES.md allows them. The last two are refused if anything in the thread has changed since it was shown, and closing marks just the answers that were ticked. That a reply's text is saved is only tested.
-- When a later answer is accepted, it's saved under the wording that it was sent with. That a fair question or answer is accepted is only tested.
-- A topic's chart is worked out from all of its closed threads and no others, each once and with its own count of rounds. The averages, the bars and the split by up-front answers are only tested.
-- The answer fields that are worked out for a form include every question that it's given and everything in its draft. Keeping the draft and drawing the fields is only tested.
+- A well-formed post is accepted whenever its topic exists and it answers no question twice, whatever the up-front questions are. Its title and body are saved, and so is each answer to a question that exists, with no others. An answer keeps the wording that it was sent with, if the question ever had it.
+- A plain reply, a closing and a reopening are accepted just when NOTES.md allows them. The last two are refused if anything in the thread has changed since it was shown, and closing marks just the answers that were ticked. A reply that's accepted has its text saved.
+- When a later answer is accepted, it's saved under the wording that it was sent with. That a fair question or answer is accepted, and that the questions asked are the ones that staff picked, is only tested.
+- The totals of threads and rounds that the server sends for a topic cover all of its closed threads and no others, each once. Its columns are the last thirty of those, and the overview leaves out no topic. Dividing to get the averages, the bars, the figures for the whole forum and the split by up-front answers are only tested.
+- A thread is sent with at most a hundred messages at a time. That the batches have them all, in order, is only tested.
+- The answer fields that are worked out for a form include every question that it's given, in that wording unless an answer has been begun, and all the text in its draft. Keeping the draft and drawing the fields is only tested.
 
 The proofs take the store's word for what its tables do, and for ids sorting in the order of posting. They take the sign-in's word for who is calling and in what role, and say nothing of a call that panics.
 
@@ -36,6 +39,7 @@ Everything else is only tested:
 - Visitors and disabled staff are refused by every route but those for signing in. Demoted staff lose their powers at once.
 - No reply to a researcher or a visitor depends on someone else's email address.
 - Random runs of a hundred steps agree with a plain model of the forum (src/routes.tests). That's what checks whose turn it is in a thread.
+- The built server answers promptly when a text or a list in a call to list, read, post, reply or answer is as large as it takes, and a flooded thread can still be opened and closed (test/largest.mjs).
 - The screens, the search, distinct names and wordings, lost replies, races and restarts.
 
 ## The code
@@ -46,6 +50,8 @@ The page uses Stet's look, data_table, code_view, combobox, dialog and menus. St
 
 ## Putting it online
 Stet's pages are experimental, and `stet doc KNOWN.pages` lists their known bugs.
+
+Members have no quota, and nothing that they post can be removed. If strangers can reach the server, set `anyone_may_join` to false in share/joining.stet.
 
 For a hosting service, run `stet release --verify --target x86_64-linux-gnu` and then `stet deploy docker`, which adds a Dockerfile and out/backup. Ship everything in out/, and give it these settings. `stet doc DEPLOY BACKUPS` has the rest.
 - HOST=0.0.0.0 serves other machines, and PORT is 8080 by default. HOSTS lists the names that people call it by, separated by commas, such as notes.example.com or a router's nas.lan or nas.fritz.box. The server refuses any other, apart from an address or a local name such as localhost.

@@ -17,7 +17,7 @@ import ./thread_page
 import ./threads
 import ./topics
 
-// To keep one user from filling the server, add `calls_per_tenant` (`stet doc OVERLOAD`).
+// Nothing limits how much one member can post. NOTES.md has that as an open question.
 pub fn config() -> http.Config {
   http.Config {
     logged_params: ["id"],  // The log shows each mutation's id, so it mustn't be a secret.

@@ -2,7 +2,7 @@
 
 ## Open questions about the spec
 
-- **What stops a member who floods the forum?** Only being disabled, and anyone can join again with another address. There's no quota, and nothing can be hidden or deleted, not even a password that was pasted by mistake. One account can post about 45 MB a second until the server's memory is full, and eight junk posts can make a topic forget its up-front questions. The alternatives are joining by invitation (share/joining.stet), a daily allowance, and letting staff remove posts.
+- **What stops a member who floods the forum?** Only being disabled, and anyone can join again with another address. There's no quota, and nothing can be hidden or deleted, not even a password that was pasted by mistake. One account can post about 45 MB a second until the server's memory is full, and ten junk posts make a topic forget its up-front questions. The alternatives are joining by invitation (share/joining.stet), a daily allowance, and letting staff remove posts.
 - **Which are a topic's "last ten threads"?** We take the ten that were posted last, open or closed. A topic with fewer than ten still needs three. So a rush of threads that staff haven't reached yet, as in an outage, can push a question off the form. The alternative is to count only threads that staff have written in.
 - **What is a "round of clarification"?** We count one each time staff put clarifying questions to the asker. Questions that are added before the asker has written back join the same round, even if the thread was closed and reopened in between. Reopening isn't writing back, whoever does it. A reply in plain words is never a round.
 - **Is chasing an unanswered question another round?** We say no. If the asker answers one of two, staff can't ask the other again, and their reminder is a plain reply. The chart then has one round where the thread went back and forth twice, and the thread says "Staff replied". The alternative is to let that question be asked again once the asker has written back.

@@ -2,21 +2,14 @@
 
 ## Open questions about the spec
 
-- **What stops a member who floods the forum?** Only being disabled, and anyone can join again with another address. There's no quota, and nothing can be hidden or deleted, not even a password that was pasted by mistake. One account can post about 45 MB a second until the server's memory is full, and ten junk posts make a topic forget its up-front questions. The alternatives are joining by invitation (share/joining.stet), a daily allowance, and letting staff remove posts.
-- **Which are a topic's "last ten threads"?** We take the ten that were posted last, open or closed. A topic with fewer than ten still needs three. So a rush of threads that staff haven't reached yet, as in an outage, can push a question off the form. The alternative is to count only threads that staff have written in.
-- **What is a "round of clarification"?** We count one each time staff put clarifying questions to the asker. Questions that are added before the asker has written back join the same round, even if the thread was closed and reopened in between. Reopening isn't writing back, whoever does it. A reply in plain words is never a round.
-- **Is chasing an unanswered question another round?** We say no. If the asker answers one of two, staff can't ask the other again, and their reminder is a plain reply. The chart then has one round where the thread went back and forth twice, and the thread says "Staff replied". The alternative is to let that question be asked again once the asker has written back.
-- **Which threads are charted?** Only closed ones, since an open one may take more rounds yet.
-- **Does an asker have to answer the up-front questions?** No. Someone who doesn't know the answer still needs help.
-- **May staff overrule the count?** Only by retiring a question, as when its machine has gone. It then can't be asked or go up front, whatever its count. Where it's already waiting, the asker can still answer it.
-- **Are any threads confidential?** No. Anyone can join, and everyone who has joined reads every thread.
+- **Does what someone wrote as staff count, once they're demoted?** We say yes: an allowance counts all of the account's threads and plain replies from the last 24 hours, whatever its role was then. So someone who was busy as staff may have to wait up to a day. The alternative is to count only what they wrote as a researcher.
 
 ## Rules that always hold
 
 Who may see and do what:
 
 - A visitor sees nothing until they sign in.
-- A researcher (the role "member") reads every thread and chart, posts problems, and replies to anyone's.
+- Anyone may join, and no thread is confidential. A researcher (the role "member") reads every thread and chart, posts problems, and replies to anyone's.
 - Only staff ask clarifying questions, close threads, and look after the topics and the questions.
 - Only staff see email addresses. An admin is staff, and also gives out roles.
 - Nobody writes in someone else's name, or changes what someone else wrote.
@@ -26,16 +19,32 @@ Who may see and do what:
 
 Clarifying questions:
 
-- New askers meet a question up front when it was needed in at least three of that topic's last ten threads.
-- A question was needed in a thread if staff asked it there, or marked its up-front answer as helpful. It counts once per thread, however often either happened.
+- New askers meet a question up front when it was needed in at least three of that topic's last ten threads. Those are the ten that were posted last, open or closed, and a topic with fewer still needs three.
+- Retiring a question overrules its count. It then can't go up front, be asked or be asked again. Where it's already waiting, the asker can still answer it.
+- A question was needed in a thread if staff asked it there, or marked its up-front answer as helpful. It counts once per thread, however often it was asked, chased or marked.
 - Only the asker can answer a clarifying question. Not even an admin can do it for them.
 - Only staff mark which details helped, only as they close the thread, and only among those that were answered. An answer that's marked never changes.
 - A closed thread takes no new questions or answers.
-- A change in the up-front questions never rejects or erases a post that's being written.
+- Up-front questions are optional. A change in them never rejects or erases a post that's being written, and within the allowance a post is accepted whatever they are.
 - An answer always stays under the wording that the asker was shown.
-- Up-front answers only come with their post, at most one for each question. The form never sends two, and a direct call that does is refused.
+- Up-front answers only come with their post, at most one for each question. A post that answers one question twice is refused.
 - Topics and questions are never deleted, and a thread stays in its topic.
-- A round begins when staff ask a question, and lasts until the asker replies or answers. A thread counts each round once.
+
+Rounds and chasing:
+
+- A round begins when staff ask or chase a question, and lasts until the asker replies or answers. A thread counts each round once. A reply in plain words never begins one.
+- Questions that are asked or chased during a round join it, even if the thread was closed and reopened in between. Reopening isn't replying or answering, whoever does it.
+- Staff may chase a waiting question, which is to ask it again, once the asker has replied or answered since it was last asked. The thread then needs details, and shows which questions that message asked for.
+- A chased question keeps the wording that it's waiting under, even if the library's has changed. The asker has one field for it, with anything that they'd typed, and one answer settles it.
+- Only closed threads are charted.
+
+The daily allowance:
+
+- A researcher may post 10 threads and 100 plain replies in any 24 hours, across all topics and threads. The two are counted apart, and something stops counting when it's exactly 24 hours old.
+- Nobody gets past their allowance, even by sending several calls at once, and nobody's writing uses up someone else's.
+- One more is refused, with a message that says which allowance is used up and when they can write again. All that they typed stays on the form, up-front answers included.
+- Refused attempts don't count, a call that's repeated after a lost reply counts once, and a restart forgets nothing.
+- Answering clarifying questions and reopening are never counted or limited. Staff have no allowance.
 
 ## Other rules that a user would notice
 
@@ -45,12 +54,15 @@ Clarifying questions:
 - A search looks for all of its words in each thread's title and opening post. It can be up to 2,000 characters long, and about 250 topics can be ticked at once.
 - A thread opens with its last hundred messages, and "Show earlier replies" adds a hundred at a time.
 - A thread needs staff until they reply, and again whenever its asker writes. Another researcher's reply changes nothing.
-- Staff can ask a question again once it's been answered, but not while it's still waiting. The asker may answer some now and the rest later.
-- If staff reword a question and ask it again, an answer that was typed under the earlier wording is refused. It stays on the form, and clearing it shows the new wording.
+- The asker may answer some questions now and the rest later. Once one has been answered, staff can ask it afresh, in the library's wording.
+- The picker only offers a waiting question when it can be chased. If it's sent sooner, it's left out of the message. With no other question, that message is a plain reply, or is refused if it has no text.
+- A chased question is marked "Asked again", and its answer shows under each message that asked for it.
+- If staff reword a question that's been answered and ask it afresh, an answer that was typed under the earlier wording is refused. It stays on the form, and clearing it shows the new wording.
 - A thread can't be closed or reopened from a screen that hasn't shown its latest change.
 - Staff who leave the dialog for closing a thread find their note and their ticks there when they come back.
 - A closed thread still takes plain replies, which don't reopen it.
 - A reopened thread keeps its helpful marks until staff close it again.
 - An up-front answer that's been typed stays on the form and is posted, even if its question stops being up front or the asker picks another topic.
 - If a direct call gives a wording that the question never had, the answer is saved under its current one. An answer to a question that doesn't exist is dropped.
+- A refusal for a used-up allowance gives the time by the reader's own clock, rounded up to a second.
 - A topic's chart draws the last thirty of its closed threads. Its averages cover them all.

@@ -2,6 +2,7 @@
 import calls
 import server/backend { Tx, User }
 import ./access
+import ./chasing
 import ./details
 import ./questions { Answer }
 import ./rows { Detail, Event, Message, Note }
@@ -34,13 +35,15 @@ fn say(edit db: State, edit tx: Tx, user: User, id: Str, text: Note) {
 }
 
 fn ask(edit db: State, edit tx: Tx, user: User, id: Str, written: Reply) {
-  thread = turns.after(access.thread(db, user, id, :ask), :staff_ask, tx.now)
+  saved = access.thread(db, user, id, :ask)
 
   // A colleague may have just asked the same thing, and the asker shouldn't get it twice.
   new_ids = Set.of(
     written.question_ids.filter(question_id => details.waiting(db.details, id, question_id) is none)
   )
-  if new_ids.is_empty() {
+  chased = chasing.chaseable(db, id, saved)
+    .filter(((_, detail)) => written.question_ids.has(detail.question_id))
+  if new_ids.is_empty() and chased.is_empty() {
     if written.text.is_blank() {
       fail calls.invalid("That has been asked, and is still waiting for an answer.")
     }
@@ -48,9 +51,15 @@ fn ask(edit db: State, edit tx: Tx, user: User, id: Str, written: Reply) {
     return say(edit db, edit tx, user, id, written.text)
   }
 
+  for (_, detail) in chased {
+    questions.check_is_in_use(questions.find(db, detail.question_id))
+  }
+
+  thread = turns.after(saved, :staff_ask, tx.now)
   db.threads.put(id, thread)
   message_id = add_message(edit db, edit tx, user, id, :asked(thread.rounds), written.text)
   asked = details_to_ask(db, new_ids, message_id)
+  details.chase(edit db.details, chased, message_id)
   details.add(edit db.details, edit tx, id, asked)
 }
 
@@ -62,6 +71,7 @@ fn details_to_ask(db: State, question_ids: Set<Text>, message_id: Str) -> List<D
         and not question.is_retired
         and detail.wording == question.wording
         and detail.asked_in == message_id
+        and detail.chased_in.is_empty()
         and detail.answer is none
         and not detail.is_helpful
     }

@@ -1,4 +1,4 @@
-// The three ways in which a thread's details change. Each says exactly what it does to the table,
+// The four ways in which a thread's details change. Each says exactly what it does to the table,
 // which is how `State.rules` is proved of the mutations that use it.
 import calls
 import server/backend { Tx }
@@ -42,6 +42,13 @@ spec fn adds_only(was: Details, now: Details, thread_id: Str, added: [Detail]) -
         and was.row(key) is none
         and now.row(key) is some(detail)
         and added.has(detail))
+  }
+}
+
+// A chased question stays one row, so it has one wording, one field and one answer.
+pub fn chase(edit details: Details, waiting_rows: [(Key, Detail)], message_id: Str) {
+  for (key, detail) in waiting_rows {
+    details.put(key, Detail { ..detail, chased_in: detail.chased_in + [message_id] })
   }
 }
 
@@ -149,6 +156,7 @@ spec fn marks_only(was: Details, now: Details, thread_id: Str) -> Bool {
         and detail.question_id == earlier.question_id
         and detail.wording == earlier.wording
         and detail.asked_in == earlier.asked_in
+        and detail.chased_in == earlier.chased_in
         and detail.answer == earlier.answer)
   }
 }

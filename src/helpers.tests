@@ -53,6 +53,11 @@ pub fn Forum.ask(self, id: Str, question_id: Str) {
   @sam.send(Server.conversation.reply(id, Reply { question_ids: [question_id] }))
 }
 
+// Ann replies in plain words.
+pub fn Forum.say(self, id: Str, text: Str = "Hello.") {
+  @ann.send(Server.conversation.reply(id, Reply { text }))
+}
+
 // An answer under the wording that the question began with.
 pub fn Forum.answer_to(self, question_id: Str, text: Str = "Four") -> Answer {
   wording = if question_id == @nodes { "How many nodes?" } else { "Which queue?" }

@@ -92,6 +92,7 @@ spec fn records(detail: Detail, given: Answer, question: Question) -> Bool {
     and detail.answer == given.text
     and detail.wording == (if was_shown { given.wording } else { question.wording })
     and detail.asked_in is none
+    and detail.chased_in.is_empty()
     and not detail.is_helpful
 }
 

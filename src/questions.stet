@@ -56,11 +56,14 @@ pub fn find(db: State, id: Str) -> Question {
 
 pub fn wording_to_ask(db: State, id: Str) -> Text {
   question = find(db, id)
+  check_is_in_use(question)
+  question.wording
+}
+
+pub fn check_is_in_use(question: Question) {
   if question.is_retired {
     fail calls.invalid("“{question.wording}” has been retired. Remove it from your reply.")
   }
-
-  question.wording
 }
 
 // Two copies of a question would split its count, and so keep it from going up front.

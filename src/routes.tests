@@ -11,7 +11,13 @@ import ./rows { Status }
 type Person = ann | bo | sam  // Sam is staff.
 type Step = post | reply | ask | answer | close | reopen | retire | restart
 
-data PlainDetail { question_id: Text, is_up_front: Bool, answer: Text?, is_helpful: Bool = false }
+data PlainDetail {
+  question_id: Text,
+  is_up_front: Bool,
+  answer: Text?,
+  is_helpful: Bool = false,
+  times_chased: Int = 0,
+}
 
 data PlainThread {
   id: Text,
@@ -20,8 +26,8 @@ data PlainThread {
   details: List<PlainDetail>,
   status: Status = :needs_staff,
   rounds: Int = 0,
-  asker_wrote_last: Bool = true,
-  staff_labels: List<Bool> = [],  // one for each message
+  asked_since_asker_wrote: List<Text> = [],  // the questions' ids
+  staff_labels: List<Bool> = [],             // one for each message
 }
 
 type Model { forum: Forum, threads: List<PlainThread> = [], retired: Set<Text> = Set() }
@@ -117,7 +123,7 @@ fn Model.reply(self, edit thread: PlainThread, who: Person) {
   @client(who).send(Server.conversation.reply(thread.id, Reply { text: "Hello." }))
   thread.staff_labels.push(who is :sam)
   if who == thread.asker {
-    thread.asker_wrote_last = true
+    thread.asked_since_asker_wrote.clear()
     if thread.status != :closed { thread.status = :needs_staff }
   } else if who is :sam and thread.status is :needs_staff {
     thread.status = :replied
@@ -130,15 +136,20 @@ fn Model.ask(self, edit thread: PlainThread, who: Person, question_id: Str) {
   if is_refused(
     reply,
     who is :sam and thread.status != :closed,
-    thread.waiting(question_id) is none and not @retired.has(question_id),
+    not thread.asked_since_asker_wrote.has(question_id) and not @retired.has(question_id),
   ) {
     return
   }
 
-  thread.details.push(PlainDetail { question_id, is_up_front: false, answer: none })
+  if thread.waiting(question_id) is some(at) {
+    thread.details[at].times_chased += 1
+  } else {
+    thread.details.push(PlainDetail { question_id, is_up_front: false, answer: none })
+  }
+
   thread.staff_labels.push(true)
-  if thread.asker_wrote_last { thread.rounds += 1 }
-  thread.asker_wrote_last = false
+  if thread.asked_since_asker_wrote.is_empty() { thread.rounds += 1 }
+  thread.asked_since_asker_wrote.push(question_id)
   thread.status = :needs_details
 }
 
@@ -148,7 +159,7 @@ fn Model.answer(self, edit thread: PlainThread, who: Person, question_id: Str) {
   at = thread.waiting(question_id)
   if is_refused(reply, who == thread.asker and thread.status != :closed, at is not none) { return }
   thread.details[at else panic("it would have been refused")].answer = given.text
-  thread.asker_wrote_last = true
+  thread.asked_since_asker_wrote.clear()
   thread.status = :needs_staff
 }
 
@@ -203,6 +214,7 @@ fn Model.check_thread(self, thread: PlainThread) {
     is_up_front: it.asked_in is none,
     answer: it.answer,
     is_helpful: it.is_helpful,
+    times_chased: it.chased_in.size,
   })
 }
 

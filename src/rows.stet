@@ -63,14 +63,20 @@ pub type Event = replied | asked(round: Int) | closed | reopened
 pub data Message { author_id: Text, is_from_staff: Bool, at: Moment, event: Event, text: Note }
 
 // A clarifying question as it was put in one thread. `asked_in` is the id of the message that asked
-// it, or none if the asker answered it up front.
+// it, or none if the asker answered it up front. `chased_in` has those that asked for it again
+// while it was waiting, oldest first.
 pub data Detail {
   question_id: Text,
   wording: Text,
   asked_in: Text?,
   answer: Body? = none,
   is_helpful: Bool = false,
+  chased_in: List<Text> = [],
 } where answer is not none or not is_helpful
+
+pub fn Detail.last_asked_in(self) -> Text? {
+  if @chased_in.last() is some(message_id) { message_id } else { @asked_in }
+}
 
 // Whether two names differ only in their capitals, their spacing or marks that can't be seen.
 pub fn read_the_same(first: Str, second: Str) -> Bool { name_key(first) == name_key(second) }

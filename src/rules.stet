@@ -2,6 +2,7 @@
 // it, and returns whether the change is allowed.
 import server/saved_state { Tx }
 import ./roles { Role }
+import ./rows { Detail }
 import ./state { State }
 
 fn is_by_staff(tx: Tx) -> Bool { tx.role >= Role.staff.rank() }
@@ -74,19 +75,35 @@ pub fn true_events(before: State, after: State, tx: Tx) -> Bool {
 
 pub fn retired_is_not_asked(before: State, after: State) -> Bool {
   after.details.all_changes(before.details, (_, old_detail, new_detail) => {
-    if old_detail is not none { return true }
     detail = new_detail else return true
-    detail.asked_in is none or after.questions.get(detail.question_id)?.is_retired != true
+    not is_asked(old_detail, detail) or after.questions.get(detail.question_id)?.is_retired != true
   })
 }
 
 pub fn staff_ask(before: State, after: State, tx: Tx) -> Bool {
   after.details.all_changes(before.details, (_, old_detail, new_detail) => {
     detail = new_detail else return false
-    previous = old_detail else return detail.asked_in is none or is_by_staff(tx)
+    if is_asked(old_detail, detail) and not is_by_staff(tx) { return false }
+    previous = old_detail else return true
     detail.question_id == previous.question_id
       and detail.wording == previous.wording
       and detail.asked_in == previous.asked_in
+  })
+}
+
+// Each chase is recorded under a new message that asks, and no record of one is lost.
+pub fn chased_after_writing_back(before: State, after: State) -> Bool {
+  after.details.all_changes(before.details, (key, old_detail, new_detail) => {
+    detail = new_detail else return true
+    previous = old_detail else return detail.chased_in.is_empty()
+    if detail.chased_in == previous.chased_in { return true }
+    (some(last_id), some(new_id)) =
+      (previous.last_asked_in(), detail.chased_in.last()) else return false
+    previous.answer is none
+      and not asks_in_this_round(before, key.0, last_id)
+      and asks_in_this_round(after, key.0, new_id)
+      and not before.messages.has((key.0, new_id))
+      and detail.chased_in == previous.chased_in + [new_id]
   })
 }
 
@@ -142,7 +159,9 @@ pub fn marked_answers_stay(before: State, after: State) -> Bool {
 
 pub fn closed_is_settled(before: State, after: State) -> Bool {
   after.details.all_changes(before.details, (key, old_detail, new_detail) => {
-    is_just_marked = old_detail is not none and new_detail?.answer == old_detail?.answer
+    is_just_marked = old_detail is not none
+      and new_detail?.answer == old_detail?.answer
+      and new_detail?.chased_in == old_detail?.chased_in
     is_just_marked or not (is_closed(before, key.0) or is_closed(after, key.0))
   })
 }
@@ -170,18 +189,26 @@ pub fn rounds_are_counted(before: State, after: State) -> Bool {
   })
 }
 
-// A round only begins with a question, and a question is never asked outside one.
+// A round only begins with a question, new or chased, and a question is never asked outside one.
 pub fn questions_begin_rounds(before: State, after: State) -> Bool {
   begun_by_a_question = after.threads.all_changes(before.threads, (id, _, _) => {
     is_in_round(before, id)
       or not is_in_round(after, id)
       or (before.threads.has(id) and after.details.count_under(id) > before.details.count_under(id))
+      or has_a_chase(before, after, id)
   })
 
   begun_by_a_question
     and after.details.all_changes(before.details, (key, old_detail, new_detail) => {
-      old_detail is not none or new_detail?.asked_in is none or is_in_round(after, key.0)
+      detail = new_detail else return true
+      not is_asked(old_detail, detail) or is_in_round(after, key.0)
     })
+}
+
+fn has_a_chase(before: State, after: State, thread_id: Str) -> Bool {
+  not after.details.all_changes(before.details, (key, old_detail, new_detail) => {
+    key.0 != thread_id or old_detail is none or new_detail?.chased_in == old_detail?.chased_in
+  })
 }
 
 // Only the asker ends a round. Their answer or reply always does, and closing or reopening never
@@ -222,6 +249,18 @@ pub fn references_hold(before: State, after: State) -> Bool {
     )
     and after.details.all_changes(before.details, (key, _, _) => after.threads.has(key.0))
     and after.messages.all_changes(before.messages, (key, _, _) => after.threads.has(key.0))
+}
+
+// Whether a change asks this question, for the first time or again.
+fn is_asked(old_detail: Detail?, detail: Detail) -> Bool {
+  previous = old_detail else return detail.asked_in is not none
+  detail.chased_in != previous.chased_in
+}
+
+// Whether this message asked for details, and the asker hasn't written since.
+fn asks_in_this_round(db: State, thread_id: Str, message_id: Str) -> Bool {
+  thread = db.threads.get(thread_id) else return false
+  thread.is_in_round() and db.messages.get((thread_id, message_id))?.event == :asked(thread.rounds)
 }
 
 fn is_in_round(db: State, thread_id: Str) -> Bool {

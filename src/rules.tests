@@ -1,6 +1,7 @@
 // These tests break each rule on purpose. The mutations never do, so nothing else would notice if a
 // rule were weakened or removed. Sam is staff, and Ann and Bo are researchers.
 import ./rows { Detail, Event, Message, Problem, Question, Thread, Topic }
+import ./turns
 
 const storage = Topic { name: "Full storage", summary: "" }
 
@@ -25,6 +26,8 @@ const bos_reply = Message {
   text: "Mine too.",
 }
 
+const sams_asking = Message { ..bos_reply, author_id: "sam", is_from_staff: true, event: :asked(1) }
+
 const asked = Detail { question_id: "nodes", wording: "How many nodes?", asked_in: "1" }
 const helped = Detail { ..asked, answer: "Two", is_helpful: true }
 
@@ -41,7 +44,16 @@ fn sample() -> State {
   db.details.insert(("open", "2"), Detail { ..asked, answer: "Two" })
   db.details.insert(("open", "3"), helped)
   db.threads.insert("waiting", in_round)
+  db.messages.insert(("waiting", "1"), sams_asking)
   db.details.insert(("waiting", "1"), asked)
+  db.threads.insert("skipped", Thread { ..in_round, rounds: 3 })
+  db.messages.insert(("skipped", "1"), sams_asking)
+  db.messages.insert(("skipped", "2"), Message { ..sams_asking, event: :asked(2) })
+  db.messages.insert(("skipped", "3"), Message { ..sams_asking, event: :asked(3) })
+  db.details.insert(("skipped", "chased"), Detail { ..asked, chased_in: ["2"] })
+  db.details.insert(("skipped", "just chased"), Detail { ..asked, chased_in: ["3"] })
+  db.details.insert(("skipped", "answered"), Detail { ..asked, answer: "Two" })
+  db.details.insert(("skipped", "retired"), Detail { ..asked, question_id: "tape" })
   db.threads.insert("paused", Thread { ..in_round, status: :closed, is_round_paused: true })
   db.threads.insert("closed", Thread { ..anns_thread, status: :closed })
   db.details.insert(("closed", "1"), asked)
@@ -109,6 +121,62 @@ test "only staff ask a clarifying question, and it stays as it was asked" {
   )
   expect who_may(db => db.details.put(("open", "1"), changed)) == ""
   expect who_may(db => db.details.remove(("open", "1"))) == ""
+}
+
+// Sam chases a question in a new message, which begins a round if there's none under way.
+fn chase(edit db: State, id: Str, detail_id: Str) {
+  thread = turns.after(db.threads.get(id) else panic("no thread"), :staff_ask, Moment.epoch())
+  db.threads.put(id, thread)
+  db.messages.put((id, "new"), Message { ..sams_asking, event: :asked(thread.rounds) })
+  _ = db.details.update((id, detail_id), it => { it.chased_in.push("new") })
+}
+
+test "a waiting question is only chased once the asker has written back" {
+  expect who_may(db => chase(edit db, "open", "1")) == "sam"
+  expect who_may(db => chase(edit db, "skipped", "chased")) == "sam"
+  (id, detail_id) = each(("waiting", "1"), ("skipped", "just chased"), ("skipped", "answered"))
+  expect broken_by("sam", db => chase(edit db, id, detail_id))
+    == "a waiting question is only chased once the asker has written back"
+}
+
+test "a chase isn't made up or forgotten" {
+  chased_in = each<List<Text>>([], ["new"], ["2", "3"], ["2", "gone"], ["2", "new", "new"])
+  chasers = who_may(db => {
+    chase(edit db, "skipped", "chased")
+    db.details.put(("skipped", "chased"), Detail { ..asked, chased_in })
+  })
+
+  expect chasers == ""
+  expect who_may(db => db.details.put(("waiting", "new"), Detail { ..asked, chased_in: ["1"] }))
+    == ""
+}
+
+test "a chase is asking like any other" {
+  expect broken_by("sam", db => chase(edit db, "skipped", "retired"))
+    == "a retired question isn't asked"
+
+  chased = Detail { ..asked, chased_in: ["new"] }
+  expect broken_by("ann", db => db.details.put(("open", "1"), chased))
+    == "only staff ask a clarifying question, and it stays as it was asked"
+
+  as_it_closes = broken_by("sam", db => {
+    chase(edit db, "skipped", "chased")
+    db.threads.put("skipped", Thread {
+      ..in_round,
+      rounds: 3,
+      status: :closed,
+      is_round_paused: true,
+    })
+  })
+
+  expect as_it_closes == "a closed thread takes no new questions or answers"
+
+  elsewhere = broken_by("sam", db => {
+    chase(edit db, "skipped", "chased")
+    db.threads.put("open", in_round)
+  })
+
+  expect elsewhere == "a round begins with a clarifying question"
 }
 
 test "only the asker answers" {
@@ -250,7 +318,7 @@ test "not even the asker ends a round by reopening" {
 
 test "a message has its own round's number" {
   round = each(1, 2)
-  asking = Message { ..bos_reply, author_id: "sam", is_from_staff: true, event: :asked(round) }
+  asking = Message { ..sams_asking, event: :asked(round) }
   expect who_may(db => db.messages.put(("waiting", "2"), asking))
     == (if round == 1 { "sam" } else { "" })
 }

@@ -115,6 +115,12 @@ pub State is saved_state.Stored {
     )
     proved require kept_asking
 
+    kept_chasing = tx.keeps_rule(
+      "a waiting question is only chased once the asker has written back",
+      rules.chased_after_writing_back(before, after),
+    )
+    proved require kept_chasing
+
     kept_answers = tx.keeps_rule("only the asker answers", rules.asker_answers(before, after, tx))
     proved require kept_answers
 

@@ -24,6 +24,7 @@ pub data ShownDetail {
   question_id: Text,
   wording: Text,
   asked_in: Text?,
+  chased_in: List<Text>,
   answer: Body?,
   is_helpful: Bool,
 }
@@ -104,6 +105,7 @@ fn details_of(db: State, id: Str) -> List<ShownDetail> {
     question_id: detail.question_id,
     wording: detail.wording,
     asked_in: detail.asked_in,
+    chased_in: detail.chased_in,
     answer: detail.answer,
     is_helpful: detail.is_helpful,
   })

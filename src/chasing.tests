@@ -1,5 +1,6 @@
 import tasks
-import server/scenarios { kill, start }
+import test_tabs { BrowserTab, css }
+import server/scenarios { becomes_true, kill, start, wait }
 import ./closing
 import ./conversation { Reply }
 import ./helpers { Forum }
@@ -110,5 +111,90 @@ test "when staff chase a question at once, it's chased once" {
       thread = forum.thread(id)
       expect (thread.rounds, thread.details.map(it => it.chased_in.size)) == (2, [1])
     })
+  })
+}
+
+// ## On the page
+
+fn offered(tab: BrowserTab) -> List<Text> {
+  tab.type("Clarifying questions", "?")
+  tab.texts(css("[role=option]"))
+}
+
+fn pick_and_send(tab: BrowserTab, words: Str) {
+  tab.type("Clarifying questions", words)
+  tab.click(css("[role=option]"))
+  tab.click("Send reply")
+}
+
+test "a skipped question that's chased makes a second round, and counts once" with test_tabs {
+  play(() => {
+    forum = Forum()
+    id = forum.post()
+    both = Reply { question_ids: [forum.nodes, forum.queue] }
+    forum.sam.send(Server.conversation.reply(id, both))
+    forum.answer(id, forum.nodes)
+    sam = forum.sam.open_tab("/threads/{id}")
+    pick_and_send(sam, "queue")
+    expect sam.texts(css(".thread-status")) == ["Needs details"]
+    expect sam.texts(css(".facts dd")) == ["Stalled jobs", "2", "1 of 2"]
+    expect sam.texts(css(".details .wording"))
+      == ["How many nodes?", "Which queue?", "Which queue?"]
+    expect sam.texts(css(".post .badge"))
+      == ["Asker", "Staff", "Round 1", "Staff", "Round 2", "Asked again"]
+
+    ann = forum.ann.open_tab("/threads/{id}")
+    expect ann.texts(css(".answer-field label span")) == ["Which queue?"]
+    ann.type("Which queue?", "gpu")
+    ann.click("Send answers")
+    expect ann.texts(css(".details dd")) == ["Four", "gpu", "gpu"]
+    expect not ann.is_visible("Send answers")
+
+    forum.close(id)
+    ann.visit("/topics/{forum.jobs}")
+    expect ann.texts(css(".trend a")) == ["2"]
+    expect ann.texts(css(".needed")) == ["1 of 1", "1 of 1"]
+  })
+}
+
+test "the picker offers a waiting question just while it can be chased" with test_tabs {
+  play(() => {
+    forum = Forum()
+    id = forum.post()
+    forum.ask(id, forum.queue)
+    tab = forum.sam.open_tab("/threads/{id}")
+    expect offered(tab) == ["How many nodes?"]
+
+    forum.say(id)
+    wait(15s)
+    expect offered(tab) == ["How many nodes?", "Which queue?"]
+    pick_and_send(tab, "nodes")
+    expect offered(tab) == ["Which queue?"]
+    pick_and_send(tab, "queue")
+    expect offered(tab).is_empty()
+    expect forum.ann.open_tab("/threads/{id}").count(css(".answer-field")) == 2
+
+    forum.say(id)
+    forum.sam.send(Server.questions.set_retired(forum.queue, true))
+    wait(15s)
+    expect offered(tab) == ["How many nodes?"]
+  })
+}
+
+test "a chased question keeps its wording, and what the asker had typed" with test_tabs {
+  play(() => {
+    forum = Forum()
+    id = skipped(forum)
+    ann = forum.ann.open_tab("/threads/{id}")
+    ann.type("Which queue?", "4711")
+    forum.reword(forum.queue, "Which queue?", "Which partition?")
+    pick_and_send(forum.sam.open_tab("/threads/{id}"), "partition")
+    expect becomes_true(15s, () => ann.is_visible("Round 2"))
+    expect ann.texts(css(".answer-field label span")) == ["Which queue?"]
+    expect ann.value("Which queue?") == "4711"
+
+    ann.click("Send answers")
+    expect forum.thread(id).details.map(it => (it.wording, it.answer))
+      == [("Which queue?", some("4711"))]
   })
 }

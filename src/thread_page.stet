@@ -2,6 +2,7 @@
 import server/backend { User }
 import ./access { Action }
 import ./account
+import ./chasing
 import ./questions { Prompt }
 import ./rows { Body, Event, Note, Problem, Status, Thread }
 import ./state { State }
@@ -46,6 +47,7 @@ pub data ThreadPage {
   revision: Int,
   details: List<ShownDetail>,
   unanswered: List<Prompt>,
+  chaseable_ids: List<Text>,  // the unanswered questions that the asker has written since
   allowed: List<Action>,
 }
 
@@ -69,6 +71,7 @@ export query get(user: User, db: State, id: Text) -> ThreadPage {
     revision: thread.revision,
     details: details_of(db, id),
     unanswered: unanswered_in(db, id),
+    chaseable_ids: chasing.chaseable(db, id, thread).map(((_, detail)) => detail.question_id),
     allowed: access.allowed(user, thread),
   }
 }

@@ -57,8 +57,8 @@ view QuestionPicker(thread: ThreadPage, picked: List<Text>, on.pick: List<Text>)
   live loaded = Server.questions.list()
   live library = @loaded else []
   live askable = @library.filter(question => {
-    not question.is_retired
-      and not thread.unanswered.any(prompt => prompt.question_id == question.id)
+    is_waiting = thread.unanswered.any(prompt => prompt.question_id == question.id)
+    not question.is_retired and (not is_waiting or thread.chaseable_ids.has(question.id))
   })
 
   live offered = @askable.filter(question => text_search.contains(question.wording, @typed))

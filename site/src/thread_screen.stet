@@ -81,6 +81,8 @@ view EventLine(message: ShownMessage, words: Str) {
 }
 
 view MessageCard(thread: ThreadPage, message: ShownMessage) {
+  live asked = thread.details.filter(it => it.asked_in == message.id or it.chased_in.has(message.id))
+
   <article class="card stack post" class.solution={message.event is :closed}>
     <Byline name={message.author} at={message.at}>
       if message.is_from_asker { <span class="badge">"Asker"</span> }
@@ -89,21 +91,22 @@ view MessageCard(thread: ThreadPage, message: ShownMessage) {
       if message.event is :asked(round) { <span class="badge warning">"Round {round}"</span> }
     </Byline>
     if not message.text.is_blank() { <Prose text={message.text}/> }
-    <Details details={thread.details.filter(detail => detail.asked_in == message.id)}/>
+    <Details details={@asked} message_id={message.id}/>
   </article>
 }
 
-view Details(details: [ShownDetail]) {
+view Details(details: [ShownDetail], message_id: Str? = none) {
   if details.is_empty() { return }
   <dl class="details">
-    for detail in details { <DetailRow detail={detail}/> }
+    for detail in details { <DetailRow detail={detail} is_chased={detail.asked_in != message_id}/> }
   </dl>
 }
 
-view DetailRow(detail: ShownDetail) {
+view DetailRow(detail: ShownDetail, is_chased: Bool) {
   <div class.unanswered={detail.answer is none} class.helpful={detail.is_helpful}>
     <dt class="row">
       <span class="wording">{detail.wording}</span>
+      if is_chased { <span class="badge">"Asked again"</span> }
       if detail.is_helpful {
         <span class="badge success"><Icon name={icons.check}/>"Helped"</span>
       }

@@ -26,6 +26,8 @@ test "each route keeps users apart" with scenarios {
     :shared("/_calls/questions/list"),
     :shared_input("POST /_calls/posting/post", "topic_id"),
     :shared_input("POST /_calls/posting/post", "question_id"),
+    :shared_input("POST /_calls/posting/post", "wording"),
+    :shared_input("POST /_calls/posting/post", "text"),
     :shared("/_calls/thread_page/get"),
     :shared("/_calls/thread_page/earlier"),
     :shared("/_calls/threads/list"),
@@ -35,7 +37,24 @@ test "each route keeps users apart" with scenarios {
   ])
 }
 
-// The test above lets a `:shared` route send anything. This one plays a scene twice, changing only
+// Trying every input of a post takes more threads than a researcher is allowed. So the test above
+// leaves out two of them, and here staff try them all.
+test "no input of a post reaches what's another's" with scenarios {
+  set_time_limit(5m)
+  access_test.run(play, set_up_staff, [
+    :untested("/* except /_calls/posting/post"),
+    :shared_input("POST /_calls/posting/post", "topic_id"),
+    :shared_input("POST /_calls/posting/post", "question_id"),
+  ])
+}
+
+fn set_up_staff(name: Str) -> Customer {
+  (clerk, _) = invited(name, :staff)
+  fill_forum(name, clerk, clerk)
+  Customer { people: [clerk] }
+}
+
+// The first test lets a `:shared` route send anything. This one plays a scene twice, changing only
 // a secret, and fails if any route then sends an outsider something different.
 test "only staff can tell what a member's email address is" with scenarios {
   set_time_limit(5m)

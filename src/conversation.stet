@@ -2,6 +2,7 @@
 import calls
 import server/backend { Tx, User }
 import ./access
+import ./allowance
 import ./chasing
 import ./details
 import ./questions { Answer }
@@ -30,6 +31,7 @@ export mutation reply(user: User, edit db: State, edit tx: Tx, id: Text, written
 
 fn say(edit db: State, edit tx: Tx, user: User, id: Str, text: Note) {
   thread = access.thread(db, user, id, :reply)
+  allowance.check(db, user, :replies, tx.now)
   db.threads.put(id, turns.after(thread, access.reply_move(user, thread), tx.now))
   _ = add_message(edit db, edit tx, user, id, :replied, text)
 }

@@ -36,7 +36,10 @@ test "a long thread opens at its end, and all of it can be read in order" with t
     (other, id) = (forum.post(), forum.post())
     forum.bo.send(Server.conversation.reply(other, Reply { text: "Elsewhere." }))
     said = List.filled_by(count, i => "{i}")
-    for text in said { forum.bo.send(Server.conversation.reply(id, Reply { text })) }
+    for i, text in said {
+      if i % 100 == 0 { wait(24h) }  // for a new allowance
+      forum.bo.send(Server.conversation.reply(id, Reply { text }))
+    }
 
     tab = forum.ann.open_tab("/threads/{id}")
     expect tab.texts(texts)[1..] == said[count - 100..]

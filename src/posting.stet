@@ -1,6 +1,7 @@
 // Posting a problem, which starts a thread.
 import calls
 import server/backend { Tx, User }
+import ./allowance
 import ./details
 import ./questions { Answer }
 import ./rows { Body, Detail, Problem, Question, Thread, Title }
@@ -47,6 +48,7 @@ export mutation post(user: User, edit db: State, edit tx: Tx, written: Post) -> 
 
   _ = topics.find(db, written.topic_id)
   check_are_distinct(written.answers)
+  allowance.check(db, user, :threads, tx.now)
   id = tx.new_id()
   thread = Thread {
     topic_id: written.topic_id,

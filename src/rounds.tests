@@ -1,5 +1,5 @@
 import test_tabs { css }
-import server/scenarios
+import server/scenarios { wait }
 import ./helpers { Forum }
 import ./main { play }
 
@@ -63,7 +63,11 @@ test "with no closed threads, there's no average" with test_tabs {
 test "a long history draws its last thirty threads, and averages them all" {
   play(() => {
     forum = Forum()
-    for number in 1..=31 { forum.close(forum.post("{number}")) }
+    for number in 1..=31 {
+      if number % 10 == 0 { wait(24h) }  // for a new allowance
+      forum.close(forum.post("{number}"))
+    }
+
     shown = forum.bo.send(Server.rounds.trend(forum.jobs))
     expect shown.latest.size == 30
       and shown.latest[0].title == "2"

@@ -17,7 +17,6 @@ import ./thread_page
 import ./threads
 import ./topics
 
-// Nothing limits how much one member can post. NOTES.md has that as an open question.
 pub fn config() -> http.Config {
   http.Config {
     logged_params: ["id"],  // The log shows each mutation's id, so it mustn't be a secret.

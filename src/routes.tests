@@ -1,15 +1,16 @@
 // The whole forum against a plain model, which is written from NOTES.md and uses none of the
 // server's code. Everyone tries everything, whether or not they may.
 import sim
-import server/scenarios { TestClient, kill, start }
+import server/scenarios { TestClient, kill, start, wait }
 import ./conversation { Reply }
 import ./helpers { Forum }
 import ./main { play }
 import ./posting { Post }
 import ./rows { Status }
+import ./thread_page { ShownMessage }
 
 type Person = ann | bo | sam  // Sam is staff.
-type Step = post | reply | ask | answer | close | reopen | retire | restart
+type Step = post | reply | ask | answer | close | reopen | retire | restart | flood | sleep
 
 data PlainDetail {
   question_id: Text,
@@ -30,12 +31,21 @@ data PlainThread {
   staff_labels: List<Bool> = [],             // one for each message
 }
 
-type Model { forum: Forum, threads: List<PlainThread> = [], retired: Set<Text> = Set() }
+// `step` is :post or :reply.
+data Writing { who: Person, step: Step, hour: Int }
+
+type Model {
+  forum: Forum,
+  threads: List<PlainThread> = [],
+  retired: Set<Text> = Set(),
+  written: List<Writing> = [],
+  hour: Int = 0,
+}
 
 // Posts and questions come up most, so that a topic gets past ten threads and its list changes.
 const steps: List<Step> = [
   :post, :post, :post, :post, :ask, :ask, :ask, :ask, :answer, :answer, :answer, :reply, :reply,
-  :close, :close, :close, :reopen, :reopen, :retire,
+  :close, :close, :close, :reopen, :reopen, :retire, :sleep,
 ]
 
 test "the server agrees with a plain model of the forum" (_seed: sim.Seed) with scenarios {
@@ -43,8 +53,12 @@ test "the server agrees with a plain model of the forum" (_seed: sim.Seed) with 
   play(() => {
     var model = Model { forum: Forum() }
     model.post(:ann)
-    for number in 0..100 {
-      model.step(if number == 70 { :restart } else { sim.one_of(steps) })
+    for number in 0..120 {
+      model.step(match number {
+        100 => :flood
+        70 | 105 => :restart
+        else => sim.one_of(steps)
+      })
     }
 
     for thread in model.threads { model.check_thread(thread) }
@@ -80,6 +94,14 @@ fn Model.step(edit self, step: Step) {
       kill()
       start([])
     }
+    :flood => {
+      for _ in 0..11 { @post(who) }
+      for _ in 0..101 { @reply(edit thread, who) }
+    }
+    :sleep => {
+      wait(13h)
+      @hour += 13
+    }
   }
 
   @check_thread(thread)
@@ -109,6 +131,11 @@ fn Model.post(edit self, who: Person) {
     return @post(who)
   }
 
+  if not @takes_allowance(who, :post, 10) {
+    expect @client(who).post_call(posting).status() == 403
+    return
+  }
+
   id = @client(who).send(posting)
   details = answers.map(it => PlainDetail {
     question_id: it.question_id,
@@ -119,8 +146,9 @@ fn Model.post(edit self, who: Person) {
   @threads.push(PlainThread { id, topic_id, asker: who, details })
 }
 
-fn Model.reply(self, edit thread: PlainThread, who: Person) {
-  @client(who).send(Server.conversation.reply(thread.id, Reply { text: "Hello." }))
+fn Model.reply(edit self, edit thread: PlainThread, who: Person) {
+  reply = @client(who).post_call(Server.conversation.reply(thread.id, Reply { text: "Hello." }))
+  if is_refused(reply, @takes_allowance(who, :reply, 100), true) { return }
   thread.staff_labels.push(who is :sam)
   if who == thread.asker {
     thread.asked_since_asker_wrote.clear()
@@ -193,6 +221,14 @@ fn Model.retire(edit self, question_id: Str, is_retired: Bool) {
   if is_retired { _ = @retired.add(question_id) } else { _ = @retired.swap_remove(question_id) }
 }
 
+// Returns false if they have none left.
+fn Model.takes_allowance(edit self, who: Person, step: Step, limit: Int) -> Bool {
+  used = @written.count(it => it.who == who and it.step == step and @hour - it.hour < 24)
+  if who != :sam and used >= limit { return false }
+  @written.push(Writing { who, step, hour: @hour })
+  true
+}
+
 fn PlainThread.waiting(self, question_id: Str) -> Int? {
   @details.find_where(it => it.question_id == question_id and it.answer is none)
 }
@@ -208,7 +244,9 @@ fn Model.check_thread(self, thread: PlainThread) {
   shown = @forum.thread(thread.id)
   expect (shown.topic_id, shown.status, shown.rounds)
     == (thread.topic_id, thread.status, thread.rounds)
-  expect shown.messages.map(it => it.is_from_staff) == thread.staff_labels
+  labels = shown.messages.map(it => it.is_from_staff)
+  expect earlier_labels(@forum, thread.id, shown.messages, shown.has_earlier) + labels
+    == thread.staff_labels
   expect thread.details == shown.details.map(it => PlainDetail {
     question_id: it.question_id,
     is_up_front: it.asked_in is none,
@@ -216,6 +254,13 @@ fn Model.check_thread(self, thread: PlainThread) {
     is_helpful: it.is_helpful,
     times_chased: it.chased_in.size,
   })
+}
+
+fn earlier_labels(forum: Forum, id: Str, later: [ShownMessage], has_earlier: Bool) -> List<Bool> {
+  if not has_earlier { return [] }
+  batch = forum.sam.send(Server.thread_page.earlier(id, later[0].id))
+  labels = batch.messages.map(it => it.is_from_staff)
+  earlier_labels(forum, id, batch.messages, batch.has_earlier) + labels
 }
 
 fn Model.check_topic(self, topic_id: Str) {

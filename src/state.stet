@@ -11,12 +11,22 @@ import ./rules
 pub type UserName = Text
   where not it.is_blank() and it.char_count() <= 100, "Enter a name of up to 100 characters."
 
-pub data ThreadIndexes { topic: store.Index<Text>, asker: store.Index<Text> }
+// `posted` is by asker, and then by time.
+pub data ThreadIndexes { topic: store.Index<Text>, posted: store.Index<(Text, Moment)> }
 
 pub ThreadIndexes is store.Indexes<Text, Thread> {
   fn add_keys(edit self, _id: Text, thread: Thread) {
     @topic.add(thread.topic_id)
-    @asker.add(thread.asker_id)
+    @posted.add((thread.asker_id, thread.posted_at))
+  }
+}
+
+// `replied` has the plain replies, by author and then by time.
+pub data MessageIndexes { replied: store.Index<(Text, Moment)> }
+
+pub MessageIndexes is store.Indexes<(Text, Text), Message> {
+  fn add_keys(edit self, _key: (Text, Text), message: Message) {
+    if message.event is :replied { @replied.add((message.author_id, message.at)) }
   }
 }
 
@@ -29,8 +39,10 @@ pub type State {
 
   // By id. Ids sort in the order that they were made, so this is the order of posting.
   pub threads: store.Table<Text, Thread, store.InMemory, ThreadIndexes> = store.Table(),
-  pub messages: store.Table<(Text, Text), Message> = store.Table(),  // by thread id, and then id
-  pub details: store.Table<(Text, Text), Detail> = store.Table(),    // by thread id, and then id
+
+  // These two are by thread id, and then id.
+  pub messages: store.Table<(Text, Text), Message, store.InMemory, MessageIndexes> = store.Table(),
+  pub details: store.Table<(Text, Text), Detail> = store.Table(),
 }
 
 pub State is store.Tables

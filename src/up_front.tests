@@ -48,6 +48,7 @@ test "a question only stays up front while its answers are marked as helpful" {
     }
 
     expect up_front(forum)[0] == "How many nodes?"
+    wait(24h)  // for a new allowance
     _ = forum.post()
     expect up_front(forum)[0] == (if all_helped { "How many nodes?" } else { "" })
   })
@@ -58,6 +59,7 @@ test "a question only stays up front while its answers are marked as helpful" {
 // Bo has written a post and answered its one up-front question, but hasn't sent it.
 fn begin_post(forum: Forum) -> BrowserTab {
   forum.need(forum.nodes, times: 3)
+  wait(24h)  // so that Ann has her whole allowance for what comes next
   tab = forum.bo.open_tab("/ask")
   tab.click("Stalled jobs")
   tab.type("Title", "Stuck")

@@ -81,7 +81,8 @@ view EventLine(message: ShownMessage, words: Str) {
 }
 
 view MessageCard(thread: ThreadPage, message: ShownMessage) {
-  live asked = thread.details.filter(it => it.asked_in == message.id or it.chased_in.has(message.id))
+  live asked =
+    thread.details.filter(it => it.asked_in == message.id or it.chased_in.has(message.id))
 
   <article class="card stack post" class.solution={message.event is :closed}>
     <Byline name={message.author} at={message.at}>
@@ -98,7 +99,9 @@ view MessageCard(thread: ThreadPage, message: ShownMessage) {
 view Details(details: [ShownDetail], message_id: Str? = none) {
   if details.is_empty() { return }
   <dl class="details">
-    for detail in details { <DetailRow detail={detail} is_chased={detail.asked_in != message_id}/> }
+    for detail in details {
+      <DetailRow detail={detail} is_chased={detail.asked_in != message_id}/>
+    }
   </dl>
 }
 

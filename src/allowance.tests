@@ -1,6 +1,7 @@
 import tasks
+import test_tabs { BrowserTab, css, open_blank_tab }
 import server/scenarios { TestClient, kill, start, wait }
-import ./account { signed_in }
+import ./account { sign_in_by_form, signed_in }
 import ./closing
 import ./conversation { Reply }
 import ./helpers { Forum }
@@ -152,5 +153,87 @@ test "of five that are sent at once with room for one, just one is accepted" {
 
       expect statuses[..5].sorted() == [200, 403, 403, 403, 403] and statuses[5] == 200
     })
+  })
+}
+
+// ## On the page
+
+// A draft that's been restored has an alert too. Some browsers put a narrow space before AM and PM.
+fn refusal_in(tab: BrowserTab) -> Text {
+  (tab.texts(css("form [role=alert]")).last() else "").replace("\u{202f}", " ")
+}
+
+test "a refused post stays on the form, and is accepted once there's room" with test_tabs {
+  set_time_limit(2m)
+  play(() => {
+    forum = Forum()
+    first = forum.post()
+    forum.ask(first, forum.nodes)
+    wait(6h)
+    forum.need(forum.nodes, times: 2)
+    for _ in 0..7 { _ = forum.post(topic_id: forum.storage) }
+    wait(1h)
+    tab = forum.ann.open_tab("/ask")
+    tab.click("Stalled jobs")
+    tab.type("Title", "Stuck")
+    tab.type("What happened?", "Nothing at all.")
+    tab.type("How many nodes?", "Sixteen")
+    for pause in [0s, 16h + 59m] {
+      wait(pause)
+      kill()
+      start([])
+      if pause > 0s and each(false, true) { tab.reload() }
+      tab.click("Post")
+      expect refusal_in(tab)
+        == "You've used up your allowance of 10 threads in 24 hours. You can post again at 9:00:01 AM on Mar 2, 2027."
+      expect ["Title", "What happened?", "How many nodes?"].map(label => tab.value(label))
+        == ["Stuck", "Nothing at all.", "Sixteen"]
+    }
+
+    forum.say(first)
+    wait(1m)
+    tab.click("Post")
+    expect tab.texts(css("h1")) == ["Stuck"] and tab.texts(css(".details dd")) == ["Sixteen"]
+    expect forum.post() fails e and e.message.contains("again at 2027-03-02T15:00:")
+  })
+}
+
+test "a refused reply stays on the form, with the time by the reader's clock" with test_tabs {
+  play(() => {
+    forum = Forum()
+    id = forum.post()
+    write_many(forum, forum.ann, :replies, id, 100)
+    tab = open_blank_tab()
+    tab.set_time_zone("Asia/Tokyo")
+    tab.visit("/threads/{id}")
+    sign_in_by_form(tab, "Ann", "a-password")
+    tab.type("Your reply", "One more thing.")
+    tab.click("Send reply")
+    expect refusal_in(tab)
+      == "You've used up your allowance of 100 replies in 24 hours. You can reply again at 6:00:01 PM on Mar 2, 2027."
+    expect tab.value("Your reply") == "One more thing."
+  })
+}
+
+test "a call that's repeated counts once, even if it was the last that's allowed" with test_tabs {
+  set_time_limit(2m)
+  play(() => {
+    (forum, (allowance, limit), left) = (Forum(), each(limits), each(0, 1))
+    id = forum.post()
+    write_many(forum, forum.bo, allowance, id, limit - left - 1)
+    tab = forum.bo.open_tab(if allowance is :threads { Text("/ask") } else { "/threads/{id}" })
+    if allowance is :threads {
+      tab.click("Stalled jobs")
+      tab.type("Title", "Stuck")
+    }
+
+    tab.type(if allowance is :threads { "What happened?" } else { "Your reply" }, "Just once.")
+    tab.set_network(each(:lost_reply(1), :repeat(5s)))
+    tab.click(if allowance is :threads { "Post" } else { "Send reply" })
+    wait(45s)
+    expect tab.texts(css(".post .prose")).count(text => text == "Just once.") == 1
+    expect not tab.screen().contains("allowance") and tab.value("Your reply") == ""
+    write_many(forum, forum.bo, allowance, id, left)
+    expect write(forum, forum.bo, allowance, id).status() == 403
   })
 }

@@ -7,6 +7,7 @@ import ../../src/posting { Post }
 import ../../src/topics { ListedTopic }
 import ./answer_fields { AnswerFields }
 import ./layout { Field, Shell }
+import ./refusals { in_local_time }
 import ./topics_screen { NoTopics }
 
 view AskScreen() at "/ask" in Shell {
@@ -32,7 +33,7 @@ view AskForm(choices: [ListedTopic]) {
     edits={edit @draft}
     key={1}
     on.submit={
-      id = await Server.posting.post(form)
+      id = await Server.posting.post(form) catch e { fail in_local_time(e) }
       router.push("/threads/{id}")
     }
   >

@@ -9,6 +9,7 @@ import ../../src/questions
 import ../../src/tally
 import ../../src/thread_page { ThreadPage }
 import ./question_forms { NewQuestion }
+import ./refusals { in_local_time }
 
 pub view ReplyForm(thread: ThreadPage) {
   var draft = Draft<Reply>.blank()
@@ -21,7 +22,7 @@ pub view ReplyForm(thread: ThreadPage) {
     edits={edit @draft}
     key={thread.id}
     on.submit={
-      await Server.conversation.reply(thread.id, form)
+      await Server.conversation.reply(thread.id, form) catch e { fail in_local_time(e) }
       form.reset()
     }
   >

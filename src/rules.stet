@@ -1,6 +1,7 @@
 // The tests behind `State.rules`. Each compares the saved data before a change with the data after
 // it, and returns whether the change is allowed.
 import server/saved_state { Tx }
+import ./allowance
 import ./roles { Role }
 import ./rows { Detail }
 import ./state { State }
@@ -235,6 +236,33 @@ pub fn askers_end_rounds(before: State, after: State, tx: Tx) -> Bool {
   })
 
   ended_by_the_asker and answers_end_it and messages_agree
+}
+
+// ## The allowance
+
+// Nothing can leave an allowance early, since nothing is deleted or changes its author either.
+pub fn true_dates(before: State, after: State, tx: Tx) -> Bool {
+  threads_are_dated = after.threads.all_changes(before.threads, (_, old_thread, new_thread) => {
+    new_thread?.posted_at == (old_thread?.posted_at else tx.now)
+  })
+
+  threads_are_dated
+    and after.messages.all_changes(before.messages, (_, old_message, new_message) => {
+      new_message?.at == (old_message?.at else tx.now)
+    })
+}
+
+pub fn within_allowance(before: State, after: State, tx: Tx) -> Bool {
+  if is_by_staff(tx) { return true }
+  threads_fit = after.threads.all_changes(before.threads, (_, old_thread, _) => {
+    old_thread is not none or allowance.counted_threads(after, tx.user_id, tx.now).size <= 10
+  })
+
+  threads_fit and after.messages.all_changes(before.messages, (_, old_message, new_message) => {
+    old_message is not none
+      or new_message?.event != :replied
+      or allowance.counted_replies(after, tx.user_id, tx.now).size <= 100
+  })
 }
 
 // ## References

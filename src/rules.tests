@@ -337,3 +337,36 @@ test "any change in a thread is a new revision" {
   expect broken_by("bo", db => db.messages.put(("open", "2"), bos_reply), revises: false) == rule
   expect broken_by("sam", db => db.details.put(("waiting", "2"), asked), revises: false) == rule
 }
+
+test "a thread or a message has the time that it was written" {
+  (at, id) = (Moment.epoch() + each(-24h, 1ms), each("open", "new"))
+  expect who_may(db => db.threads.put(id, Thread { ..anns_thread, posted_at: at })) == ""
+  expect who_may(db => db.messages.put(("open", each("1", "new")), Message { ..bos_reply, at }))
+    == ""
+}
+
+test "a researcher stays within their allowance" {
+  (author_id, extra) = (each("bo", "sam"), each(0, 1))
+  is_from_staff = author_id == "sam"
+  rule = if extra > 0 and not is_from_staff {
+    some("a researcher stays within their allowance")
+  } else {
+    none
+  }
+
+  posting = broken_by(author_id, db => {
+    for i in 0..10 + extra {
+      db.threads.put("{i}", Thread { ..anns_thread, asker_id: author_id })
+    }
+  })
+
+  // Bo has one reply already.
+  replying = broken_by(author_id, db => {
+    reply = Message { ..bos_reply, author_id, is_from_staff }
+    for i in 0..(if is_from_staff { 100 } else { 99 }) + extra {
+      db.messages.put(("open", "new {i}"), reply)
+    }
+  })
+
+  expect posting == rule and replying == rule
+}

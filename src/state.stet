@@ -189,6 +189,18 @@ pub State is saved_state.Stored {
       rules.changes_are_revisions(before, after),
     )
     proved require kept_revisions
+
+    kept_dates = tx.keeps_rule(
+      "a thread or a message has the time that it was written",
+      rules.true_dates(before, after, tx),
+    )
+    proved require kept_dates
+
+    kept_allowance = tx.keeps_rule(
+      "a researcher stays within their allowance",
+      rules.within_allowance(before, after, tx),
+    )
+    proved require kept_allowance
   }
 
   // A release also tests this on the rows that it starts with.

@@ -6,11 +6,13 @@ import { spawn } from "node:child_process"
 import { randomUUID } from "node:crypto"
 import { once } from "node:events"
 import { mkdtempSync, rmSync } from "node:fs"
+import { createServer } from "node:net"
 import { tmpdir } from "node:os"
 import { join } from "node:path"
+import { createInterface } from "node:readline"
 import { setTimeout as sleep } from "node:timers/promises"
 
-const { PROGRAM, URL } = process.env
+const { PORT, PROGRAM, URL } = process.env
 const admin = { email: "admin@example.com", password: "a-long-password" }
 const slowestMs = 5_000 // Each call should take a small part of this, even on a busy machine.
 const sizes = [2_000, 10_000, 20_000, 1_900_000] // The server takes a body of up to 2 MB.
@@ -101,10 +103,57 @@ async function run() {
   await send("closing/close", { id, seen: revision, helpful_ids: [], note: "" })
   await send("topics/list")
   await send("rounds/overview")
+
+  // All that was the admin, who has no allowance. A researcher's flood stops at theirs.
+  const open = await send("posting/post", { written })
+  await joinAsResearcher()
+  assert.equal(await countAccepted("conversation/reply", { ...flood, id: open }, 2_000), 100)
+  assert.equal(await countAccepted("posting/post", { written }, 50), 10)
 }
 
+// Sends the call that many times, 25 at once.
+async function countAccepted(path, args, times) {
+  let accepted = 0
+  for (let sent = 0; sent < times; sent += 25) {
+    const replies = await Promise.all(Array.from({ length: 25 }, () => call(path, args)))
+    for (const { status, text } of replies) {
+      if (status === 200) accepted++
+      else assert(status === 403 && text.includes("allowance"), `${path} got ${status} ${text}`)
+    }
+  }
+  return accepted
+}
+
+async function joinAsResearcher() {
+  const ann = { name: "Ann", email: "ann@example.com", password: "another-long-password" }
+  const mailed = once(relay, "code", { signal: AbortSignal.timeout(30_000) })
+  cookie = ""
+  await call("account/join", { ...ann, code: null })
+  await send("account/join", { ...ann, code: (await mailed)[0] })
+}
+
+// A mail relay that agrees to everything. A mail's text begins with its code.
+const relay = createServer(socket => {
+  let lines = null
+  socket.on("error", () => {}).write("220 relay\r\n")
+  createInterface({ input: socket }).on("error", () => {}).on("line", line => {
+    if (lines && line !== ".") return lines.push(line)
+    if (lines) relay.emit("code", lines[lines.indexOf("") + 1])
+    lines = line === "DATA" ? [] : null
+    socket.write(lines ? "354 go on\r\n" : "250 ok\r\n")
+  })
+})
+relay.listen(Number(PORT) + 1, "127.0.0.1").unref()
+
 const data = mkdtempSync(join(tmpdir(), "forum-"))
-const settings = { DATA: data, ADMIN_EMAIL: admin.email, ADMIN_PASSWORD: admin.password }
+const settings = {
+  DATA: data,
+  ADMIN_EMAIL: admin.email,
+  ADMIN_PASSWORD: admin.password,
+  SMTP: `127.0.0.1:${Number(PORT) + 1}`,
+  MAIL_FROM: "app@example.com",
+  SITE_URL: URL,
+}
 const server = spawn(PROGRAM, { env: { ...process.env, ...settings }, stdio: "ignore" })
 const ended = once(server, "exit")
 try {

@@ -122,8 +122,8 @@ pub fn waiting(details: Details, thread_id: Str, question_id: Str) -> (Key, Deta
   }
 
   for row in details.all().under(thread_id) {
-    detail = row.value()
-    if detail.question_id == question_id and detail.answer is none { return (row.key(), detail) }
+    is_waiting = row.read(detail => detail.question_id == question_id and detail.answer is none)
+    if is_waiting { return (row.key(), row.value()) }
   }
 
   none

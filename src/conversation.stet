@@ -14,13 +14,39 @@ pub data Reply { text: Note = "", question_ids: List<Text> = [] }
 
 export mutation reply(user: User, edit db: State, edit tx: Tx, id: Text, written: Reply) {
   claim if written.question_ids.is_empty() {
-    succeeds == ((old db).threads.has(id) and not written.text.is_blank())
+    succeeds
+      == ((old db).threads.has(id)
+        and not written.text.is_blank()
+        and allowance.has_room(old db, user, :replies, tx.now))
   }
 
   claim if succeeds {
     any message_id: Text {
       (old db).messages.row((id, message_id)) is none
         and db.messages.row((id, message_id))?.text == written.text
+    }
+  }
+
+  // The questions that are chased are just those that were picked, and can be.
+  claim if succeeds {
+    every key: details.Key {
+      if (old db).details.row(key) is some(detail) {
+        (db.details.row(key)?.chased_in != detail.chased_in)
+          == (key.0 == id
+            and written.question_ids.has(detail.question_id)
+            and chasing.can_be_chased(old db, key))
+      }
+    }
+  }
+
+  // The asker never gets a second field for a question that's waiting, and nor can a new question
+  // be chased straight away.
+  claim if succeeds {
+    every key: details.Key {
+      if (old db).details.row(key) is none and db.details.row(key) is some(detail) {
+        details.waiting((old db).details, key.0, detail.question_id) is none
+          and not chasing.can_be_chased(db, key)
+      }
     }
   }
 
@@ -33,7 +59,13 @@ fn say(edit db: State, edit tx: Tx, user: User, id: Str, text: Note) {
   thread = access.thread(db, user, id, :reply)
   allowance.check(db, user, :replies, tx.now)
   db.threads.put(id, turns.after(thread, access.reply_move(user, thread), tx.now))
-  _ = add_message(edit db, edit tx, user, id, :replied, text)
+  spec counted = allowance.recent_replies(db, user.id, tx.now)
+  message_id = add_message(edit db, edit tx, user, id, :replied, text)
+  proof pigeonhole(
+    allowance.recent_replies(db, user.id, tx.now),
+    it => it,
+    counted + [(id, message_id)],
+  )
 }
 
 fn ask(edit db: State, edit tx: Tx, user: User, id: Str, written: Reply) {

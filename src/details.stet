@@ -47,8 +47,32 @@ spec fn adds_only(was: Details, now: Details, thread_id: Str, added: [Detail]) -
 
 // A chased question stays one row, so it has one wording, one field and one answer.
 pub fn chase(edit details: Details, waiting_rows: [(Key, Detail)], message_id: Str) {
-  for (key, detail) in waiting_rows {
+  proved require every row in waiting_rows { identical(details.row(row.0), some(row.1)) }
+  claim chases_just(old details, details, waiting_rows, message_id)
+  claim every id: Text {
+    details.count_in(:under(id)) == (old details).count_in(:under(id))
+  }
+
+  for done, (key, detail) in waiting_rows {
+    invariant chases_just(old details, details, waiting_rows[..done], message_id)
+    invariant every id: Text {
+      details.count_in(:under(id)) == (old details).count_in(:under(id))
+    }
+
     details.put(key, Detail { ..detail, chased_in: detail.chased_in + [message_id] })
+  }
+}
+
+spec fn chases_just(was: Details, now: Details, chased: [(Key, Detail)], message_id: Str) -> Bool {
+  now.has_same_origin(was) and every key: Key {
+    if any row in chased { row.0 == key } {
+      was.row(key) is some(earlier)
+        and now.row(key) is some(detail)
+        and identical(detail, Detail { ..earlier, chased_in: detail.chased_in })
+        and detail.chased_in == earlier.chased_in + [message_id]
+    } else {
+      identical(now.row(key), was.row(key))
+    }
   }
 }
 

@@ -14,7 +14,10 @@ pub data Post { topic_id: ChosenTopic, title: Title, body: Body, answers: List<A
 // Returns the new thread's id. This never asks which questions are up front, since they may have
 // changed while the post was being written.
 export mutation post(user: User, edit db: State, edit tx: Tx, written: Post) -> Text {
-  claim succeeds == (db.topics.row(written.topic_id) is not none and are_distinct(written.answers))
+  claim succeeds
+    == (db.topics.row(written.topic_id) is not none
+      and are_distinct(written.answers)
+      and allowance.has_room(old db, user, :threads, tx.now))
   claim if succeeds {
     (old db).threads.row(result) is none
       and db.threads.row(result) is some(saved)
@@ -50,6 +53,7 @@ export mutation post(user: User, edit db: State, edit tx: Tx, written: Post) -> 
   check_are_distinct(written.answers)
   allowance.check(db, user, :threads, tx.now)
   id = tx.new_id()
+  spec counted = allowance.recent_threads(db, user.id, tx.now)
   thread = Thread {
     topic_id: written.topic_id,
     asker_id: user.id,
@@ -61,6 +65,7 @@ export mutation post(user: User, edit db: State, edit tx: Tx, written: Post) -> 
   db.threads.insert(id, thread)
   answered = details_from(db, written.answers)
   details.add(edit db.details, edit tx, id, answered)
+  proof pigeonhole(allowance.recent_threads(db, user.id, tx.now), it => it, counted + [id])
   id
 }
 

@@ -54,6 +54,24 @@ pub fn replay(posted: Thread, moves: [Move], now: Moment) -> Thread {
   thread
 }
 
+// Chasing goes by this: whatever follows a question, its round is still under way just if the asker
+// hasn't written since.
+pub fn replay_from_question(asked: Thread, moves: [Move], now: Moment) -> Thread {
+  require asked.is_in_round()
+  claim (result.is_in_round() and result.rounds == asked.rounds) == not moves.has(:asker_writes)
+
+  var thread = copy asked
+  for done, move in moves {
+    invariant thread.rounds >= asked.rounds
+    invariant (thread.is_in_round() and thread.rounds == asked.rounds)
+      == not moves[..done].has(:asker_writes)
+
+    thread = after(thread, move, now)
+  }
+
+  thread
+}
+
 spec fn rounds_in(moves: [Move]) -> Int {
   last = moves.last() else return 0
   earlier = moves[..moves.size - 1]

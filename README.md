@@ -55,7 +55,7 @@ The page uses Stet's look, data_table, code_view, combobox, dialog and menus. St
 ## Putting it online
 Stet's pages are experimental, and `stet doc KNOWN.pages` lists their known bugs.
 
-A researcher may post 10 threads and 100 plain replies in any 24 hours, and staff have no limit. That allowance is for each account, and anyone may join, so a new email address brings a new allowance. Nothing that's posted can be removed. If strangers can reach the server, set `anyone_may_join` to false in share/joining.stet.
+A researcher may post 10 threads and 100 plain replies in any 24 hours, and staff have no limit. That allowance is for each account, and anyone may join, so a new email address brings a new allowance. Nothing that's posted can be removed. A refused call saves none of its text, but the server keeps about 500 bytes for a day to recognize a repeat, for up to 100,000 calls from each account. If strangers can reach the server, set `anyone_may_join` to false in share/joining.stet.
 
 For a hosting service, run `stet release --verify --target x86_64-linux-gnu` and then `stet deploy docker`, which adds a Dockerfile and out/backup. Ship everything in out/, and give it these settings. `stet doc DEPLOY BACKUPS` has the rest.
 - HOST=0.0.0.0 serves other machines, and PORT is 8080 by default. HOSTS lists the names that people call it by, separated by commas, such as notes.example.com or a router's nas.lan or nas.fritz.box. The server refuses any other, apart from an address or a local name such as localhost.

@@ -2,24 +2,26 @@
 
 ## Open questions about the spec
 
-- **Does what someone wrote as staff count, once they're demoted?** We say yes: an allowance counts all of the account's threads and plain replies from the last 24 hours, whatever its role was then. So someone who was busy as staff may have to wait up to a day. The alternative is to count only what they wrote as a researcher.
+- **Can a thread's title be removed by itself?** We say no, since the ticket doesn't list it as a text. So a password in a title goes only when staff remove the whole thread, and its asker can't do that. The alternative is to make the title a text too.
+- **Can a text be removed or restored while its thread is removed?** We say yes, so that staff can take a password out before they restore the thread. The alternative is that nothing in a removed thread changes.
+- **What does clearing up after a spammer cover?** We say every thread and every reply with words in it, including their replies in their own threads and any that they wrote as staff. Their closing notes stay, and their answers go only with their threads. The alternative is to remove every text of theirs.
 
 ## Rules that always hold
 
 Who may see and do what:
 
 - A visitor sees nothing until they sign in.
-- Anyone may join, and no thread is confidential. A researcher (the role "member") reads every thread and chart, posts problems, and replies to anyone's.
+- Anyone may join, and no thread is confidential. A researcher (the role "member") reads every chart and whatever isn't removed, posts problems, and replies to anyone's.
 - Only staff ask clarifying questions, close threads, and look after the topics and the questions.
 - Only staff see email addresses. An admin is staff, and also gives out roles.
 - Nobody writes in someone else's name, or changes what someone else wrote.
 - Only the asker or staff can reopen a thread.
-- A message is labeled "Staff" just if its author was staff when they wrote it. It only says that it asked, closed or reopened if it did.
+- A message is labeled "Staff" just if its author was staff when they wrote it. It only says that it asked, closed, reopened or moved if it did.
 - Someone who has been disabled can see and do nothing.
 
 Clarifying questions:
 
-- New askers meet a question up front when it was needed in at least three of that topic's last ten threads. Those are the ten that were posted last, open or closed, and a topic with fewer still needs three.
+- New askers meet a question up front when it was needed in at least three of that topic's last ten threads. Those are the ten that were posted last, open or closed, of those that aren't removed, and a topic with fewer still needs three.
 - Retiring a question overrules its count. It then can't go up front, be asked or be asked again. Where it's already waiting, the asker can still answer it.
 - A question was needed in a thread if staff asked it there, or marked its up-front answer as helpful. It counts once per thread, however often it was asked, chased or marked.
 - Only the asker can answer a clarifying question. Not even an admin can do it for them.
@@ -28,7 +30,7 @@ Clarifying questions:
 - Up-front questions are optional. A change in them never rejects or erases a post that's being written, and within the allowance a post is accepted whatever they are.
 - An answer always stays under the wording that the asker was shown.
 - Up-front answers only come with their post, at most one for each question. A post that answers one question twice is refused.
-- Topics and questions are never deleted, and a thread stays in its topic.
+- Topics and questions are never deleted.
 
 Rounds and chasing:
 
@@ -44,7 +46,23 @@ The daily allowance:
 - Nobody gets past their allowance, even by sending several calls at once, and nobody's writing uses up someone else's.
 - One more is refused, with a message that says which allowance is used up and when they can write again. All that they typed stays on the form, up-front answers included.
 - Refused attempts don't count, a call that's repeated after a lost reply counts once, and a restart forgets nothing.
-- Answering clarifying questions and reopening are never counted or limited. Staff have no allowance.
+- Answering clarifying questions, reopening and removing are never counted or limited. What's removed still counts.
+- Staff have no allowance, but what someone wrote as staff counts toward theirs once they're demoted.
+
+Moving and removing:
+
+- While something is removed, no researcher is sent its words or can find them out, by any screen, search, chart or direct call. That includes its author.
+- Tallies, up-front questions and charts are always what they'd be if every thread had been posted in its present topic, and removed threads had never been posted.
+- Moving, removing and restoring change nobody's words, and restoring brings back exactly what was written.
+- Only staff move a thread, open or closed, and only to a different topic. The thread shows who moved it, when, and between which topics.
+- Only staff remove a thread. It leaves the list and searches, and takes no reply, question, answer, closing, reopening or move until it's restored. At its address, a researcher sees only that it was removed, and its asker also sees why.
+- A text is the body of an opening post, the words of a reply or closing note, or an answer. Staff may remove anyone's, and a researcher their own, even in a closed thread or once it's marked as helpful.
+- Only a removed text's words go, and no search matches them. A line in its place says whether staff or its author removed it. A message still shows its author and what it asked or did, and an answer still counts as given, keeps its mark, and can be marked.
+- Staff can remove all of one researcher's threads and replies in one step, with one reason, once they've been told how many of each. Whatever was already removed keeps its own record.
+- Removing asks for confirmation. Staff who remove someone else's writing must give a reason, of up to 200 characters, which only staff and the author see.
+- Only staff read what's removed, list it or restore it. Their list has the newest first, with who removed each thing, when and why. In a thread, they see a removed text only when they ask to.
+- Each thing is restored by itself. Removing what's already removed is refused, and so is restoring what isn't.
+- Moving, removing and restoring aren't replying or answering. A thread keeps its status, its rounds, what can be chased, and its place in the list. Each is a change that a screen must have shown before it can close or reopen the thread.
 
 ## Other rules that a user would notice
 
@@ -66,3 +84,8 @@ The daily allowance:
 - If a direct call gives a wording that the question never had, the answer is saved under its current one. An answer to a question that doesn't exist is dropped.
 - A refusal for a used-up allowance gives the time by the reader's own clock, rounded up to a second.
 - A topic's chart draws the last thirty of its closed threads. Its averages cover them all.
+- A move is shown among the thread's messages, under the topics' present names.
+- Staff can read a removed thread at its address, under a notice.
+- A message with no words, and a question with no answer, have no text to remove.
+- Staff who remove a text of their own are shown as its author. A reason that has only spaces or invisible marks is blank.
+- Clearing up after a spammer is refused if the numbers have changed since staff were told them, if there's nothing to remove, or if that person is now staff. It doesn't disable them.

@@ -9,7 +9,7 @@ import ./turns { Move }
 
 pub fn is_staff(user: User) -> Bool { user.role >= Role.staff.rank() }
 
-pub type Action = read | reply | ask | answer | close | reopen
+pub type Action = read | reply | ask | answer | close | reopen | move
 
 // Returns why the user may not do this, or none if they may.
 fn refusal(user: User, saved: Thread, action: Action) -> Str? {
@@ -25,6 +25,7 @@ table reasons(action: Action, staff: Bool, asker: Bool, closed: Bool) -> Str? {
   :close          | _     | _     | true  => "This thread has already been closed."
   :reopen         | false | false | _     => "Only its asker or staff can reopen a thread."
   :reopen         | _     | _     | false => "This thread is already open."
+  :move           | false | _     | _     => "Only staff can move a thread."
   _               | _     | _     | _     => none
 }
 
@@ -64,5 +65,6 @@ spec fn may(user: User, saved: Thread, action: Action) -> Bool {
     :ask | :close => by_staff and saved.status != :closed
     :answer => by_asker and saved.status != :closed
     :reopen => (by_staff or by_asker) and saved.status == :closed
+    :move => by_staff
   }
 }

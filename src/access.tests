@@ -8,6 +8,7 @@ import ./closing
 import ./conversation { Reply }
 import ./helpers { Forum }
 import ./main { play }
+import ./moving
 import ./people { invited }
 import ./posting { Post }
 import ./questions { Answer, QuestionText }
@@ -133,6 +134,7 @@ test "staff who are demoted or disabled lose their powers at once" with scenario
       tess.post_call(Server.conversation.reply(open, Reply { question_ids: [forum.nodes] })),
       tess.post_call(Server.closing.close(open, forum.seen(open), [], "")),
       tess.post_call(Server.closing.reopen(closed, forum.seen(closed))),
+      tess.post_call(Server.moving.move(closed, forum.storage)),
       tess.post_call(Server.questions.set_retired(forum.queue, true)),
       tess.post_call(Server.topics.add(TopicText { name: "Logging in" })),
     ]
@@ -188,7 +190,7 @@ fn set_up_users(name: Str) -> Customer {
     staff_only: [
       "/_calls/people/*", "/_calls/topics/add", "/_calls/topics/update", "/_calls/closing/close",
       "/_calls/questions/add", "/_calls/questions/update", "/_calls/questions/set_retired",
-      "/_calls/starter_set/load",
+      "/_calls/starter_set/load", "/_calls/moving/move",
     ],
 
     // A leaver may still use a `:shared` route, so these are what keep outsiders from the forum.
@@ -216,4 +218,5 @@ fn fill_forum(name: Str, asker: TestClient, clerk: TestClient) {
   revision = asker.send(Server.thread_page.get(id)).revision
   clerk.send(Server.closing.close(id, Seen.of(revision), [], ""))
   asker.send(Server.closing.reopen(id, Seen.of(revision + 1)))
+  clerk.send(Server.moving.move(id, clerk.send(Server.topics.add(TopicText { name: "{name} 2" }))))
 }

@@ -4,10 +4,12 @@ import server/scenarios { TestClient }
 import ./account { joined }
 import ./closing
 import ./conversation { Reply }
+import ./moving
 import ./people { invited }
 import ./posting { Post }
 import ./questions { Answer, QuestionText }
 import ./rows { Wording }
+import ./tally
 import ./thread_page { ThreadPage }
 import ./topics { TopicText }
 
@@ -73,6 +75,21 @@ pub fn Forum.seen(self, id: Str) -> Seen<Int> { Seen.of(@thread(id).revision) }
 pub fn Forum.close(self, id: Str, all_helped: Bool = false) {
   helpful = @thread(id).details.filter(detail => all_helped and detail.answer is not none)
   @sam.send(Server.closing.close(id, @seen(id), helpful.map(detail => detail.id), ""))
+}
+
+pub fn Forum.move(self, id: Str, topic_id: Str) { @sam.send(Server.moving.move(id, topic_id)) }
+
+// How many of the topic's last threads needed the question, and how many threads those are.
+pub fn Forum.tally(self, topic_id: Str, question_id: Str) -> (Int, Int) {
+  counted = @bo.send(Server.tally.get(topic_id))
+  row = counted.rows.first_where(it => it.question_id == question_id)
+  (row?.times_needed else 0, counted.threads.size)
+}
+
+// The ids of the questions that a new asker meets.
+pub fn Forum.up_front(self, topic_id: Str) -> List<Text> {
+  listed = @bo.send(Server.topics.list()).filter(it => it.id == topic_id)
+  listed[0].up_front.map(it => it.question_id)
 }
 
 pub fn Forum.reword(self, question_id: Str, from: Wording, to: Wording) {

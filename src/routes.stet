@@ -5,6 +5,7 @@ import ./account
 import ./account_mail
 import ./closing
 import ./conversation
+import ./moving
 import ./people
 import ./posting
 import ./questions
@@ -28,6 +29,7 @@ pub fn add(edit router: backend.Router) {
   account.add_routes(edit router)
   closing.add_routes(edit router)
   conversation.add_routes(edit router)
+  moving.add_routes(edit router)
   people.add_routes(edit router)
   posting.add_routes(edit router)
   questions.add_routes(edit router)

@@ -56,8 +56,8 @@ pub fn Thread.is_in_round(self) -> Bool { @status == :needs_details or @is_round
 
 pub type Note = Text where it.char_count() <= 20_000, "Keep this to 20,000 characters."
 
-// What a message did in its thread.
-pub type Event = replied | asked(round: Int) | closed | reopened
+// What a message did in its thread. A move has the ids of the two topics.
+pub type Event = replied | asked(round: Int) | closed | reopened | moved(from_id: Text, to_id: Text)
 
 // `is_from_staff` is about the time of writing, since roles change.
 pub data Message { author_id: Text, is_from_staff: Bool, at: Moment, event: Event, text: Note }

@@ -40,9 +40,17 @@ pub fn own_problem(before: State, after: State, tx: Tx) -> Bool {
   })
 }
 
-pub fn stays_in_topic(before: State, after: State) -> Bool {
-  after.threads.all_changes(before.threads, (_, old_thread, new_thread) => {
-    old_thread is none or new_thread?.topic_id == old_thread?.topic_id
+pub fn staff_move(before: State, after: State, tx: Tx) -> Bool {
+  after.threads.all_changes(before.threads, (id, old_thread, new_thread) => {
+    old_thread is none
+      or new_thread?.topic_id == old_thread?.topic_id
+      or (is_by_staff(tx) and records_a_move(before, after, id))
+  })
+}
+
+fn records_a_move(before: State, after: State, thread_id: Str) -> Bool {
+  not after.messages.all_changes(before.messages, (key, old_message, new_message) => {
+    key.0 != thread_id or old_message is not none or new_message?.event is not some(:moved(_, _))
   })
 }
 
@@ -60,7 +68,7 @@ pub fn true_staff_label(before: State, after: State, tx: Tx) -> Bool {
   })
 }
 
-// A thread draws these as its record of who asked, who closed it and who reopened it.
+// A thread draws these as its record of who asked, and who closed, reopened or moved it.
 pub fn true_events(before: State, after: State, tx: Tx) -> Bool {
   after.messages.all_changes(before.messages, (key, old_message, new_message) => {
     message = new_message else return true
@@ -70,6 +78,9 @@ pub fn true_events(before: State, after: State, tx: Tx) -> Bool {
       :asked(_) => is_by_staff(tx) and is_in_round(after, key.0)
       :closed => is_closed(after, key.0) and not is_closed(before, key.0)
       :reopened => is_closed(before, key.0) and not is_closed(after, key.0)
+      :moved(from_id, to_id) => from_id != to_id
+        and before.threads.get(key.0)?.topic_id == from_id
+        and after.threads.get(key.0)?.topic_id == to_id
     }
   })
 }
@@ -230,7 +241,7 @@ pub fn askers_end_rounds(before: State, after: State, tx: Tx) -> Bool {
     is_askers = message.author_id == after.threads.get(key.0)?.asker_id
     match message.event {
       :replied => is_in_round(after, key.0) == (is_in_round(before, key.0) and not is_askers)
-      :closed | :reopened => is_in_round(after, key.0) == is_in_round(before, key.0)
+      :closed | :reopened | :moved(_, _) => is_in_round(after, key.0) == is_in_round(before, key.0)
       :asked(round) => round == after.threads.get(key.0)?.rounds
     }
   })

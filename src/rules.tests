@@ -236,8 +236,28 @@ test "no wording of a question is forgotten" {
     == ""
 }
 
-test "a thread stays in its topic" {
+// Returns those who may put Ann's thread in this topic, with a message of their own that says this.
+fn who_may_move(topic_id: Str, event: Event) -> Text {
+  movers = ["ann", "bo", "sam"].filter(author_id => {
+    record = Message { ..bos_reply, author_id, is_from_staff: author_id == "sam", event, text: "" }
+    broken = broken_by(author_id, db => {
+      db.threads.put("open", Thread { ..anns_thread, topic_id })
+      db.messages.put(("open", "new"), record)
+    })
+
+    broken is none
+  })
+
+  movers.join(" ")
+}
+
+test "only staff move a thread, and it shows that they did" {
+  expect who_may_move("login", :moved("jobs", "login")) == "sam"
   expect who_may(db => db.threads.put("open", Thread { ..anns_thread, topic_id: "login" })) == ""
+
+  untrue = each(Event.replied, :moved("jobs", "other"), :moved("other", "login"))
+  expect who_may_move("login", untrue) == ""
+  expect who_may_move("jobs", :moved("jobs", each("jobs", "login"))) == ""
 }
 
 test "a message is labeled as from staff just if staff wrote it" {

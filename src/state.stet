@@ -97,9 +97,11 @@ pub State is saved_state.Stored {
     )
     proved require kept_problems
 
-    kept_in_topic =
-      tx.keeps_rule("a thread stays in its topic", rules.stays_in_topic(before, after))
-    proved require kept_in_topic
+    kept_moves = tx.keeps_rule(
+      "only staff move a thread, and it shows that they did",
+      rules.staff_move(before, after, tx),
+    )
+    proved require kept_moves
 
     kept_messages =
       tx.keeps_rule("only its author writes a message", rules.own_message(before, after, tx))
@@ -112,7 +114,7 @@ pub State is saved_state.Stored {
     proved require kept_labels
 
     kept_events = tx.keeps_rule(
-      "a message only says that it asked, closed or reopened if it did",
+      "a message only says that it asked, closed, reopened or moved if it did",
       rules.true_events(before, after, tx),
     )
     proved require kept_events

@@ -10,6 +10,9 @@ import ./topics
 
 const batch_size = 100
 
+// The names of the two topics.
+pub data ShownMove { from: Text, to: Text }
+
 pub data ShownMessage {
   key id: Text,
   author: Text,
@@ -17,6 +20,7 @@ pub data ShownMessage {
   is_from_asker: Bool,
   at: Moment,
   event: Event,
+  move: ShownMove?,
   text: Note,
 }
 
@@ -95,10 +99,16 @@ fn batch_of(db: State, id: Str, thread: Thread, before: Str?) -> Batch {
     is_from_asker: message.author_id == thread.asker_id,
     at: message.at,
     event: message.event,
+    move: move_in(db, message.event),
     text: message.text,
   })
 
   Batch { messages, has_earlier: newest_first.size > batch_size }
+}
+
+fn move_in(db: State, event: Event) -> ShownMove? {
+  :moved(from_id, to_id) = event else return none
+  ShownMove { from: topics.find(db, from_id).name, to: topics.find(db, to_id).name }
 }
 
 fn details_of(db: State, id: Str) -> List<ShownDetail> {

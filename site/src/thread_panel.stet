@@ -1,16 +1,19 @@
-// The facts beside a thread, and the buttons that close and reopen it.
+// The facts beside a thread, and the buttons that close, reopen and move it.
 import calls
 import drafts
 import editing { Draft }
 import widgets/dialog { Dialog }
 import ../../src/closing
+import ../../src/moving
 import ../../src/rows { Note }
 import ../../src/thread_page { ShownDetail, ThreadPage }
+import ../../src/topics
 
 pub view ThreadPanel(thread: ThreadPage) {
   live decision = calls.deciding_on(thread.revision)
   live answered = thread.details.filter(detail => detail.answer is not none)
   var is_closing = false
+  var is_moving = false
 
   <aside class="card stack panel" aria-label="About this thread">
     <dl class="facts">
@@ -26,7 +29,9 @@ pub view ThreadPanel(thread: ThreadPage) {
     if thread.allowed.has(:reopen) {
       <button on.click={await Server.closing.reopen(thread.id, @decision.seen)}>"Reopen"</button>
     }
+    if thread.allowed.has(:move) { <button on.click={@is_moving = true}>"Move thread"</button> }
   </aside>
+  if @is_moving { <MovingDialog thread={thread} on.close={@is_moving = false}/> }
   if @is_closing {
     <ClosingDialog
       answered={@answered}
@@ -34,6 +39,37 @@ pub view ThreadPanel(thread: ThreadPage) {
       on.close={@is_closing = false}
     />
   }
+}
+
+view MovingDialog(thread: ThreadPage, on.close) {
+  live listed = Server.topics.list()
+
+  <Dialog aria-label="Move this thread" on.close={on.close()}>
+    <h2>"Move this thread"</h2>
+    <form
+      on.submit={
+        await Server.moving.move(thread.id, form)
+        await on.close()
+      }
+    >
+      <div>
+        <label>
+          "New topic"
+          <select name="topic_id">
+            <option value="">"Choose a topic"</option>
+            for topic in @listed else [] if topic.id != thread.topic_id {
+              <option value={topic.id}>{topic.name}</option>
+            }
+          </select>
+        </label>
+      </div>
+      <p class="muted">"Its questions, answers and marks will count there instead."</p>
+      <footer>
+        <button class="primary">"Move it"</button>
+        <button type="button" on.click={on.close()}>"Cancel"</button>
+      </footer>
+    </form>
+  </Dialog>
 }
 
 data Closing { helpful_ids: List<Text>, note: Note = "" }

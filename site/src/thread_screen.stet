@@ -55,9 +55,12 @@ view Messages(thread: ThreadPage, messages: [ShownMessage], has_earlier: Bool) {
     }
   }
   for message in messages {
-    match message.event {
-      :reopened => <EventLine message={message} words="reopened this thread"/>
-      else => <MessageCard thread={thread} message={message}/>
+    if message.move is some(move) {
+      <EventLine message={message} words="moved this thread from “{move.from}” to “{move.to}”"/>
+    } else if message.event is :reopened {
+      <EventLine message={message} words="reopened this thread"/>
+    } else {
+      <MessageCard thread={thread} message={message}/>
     }
   }
 }

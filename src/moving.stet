@@ -1,0 +1,19 @@
+// Moving a thread to another topic. It keeps its id, and so takes its place there by when it was
+// posted.
+import calls
+import server/backend { Tx, User }
+import ./access
+import ./conversation { add_message }
+import ./posting { ChosenTopic }
+import ./rows { Event, Thread }
+import ./state { State }
+import ./topics
+
+export mutation move(user: User, edit db: State, edit tx: Tx, id: Text, topic_id: ChosenTopic) {
+  thread = access.thread(db, user, id, :move)
+  topic = topics.find(db, topic_id)
+  if topic_id == thread.topic_id { fail calls.invalid("It's already in “{topic.name}”.") }
+
+  db.threads.put(id, Thread { ..thread, topic_id, revision: thread.revision + 1 })
+  _ = add_message(edit db, edit tx, user, id, Event.moved(thread.topic_id, topic_id), "")
+}

@@ -87,5 +87,5 @@ Moving and removing:
 - A move is shown among the thread's messages, under the topics' present names.
 - Staff can read a removed thread at its address, under a notice.
 - A message with no words, and a question with no answer, have no text to remove.
-- Staff who remove a text of their own are shown as its author. A reason that has only spaces or invisible marks is blank.
+- Staff who remove a text of their own are shown as its author.
 - Clearing up after a spammer is refused if the numbers have changed since staff were told them, if there's nothing to remove, or if that person is now staff. It doesn't disable them.

@@ -14,7 +14,7 @@
 fieldset[name=code] { display: contents }
 
 /* Layouts that several screens use */
-h1, h2, h3, dt, label { overflow-wrap: anywhere }
+h1, h2, h3, dt, label, .reason, .removed-notice { overflow-wrap: anywhere }
 .tiles { display: grid; gap: 1rem; grid-template-columns: repeat(auto-fill, minmax(min(20rem, 100%), 1fr)) }
 .tiles > .card { --gap: 0.6rem; align-content: start }
 .heading { flex-wrap: nowrap }

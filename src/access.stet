@@ -9,14 +9,31 @@ import ./turns { Move }
 
 pub fn is_staff(user: User) -> Bool { user.role >= Role.staff.rank() }
 
-pub type Action = read | reply | ask | answer | close | reopen | move
+pub type Action = read | reply | ask | answer | close | reopen | move | remove | restore
 
 // Returns why the user may not do this, or none if they may.
-fn refusal(user: User, saved: Thread, action: Action) -> Str? {
-  reasons(action, is_staff(user), saved.asker_id == user.id, saved.status == :closed)
+fn refusal(user: User, saved: Thread, action: Action) -> Text? {
+  is_asker = saved.asker_id == user.id
+  if saved.removal is some(removal) {
+    if not is_staff(user) {
+      return removal_notice(if is_asker { removal.reason } else { "" })
+    }
+
+    if action is :remove { return "This thread has already been removed." }
+    if action is not :read | :restore { return "This thread has been removed. Restore it first." }
+    return none
+  }
+
+  Text(try reasons(action, is_staff(user), is_asker, saved.status == :closed))
 }
 
-// The first row that matches wins.
+// This is all that a researcher is sent of a removed thread, whatever they try to do in it.
+fn removal_notice(reason: Str) -> Text {
+  notice = "This thread has been removed."
+  if reason.is_blank() { notice } else { "{notice}\nReason: {reason}" }
+}
+
+// For a thread that isn't removed. The first row that matches wins.
 table reasons(action: Action, staff: Bool, asker: Bool, closed: Bool) -> Str? {
   :ask            | false | _     | _     => "Only staff can ask a clarifying question."
   :answer         | _     | false | _     => "Only the person who posted this problem can answer."
@@ -26,6 +43,9 @@ table reasons(action: Action, staff: Bool, asker: Bool, closed: Bool) -> Str? {
   :reopen         | false | false | _     => "Only its asker or staff can reopen a thread."
   :reopen         | _     | _     | false => "This thread is already open."
   :move           | false | _     | _     => "Only staff can move a thread."
+  :remove         | false | _     | _     => "Only staff can remove a thread."
+  :restore        | false | _     | _     => "Only staff can restore a thread."
+  :restore        | _     | _     | _     => "This thread isn't removed."
   _               | _     | _     | _     => none
 }
 
@@ -60,11 +80,13 @@ pub spec fn is_open_to(db: State, user: User, id: Str, action: Action) -> Bool {
 
 spec fn may(user: User, saved: Thread, action: Action) -> Bool {
   (by_staff, by_asker) = (user.role >= Role.staff.rank(), user.id == saved.asker_id)
+  if saved.removal is not none { return by_staff and action is :read | :restore }
   match action {
     :read | :reply => true
     :ask | :close => by_staff and saved.status != :closed
     :answer => by_asker and saved.status != :closed
     :reopen => (by_staff or by_asker) and saved.status == :closed
-    :move => by_staff
+    :move | :remove => by_staff
+    :restore => false
   }
 }

@@ -12,6 +12,7 @@ import ./moving
 import ./people { invited }
 import ./posting { Post }
 import ./questions { Answer, QuestionText }
+import ./removing
 import ./reset
 import ./thread_page
 import ./topics { TopicText }
@@ -135,6 +136,7 @@ test "staff who are demoted or disabled lose their powers at once" with scenario
       tess.post_call(Server.closing.close(open, forum.seen(open), [], "")),
       tess.post_call(Server.closing.reopen(closed, forum.seen(closed))),
       tess.post_call(Server.moving.move(closed, forum.storage)),
+      tess.post_call(Server.removing.remove_thread(closed, "Spam")),
       tess.post_call(Server.questions.set_retired(forum.queue, true)),
       tess.post_call(Server.topics.add(TopicText { name: "Logging in" })),
     ]
@@ -190,7 +192,7 @@ fn set_up_users(name: Str) -> Customer {
     staff_only: [
       "/_calls/people/*", "/_calls/topics/add", "/_calls/topics/update", "/_calls/closing/close",
       "/_calls/questions/add", "/_calls/questions/update", "/_calls/questions/set_retired",
-      "/_calls/starter_set/load", "/_calls/moving/move",
+      "/_calls/starter_set/load", "/_calls/moving/move", "/_calls/removing/*",
     ],
 
     // A leaver may still use a `:shared` route, so these are what keep outsiders from the forum.
@@ -219,4 +221,6 @@ fn fill_forum(name: Str, asker: TestClient, clerk: TestClient) {
   clerk.send(Server.closing.close(id, Seen.of(revision), [], ""))
   asker.send(Server.closing.reopen(id, Seen.of(revision + 1)))
   clerk.send(Server.moving.move(id, clerk.send(Server.topics.add(TopicText { name: "{name} 2" }))))
+  clerk.send(Server.removing.remove_thread(id, name))
+  clerk.send(Server.removing.restore_thread(id))
 }

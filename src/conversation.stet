@@ -15,7 +15,7 @@ pub data Reply { text: Note = "", question_ids: List<Text> = [] }
 export mutation reply(user: User, edit db: State, edit tx: Tx, id: Text, written: Reply) {
   claim if written.question_ids.is_empty() {
     succeeds
-      == ((old db).threads.has(id)
+      == (access.is_open_to(old db, user, id, :reply)
         and not written.text.is_blank()
         and allowance.has_room(old db, user, :replies, tx.now))
   }

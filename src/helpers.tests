@@ -8,6 +8,7 @@ import ./moving
 import ./people { invited }
 import ./posting { Post }
 import ./questions { Answer, QuestionText }
+import ./removing
 import ./rows { Wording }
 import ./tally
 import ./thread_page { ThreadPage }
@@ -78,6 +79,12 @@ pub fn Forum.close(self, id: Str, all_helped: Bool = false) {
 }
 
 pub fn Forum.move(self, id: Str, topic_id: Str) { @sam.send(Server.moving.move(id, topic_id)) }
+
+pub fn Forum.remove(self, id: Str, reason: Str = "Spam") {
+  @sam.send(Server.removing.remove_thread(id, reason))
+}
+
+pub fn Forum.restore(self, id: Str) { @sam.send(Server.removing.restore_thread(id)) }
 
 // How many of the topic's last threads needed the question, and how many threads those are.
 pub fn Forum.tally(self, topic_id: Str, question_id: Str) -> (Int, Int) {

@@ -94,7 +94,10 @@ spec fn adds_up(spread: Spread, closed: [ClosedThread]) -> Bool {
 }
 
 spec fn is_closed_in(db: State, topic_id: Str, id: Str) -> Bool {
-  db.threads.row(id) is some(thread) and thread.topic_id == topic_id and thread.status == :closed
+  db.threads.row(id) is some(thread)
+    and thread.topic_id == topic_id
+    and thread.status == :closed
+    and thread.removal is none
 }
 
 fn Figures.new(closed: [ClosedThread]) -> Figures {

@@ -34,6 +34,11 @@ pub type Body = Text
 
 pub data Problem { title: Title, body: Body }
 
+pub type Reason = Text where it.char_count() <= 200, "Keep this to 200 characters."
+
+// The record of a thread or a text that has been removed. Its words stay where they were.
+pub data Removal { by_id: Text, at: Moment, reason: Reason }
+
 // Whose turn it is in a thread.
 pub type Status = needs_staff | needs_details | replied | closed
 
@@ -49,6 +54,7 @@ pub data Thread {
 
   // Staff closed the thread in the middle of a round, and its asker hasn't written since.
   is_round_paused: Bool = false,
+  removal: Removal? = none,
 }
 
 // Whether staff have asked for details, and the asker hasn't written since.

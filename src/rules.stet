@@ -3,7 +3,7 @@
 import server/saved_state { Tx }
 import ./allowance
 import ./roles { Role }
-import ./rows { Detail }
+import ./rows { Detail, Removal, Thread }
 import ./state { State }
 
 fn is_by_staff(tx: Tx) -> Bool { tx.role >= Role.staff.rank() }
@@ -248,6 +248,74 @@ pub fn askers_end_rounds(before: State, after: State, tx: Tx) -> Bool {
 
   ended_by_the_asker and answers_end_it and messages_agree
 }
+
+// ## Removing
+
+pub fn staff_remove_threads(before: State, after: State, tx: Tx) -> Bool {
+  after.threads.all_changes(before.threads, (_, old_thread, new_thread) => {
+    thread = new_thread else return true
+    if thread.removal == old_thread?.removal { return true }
+    removal = thread.removal else return is_by_staff(tx)
+    is_by_staff(tx) and old_thread?.removal is none and is_true_record(removal, thread.asker_id, tx)
+  })
+}
+
+fn is_true_record(removal: Removal, author_id: Text?, tx: Tx) -> Bool {
+  removal.by_id == tx.user_id
+    and removal.at == tx.now
+    and (author_id == tx.user_id or (is_by_staff(tx) and not removal.reason.is_blank()))
+}
+
+pub fn removed_is_settled(before: State, after: State) -> Bool {
+  threads_stay = after.threads.all_changes(before.threads, (_, old_thread, new_thread) => {
+    (some(previous), some(thread)) = (old_thread, new_thread) else return true
+    previous.removal is none
+      or (is_as_it_was(previous, thread) and thread.topic_id == previous.topic_id)
+  })
+
+  threads_stay
+    and after.messages.all_changes(before.messages, (key, _, _) => not is_removed(before, key.0))
+    and after.details.all_changes(before.details, (key, _, _) => not is_removed(before, key.0))
+}
+
+// So nobody's words change, and a thread keeps its status, its rounds, what can be chased and its
+// place in the list.
+pub fn tidying_changes_nothing_else(before: State, after: State) -> Bool {
+  threads_stay = after.threads.all_changes(before.threads, (id, old_thread, new_thread) => {
+    (some(previous), some(thread)) = (old_thread, new_thread) else return true
+    not is_tidied(before, after, id) or is_as_it_was(previous, thread)
+  })
+
+  messages_stay = after.messages.all_changes(before.messages, (key, old_message, new_message) => {
+    not is_tidied(before, after, key.0)
+      or (old_message is none and new_message?.event is some(:moved(_, _)))
+  })
+
+  threads_stay
+    and messages_stay
+    and after.details.all_changes(
+      before.details,
+      (key, _, _) => not is_tidied(before, after, key.0),
+    )
+}
+
+// Whether a change moves, removes or restores this thread.
+fn is_tidied(before: State, after: State, thread_id: Str) -> Bool {
+  previous = before.threads.get(thread_id) else return false
+  thread = after.threads.get(thread_id) else return false
+  thread.topic_id != previous.topic_id or thread.removal != previous.removal
+}
+
+fn is_as_it_was(previous: Thread, thread: Thread) -> Bool {
+  thread == Thread {
+    ..previous,
+    topic_id: thread.topic_id,
+    removal: thread.removal,
+    revision: thread.revision,
+  }
+}
+
+fn is_removed(db: State, thread_id: Str) -> Bool { db.threads.get(thread_id)?.removal is not none }
 
 // ## The allowance
 

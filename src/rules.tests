@@ -1,6 +1,6 @@
 // These tests break each rule on purpose. The mutations never do, so nothing else would notice if a
 // rule were weakened or removed. Sam is staff, and Ann and Bo are researchers.
-import ./rows { Detail, Event, Message, Problem, Question, Thread, Topic }
+import ./rows { Detail, Event, Message, Problem, Question, Removal, Thread, Topic }
 import ./turns
 
 const storage = Topic { name: "Full storage", summary: "" }
@@ -31,6 +31,9 @@ const sams_asking = Message { ..bos_reply, author_id: "sam", is_from_staff: true
 const asked = Detail { question_id: "nodes", wording: "How many nodes?", asked_in: "1" }
 const helped = Detail { ..asked, answer: "Two", is_helpful: true }
 
+const as_spam = Removal { by_id: "sam", at: Moment.epoch(), reason: "Spam" }
+const removed = Thread { ..anns_thread, removal: as_spam }
+
 fn sample() -> State {
   var db = State {}
   db.topics.insert("jobs", Topic { name: "Stalled jobs", summary: "" })
@@ -58,6 +61,8 @@ fn sample() -> State {
   db.threads.insert("closed", Thread { ..anns_thread, status: :closed })
   db.details.insert(("closed", "1"), asked)
   db.details.insert(("closed", "2"), Detail { ..asked, answer: "Two" })
+  db.threads.insert("removed", removed)
+  db.details.insert(("removed", "1"), asked)
   db
 }
 
@@ -389,4 +394,52 @@ test "a researcher stays within their allowance" {
   })
 
   expect posting == rule and replying == rule
+}
+
+test "only staff remove or restore a thread, and its record is true" {
+  expect who_may(db => db.threads.put("open", removed)) == "sam"
+  expect who_may(db => db.threads.put("removed", anns_thread)) == "sam"
+
+  removal = each(
+    Removal { ..as_spam, by_id: "ann" },
+    Removal { ..as_spam, at: Moment.epoch() + 1ms },
+    Removal { ..as_spam, reason: " " },
+  )
+  expect who_may(db => db.threads.put("open", Thread { ..removed, removal })) == ""
+
+  again = Thread { ..removed, removal: Removal { ..as_spam, reason: "Rude" } }
+  expect who_may(db => db.threads.put("removed", again)) == ""
+}
+
+test "a removed thread takes nothing new" {
+  expect who_may(db => db.threads.put("removed", Thread { ..removed, status: :closed })) == ""
+  expect who_may(db => db.messages.put(("removed", "1"), bos_reply)) == ""
+  expect who_may(db => db.details.put(("removed", "1"), Detail { ..asked, answer: "Four" })) == ""
+
+  moving = broken_by("sam", db => {
+    db.threads.put("removed", Thread { ..removed, topic_id: "login" })
+    db.messages.put(("removed", "1"), Message { ..sams_asking, event: :moved("jobs", "login") })
+  })
+
+  expect moving == "a removed thread takes nothing new"
+}
+
+test "moving, removing and restoring change nothing else" {
+  (is_moved, also) = (each(false, true), each(0..3))
+  broken = broken_by("sam", db => {
+    var thread = if is_moved { Thread { ..anns_thread, topic_id: "login" } } else { removed }
+    if is_moved {
+      db.messages.put(("open", "2"), Message { ..sams_asking, event: :moved("jobs", "login") })
+    }
+
+    match also {
+      0 => thread.status = :replied
+      1 => thread.active_at += 1ms
+      else => db.messages.put(("open", "3"), Message { ..sams_asking, event: :replied })
+    }
+
+    db.threads.put("open", thread)
+  })
+
+  expect broken == "moving, removing and restoring change nothing else"
 }

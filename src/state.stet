@@ -11,12 +11,13 @@ import ./rules
 pub type UserName = Text
   where not it.is_blank() and it.char_count() <= 100, "Enter a name of up to 100 characters."
 
-// `posted` is by asker, and then by time.
+// `topic` leaves out removed threads, so a topic learns nothing from them. `posted` has them all,
+// by asker and then by time.
 pub data ThreadIndexes { topic: store.Index<Text>, posted: store.Index<(Text, Moment)> }
 
 pub ThreadIndexes is store.Indexes<Text, Thread> {
   fn add_keys(edit self, _id: Text, thread: Thread) {
-    @topic.add(thread.topic_id)
+    if thread.removal is none { @topic.add(thread.topic_id) }
     @posted.add((thread.asker_id, thread.posted_at))
   }
 }
@@ -30,7 +31,7 @@ pub MessageIndexes is store.Indexes<(Text, Text), Message> {
   }
 }
 
-// Everyone who is signed in may read all of these rows, so none of the tables is private.
+// Everyone who is signed in may read these rows until they're removed, so no table is private.
 pub type State {
   // By user id. Show these to others, and not email addresses.
   pub names: store.Table<Text, UserName> = store.Table(),
@@ -185,6 +186,22 @@ pub State is saved_state.Stored {
       rules.askers_end_rounds(before, after, tx),
     )
     proved require kept_endings
+
+    kept_thread_removals = tx.keeps_rule(
+      "only staff remove or restore a thread, and its record is true",
+      rules.staff_remove_threads(before, after, tx),
+    )
+    proved require kept_thread_removals
+
+    kept_removed =
+      tx.keeps_rule("a removed thread takes nothing new", rules.removed_is_settled(before, after))
+    proved require kept_removed
+
+    kept_the_rest = tx.keeps_rule(
+      "moving, removing and restoring change nothing else",
+      rules.tidying_changes_nothing_else(before, after),
+    )
+    proved require kept_the_rest
 
     kept_revisions = tx.keeps_rule(
       "any change in a thread is a new revision",

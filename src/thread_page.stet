@@ -37,14 +37,18 @@ pub data ShownDetail {
 // `has_earlier` says whether the thread has messages from before these.
 pub data Batch { messages: List<ShownMessage>, has_earlier: Bool }
 
+pub data ShownRemoval { by: Text, at: Moment, reason: Text }
+
 pub data ThreadPage {
   id: Text,
   topic_id: Text,
   topic: Text,
   asker: Text,
+  is_own: Bool,
   posted_at: Moment,
   problem: Problem,
   status: Status,
+  removal: ShownRemoval?,        // Only staff are sent a thread that has one.
   messages: List<ShownMessage>,  // the latest batch
   has_earlier: Bool,
   rounds: Int,
@@ -66,9 +70,15 @@ export query get(user: User, db: State, id: Text) -> ThreadPage {
     topic_id: thread.topic_id,
     topic: topics.find(db, thread.topic_id).name,
     asker: account.name_of(db, thread.asker_id),
+    is_own: thread.asker_id == user.id,
     posted_at: thread.posted_at,
     problem: thread.problem,
     status: thread.status,
+    removal: thread.removal.map(it => ShownRemoval {
+      by: account.name_of(db, it.by_id),
+      at: it.at,
+      reason: it.reason,
+    }),
     messages,
     has_earlier,
     rounds: thread.rounds,

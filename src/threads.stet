@@ -51,7 +51,7 @@ fn listed(db: State, id: Str, thread: Thread) -> ListedThread {
   }
 }
 
-// A part that's empty lets every thread through.
+// A part that's empty lets through every thread that isn't removed.
 type Filter { topic_ids: List<Text>, statuses: List<Text>, asker_id: Text?, words: List<Text> }
 
 fn Filter.new(query: Query, user_id: Str) -> Filter {
@@ -64,7 +64,8 @@ fn Filter.new(query: Query, user_id: Str) -> Filter {
 }
 
 fn Filter.matches(self, thread: Thread) -> Bool {
-  (@topic_ids.is_empty() or @topic_ids.has(thread.topic_id))
+  thread.removal is none
+    and (@topic_ids.is_empty() or @topic_ids.has(thread.topic_id))
     and (@statuses.is_empty() or @statuses.has(thread.status.name))
     and (@asker_id is none or @asker_id == thread.asker_id)
     and (@words.is_empty() or has_words(thread.problem, @words))

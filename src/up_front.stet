@@ -10,14 +10,12 @@ import ./state { State }
 // The ids of the topic's last threads, newest first. Ids sort in the order of posting.
 pub fn watched_ids(db: State, topic_id: Str) -> List<Text> {
   claim result.size <= 10
-  claim every id in result { db.threads.row(id)?.topic_id == topic_id }
+  claim every id in result { counts_in(db, topic_id, id) }
   claim every i in 1..result.size { result[i - 1] > result[i] }
 
   // A thread of this topic is only left out for ten that are newer.
   claim every id: Text {
-    if db.threads.row(id)?.topic_id == topic_id and not result.has(id) {
-      result.size == 10 and id < result[9]
-    }
+    if counts_in(db, topic_id, id) and not result.has(id) { result.size == 10 and id < result[9] }
   }
 
   db.threads.all_with_key(it => it.topic, topic_id).reversed().limit(threads_watched).keys()
@@ -75,6 +73,10 @@ pub spec fn are_prompts(db: State, topic_id: Str, listed: [Prompt]) -> Bool {
         any prompt in listed { prompt.question_id == question_id }
       }
     })
+}
+
+spec fn counts_in(db: State, topic_id: Str, id: Str) -> Bool {
+  db.threads.row(id) is some(thread) and thread.topic_id == topic_id and thread.removal is none
 }
 
 pub spec fn is_due(db: State, topic_id: Str, question_id: Str) -> Bool {

@@ -25,7 +25,9 @@ view ErrorPage(error: CallError) at else in Lobby {
   if error.kind is :signed_out and not Server.session_ended {
     <SignInForm/>
   } else {
-    <h1>{error.message}</h1>
+    (heading, detail) = error.message.cut('\n')
+    <h1>{heading}</h1>
+    if detail is some(text) { <p class="reason">{text}</p> }
     <a href="/">"Go to the threads"</a>
   }
 }

@@ -1,19 +1,22 @@
-// The facts beside a thread, and the buttons that close, reopen and move it.
+// The facts beside a thread, and the buttons that close, reopen, move and remove it.
 import calls
 import drafts
 import editing { Draft }
 import widgets/dialog { Dialog }
 import ../../src/closing
 import ../../src/moving
+import ../../src/removing
 import ../../src/rows { Note }
 import ../../src/thread_page { ShownDetail, ThreadPage }
 import ../../src/topics
+import ./removal_dialog { RemovalDialog }
 
 pub view ThreadPanel(thread: ThreadPage) {
   live decision = calls.deciding_on(thread.revision)
   live answered = thread.details.filter(detail => detail.answer is not none)
   var is_closing = false
   var is_moving = false
+  var is_removing = false
 
   <aside class="card stack panel" aria-label="About this thread">
     <dl class="facts">
@@ -29,9 +32,26 @@ pub view ThreadPanel(thread: ThreadPage) {
     if thread.allowed.has(:reopen) {
       <button on.click={await Server.closing.reopen(thread.id, @decision.seen)}>"Reopen"</button>
     }
-    if thread.allowed.has(:move) { <button on.click={@is_moving = true}>"Move thread"</button> }
+    if thread.allowed.has(:move) {
+      <button on.click={@is_moving = true}>"Move thread"</button>
+    }
+    if thread.allowed.has(:remove) {
+      <button on.click={@is_removing = true}>"Remove thread"</button>
+    }
   </aside>
-  if @is_moving { <MovingDialog thread={thread} on.close={@is_moving = false}/> }
+  if @is_removing {
+    <RemovalDialog
+      title="Remove this thread?"
+      needs_reason={not thread.is_own}
+      on.remove={await Server.removing.remove_thread(thread.id, value.reason)}
+      on.close={@is_removing = false}
+    >
+      <p>"It will leave the list, the tallies and the charts. Staff can restore it."</p>
+    </RemovalDialog>
+  }
+  if @is_moving {
+    <MovingDialog thread={thread} on.close={@is_moving = false}/>
+  }
   if @is_closing {
     <ClosingDialog
       answered={@answered}

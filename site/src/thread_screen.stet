@@ -1,7 +1,9 @@
 // One thread, from its problem to its last reply.
 import calls
 import icons { Icon }
-import ../../src/thread_page { ShownDetail, ShownMessage, ThreadPage }
+import widgets/relative_time { RelativeTime }
+import ../../src/removing
+import ../../src/thread_page { ShownDetail, ShownMessage, ShownRemoval, ThreadPage }
 import ./answer_form { AnswerForm }
 import ./layout { Shell }
 import ./prose { Prose }
@@ -19,6 +21,7 @@ view ThreadScreen(id: Text) at "/threads/{id}" in Shell {
       <p class="row"><StatusBadge status={@thread.status}/></p>
     </hgroup>
   </header>
+  if @thread.removal is some(removal) { <RemovedNotice id={id} removal={removal}/> }
   <div class="with-aside">
     <div class="stack">
       <OpeningPost thread={@thread}/>
@@ -26,9 +29,25 @@ view ThreadScreen(id: Text) at "/threads/{id}" in Shell {
       if @thread.allowed.has(:answer) and not @thread.unanswered.is_empty() {
         <AnswerForm thread={@thread}/>
       }
-      <ReplyForm thread={@thread}/>
+      if @thread.allowed.has(:reply) { <ReplyForm thread={@thread}/> }
     </div>
     <ThreadPanel thread={@thread}/>
+  </div>
+}
+
+view RemovedNotice(id: Text, removal: ShownRemoval) {
+  <div class="alert warning row removed-notice">
+    <div>
+      <p>
+        "{removal.by} removed this thread "
+        <RelativeTime at={removal.at} is_past={true}/>
+        ". Only staff can read it."
+      </p>
+      if not removal.reason.is_blank() { <p>"Reason: {removal.reason}"</p> }
+    </div>
+    <button class="end" on.click={await Server.removing.restore_thread(id)}>
+      "Restore thread"
+    </button>
   </div>
 }
 

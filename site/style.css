@@ -14,7 +14,7 @@
 fieldset[name=code] { display: contents }
 
 /* Layouts that several screens use */
-h1, h2, h3, dt, label, .reason, .removed-notice { overflow-wrap: anywhere }
+h1, h2, h3, dt, label, .reason, .removed-line, .removed-notice { overflow-wrap: anywhere }
 .tiles { display: grid; gap: 1rem; grid-template-columns: repeat(auto-fill, minmax(min(20rem, 100%), 1fr)) }
 .tiles > .card { --gap: 0.6rem; align-content: start }
 .heading { flex-wrap: nowrap }
@@ -48,6 +48,7 @@ textarea.tall { min-height: 8rem }
 .highlighted { border-color: var(--ring); background: var(--selected) }
 .answer-field textarea { min-height: 2.4rem }
 .solution { border-color: var(--success-mark); background: var(--success-soft) }
+.removed-line { font-style: italic }
 .event { padding-inline: 1.25rem }
 @media (min-width: 60rem) { .panel { position: sticky; top: 5rem } }
 .facts { display: grid; gap: 0.6rem; grid-template-columns: 1fr; margin: 0 }

@@ -9,6 +9,11 @@ import ./turns { Move }
 
 pub fn is_staff(user: User) -> Bool { user.role >= Role.staff.rank() }
 
+// These are who may remove a text, and see why it was removed.
+pub fn is_staff_or_author(user: User, author_id: Str) -> Bool {
+  is_staff(user) or user.id == author_id
+}
+
 pub type Action = read | reply | ask | answer | close | reopen | move | remove | restore
 
 // Returns why the user may not do this, or none if they may.

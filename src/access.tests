@@ -14,6 +14,7 @@ import ./posting { Post }
 import ./questions { Answer, QuestionText }
 import ./removing
 import ./reset
+import ./texts { body_id }
 import ./thread_page
 import ./topics { TopicText }
 
@@ -137,6 +138,9 @@ test "staff who are demoted or disabled lose their powers at once" with scenario
       tess.post_call(Server.closing.reopen(closed, forum.seen(closed))),
       tess.post_call(Server.moving.move(closed, forum.storage)),
       tess.post_call(Server.removing.remove_thread(closed, "Spam")),
+      tess.post_call(Server.removing.remove_text(open, body_id, "Rude")),
+      tess.post_call(Server.removing.read_text(open, body_id)),
+      tess.post_call(Server.removing.restore_text(open, body_id)),
       tess.post_call(Server.questions.set_retired(forum.queue, true)),
       tess.post_call(Server.topics.add(TopicText { name: "Logging in" })),
     ]
@@ -190,9 +194,16 @@ fn set_up_users(name: Str) -> Customer {
     people: [user],
     staff: [copy admin, copy clerk],  // They may see every user's data.
     staff_only: [
-      "/_calls/people/*", "/_calls/topics/add", "/_calls/topics/update", "/_calls/closing/close",
-      "/_calls/questions/add", "/_calls/questions/update", "/_calls/questions/set_retired",
-      "/_calls/starter_set/load", "/_calls/moving/move", "/_calls/removing/*",
+      "/_calls/people/*",
+      "/_calls/topics/add",
+      "/_calls/topics/update",
+      "/_calls/closing/close",
+      "/_calls/questions/add",
+      "/_calls/questions/update",
+      "/_calls/questions/set_retired",
+      "/_calls/starter_set/load",
+      "/_calls/moving/move",
+      "/_calls/removing/* except /_calls/removing/remove_text",
     ],
 
     // A leaver may still use a `:shared` route, so these are what keep outsiders from the forum.
@@ -223,4 +234,7 @@ fn fill_forum(name: Str, asker: TestClient, clerk: TestClient) {
   clerk.send(Server.moving.move(id, clerk.send(Server.topics.add(TopicText { name: "{name} 2" }))))
   clerk.send(Server.removing.remove_thread(id, name))
   clerk.send(Server.removing.restore_thread(id))
+  asker.send(Server.removing.remove_text(id, body_id, ""))
+  _ = clerk.send(Server.removing.read_text(id, body_id))
+  clerk.send(Server.removing.restore_text(id, body_id))
 }

@@ -77,7 +77,7 @@ test "a retired question can't be chased, and can still be answered" {
     expect (forum.thread(id).rounds, forum.thread(id).messages.size) == (1, 2)
 
     forum.answer(id, forum.queue)
-    expect forum.thread(id).details.map(it => it.answer) == [some("Four")]
+    expect forum.thread(id).details.map(it => it.answer?.content) == [some(:words("Four"))]
   })
 }
 
@@ -194,7 +194,7 @@ test "a chased question keeps its wording, and what the asker had typed" with te
     expect ann.value("Which queue?") == "4711"
 
     ann.click("Send answers")
-    expect forum.thread(id).details.map(it => (it.wording, it.answer))
-      == [("Which queue?", some("4711"))]
+    expect forum.thread(id).details.map(it => (it.wording, it.answer?.content))
+      == [("Which queue?", some(:words("4711")))]
   })
 }

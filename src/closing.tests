@@ -130,11 +130,11 @@ test "of a closing and two answers that are sent at once, just one is saved" {
       })
 
       thread = forum.thread(id)
-      expect (replies.map(it => it.status()), thread.status, thread.details[0].answer)
+      expect (replies.map(it => it.status()), thread.status, thread.details[0].answer?.content)
         == match replies.find_where(it => it.status() == 200) {
           some(0) => ([200, 403, 403], :closed, none)
-          some(1) => ([400, 200, 400], :needs_staff, "1")
-          else => ([400, 400, 200], :needs_staff, "2")
+          some(1) => ([400, 200, 400], :needs_staff, :words("1"))
+          else => ([400, 400, 200], :needs_staff, :words("2"))
         }
     })
   })

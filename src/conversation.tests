@@ -153,7 +153,7 @@ test "nobody but the asker can answer, and a late answer doesn't replace the fir
 
     forum.answer(id, forum.nodes)
     expect forum.ann.send(answering) fails e and e.message.contains("isn't waiting for an answer")
-    expect forum.thread(id).details[0].answer == "Four"
+    expect forum.thread(id).details[0].answer?.content == :words("Four")
   })
 }
 

@@ -86,6 +86,14 @@ pub fn Forum.remove(self, id: Str, reason: Str = "Spam") {
 
 pub fn Forum.restore(self, id: Str) { @sam.send(Server.removing.restore_thread(id)) }
 
+pub fn Forum.remove_text(self, id: Str, text_id: Str, reason: Str = "Rude") {
+  @sam.send(Server.removing.remove_text(id, text_id, reason))
+}
+
+pub fn Forum.restore_text(self, id: Str, text_id: Str) {
+  @sam.send(Server.removing.restore_text(id, text_id))
+}
+
 // How many of the topic's last threads needed the question, and how many threads those are.
 pub fn Forum.tally(self, topic_id: Str, question_id: Str) -> (Int, Int) {
   counted = @bo.send(Server.tally.get(topic_id))

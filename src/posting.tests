@@ -30,7 +30,7 @@ test "a thread outlasts a restart, and a visitor can't read it" {
     id = forum.post()
     kill()
     start([])
-    expect forum.bo.send(Server.thread_page.get(id)).problem.title == "It hangs"
+    expect forum.bo.send(Server.thread_page.get(id)).title == "It hangs"
     expect anonymous().send(Server.thread_page.get(id)) fails e and e.kind is :signed_out
   })
 }

@@ -1,9 +1,10 @@
 // Removing what shouldn't be there, and restoring it. No words are touched, so none can be lost.
 import calls
-import server/backend { Tx, User }
+import server/backend { Staff, Tx, User }
 import ./access
 import ./rows { Reason, Removal, Thread }
 import ./state { State }
+import ./texts
 
 export mutation remove_thread(user: User, edit db: State, edit tx: Tx, id: Text, reason: Reason) {
   thread = access.thread(db, user, id, :remove)
@@ -14,6 +15,39 @@ export mutation remove_thread(user: User, edit db: State, edit tx: Tx, id: Text,
 export mutation restore_thread(user: User, edit db: State, id: Text) {
   thread = access.thread(db, user, id, :restore)
   db.threads.put(id, Thread { ..thread, removal: none, revision: thread.revision + 1 })
+}
+
+export mutation remove_text(
+  user: User,
+  edit db: State,
+  edit tx: Tx,
+  id: Text,
+  text_id: Text,
+  reason: Reason,
+) {
+  author_id = texts.find(db, id, text_id).author_id
+  if not access.is_staff_or_author(user, author_id) {
+    fail calls.forbidden("Only its author or staff can remove that.")
+  }
+
+  if db.removed_texts.has((id, text_id)) { fail calls.invalid("That has already been removed.") }
+  db.removed_texts.put((id, text_id), record(tx, author_id, reason))
+  revise(edit db, id)
+}
+
+export mutation restore_text(_: Staff, edit db: State, id: Text, text_id: Text) {
+  if not db.removed_texts.has((id, text_id)) { fail calls.invalid("That isn't removed.") }
+  db.removed_texts.remove((id, text_id))
+  revise(edit db, id)
+}
+
+// The only way to the words of a text that's removed.
+export query read_text(_: Staff, db: State, id: Text, text_id: Text) -> Text {
+  texts.find(db, id, text_id).words
+}
+
+pub fn revise(edit db: State, id: Str) {
+  _ = db.threads.update(id, thread => { thread.revision += 1 })
 }
 
 pub fn record(tx: Tx, author_id: Str, reason: Reason) -> Removal {

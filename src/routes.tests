@@ -250,7 +250,7 @@ fn Model.check_thread(self, thread: PlainThread) {
   expect thread.details == shown.details.map(it => PlainDetail {
     question_id: it.question_id,
     is_up_front: it.asked_in is none,
-    answer: it.answer,
+    answer: if it.answer?.content is some(:words(words)) { words } else { none },
     is_helpful: it.is_helpful,
     times_chased: it.chased_in.size,
   })

@@ -5,6 +5,7 @@ import ./allowance
 import ./roles { Role }
 import ./rows { Detail, Removal, Thread }
 import ./state { State }
+import ./texts { body_id }
 
 fn is_by_staff(tx: Tx) -> Bool { tx.role >= Role.staff.rank() }
 
@@ -183,6 +184,10 @@ pub fn changes_are_revisions(before: State, after: State) -> Bool {
   after.threads.all_changes(before.threads, (id, _, _) => is_revised(before, after, id))
     and after.messages.all_changes(before.messages, (key, _, _) => is_revised(before, after, key.0))
     and after.details.all_changes(before.details, (key, _, _) => is_revised(before, after, key.0))
+    and after.removed_texts.all_changes(
+      before.removed_texts,
+      (key, _, _) => is_revised(before, after, key.0),
+    )
 }
 
 fn is_revised(before: State, after: State, thread_id: Str) -> Bool {
@@ -260,10 +265,48 @@ pub fn staff_remove_threads(before: State, after: State, tx: Tx) -> Bool {
   })
 }
 
-fn is_true_record(removal: Removal, author_id: Text?, tx: Tx) -> Bool {
+pub fn staff_or_author_remove_texts(before: State, after: State, tx: Tx) -> Bool {
+  after.removed_texts.all_changes(before.removed_texts, (key, old_removal, new_removal) => {
+    removal = new_removal else return is_by_staff(tx)
+    author_id = author_of(before, key) else return false
+    old_removal is none and is_true_record(removal, author_id, tx)
+  })
+}
+
+// Returns none if there's no such text.
+fn author_of(db: State, key: (Text, Text)) -> Text? {
+  if db.messages.get(key) is some(message) { return message.author_id }
+  if key.1 != body_id and db.details.get(key)?.answer is none { return none }
+  db.threads.get(key.0)?.asker_id
+}
+
+fn is_true_record(removal: Removal, author_id: Str, tx: Tx) -> Bool {
   removal.by_id == tx.user_id
     and removal.at == tx.now
     and (author_id == tx.user_id or (is_by_staff(tx) and not removal.reason.is_blank()))
+}
+
+// So restoring brings back exactly what was written.
+pub fn removed_words_stay(before: State, after: State) -> Bool {
+  bodies_stay = after.threads.all_changes(before.threads, (id, old_thread, new_thread) => {
+    old_thread is none
+      or new_thread?.problem == old_thread?.problem
+      or not before.removed_texts.has((id, body_id))
+  })
+
+  messages_stay = after.messages.all_changes(before.messages, (key, old_message, new_message) => {
+    old_message is none
+      or new_message?.text == old_message?.text
+      or not before.removed_texts.has(key)
+  })
+
+  answers_stay = after.details.all_changes(before.details, (key, old_detail, new_detail) => {
+    old_detail?.answer is none
+      or new_detail?.answer == old_detail?.answer
+      or not before.removed_texts.has(key)
+  })
+
+  bodies_stay and messages_stay and answers_stay
 }
 
 pub fn removed_is_settled(before: State, after: State) -> Bool {
@@ -281,29 +324,27 @@ pub fn removed_is_settled(before: State, after: State) -> Bool {
 // So nobody's words change, and a thread keeps its status, its rounds, what can be chased and its
 // place in the list.
 pub fn tidying_changes_nothing_else(before: State, after: State) -> Bool {
-  threads_stay = after.threads.all_changes(before.threads, (id, old_thread, new_thread) => {
-    (some(previous), some(thread)) = (old_thread, new_thread) else return true
-    not is_tidied(before, after, id) or is_as_it_was(previous, thread)
+  if not is_tidying(before, after) { return true }
+  threads_stay = after.threads.all_changes(before.threads, (_, old_thread, new_thread) => {
+    (some(previous), some(thread)) = (old_thread, new_thread) else return false
+    is_as_it_was(previous, thread)
   })
 
-  messages_stay = after.messages.all_changes(before.messages, (key, old_message, new_message) => {
-    not is_tidied(before, after, key.0)
-      or (old_message is none and new_message?.event is some(:moved(_, _)))
+  messages_stay = after.messages.all_changes(before.messages, (_, old_message, new_message) => {
+    old_message is none and new_message?.event is some(:moved(_, _))
   })
 
-  threads_stay
-    and messages_stay
-    and after.details.all_changes(
-      before.details,
-      (key, _, _) => not is_tidied(before, after, key.0),
-    )
+  threads_stay and messages_stay and after.details.all_changes(before.details, (_, _, _) => false)
 }
 
-// Whether a change moves, removes or restores this thread.
-fn is_tidied(before: State, after: State, thread_id: Str) -> Bool {
-  previous = before.threads.get(thread_id) else return false
-  thread = after.threads.get(thread_id) else return false
-  thread.topic_id != previous.topic_id or thread.removal != previous.removal
+// Whether a change moves, removes or restores anything.
+fn is_tidying(before: State, after: State) -> Bool {
+  threads_stay = after.threads.all_changes(before.threads, (_, old_thread, new_thread) => {
+    (some(previous), some(thread)) = (old_thread, new_thread) else return true
+    thread.topic_id == previous.topic_id and thread.removal == previous.removal
+  })
+
+  not (threads_stay and after.removed_texts.all_changes(before.removed_texts, (_, _, _) => false))
 }
 
 fn is_as_it_was(previous: Thread, thread: Thread) -> Bool {

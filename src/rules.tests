@@ -61,6 +61,17 @@ fn sample() -> State {
   db.threads.insert("closed", Thread { ..anns_thread, status: :closed })
   db.details.insert(("closed", "1"), asked)
   db.details.insert(("closed", "2"), Detail { ..asked, answer: "Two" })
+  db.threads.insert("shown", anns_thread)
+  db.messages.insert(("shown", "reply"), bos_reply)
+  db.details.insert(("shown", "answer"), Detail { ..asked, answer: "Two" })
+  db.details.insert(("shown", "waiting"), asked)
+  db.threads.insert("hidden", anns_thread)
+  db.messages.insert(("hidden", "reply"), bos_reply)
+  db.details.insert(("hidden", "answer"), Detail { ..asked, answer: "Two" })
+  for text_id in ["body", "reply", "answer"] {
+    db.removed_texts.insert(("hidden", text_id), as_spam)
+  }
+
   db.threads.insert("removed", removed)
   db.details.insert(("removed", "1"), asked)
   db
@@ -361,6 +372,7 @@ test "any change in a thread is a new revision" {
   expect broken_by("sam", db => db.threads.put("open", replied), revises: false) == rule
   expect broken_by("bo", db => db.messages.put(("open", "2"), bos_reply), revises: false) == rule
   expect broken_by("sam", db => db.details.put(("waiting", "2"), asked), revises: false) == rule
+  expect broken_by("sam", db => db.removed_texts.remove(("hidden", "body")), revises: false) == rule
 }
 
 test "a thread or a message has the time that it was written" {
@@ -385,10 +397,10 @@ test "a researcher stays within their allowance" {
     }
   })
 
-  // Bo has one reply already.
+  // Bo has three replies already.
   replying = broken_by(author_id, db => {
     reply = Message { ..bos_reply, author_id, is_from_staff }
-    for i in 0..(if is_from_staff { 100 } else { 99 }) + extra {
+    for i in 0..(if is_from_staff { 100 } else { 97 }) + extra {
       db.messages.put(("open", "new {i}"), reply)
     }
   })
@@ -442,4 +454,48 @@ test "moving, removing and restoring change nothing else" {
   })
 
   expect broken == "moving, removing and restoring change nothing else"
+}
+
+// Returns those who may remove this text in their own name.
+fn who_may_remove(text_id: Str, reason: Str) -> Text {
+  removers = ["ann", "bo", "sam"].filter(by_id => {
+    removal = Removal { ..as_spam, by_id, reason }
+    broken_by(by_id, db => db.removed_texts.put(("shown", text_id), removal)) is none
+  })
+
+  removers.join(" ")
+}
+
+test "only staff or its author remove a text, only staff restore it, and its record is true" {
+  (text_id, author_id) = each(("body", "ann"), ("reply", "bo"), ("answer", "ann"))
+  expect who_may_remove(text_id, "Rude") == "{author_id} sam"
+  expect who_may_remove(text_id, "") == author_id
+  expect who_may_remove(each("waiting", "gone"), "Rude") == ""
+  expect who_may(db => db.removed_texts.remove(("hidden", text_id))) == "sam"
+
+  expect who_may(db => db.removed_texts.put(("shown", text_id), as_spam)) == "sam"
+  again = Removal { ..as_spam, reason: "Rude" }
+  expect who_may(db => db.removed_texts.put(("hidden", text_id), again)) == ""
+}
+
+// Ann's body, Bo's reply or Ann's answer gets other words.
+fn rewrite(edit db: State, id: Str, text_id: Str) {
+  match text_id {
+    "body" => _ = db.threads.update(id, it => { it.problem.body = "Other" })
+    "reply" => db.messages.put((id, text_id), Message { ..bos_reply, text: "Other" })
+    else => db.details.put((id, text_id), Detail { ..asked, answer: "Other" })
+  }
+}
+
+test "a text keeps its words as it's removed, and while it is" {
+  (text_id, by_id) = each(("body", "ann"), ("reply", "bo"), ("answer", "ann"))
+  expect broken_by(by_id, db => rewrite(edit db, "hidden", text_id))
+    == "a removed text keeps its words"
+
+  as_it_goes = broken_by(by_id, db => {
+    rewrite(edit db, "shown", text_id)
+    db.removed_texts.put(("shown", text_id), Removal { ..as_spam, by_id })
+  })
+
+  expect as_it_goes == "moving, removing and restoring change nothing else"
 }

@@ -4,7 +4,7 @@ import server/members
 import server/saved_state
 import server/store
 import ./roles { Role }
-import ./rows { Detail, Message, Question, Thread, Topic }
+import ./rows { Detail, Message, Question, Removal, Thread, Topic }
 import ./rules
 
 // A form shows the message that follows each `where`.
@@ -44,6 +44,10 @@ pub type State {
   // These two are by thread id, and then id.
   pub messages: store.Table<(Text, Text), Message, store.InMemory, MessageIndexes> = store.Table(),
   pub details: store.Table<(Text, Text), Detail> = store.Table(),
+
+  // By thread id, and then the text's id (texts.stet). These are kept apart from the words, so that
+  // removing many long replies is still a small change.
+  pub removed_texts: store.Table<(Text, Text), Removal> = store.Table(),
 }
 
 pub State is store.Tables
@@ -70,7 +74,15 @@ pub State is saved_state.Stored {
   // nothing is saved. `proved require` also has the prover show that no mutation can break it.
   fn rules(before: State, after: State, edit tx: saved_state.Tx) {
     // A new table won't compile until it's listed here, as a reminder to give it rules.
-    State { names: _, topics: _, questions: _, threads: _, messages: _, details: _ } = after
+    State {
+      names: _,
+      topics: _,
+      questions: _,
+      threads: _,
+      messages: _,
+      details: _,
+      removed_texts: _,
+    } = after
 
     kept_names =
       tx.keeps_rule("only staff can set someone else's name", rules.own_name(before, after, tx))
@@ -192,6 +204,16 @@ pub State is saved_state.Stored {
       rules.staff_remove_threads(before, after, tx),
     )
     proved require kept_thread_removals
+
+    kept_text_removals = tx.keeps_rule(
+      "only staff or its author remove a text, only staff restore it, and its record is true",
+      rules.staff_or_author_remove_texts(before, after, tx),
+    )
+    proved require kept_text_removals
+
+    kept_words =
+      tx.keeps_rule("a removed text keeps its words", rules.removed_words_stay(before, after))
+    proved require kept_words
 
     kept_removed =
       tx.keeps_rule("a removed thread takes nothing new", rules.removed_is_settled(before, after))

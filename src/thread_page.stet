@@ -4,8 +4,9 @@ import ./access { Action }
 import ./account
 import ./chasing
 import ./questions { Prompt }
-import ./rows { Body, Event, Note, Problem, Status, Thread }
+import ./rows { Event, Status, Thread }
 import ./state { State }
+import ./texts { SavedText, ShownText, body_id }
 import ./topics
 
 const batch_size = 100
@@ -21,7 +22,7 @@ pub data ShownMessage {
   at: Moment,
   event: Event,
   move: ShownMove?,
-  text: Note,
+  text: ShownText,
 }
 
 pub data ShownDetail {
@@ -30,7 +31,7 @@ pub data ShownDetail {
   wording: Text,
   asked_in: Text?,
   chased_in: List<Text>,
-  answer: Body?,
+  answer: ShownText?,
   is_helpful: Bool,
 }
 
@@ -46,7 +47,8 @@ pub data ThreadPage {
   asker: Text,
   is_own: Bool,
   posted_at: Moment,
-  problem: Problem,
+  title: Text,
+  body: ShownText,
   status: Status,
   removal: ShownRemoval?,        // Only staff are sent a thread that has one.
   messages: List<ShownMessage>,  // the latest batch
@@ -64,7 +66,8 @@ export query get(user: User, db: State, id: Text) -> ThreadPage {
   claim if succeeds { result.messages.size <= 100 }
 
   thread = access.thread(db, user, id, :read)
-  Batch { messages, has_earlier } = batch_of(db, id, thread, none)
+  Batch { messages, has_earlier } = batch_of(db, user, id, thread, none)
+  body = SavedText { author_id: thread.asker_id, words: thread.problem.body }
   ThreadPage {
     id,
     topic_id: thread.topic_id,
@@ -72,7 +75,8 @@ export query get(user: User, db: State, id: Text) -> ThreadPage {
     asker: account.name_of(db, thread.asker_id),
     is_own: thread.asker_id == user.id,
     posted_at: thread.posted_at,
-    problem: thread.problem,
+    title: thread.problem.title,
+    body: texts.shown(db, user, id, body_id, body),
     status: thread.status,
     removal: thread.removal.map(it => ShownRemoval {
       by: account.name_of(db, it.by_id),
@@ -83,7 +87,7 @@ export query get(user: User, db: State, id: Text) -> ThreadPage {
     has_earlier,
     rounds: thread.rounds,
     revision: thread.revision,
-    details: details_of(db, id),
+    details: details_of(db, user, id, thread),
     unanswered: unanswered_in(db, id),
     chaseable_ids: chasing.chaseable(db, id, thread).map(((_, detail)) => detail.question_id),
     allowed: access.allowed(user, thread),
@@ -94,10 +98,10 @@ export query get(user: User, db: State, id: Text) -> ThreadPage {
 export query earlier(user: User, db: State, id: Text, message_id: Text) -> Batch {
   claim if succeeds { result.messages.size <= 100 }
 
-  batch_of(db, id, access.thread(db, user, id, :read), message_id)
+  batch_of(db, user, id, access.thread(db, user, id, :read), message_id)
 }
 
-fn batch_of(db: State, id: Str, thread: Thread, before: Str?) -> Batch {
+fn batch_of(db: State, user: User, id: Str, thread: Thread, before: Str?) -> Batch {
   var walk = db.messages.all().under(id)
   if before is some(message_id) { walk = walk.before((id, message_id)) }
   newest_first = walk.reversed().limit(batch_size + 1).to_list()
@@ -110,7 +114,10 @@ fn batch_of(db: State, id: Str, thread: Thread, before: Str?) -> Batch {
     at: message.at,
     event: message.event,
     move: move_in(db, message.event),
-    text: message.text,
+    text: texts.shown(db, user, id, key.1, SavedText {
+      author_id: message.author_id,
+      words: message.text,
+    }),
   })
 
   Batch { messages, has_earlier: newest_first.size > batch_size }
@@ -121,7 +128,7 @@ fn move_in(db: State, event: Event) -> ShownMove? {
   ShownMove { from: topics.find(db, from_id).name, to: topics.find(db, to_id).name }
 }
 
-fn details_of(db: State, id: Str) -> List<ShownDetail> {
+fn details_of(db: State, user: User, id: Str, thread: Thread) -> List<ShownDetail> {
   saved = db.details.all().under(id).to_list()
   saved.map(((key, detail)) => ShownDetail {
     id: key.1,
@@ -129,7 +136,10 @@ fn details_of(db: State, id: Str) -> List<ShownDetail> {
     wording: detail.wording,
     asked_in: detail.asked_in,
     chased_in: detail.chased_in,
-    answer: detail.answer,
+    answer: detail.answer.map(words => texts.shown(db, user, id, key.1, SavedText {
+      author_id: thread.asker_id,
+      words,
+    })),
     is_helpful: detail.is_helpful,
   })
 }

@@ -7,6 +7,7 @@ import server/backend { User }
 import ./account
 import ./rows { Problem, Status, Thread }
 import ./state { State }
+import ./texts { body_id }
 import ./topics
 
 pub data ListedThread {
@@ -26,7 +27,7 @@ export query list(user: User, db: State, query: Query) -> ServerPage<ListedThrea
   var found = List<ListedThread>()
   for row in db.threads.all() {
     thread = row.value()
-    if filter.matches(thread) { found.push(listed(db, row.key(), thread)) }
+    if filter.matches(db, row.key(), thread) { found.push(listed(db, row.key(), thread)) }
   }
 
   found.sort_by(thread => thread.active_at)
@@ -63,16 +64,17 @@ fn Filter.new(query: Query, user_id: Str) -> Filter {
   }
 }
 
-fn Filter.matches(self, thread: Thread) -> Bool {
+fn Filter.matches(self, db: State, id: Str, thread: Thread) -> Bool {
   thread.removal is none
     and (@topic_ids.is_empty() or @topic_ids.has(thread.topic_id))
     and (@statuses.is_empty() or @statuses.has(thread.status.name))
     and (@asker_id is none or @asker_id == thread.asker_id)
-    and (@words.is_empty() or has_words(thread.problem, @words))
+    and (@words.is_empty() or has_words(db, id, thread.problem, @words))
 }
 
 // The words come folded. Folding the problem is the slow part, so it's done once for them all.
-fn has_words(problem: Problem, words: [Text]) -> Bool {
-  text = text_search.fold("{problem.title} {problem.body}")
+fn has_words(db: State, id: Str, problem: Problem, words: [Text]) -> Bool {
+  body = if db.removed_texts.has((id, body_id)) { "" } else { problem.body[..] }
+  text = text_search.fold("{problem.title} {body}")
   words.all(word => text.contains(word))
 }

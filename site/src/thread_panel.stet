@@ -10,6 +10,7 @@ import ../../src/rows { Note }
 import ../../src/thread_page { ShownDetail, ThreadPage }
 import ../../src/topics
 import ./removal_dialog { RemovalDialog }
+import ./thread_text { plain_text }
 
 pub view ThreadPanel(thread: ThreadPage) {
   live decision = calls.deciding_on(thread.revision)
@@ -134,7 +135,10 @@ view HelpfulChoices(answered: [ShownDetail], edit ticked: Draft<List<Text>>) {
           checked={edit @ticked}
           aria-label="{detail.wording} helped"
         />
-        <span><strong>{detail.wording}</strong><small>{detail.answer else ""}</small></span>
+        <span>
+          <strong>{detail.wording}</strong>
+          <small>{detail.answer.map(it => plain_text(it.content)) else ""}</small>
+        </span>
         if detail.asked_in is none { <span class="badge end">"Up front"</span> }
       </label>
     }

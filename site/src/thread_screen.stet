@@ -6,18 +6,18 @@ import ../../src/removing
 import ../../src/thread_page { ShownDetail, ShownMessage, ShownRemoval, ThreadPage }
 import ./answer_form { AnswerForm }
 import ./layout { Shell }
-import ./prose { Prose }
 import ./reply_form { ReplyForm }
 import ./thread_panel { ThreadPanel }
 import ./thread_parts { Byline, StatusBadge }
+import ./thread_text { ThreadText }
 
 view ThreadScreen(id: Text) at "/threads/{id}" in Shell {
   live thread = await Server.thread_page.get(id)
 
-  <title>{@thread.problem.title}</title>
+  <title>{@thread.title}</title>
   <header>
     <hgroup>
-      <h1>{@thread.problem.title}</h1>
+      <h1>{@thread.title}</h1>
       <p class="row"><StatusBadge status={@thread.status}/></p>
     </hgroup>
   </header>
@@ -56,7 +56,7 @@ view OpeningPost(thread: ThreadPage) {
 
   <article class="card stack post">
     <Byline name={thread.asker} at={thread.posted_at}><span class="badge">"Asker"</span></Byline>
-    <Prose text={thread.problem.body}/>
+    <ThreadText text={thread.body}/>
     if not @up_front.is_empty() { <h2 class="eyebrow">"Answered up front"</h2> }
     <Details details={@up_front}/>
   </article>
@@ -113,7 +113,7 @@ view MessageCard(thread: ThreadPage, message: ShownMessage) {
       if message.event is :closed { <span class="success">"closed this thread"</span> }
       if message.event is :asked(round) { <span class="badge warning">"Round {round}"</span> }
     </Byline>
-    if not message.text.is_blank() { <Prose text={message.text}/> }
+    <ThreadText text={message.text}/>
     <Details details={@asked} message_id={message.id}/>
   </article>
 }
@@ -138,7 +138,7 @@ view DetailRow(detail: ShownDetail, is_chased: Bool) {
     </dt>
     <dd>
       if detail.answer is some(answer) {
-        <Prose text={answer}/>
+        <ThreadText text={answer}/>
       } else {
         <span class="muted">"Not answered"</span>
       }

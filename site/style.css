@@ -48,7 +48,11 @@ textarea.tall { min-height: 8rem }
 .highlighted { border-color: var(--ring); background: var(--selected) }
 .answer-field textarea { min-height: 2.4rem }
 .solution { border-color: var(--success-mark); background: var(--success-soft) }
+.text { display: grid; gap: 0.25rem 0.75rem; grid-template-columns: minmax(0, 1fr) auto; align-items: start }
+.text > button { color: var(--muted-foreground) }
+@media (max-width: 44rem) { .text { grid-template-columns: minmax(0, 1fr) } .text > button { justify-self: end } }
 .removed-line { font-style: italic }
+.removed-words { padding: 0.6rem 0.8rem; border: 1px dashed var(--input); border-radius: var(--radius) }
 .event { padding-inline: 1.25rem }
 @media (min-width: 60rem) { .panel { position: sticky; top: 5rem } }
 .facts { display: grid; gap: 0.6rem; grid-template-columns: 1fr; margin: 0 }

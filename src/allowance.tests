@@ -193,7 +193,8 @@ test "a refused post stays on the form, and is accepted once there's room" with 
     forum.say(first)
     wait(1m)
     tab.click("Post")
-    expect tab.texts(css("h1")) == ["Stuck"] and tab.texts(css(".details dd")) == ["Sixteen"]
+    expect tab.texts(css("h1")) == ["Stuck"]
+      and tab.texts(css(".details .prose, .unanswered dd")) == ["Sixteen"]
     expect forum.post() fails e and e.message.contains("again at 2027-03-02T15:00:")
   })
 }

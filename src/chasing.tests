@@ -147,7 +147,7 @@ test "a skipped question that's chased makes a second round, and counts once" wi
     expect ann.texts(css(".answer-field label span")) == ["Which queue?"]
     ann.type("Which queue?", "gpu")
     ann.click("Send answers")
-    expect ann.texts(css(".details dd")) == ["Four", "gpu", "gpu"]
+    expect ann.texts(css(".details .prose, .unanswered dd")) == ["Four", "gpu", "gpu"]
     expect not ann.is_visible("Send answers")
 
     forum.close(id)

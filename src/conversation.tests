@@ -129,12 +129,12 @@ test "the asker answers one question, and comes back for the other" with test_ta
     forum.ask(id, forum.queue)
     expect becomes_true(15s, () => tab.count(css(".answer-field")) == 2)
     tab.click("Send answers")
-    expect tab.texts(css(".details dd")) == ["Sixteen", "Not answered"]
+    expect tab.texts(css(".details .prose, .unanswered dd")) == ["Sixteen", "Not answered"]
     expect tab.texts(css(".answer-field label span")) == ["Which queue?"]
 
     tab.type("Which queue?", "gpu")
     tab.click("Send answers")
-    expect tab.texts(css(".details dd")) == ["Sixteen", "gpu"]
+    expect tab.texts(css(".details .prose, .unanswered dd")) == ["Sixteen", "gpu"]
     expect tab.is_visible("Needs staff") and not tab.is_visible("Send answers")
   })
 }
@@ -210,7 +210,7 @@ test "an answer that was typed under one wording is never saved under another" w
     tab.type("How many cores?", "512")
     tab.click("Send answers")
     expect tab.texts(css(".details dt")) == ["How many nodes?", "How many cores?"]
-    expect tab.texts(css(".details dd")) == ["Four", "512"]
+    expect tab.texts(css(".details .prose, .unanswered dd")) == ["Four", "512"]
   })
 }
 
@@ -234,7 +234,7 @@ test "a field that was cleared earlier shows the wording that's now being asked"
 
     tab.type("How many cores?", "512")
     tab.click("Send answers")
-    expect tab.texts(css(".details dd")) == ["Four", "Not answered", "512"]
+    expect tab.texts(css(".details .prose, .unanswered dd")) == ["Four", "Not answered", "512"]
   })
 }
 

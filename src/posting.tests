@@ -72,7 +72,7 @@ test "an up-front answer and a later one to its question are marked apart" with 
     forum.ann.send(Server.conversation.answer(id, [forum.answer_to(forum.nodes, "Eight")]))
     tab = forum.sam.open_tab("/threads/{id}")
     expect tab.texts(css(".details dt")) == ["How many nodes?", "How many nodes?"]
-    expect tab.texts(css(".details dd")) == ["Four", "Eight"]
+    expect tab.texts(css(".details .prose, .unanswered dd")) == ["Four", "Eight"]
 
     tab.click("Close thread")
     expect tab.texts(css(".helpful-choices .choice small")) == ["Four", "Eight"]

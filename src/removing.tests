@@ -47,7 +47,9 @@ test "a researcher sees only that a thread was removed, and its asker sees why" 
     sam.type("Reason", "Duplicate")
     sam.click("Remove it")
     expect sam.has_text(css(".removed-notice"), "Reason: Duplicate")
-    expect sam.texts(css("main button")) == ["Restore thread"]
+
+    // The second is for its body.
+    expect sam.texts(css("main button")) == ["Restore thread", "Remove"]
 
     expect becomes_true(15s, () => ann.is_visible("This thread has been removed."))
     expect ann.is_visible("Reason: Duplicate") and not ann.screen().contains("It hangs")

@@ -71,7 +71,7 @@ fn begin_post(forum: Forum) -> BrowserTab {
 fn expect_posted_whole(tab: BrowserTab) {
   expect tab.texts(css("h1")) == ["Stuck"] and tab.is_visible("Nothing at all.")
   expect tab.texts(css(".details dt")) == ["How many nodes?"]
-  expect tab.texts(css(".details dd")) == ["Sixteen"]
+  expect tab.texts(css(".details .prose, .unanswered dd")) == ["Sixteen"]
 }
 
 type Change = added | dropped | retired | reworded

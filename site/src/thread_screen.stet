@@ -56,9 +56,9 @@ view OpeningPost(thread: ThreadPage) {
 
   <article class="card stack post">
     <Byline name={thread.asker} at={thread.posted_at}><span class="badge">"Asker"</span></Byline>
-    <ThreadText text={thread.body}/>
+    <ThreadText thread_id={thread.id} text={thread.body} name="the opening post"/>
     if not @up_front.is_empty() { <h2 class="eyebrow">"Answered up front"</h2> }
-    <Details details={@up_front}/>
+    <Details thread_id={thread.id} details={@up_front}/>
   </article>
 }
 
@@ -105,6 +105,7 @@ view EventLine(message: ShownMessage, words: Str) {
 view MessageCard(thread: ThreadPage, message: ShownMessage) {
   live asked =
     thread.details.filter(it => it.asked_in == message.id or it.chased_in.has(message.id))
+  live noun = if message.event is :closed { "closing note" } else { "reply" }
 
   <article class="card stack post" class.solution={message.event is :closed}>
     <Byline name={message.author} at={message.at}>
@@ -113,21 +114,21 @@ view MessageCard(thread: ThreadPage, message: ShownMessage) {
       if message.event is :closed { <span class="success">"closed this thread"</span> }
       if message.event is :asked(round) { <span class="badge warning">"Round {round}"</span> }
     </Byline>
-    <ThreadText text={message.text}/>
-    <Details details={@asked} message_id={message.id}/>
+    <ThreadText thread_id={thread.id} text={message.text} name="{message.author}'s {@noun}"/>
+    <Details thread_id={thread.id} details={@asked} message_id={message.id}/>
   </article>
 }
 
-view Details(details: [ShownDetail], message_id: Str? = none) {
+view Details(thread_id: Text, details: [ShownDetail], message_id: Str? = none) {
   if details.is_empty() { return }
   <dl class="details">
     for detail in details {
-      <DetailRow detail={detail} is_chased={detail.asked_in != message_id}/>
+      <DetailRow thread_id={thread_id} detail={detail} is_chased={detail.asked_in != message_id}/>
     }
   </dl>
 }
 
-view DetailRow(detail: ShownDetail, is_chased: Bool) {
+view DetailRow(thread_id: Text, detail: ShownDetail, is_chased: Bool) {
   <div class.unanswered={detail.answer is none} class.helpful={detail.is_helpful}>
     <dt class="row">
       <span class="wording">{detail.wording}</span>
@@ -138,7 +139,7 @@ view DetailRow(detail: ShownDetail, is_chased: Bool) {
     </dt>
     <dd>
       if detail.answer is some(answer) {
-        <ThreadText text={answer}/>
+        <ThreadText thread_id={thread_id} text={answer} name="the answer to “{detail.wording}”"/>
       } else {
         <span class="muted">"Not answered"</span>
       }

@@ -1,4 +1,5 @@
 import calls { Seen }
+import extra/data_table { Query }
 import server/access_test { Customer }
 import server/request_search
 import server/scenarios { TestClient, anonymous, checkpoint }
@@ -12,6 +13,7 @@ import ./moving
 import ./people { invited }
 import ./posting { Post }
 import ./questions { Answer, QuestionText }
+import ./removed_list
 import ./removing
 import ./reset
 import ./texts { body_id }
@@ -141,6 +143,7 @@ test "staff who are demoted or disabled lose their powers at once" with scenario
       tess.post_call(Server.removing.remove_text(open, body_id, "Rude")),
       tess.post_call(Server.removing.read_text(open, body_id)),
       tess.post_call(Server.removing.restore_text(open, body_id)),
+      tess.post_call(Server.removed_list.list(Query {})),
       tess.post_call(Server.questions.set_retired(forum.queue, true)),
       tess.post_call(Server.topics.add(TopicText { name: "Logging in" })),
     ]
@@ -203,6 +206,7 @@ fn set_up_users(name: Str) -> Customer {
       "/_calls/questions/set_retired",
       "/_calls/starter_set/load",
       "/_calls/moving/move",
+      "/_calls/removed_list/list",
       "/_calls/removing/* except /_calls/removing/remove_text",
     ],
 

@@ -9,6 +9,7 @@ import ./moving
 import ./people
 import ./posting
 import ./questions
+import ./removed_list
 import ./removing
 import ./reset
 import ./rounds
@@ -34,6 +35,7 @@ pub fn add(edit router: backend.Router) {
   people.add_routes(edit router)
   posting.add_routes(edit router)
   questions.add_routes(edit router)
+  removed_list.add_routes(edit router)
   removing.add_routes(edit router)
   reset.add_routes(edit router)
   rounds.add_routes(edit router)

@@ -13,11 +13,19 @@ pub type UserName = Text
 
 // `topic` leaves out removed threads, so a topic learns nothing from them. `posted` has them all,
 // by asker and then by time.
-pub data ThreadIndexes { topic: store.Index<Text>, posted: store.Index<(Text, Moment)> }
+pub data ThreadIndexes {
+  topic: store.Index<Text>,
+  posted: store.Index<(Text, Moment)>,
+  removed: store.Index<Moment>,
+}
 
 pub ThreadIndexes is store.Indexes<Text, Thread> {
   fn add_keys(edit self, _id: Text, thread: Thread) {
-    if thread.removal is none { @topic.add(thread.topic_id) }
+    match thread.removal {
+      none => @topic.add(thread.topic_id)
+      some(removal) => @removed.add(removal.at)
+    }
+
     @posted.add((thread.asker_id, thread.posted_at))
   }
 }

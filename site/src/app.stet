@@ -7,6 +7,7 @@ import ./account_screen
 import ./ask_screen
 import ./people_screen
 import ./questions_screen
+import ./removed_screen
 import ./reset_screens
 import ./rounds_screen
 import ./sign_in { SignInForm }

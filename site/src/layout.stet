@@ -45,6 +45,7 @@ pub view Shell(children: view()) in Layout {
         <NavLink href="/rounds" section="rounds"><Icon name={icons.chart_column}/>"Rounds"</NavLink>
         if @is_staff {
           <NavLink href="/people" section="people"><Icon name={icons.users}/>"People"</NavLink>
+          <NavLink href="/removed" section="removed"><Icon name={icons.archive}/>"Removed"</NavLink>
         }
       </nav>
       <div class="row"><AccountMenu name={@name}/></div>

@@ -10,12 +10,13 @@ import ./conversation { Reply }
 import ./helpers { Forum }
 import ./main { play }
 import ./moving
-import ./people { invited }
+import ./people { id_of, invited }
 import ./posting { Post }
 import ./questions { Answer, QuestionText }
 import ./removed_list
 import ./removing
 import ./reset
+import ./spam
 import ./texts { body_id }
 import ./thread_page
 import ./topics { TopicText }
@@ -125,6 +126,8 @@ test "staff who are demoted or disabled lose their powers at once" with scenario
     tess.send(Server.conversation.reply(open, Reply { text: "Looking." }))
     forum.close(closed)
 
+    ann_id = id_of(admin, "Ann")
+    counts = Seen.of(spam.Counts { threads: 1, replies: 0 })  // The other is removed first.
     fate = each(Fate.all)
     if fate is :demoted { admin.send(Server.people.set_role(tess_id, :member)) }
     if fate is :disabled { admin.send(Server.people.set_disabled(tess_id, true)) }
@@ -144,6 +147,7 @@ test "staff who are demoted or disabled lose their powers at once" with scenario
       tess.post_call(Server.removing.read_text(open, body_id)),
       tess.post_call(Server.removing.restore_text(open, body_id)),
       tess.post_call(Server.removed_list.list(Query {})),
+      tess.post_call(Server.spam.remove_all(ann_id, counts, "Spam")),
       tess.post_call(Server.questions.set_retired(forum.queue, true)),
       tess.post_call(Server.topics.add(TopicText { name: "Logging in" })),
     ]
@@ -193,6 +197,7 @@ fn set_up_users(name: Str) -> Customer {
   (disabled, disabled_id) = invited("gone-{name}", :staff)
   admin.send(Server.people.set_disabled(disabled_id, true))
   fill_forum(name, user, clerk)
+  clear_up_after("spam-{name}", clerk)
   Customer {
     people: [user],
     staff: [copy admin, copy clerk],  // They may see every user's data.
@@ -206,6 +211,7 @@ fn set_up_users(name: Str) -> Customer {
       "/_calls/questions/set_retired",
       "/_calls/starter_set/load",
       "/_calls/moving/move",
+      "/_calls/spam/*",
       "/_calls/removed_list/list",
       "/_calls/removing/* except /_calls/removing/remove_text",
     ],
@@ -219,6 +225,13 @@ fn set_up_users(name: Str) -> Customer {
     ],
     leavers: [(leaver, admin.new_call(Server.people.set_disabled(leaver_id, true)))],
   }
+}
+
+fn clear_up_after(name: Str, clerk: TestClient) {
+  (spammer, id) = invited(name)
+  topic_id = clerk.send(Server.topics.add(TopicText { name }))
+  _ = spammer.send(Server.posting.post(Post { topic_id, title: name, body: name }))
+  clerk.send(Server.spam.remove_all(id, Seen.of(clerk.send(Server.spam.count(id))), name))
 }
 
 fn fill_forum(name: Str, asker: TestClient, clerk: TestClient) {

@@ -13,6 +13,7 @@ import ./removed_list
 import ./removing
 import ./reset
 import ./rounds
+import ./spam
 import ./starter_set
 import ./state { database }
 import ./tally
@@ -39,6 +40,7 @@ pub fn add(edit router: backend.Router) {
   removing.add_routes(edit router)
   reset.add_routes(edit router)
   rounds.add_routes(edit router)
+  spam.add_routes(edit router)
   starter_set.add_routes(edit router)
   tally.add_routes(edit router)
   thread_page.add_routes(edit router)

@@ -11,18 +11,22 @@ import ./rules
 pub type UserName = Text
   where not it.is_blank() and it.char_count() <= 100, "Enter a name of up to 100 characters."
 
-// `topic` leaves out removed threads, so a topic learns nothing from them. `posted` has them all,
-// by asker and then by time.
+// `topic` and `asker` leave out removed threads, so a topic learns nothing from them. `posted` has
+// them all, by asker and then by time.
 pub data ThreadIndexes {
   topic: store.Index<Text>,
   posted: store.Index<(Text, Moment)>,
   removed: store.Index<Moment>,
+  asker: store.Index<Text>,
 }
 
 pub ThreadIndexes is store.Indexes<Text, Thread> {
   fn add_keys(edit self, _id: Text, thread: Thread) {
     match thread.removal {
-      none => @topic.add(thread.topic_id)
+      none => {
+        @topic.add(thread.topic_id)
+        @asker.add(thread.asker_id)
+      }
       some(removal) => @removed.add(removal.at)
     }
 
@@ -30,12 +34,16 @@ pub ThreadIndexes is store.Indexes<Text, Thread> {
   }
 }
 
-// `replied` has the plain replies, by author and then by time.
-pub data MessageIndexes { replied: store.Index<(Text, Moment)> }
+// `replied` has the plain replies, by author and then by time. `author` has each reply that has
+// words, whether or not it asks.
+pub data MessageIndexes { replied: store.Index<(Text, Moment)>, author: store.Index<Text> }
 
 pub MessageIndexes is store.Indexes<(Text, Text), Message> {
   fn add_keys(edit self, _key: (Text, Text), message: Message) {
     if message.event is :replied { @replied.add((message.author_id, message.at)) }
+    if message.event is :replied | :asked(_) and not message.text.is_blank() {
+      @author.add(message.author_id)
+    }
   }
 }
 

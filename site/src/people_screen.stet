@@ -1,8 +1,12 @@
 // The staff's list of accounts. For anyone else the query is refused, and they get the error page.
+import calls
+import widgets/toasts
 import ../../src/account
 import ../../src/people { Person }
 import ../../src/roles { Role }
+import ../../src/spam { Counts }
 import ./layout { Field, Shell }
+import ./removal_dialog { RemovalDialog }
 
 view PeopleScreen() at "/people" in Shell {
   live everyone = await Server.people.list()
@@ -39,6 +43,8 @@ view PeopleScreen() at "/people" in Shell {
 }
 
 view PersonRow(person: Person, is_admin: Bool) {
+  var is_clearing = false
+
   <li tabindex="-1">
     <div>
       "{person.name} ({person.email})"
@@ -47,6 +53,14 @@ view PersonRow(person: Person, is_admin: Bool) {
         if person.is_invited { ", invited" }
       </small>
     </div>
+    if person.role is :member and not person.is_invited {
+      <button aria-label="Remove all by {person.email}" on.click={@is_clearing = true}>
+        "Remove all"
+      </button>
+      if @is_clearing {
+        <Clearing person={person} on.close={@is_clearing = false}/>
+      }
+    }
     if person.may_change {
       for role in Role.all.filter(it => is_admin and it != person.role) key role {
         <button
@@ -73,4 +87,31 @@ view PersonRow(person: Person, is_admin: Bool) {
       }
     }
   </li>
+}
+
+view Clearing(person: Person, on.close) {
+  live counted = Server.spam.count(person.id)
+
+  if @counted.failure is some(error) { <p role="alert">{error.message}</p> }
+  if @counted is some(counts) {
+    <ClearingDialog person={person} counts={counts} on.close={on.close()}/>
+  }
+}
+
+view ClearingDialog(person: Person, counts: Counts, on.close) {
+  live decision = calls.deciding_on(counts)
+  live amount = "{counts.threads.with_noun("thread", "threads")} and {counts.replies.with_noun("reply", "replies")}"
+
+  <RemovalDialog
+    title="Remove all of {person.name}'s writing?"
+    needs_reason={true}
+    on.remove={
+      await Server.spam.remove_all(person.id, @decision.seen, value.reason)
+      toasts.show("Their threads and replies have been removed.")
+    }
+    on.close={on.close()}
+  >
+    <p>"This will remove {@amount}."</p>
+    <p>"Staff can restore each one by itself."</p>
+  </RemovalDialog>
 }

@@ -20,6 +20,7 @@ import ./spam
 import ./texts { body_id }
 import ./thread_page
 import ./topics { TopicText }
+import ./threads
 
 // This fails if a user can see or change what's another's, or use what's only for staff. It finds
 // each export by itself. What the forum shares on purpose is listed here.
@@ -107,6 +108,45 @@ fn take_part(forum: Forum, admin: TestClient, mailbox: Str) -> scenarios.Reply {
   tess.send(Server.conversation.reply(id, Reply { question_ids: [forum.nodes] }))
   tess.send(Server.conversation.answer(id, [forum.answer_to(forum.nodes)]))
   tess.post_call(Server.closing.close(id, forum.seen(id), [], "Fixed."))
+}
+
+test "another researcher can't tell what's removed, or why" with scenarios {
+  set_time_limit(5m)
+  is_whole = each(false, true)
+  two_worlds.run(play, worlds => {
+    forum = Forum()
+    _ = worlds.secretly_either(
+      owner: forum.sam,
+      outsiders: [copy forum.bo],
+      () => write_and_remove(forum, "hunter2", is_whole),
+      () => write_and_remove(forum, "sesame9", is_whole),
+    )
+    for search in ["hunter2", "sesame9"] {
+      _ = forum.bo.post_call(Server.threads.list(Query { search }))
+    }
+  })
+}
+
+// Each kind of text in a closed thread has these words, and they're the reason for removing it too.
+// Sam removes the whole thread, or else each of its texts.
+fn write_and_remove(forum: Forum, words: Str, is_whole: Bool) -> scenarios.Reply {
+  id = forum.ann.send(Server.posting.post(Post {
+    topic_id: forum.jobs,
+    title: if is_whole { words } else { "Cannot log in" },
+    body: words,
+    answers: [forum.answer_to(forum.nodes, words)],
+  }))
+
+  forum.say(id, words)
+  answer_id = forum.thread(id).details[0].id
+  forum.sam.send(Server.closing.close(id, forum.seen(id), [answer_id], words))
+  if is_whole {
+    return forum.sam.post_call(Server.removing.remove_thread(id, words))
+  }
+
+  for message in forum.thread(id).messages { forum.remove_text(id, message.id, words) }
+  forum.remove_text(id, answer_id, words)
+  forum.sam.post_call(Server.removing.remove_text(id, body_id, words))
 }
 
 type Fate = stays | demoted | disabled

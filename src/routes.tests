@@ -1,21 +1,49 @@
 // The whole forum against a plain model, which is written from NOTES.md and uses none of the
 // server's code. Everyone tries everything, whether or not they may.
+import calls { Seen }
 import sim
+import extra/data_table { Query }
 import server/scenarios { TestClient, kill, start, wait }
 import ./conversation { Reply }
 import ./helpers { Forum }
 import ./main { play }
+import ./moving
+import ./people { id_of }
 import ./posting { Post }
+import ./removed_list
+import ./removing
 import ./rows { Status }
+import ./spam { Counts }
+import ./texts { Content }
 import ./thread_page { ShownMessage }
+import ./threads
 
 type Person = ann | bo | sam  // Sam is staff.
-type Step = post | reply | ask | answer | close | reopen | retire | restart | flood | sleep
+
+type Step =
+  | post
+  | reply
+  | ask
+  | answer
+  | close
+  | reopen
+  | retire
+  | restart
+  | flood
+  | sleep
+  | move
+  | remove
+  | restore
+  | remove_text
+  | restore_text
+  | clear_up
+
+data PlainText { author: Person, words: Text = "", removed_by: Person? = none }
 
 data PlainDetail {
   question_id: Text,
   is_up_front: Bool,
-  answer: Text?,
+  answer: PlainText?,
   is_helpful: Bool = false,
   times_chased: Int = 0,
 }
@@ -24,11 +52,13 @@ data PlainThread {
   id: Text,
   topic_id: Text,
   asker: Person,
+  body: PlainText,
   details: List<PlainDetail>,
   status: Status = :needs_staff,
   rounds: Int = 0,
   asked_since_asker_wrote: List<Text> = [],  // the questions' ids
-  staff_labels: List<Bool> = [],             // one for each message
+  messages: List<PlainText> = [],
+  is_removed: Bool = false,
 }
 
 // `step` is :post or :reply.
@@ -46,6 +76,8 @@ type Model {
 const steps: List<Step> = [
   :post, :post, :post, :post, :ask, :ask, :ask, :ask, :answer, :answer, :answer, :reply, :reply,
   :close, :close, :close, :reopen, :reopen, :retire, :sleep,
+  :move, :move, :remove, :restore, :restore, :remove_text, :remove_text, :remove_text,
+  :restore_text,
 ]
 
 test "the server agrees with a plain model of the forum" (_seed: sim.Seed) with scenarios {
@@ -53,15 +85,17 @@ test "the server agrees with a plain model of the forum" (_seed: sim.Seed) with 
   play(() => {
     var model = Model { forum: Forum() }
     model.post(:ann)
-    for number in 0..120 {
+    for number in 0..180 {
       model.step(match number {
-        100 => :flood
-        70 | 105 => :restart
+        150 => :flood
+        100 | 165 => :clear_up
+        105 | 158 => :restart
         else => sim.one_of(steps)
       })
     }
 
     for thread in model.threads { model.check_thread(thread) }
+    model.check_lists()
     for topic_id in [copy model.forum.jobs, copy model.forum.storage] {
       model.check_topic(topic_id)
     }
@@ -71,10 +105,11 @@ test "the server agrees with a plain model of the forum" (_seed: sim.Seed) with 
 fn Model.step(edit self, step: Step) {
   // Most steps are in a recent thread, and are taken by someone who may take them.
   at = @threads.size - 1 - Sim.below(min(@threads.size, sim.one_of([2, 2, 20])))
+  if step is :clear_up { return @clear_up(sim.one_of([Person.ann, :bo])) }
   var thread = copy @threads[at]
   usual = if step is :answer {
     thread.asker
-  } else if step is :ask | :close {
+  } else if step is :ask | :close | :move | :remove | :restore | :restore_text {
     :sam
   } else {
     sim.one_of(Person.all)
@@ -89,6 +124,10 @@ fn Model.step(edit self, step: Step) {
     :answer => @answer(edit thread, who, question_id)
     :close => @close(edit thread, who)
     :reopen => @reopen(edit thread, who)
+    :move => @move(edit thread, who)
+    :remove | :restore => @set_removed(edit thread, who, step is :remove)
+    :remove_text | :restore_text => @change_text(edit thread, who, step is :remove_text)
+    :clear_up => {}
     :retire => @retire(question_id, Sim.below(3) == 0)
     :restart => {
       kill()
@@ -106,7 +145,9 @@ fn Model.step(edit self, step: Step) {
 
   @check_thread(thread)
   @threads[at] = thread
-  if step is :post | :ask | :close | :retire { @check_topic(@forum.jobs) }
+  if step is :post | :ask | :close | :retire | :move | :remove | :restore {
+    @check_topic(@forum.jobs)
+  }
 }
 
 fn Model.client(self, who: Person) -> TestClient {
@@ -140,16 +181,20 @@ fn Model.post(edit self, who: Person) {
   details = answers.map(it => PlainDetail {
     question_id: it.question_id,
     is_up_front: true,
-    answer: it.text,
+    answer: PlainText { author: who, words: it.text },
   })
 
-  @threads.push(PlainThread { id, topic_id, asker: who, details })
+  body = PlainText { author: who, words: "Help." }
+  @threads.push(PlainThread { id, topic_id, asker: who, body, details })
 }
 
 fn Model.reply(edit self, edit thread: PlainThread, who: Person) {
   reply = @client(who).post_call(Server.conversation.reply(thread.id, Reply { text: "Hello." }))
-  if is_refused(reply, @takes_allowance(who, :reply, 100), true) { return }
-  thread.staff_labels.push(who is :sam)
+  if is_refused(reply, not thread.is_removed and @takes_allowance(who, :reply, 100), true) {
+    return
+  }
+
+  thread.messages.push(PlainText { author: who, words: "Hello." })
   if who == thread.asker {
     thread.asked_since_asker_wrote.clear()
     if thread.status != :closed { thread.status = :needs_staff }
@@ -163,7 +208,7 @@ fn Model.ask(self, edit thread: PlainThread, who: Person, question_id: Str) {
     .post_call(Server.conversation.reply(thread.id, Reply { question_ids: [question_id] }))
   if is_refused(
     reply,
-    who is :sam and thread.status != :closed,
+    who is :sam and thread.is_open(),
     not thread.asked_since_asker_wrote.has(question_id) and not @retired.has(question_id),
   ) {
     return
@@ -175,7 +220,7 @@ fn Model.ask(self, edit thread: PlainThread, who: Person, question_id: Str) {
     thread.details.push(PlainDetail { question_id, is_up_front: false, answer: none })
   }
 
-  thread.staff_labels.push(true)
+  thread.messages.push(PlainText { author: who })
   if thread.asked_since_asker_wrote.is_empty() { thread.rounds += 1 }
   thread.asked_since_asker_wrote.push(question_id)
   thread.status = :needs_details
@@ -185,8 +230,12 @@ fn Model.answer(self, edit thread: PlainThread, who: Person, question_id: Str) {
   given = @forum.answer_to(question_id, "Answer {Sim.below(1000)}")
   reply = @client(who).post_call(Server.conversation.answer(thread.id, [given]))
   at = thread.waiting(question_id)
-  if is_refused(reply, who == thread.asker and thread.status != :closed, at is not none) { return }
-  thread.details[at else panic("it would have been refused")].answer = given.text
+  if is_refused(reply, who == thread.asker and thread.is_open(), at is not none) { return }
+  thread.details[at else panic("it would have been refused")].answer = PlainText {
+    author: who,
+    words: given.text,
+  }
+
   thread.asked_since_asker_wrote.clear()
   thread.status = :needs_staff
 }
@@ -200,20 +249,100 @@ fn Model.close(self, edit thread: PlainThread, who: Person) {
   }
 
   reply = @client(who).post_call(Server.closing.close(thread.id, @forum.seen(thread.id), ids, ""))
-  if is_refused(reply, who is :sam and thread.status != :closed, are_answers) { return }
+  if is_refused(reply, who is :sam and thread.is_open(), are_answers) { return }
   for i, is_ticked in ticks { thread.details[i].is_helpful = is_ticked }
-  thread.staff_labels.push(true)
+  thread.messages.push(PlainText { author: who })
   thread.status = :closed
 }
 
 fn Model.reopen(self, edit thread: PlainThread, who: Person) {
   reply = @client(who).post_call(Server.closing.reopen(thread.id, @forum.seen(thread.id)))
-  if is_refused(reply, (who is :sam or who == thread.asker) and thread.status is :closed, true) {
+  may = (who is :sam or who == thread.asker) and thread.status is :closed and not thread.is_removed
+  if is_refused(reply, may, true) { return }
+  thread.messages.push(PlainText { author: who })
+  thread.status = :needs_staff
+}
+
+fn Model.move(self, edit thread: PlainThread, who: Person) {
+  topic_id = sim.one_of([copy @forum.jobs, copy @forum.storage])
+  reply = @client(who).post_call(Server.moving.move(thread.id, topic_id))
+  if is_refused(reply, who is :sam and not thread.is_removed, topic_id != thread.topic_id) {
     return
   }
 
-  thread.staff_labels.push(who is :sam)
-  thread.status = :needs_staff
+  thread.messages.push(PlainText { author: who })
+  thread.topic_id = topic_id
+}
+
+fn Model.set_removed(self, edit thread: PlainThread, who: Person, is_removed: Bool) {
+  call = if is_removed {
+    Server.removing.remove_thread(thread.id, "Why")
+  } else {
+    Server.removing.restore_thread(thread.id)
+  }
+
+  may = who is :sam and thread.is_removed != is_removed
+  if not is_refused(@client(who).post_call(call), may, true) { thread.is_removed = is_removed }
+}
+
+// The text is the body, the last message or the last answer.
+fn Model.change_text(self, edit thread: PlainThread, who: Person, removes: Bool) {
+  (shown, choice) = (@forum.thread(thread.id), Sim.below(3))
+  last_answered = thread.details.find_last_where(it => it.answer is not none)
+  if choice == 0
+      and shown.messages.last() is some(message)
+      and not thread.messages[thread.messages.size - 1].words.is_empty() {
+    last = thread.messages.size - 1
+    @remove_or_restore(edit thread.messages[last], thread.id, message.id, who, removes)
+  } else if choice == 1 and last_answered is some(at) {
+    if edit thread.details[at].answer is some(answer) {
+      @remove_or_restore(edit answer, thread.id, shown.details[at].id, who, removes)
+    }
+  } else {
+    @remove_or_restore(edit thread.body, thread.id, shown.body.id, who, removes)
+  }
+}
+
+fn Model.remove_or_restore(
+  self,
+  edit text: PlainText,
+  id: Str,
+  text_id: Str,
+  who: Person,
+  removes: Bool,
+) {
+  call = if removes {
+    Server.removing.remove_text(id, text_id, "Why")
+  } else {
+    Server.removing.restore_text(id, text_id)
+  }
+
+  may = who is :sam or (removes and who == text.author)
+  if is_refused(@client(who).post_call(call), may, removes == (text.removed_by is none)) { return }
+  text.removed_by = if removes { who } else { none }
+}
+
+// Every message that has words is a reply, since nobody here writes a closing note.
+fn Model.clear_up(edit self, who: Person) {
+  var counts = Counts { threads: 0, replies: 0 }
+  for edit thread in @threads {
+    if thread.asker == who and not thread.is_removed {
+      thread.is_removed = true
+      counts.threads += 1
+    }
+
+    for edit text in thread.messages {
+      if text.author != who or text.words.is_empty() or text.removed_by is not none { continue }
+      text.removed_by = :sam
+      counts.replies += 1
+    }
+  }
+
+  person_id = id_of(@forum.sam, who.name)
+  expect @forum.sam.send(Server.spam.count(person_id)) == counts
+  reply = @forum.sam.post_call(Server.spam.remove_all(person_id, Seen.of(counts), "Why"))
+  _ = is_refused(reply, true, counts.threads + counts.replies > 0)
+  @check_lists()
 }
 
 fn Model.retire(edit self, question_id: Str, is_retired: Bool) {
@@ -229,6 +358,8 @@ fn Model.takes_allowance(edit self, who: Person, step: Step, limit: Int) -> Bool
   true
 }
 
+fn PlainThread.is_open(self) -> Bool { @status != :closed and not @is_removed }
+
 fn PlainThread.waiting(self, question_id: Str) -> Int? {
   @details.find_where(it => it.question_id == question_id and it.answer is none)
 }
@@ -241,30 +372,58 @@ fn is_refused(reply: scenarios.Reply, is_allowed: Bool, is_valid: Bool) -> Bool 
 // ## What everyone is shown
 
 fn Model.check_thread(self, thread: PlainThread) {
-  shown = @forum.thread(thread.id)
-  expect (shown.topic_id, shown.status, shown.rounds)
-    == (thread.topic_id, thread.status, thread.rounds)
-  labels = shown.messages.map(it => it.is_from_staff)
-  expect earlier_labels(@forum, thread.id, shown.messages, shown.has_earlier) + labels
-    == thread.staff_labels
-  expect thread.details == shown.details.map(it => PlainDetail {
-    question_id: it.question_id,
-    is_up_front: it.asked_in is none,
-    answer: if it.answer?.content is some(:words(words)) { words } else { none },
-    is_helpful: it.is_helpful,
-    times_chased: it.chased_in.size,
-  })
+  var reader = sim.one_of(Person.all)
+  if thread.is_removed and reader != :sam {
+    expect @client(reader).send(Server.thread_page.get(thread.id)) fails e
+      and e.message.contains("Why") == (reader == thread.asker)
+    reader = :sam
+  }
+
+  shown = @client(reader).send(Server.thread_page.get(thread.id))
+  expect (shown.topic_id, shown.status, shown.rounds, shown.removal is not none)
+    == (thread.topic_id, thread.status, thread.rounds, thread.is_removed)
+  expect shown.body.content == thread.body.as_read_by(reader)
+  messages = with_earlier(@client(reader), thread.id, shown.messages, shown.has_earlier)
+  expect messages.map(it => (it.is_from_staff, it.text.content))
+    == thread.messages.map(it => (it.author is :sam, it.as_read_by(reader)))
+  expect shown.details.map(
+    it => (it.question_id, it.asked_in is none, it.is_helpful, it.chased_in.size)
+  ) == thread.details.map(it => (it.question_id, it.is_up_front, it.is_helpful, it.times_chased))
+  expect shown.details.map(it => it.answer?.content)
+    == thread.details.map(it => it.answer?.as_read_by(reader))
 }
 
-fn earlier_labels(forum: Forum, id: Str, later: [ShownMessage], has_earlier: Bool) -> List<Bool> {
-  if not has_earlier { return [] }
-  batch = forum.sam.send(Server.thread_page.earlier(id, later[0].id))
-  labels = batch.messages.map(it => it.is_from_staff)
-  earlier_labels(forum, id, batch.messages, batch.has_earlier) + labels
+fn PlainText.as_read_by(self, reader: Person) -> Content {
+  remover = @removed_by else return :words(@words)
+  :removed(remover == @author, if reader is :sam or reader == @author { "Why" } else { "" })
+}
+
+fn with_earlier(
+  reader: TestClient,
+  id: Str,
+  later: List<ShownMessage>,
+  has_earlier: Bool,
+) -> List<ShownMessage> {
+  if not has_earlier { return later }
+  batch = reader.send(Server.thread_page.earlier(id, later[0].id))
+  with_earlier(reader, id, batch.messages, batch.has_earlier) + later
+}
+
+fn Model.check_lists(self) {
+  listed = @threads.filter(it => not it.is_removed)
+  expect @forum.bo.send(Server.threads.list(Query {})).total == listed.size
+  expect @forum.sam.send(Server.threads.list(Query { search: "help" })).total
+    == listed.count(it => it.body.removed_by is none)
+
+  every_text = @threads.flat_map(
+    thread => [copy thread.body] + thread.messages + thread.details.filter_map(it => it.answer)
+  )
+  expect @forum.sam.send(Server.removed_list.list(Query {})).total
+    == @threads.size - listed.size + every_text.count(it => it.removed_by is not none)
 }
 
 fn Model.check_topic(self, topic_id: Str) {
-  threads = @threads.filter(it => it.topic_id == topic_id)
+  threads = @threads.filter(it => it.topic_id == topic_id and not it.is_removed)
   last_ten = threads[max(0, threads.size - 10)..]
   tallied = @forum.bo.send(Server.tally.get(topic_id))
   expect tallied.threads.map(it => it.id) == last_ten.reversed().map(it => it.id)

@@ -38,8 +38,8 @@ test "staff are told what will go, and each thing then has a record of its own" 
     wait(1m)
 
     tab = forum.sam.open_tab("/people")
-    expect not tab.is_visible("Remove all by admin@example.com")
-    tab.click("Remove all by bo@example.com")
+    expect not tab.is_visible("Remove writing by admin@example.com")
+    tab.click("Remove writing by bo@example.com")
     expect tab.is_visible("This will remove 3 threads and 4 replies.")
     tab.click("Remove it")
     expect tab.has_text(css("dialog"), "Say why you're removing it.")
@@ -93,7 +93,7 @@ test "it's refused if there's nothing to remove, or more than staff have been to
   play(() => {
     forum = Forum()
     tab = forum.sam.open_tab("/people")
-    tab.click("Remove all by bo@example.com")
+    tab.click("Remove writing by bo@example.com")
     tab.type("Reason", "Spam")
     tab.click("Remove it")
     expect tab.has_text(css("dialog"), "They have nothing left to remove.")

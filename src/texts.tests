@@ -222,3 +222,23 @@ test "a removed answer goes from under both messages that asked, and gets no fie
     expect forum.answer(id, forum.nodes) fails e and e.message.contains("isn't waiting")
   })
 }
+
+test "words go from earlier replies that are already on the screen" with test_tabs {
+  play(() => {
+    forum = Forum()
+    id = forum.post()
+    forum.say(id, "I typed hunter2.")
+    reply_id = forum.thread(id).messages[0].id
+    for _ in 0..100 {
+      forum.sam.send(Server.conversation.reply(id, Reply { text: "Looking." }))
+    }
+
+    bo = forum.bo.open_tab("/threads/{id}")
+    bo.click("Show earlier replies")
+    expect bo.is_visible("I typed hunter2.")
+
+    forum.remove_text(id, reply_id)
+    expect becomes_true(15s, () => removed_lines(bo) == ["Removed by staff."])
+    expect not bo.screen().contains("hunter2")
+  })
+}

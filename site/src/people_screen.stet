@@ -54,8 +54,8 @@ view PersonRow(person: Person, is_admin: Bool) {
       </small>
     </div>
     if person.role is :member and not person.is_invited {
-      <button aria-label="Remove all by {person.email}" on.click={@is_clearing = true}>
-        "Remove all"
+      <button aria-label="Remove writing by {person.email}" on.click={@is_clearing = true}>
+        "Remove writing"
       </button>
       if @is_clearing {
         <Clearing person={person} on.close={@is_clearing = false}/>

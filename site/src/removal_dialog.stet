@@ -28,7 +28,7 @@ pub view RemovalDialog(
       }
       <footer>
         <button class="danger">"Remove it"</button>
-        <button type="button" on.click={on.close()}>"Cancel"</button>
+        <button type="button" autofocus={not needs_reason} on.click={on.close()}>"Cancel"</button>
       </footer>
     </form>
   </Dialog>

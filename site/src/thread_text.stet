@@ -32,9 +32,9 @@ view RemoveButton(thread_id: Text, text: ShownText, name: Str) {
       on.remove={await Server.removing.remove_text(thread_id, text.id, value.reason)}
       on.close={@is_removing = false}
     >
-      <p>"Only staff will be able to read it or restore it."</p>
       <p>
-        "Its words stay on the server, so if it has a password in it, that must still be changed."
+        "Only staff will be able to read it or restore it. "
+        "Its words stay on the server, so any password in it must still be changed."
       </p>
     </RemovalDialog>
   }

@@ -1,5 +1,6 @@
 // What the server saves, and the rules that it follows. Rows are held in memory, and each change is
 // synced to a log on disk before the reply is sent.
+import system
 import server/members
 import server/saved_state
 import server/store
@@ -79,6 +80,10 @@ pub const store_options: saved_state.Options = saved_state.Options {
     // the rest, so say that in your README.
     top_role: Role.admin.rank(),
   },
+
+  // Clearing up after a spammer saves each thread that they wrote in. With a limit here, they could
+  // prevent that by writing enough.
+  max_change_bytes: system.no_limit,
 }
 
 pub State is saved_state.Stored {

@@ -74,8 +74,10 @@ async function run() {
 
   const id = await send("posting/post", { written })
   await send("conversation/reply", { id, written: { text: "", question_ids: [question_id] } })
+  const query = { search: "", filter: "", sort: "", page: 1, page_size: 25 }
+  const [moved, removed] = [await send("posting/post", { written }), await send("posting/post", { written })]
   const calls = {
-    "threads/list": { query: { search: "", filter: "", sort: "", page: 1, page_size: 25 } },
+    "threads/list": { query },
     "thread_page/get": { id },
     "thread_page/earlier": { id, message_id: "z" },
     "tally/get": { topic_id },
@@ -83,6 +85,14 @@ async function run() {
     "posting/post": { written },
     "conversation/reply": { id, written: { text: "Hello.", question_ids: [] } },
     "conversation/answer": { id, answers },
+    "moving/move": { id: moved, topic_id: (await send("topics/list"))[1].id },
+    "removing/remove_text": { id: removed, text_id: "body", reason: "Rude" },
+    "removing/read_text": { id: removed, text_id: "body" },
+    "removing/remove_thread": { id: removed, reason: "Spam" },
+    "removed_list/list": { query },
+    "removing/restore_text": { id: removed, text_id: "body" },
+    "removing/restore_thread": { id: removed },
+    "spam/count": { person_id: "nobody" },
   }
 
   for (const [path, ordinary] of Object.entries(calls)) {
@@ -106,9 +116,36 @@ async function run() {
 
   // All that was the admin, who has no allowance. A researcher's flood stops at theirs.
   const open = await send("posting/post", { written })
+  const adminCookie = cookie
   await joinAsResearcher()
   assert.equal(await countAccepted("conversation/reply", { ...flood, id: open }, 2_000), 100)
   assert.equal(await countAccepted("posting/post", { written }, 50), 10)
+  await clearUpAfterAnn(adminCookie, topic_id, query)
+}
+
+// A hundred days' allowance of the longest threads, and twenty of the longest replies, go in one
+// step. Ann is made staff to write them.
+async function clearUpAfterAnn(adminCookie, topic_id, query) {
+  const annCookie = cookie
+  cookie = adminCookie
+  const person_id = (await send("people/list")).find(person => person.name === "Ann").id
+  await send("people/set_role", { id: person_id, role: "staff" })
+  cookie = annCookie
+  const text = "😀".repeat(20_000)
+  for (let batch = 0; batch < 99; batch++) {
+    await Promise.all(Array.from({ length: 10 }, async () => {
+      const id = await send("posting/post", { written: { topic_id, title: "Junk", body: text, answers: [] } })
+      for (const _ of [1, 2]) await send("conversation/reply", { id, written: { text, question_ids: [] } })
+    }))
+  }
+
+  cookie = adminCookie
+  await send("people/set_role", { id: person_id, role: "member" })
+  const told = await send("spam/count", { person_id })
+  assert.deepEqual(told, { threads: 1_000, replies: 2_080 })
+  await send("spam/remove_all", { person_id, told, reason: "😀".repeat(200) })
+  const { rows, total } = await send("removed_list/list", { query: { ...query, page_size: 1_000 } })
+  assert.deepEqual([rows.length, total], [1_000, 3_080])
 }
 
 // Sends the call that many times, 25 at once.

@@ -2,10 +2,15 @@
 // restored by itself.
 import calls { Seen }
 import server/backend { Staff, Tx }
+import server/store
 import ./removing
 import ./roles { Role }
-import ./rows { Reason }
-import ./state { State }
+import ./rows { Reason, Removal, Thread }
+import ./state { State, ThreadIndexes }
+
+type Key = (Text, Text)  // the thread's id, and then the message's
+type Threads = store.Table<Text, Thread, store.InMemory, ThreadIndexes>
+type RemovedTexts = store.Table<Key, Removal>
 
 // How much of someone's writing isn't removed yet.
 pub data Counts { threads: Int, replies: Int }
@@ -23,6 +28,29 @@ export mutation remove_all(
   told: Seen<Counts>,
   reason: Reason,
 ) {
+  // All of their threads and replies go, and nothing of anyone else's.
+  claim if succeeds {
+    every id: Text {
+      if (old db).threads.row(id) is some(was) {
+        if was.asker_id == person_id and was.removal is none {
+          db.threads.row(id)?.removal?.reason == reason
+        } else {
+          db.threads.row(id)?.removal == was.removal
+        }
+      }
+    }
+  }
+
+  claim if succeeds {
+    every key: Key {
+      if is_standing_reply(old db, person_id, key) {
+        db.removed_texts.row(key)?.reason == reason
+      } else {
+        db.removed_texts.row(key) == (old db).removed_texts.row(key)
+      }
+    }
+  }
+
   person = tx.members.get(person_id) else fail calls.not_found("There's no such person.")
   if person.role >= Role.staff.rank() {
     fail calls.forbidden("That's only for a researcher's writing.")
@@ -35,26 +63,81 @@ export mutation remove_all(
   }
 
   removal = removing.record(tx, person_id, reason)
-  for id in thread_ids {
-    _ = db.threads.update(id, thread => {
-      thread.removal = removal
-      thread.revision += 1
-    })
-  }
-
-  for key in reply_keys {
-    db.removed_texts.put(key, removal)
-    removing.revise(edit db, key.0)
-  }
+  revise_all(edit db.threads, thread_ids, removal)
+  revise_all(edit db.threads, reply_keys.map(key => key.0), none)
+  put_all(edit db.removed_texts, reply_keys, removal)
 }
 
 fn threads_of(db: State, person_id: Str) -> List<Text> {
+  claim every id: Text {
+    result.has(id)
+      == (db.threads.row(id) is some(it) and it.asker_id == person_id and it.removal is none)
+  }
+
   db.threads.all_with_key(it => it.asker, person_id).keys()
 }
 
-fn replies_of(db: State, person_id: Str) -> List<(Text, Text)> {
-  db.messages
-    .all_with_key(it => it.author, person_id)
-    .keys()
-    .filter(key => not db.removed_texts.has(key))
+fn replies_of(db: State, person_id: Str) -> List<Key> {
+  claim every key: Key { result.has(key) == is_standing_reply(db, person_id, key) }
+
+  keys = db.messages.all_with_key(it => it.author, person_id).keys()
+  keys.filter(key => not db.removed_texts.has(key))
+}
+
+spec fn is_standing_reply(db: State, person_id: Str, key: Key) -> Bool {
+  db.messages.row(key) is some(message)
+    and message.author_id == person_id
+    and message.event is :replied | :asked(_)
+    and not message.text.is_blank()
+    and db.removed_texts.row(key) is none
+}
+
+// ## The edits, which each say exactly what they do, so that `State.rules` can be proved of them
+
+// Gives each of these threads a new revision, and the removal if there is one.
+fn revise_all(edit threads: Threads, ids: [Text], removal: Removal?) {
+  claim revises_just(old threads, threads, ids, removal)
+
+  for done, id in ids {
+    invariant revises_just(old threads, threads, ids[..done], removal)
+
+    var thread = threads.get(id) else panic("a thread is never deleted")
+    thread.revision += 1
+    if removal is not none { thread.removal = removal }
+    threads.put(id, thread)
+  }
+}
+
+spec fn revises_just(was: Threads, now: Threads, ids: [Text], removal: Removal?) -> Bool {
+  now.has_same_origin(was) and every id: Text {
+    if ids.has(id) {
+      was.row(id) is some(earlier)
+        and now.row(id) is some(thread)
+        and identical(thread, Thread {
+          ..earlier,
+          removal: thread.removal,
+          revision: thread.revision,
+        })
+        and identical(thread.removal, if removal is none { earlier.removal } else { removal })
+        and thread.revision > earlier.revision
+    } else {
+      identical(now.row(id), was.row(id))
+    }
+  }
+}
+
+fn put_all(edit removed: RemovedTexts, keys: [Key], removal: Removal) {
+  claim puts_just(old removed, removed, keys, removal)
+
+  for done, key in keys {
+    invariant puts_just(old removed, removed, keys[..done], removal)
+
+    removed.put(key, removal)
+  }
+}
+
+spec fn puts_just(was: RemovedTexts, now: RemovedTexts, keys: [Key], removal: Removal) -> Bool {
+  now.has_same_origin(was) and every key: Key {
+    identical(now.row(key), if keys.has(key) { some(removal) } else { was.row(key) })
+  }
 }

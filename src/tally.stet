@@ -25,6 +25,9 @@ pub data Tally { topic: Text, summary: Text, threads: List<WatchedThread>, rows:
 export query get(_: User, db: State, topic_id: Text) -> Tally {
   claim succeeds == db.topics.has(topic_id)
   claim if succeeds { agrees_with_prompts(db, topic_id, result.rows) }
+  claim if succeeds {
+    every shown in result.threads { db.threads.row(shown.id)?.removal is none }
+  }
 
   topic = topics.find(db, topic_id)
   watched = db.threads.get_all(up_front.watched_ids(db, topic_id))

@@ -4,6 +4,7 @@ import ./access { Action }
 import ./account
 import ./chasing
 import ./questions { Prompt }
+import ./roles { Role }
 import ./rows { Event, Status, Thread }
 import ./state { State }
 import ./texts { SavedText, ShownText, body_id }
@@ -64,6 +65,22 @@ pub data ThreadPage {
 export query get(user: User, db: State, id: Text) -> ThreadPage {
   // Anyone can reply, so what it takes to open a thread mustn't grow with its replies.
   claim if succeeds { result.messages.size <= 100 }
+  claim if succeeds {
+    is_readable(db, user, id) and are_shown(db, user, id, result.messages)
+  }
+
+  claim if succeeds {
+    db.threads.row(id) is some(saved)
+      and texts.shows(
+        db,
+        user,
+        (id, body_id),
+        saved.asker_id,
+        saved.problem.body,
+        result.body.content,
+      )
+      and have_answers(db, user, id, saved.asker_id, result.details)
+  }
 
   thread = access.thread(db, user, id, :read)
   Batch { messages, has_earlier } = batch_of(db, user, id, thread, none)
@@ -97,11 +114,18 @@ export query get(user: User, db: State, id: Text) -> ThreadPage {
 // The batch that comes just before one of the thread's messages.
 export query earlier(user: User, db: State, id: Text, message_id: Text) -> Batch {
   claim if succeeds { result.messages.size <= 100 }
+  claim if succeeds {
+    is_readable(db, user, id) and are_shown(db, user, id, result.messages)
+  }
 
   batch_of(db, user, id, access.thread(db, user, id, :read), message_id)
 }
 
 fn batch_of(db: State, user: User, id: Str, thread: Thread, before: Str?) -> Batch {
+  claim if succeeds {
+    result.messages.size <= 100 and are_shown(db, user, id, result.messages)
+  }
+
   var walk = db.messages.all().under(id)
   if before is some(message_id) { walk = walk.before((id, message_id)) }
   newest_first = walk.reversed().limit(batch_size + 1).to_list()
@@ -129,6 +153,8 @@ fn move_in(db: State, event: Event) -> ShownMove? {
 }
 
 fn details_of(db: State, user: User, id: Str, thread: Thread) -> List<ShownDetail> {
+  claim have_answers(db, user, id, thread.asker_id, result)
+
   saved = db.details.all().under(id).to_list()
   saved.map(((key, detail)) => ShownDetail {
     id: key.1,
@@ -151,4 +177,34 @@ pub fn unanswered_in(db: State, id: Str) -> List<Prompt> {
     wording: detail.wording,
     hint: questions.find(db, detail.question_id).hint,
   })
+}
+
+// ## What a reader is sent, in terms of the saved rows
+
+spec fn is_readable(db: State, user: User, id: Str) -> Bool {
+  db.threads.row(id)?.removal is none or user.role >= Role.staff.rank()
+}
+
+spec fn are_shown(db: State, user: User, id: Str, messages: [ShownMessage]) -> Bool {
+  every shown in messages {
+    db.messages.row((id, shown.id)) is some(saved)
+      and texts.shows(db, user, (id, shown.id), saved.author_id, saved.text, shown.text.content)
+  }
+}
+
+spec fn have_answers(
+  db: State,
+  user: User,
+  id: Str,
+  asker_id: Str,
+  details: [ShownDetail],
+) -> Bool {
+  every shown in details {
+    match (db.details.row((id, shown.id))?.answer, shown.answer) {
+      (none, none) => true
+      (some(words), some(answer)) =>
+        texts.shows(db, user, (id, shown.id), asker_id, words, answer.content)
+      else => false
+    }
+  }
 }

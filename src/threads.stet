@@ -22,6 +22,10 @@ pub data ListedThread {
 pub ListedThread is fields.Fields
 
 export query list(user: User, db: State, query: Query) -> ServerPage<ListedThread> {
+  claim if succeeds {
+    every shown in result.rows { db.threads.row(shown.id)?.removal is none }
+  }
+
   check_size(query)
   filter = Filter(query, user.id)
   var found = List<ListedThread>()

@@ -1,6 +1,6 @@
 # What Helpers Always Ask
 
-A help forum for a supercomputer. Researchers post problems, and staff reply with reusable clarifying questions, which they can chase if one is skipped. A question that was needed in three of a topic's last ten threads is put to new askers up front. Each topic shows its tally, and charts the rounds of clarification that its threads take. NOTES.md has the rules.
+A help forum for a supercomputer. Researchers post problems, and staff reply with reusable clarifying questions, which they can chase if one is skipped. A question that was needed in three of a topic's last ten threads is put to new askers up front. Each topic shows its tally, and charts the rounds of clarification that its threads take. Staff can move a misfiled thread, remove and restore what shouldn't be there, and clear up after a spammer, and researchers can remove their own words. NOTES.md has the rules.
 
     ADMIN_EMAIL=you@example.com ADMIN_PASSWORD=… stet run --watch    # http://127.0.0.1:8081
     stet test
@@ -16,23 +16,31 @@ Proved of every mutation, including any that's added later, and also checked on 
 - A question is only chased while it's waiting, once the round in which it was last asked has ended. Each chase is recorded under a new message that asks.
 - Only staff close a thread, and only they or its asker reopen it. Only staff mark what helped, as they close it, and a marked answer never changes.
 - A closed thread takes no new questions, chases or answers, and up-front answers only come with their post.
-- Only staff change a topic or a question. None is deleted, no wording is forgotten, and a thread stays in its topic.
-- A message is labeled "Staff" just if its author was staff when they wrote it. It only says that it closed or reopened the thread if it did, and only one from staff during a round says that it asked.
+- Only staff change a topic or a question. None is deleted, and no wording is forgotten.
+- A message is labeled "Staff" just if its author was staff when they wrote it. It only says that it closed, reopened or moved the thread if it did, and only one from staff during a round says that it asked.
 - A thread's count of rounds goes up by one just when staff ask or chase outside a round. Only the asker ends a round. Their reply or answer always does, and closing or reopening never does.
 - Nothing that a researcher writes takes them past 10 threads or 100 plain replies in 24 hours, by the server's clock. Each thread and message keeps the time that it was written.
-- Whatever topic, question or thread a new row names exists. A release also checks that of the rows that it starts with. The other rules here say nothing of what an earlier release saved.
+- Only staff move a thread, and each move adds a message that names the two topics.
+- Only staff remove a thread, only they or its author remove a text, and only staff restore either. Each record says truly who and when, has a reason if the writing was someone else's, and stays as it is until the thing is restored.
+- A removed thread takes no message, question, answer, closing, reopening or move, and a removed text keeps its words.
+- Moving, removing and restoring change no words, answers, marks, status, rounds or time of last activity. Each is a change that closing and reopening have to have been shown.
+- Each thread's topic exists, and so do the thread and the question that a message, a clarifying question or an answer belongs to. A release also checks that of the rows that it starts with. The other rules here say nothing of what an earlier release saved.
 
 Checked on every write, but not proved: a new thread has at most one answer to each question.
 
 Proved of particular calls:
 
-- The up-front questions that the server sends for a topic are just those that aren't retired and were needed in at least three of its last ten threads, each thread counting once. Each count in the tally is the true one, and "Up front" is on just those questions. The tally's squares and its order are only tested.
+- The up-front questions that the server sends for a topic are just those that aren't retired and were needed in at least three of its last ten threads, each thread counting once. Those are the last ten posted that are now in that topic and aren't removed. Each count in the tally is the true one, and "Up front" is on just those questions. The tally's squares and its order are only tested.
 - A well-formed post is accepted whenever its topic exists, it answers no question twice and its asker has allowance left, whatever the up-front questions are. Its title and body are saved, and so is each answer to a question that exists, with no others. An answer keeps the wording that it was sent with, if the question ever had it.
 - A plain reply, a closing and a reopening are accepted just when NOTES.md allows them. The last two are refused if anything in the thread has changed since it was shown, and closing marks just the answers that were ticked. A reply that's accepted has its text saved.
-- An allowance only refuses a researcher who has 10 threads, or 100 plain replies, of their own that are under 24 hours old. The time that the refusal gives, and that the form keeps what was typed, are only tested.
+- An allowance only refuses a researcher who has 10 threads, or 100 plain replies, of their own that are under 24 hours old, removed or not. The time that the refusal gives, and that the form keeps what was typed, are only tested.
 - A reply that's accepted chases just those of its picked questions that can be chased, and never adds a second copy of one that's waiting. What the picker offers and the thread shows is only tested.
 - When a later answer is accepted, it's saved under the wording that it was sent with. That a fair question, chase or answer is accepted, and that the new questions asked are the ones that staff picked, is only tested.
-- The totals of threads and rounds that the server sends for a topic cover all of its closed threads and no others, each once. Its columns are the last thirty of those, and the overview leaves out no topic. Dividing to get the averages, the bars, the figures for the whole forum and the split by up-front answers are only tested.
+- The totals of threads and rounds that the server sends for a topic cover all of its closed threads that aren't removed and no others, each once. Its columns are the last thirty of those, and the overview leaves out no topic. Dividing to get the averages, the bars, the figures for the whole forum and the split by up-front answers are only tested.
+- A move, and removing or restoring a thread or a text, are accepted just when NOTES.md allows them, and take effect. Restoring one thing restores no other.
+- A researcher's call for a removed thread or its earlier replies is refused, and the list, the tallies and a topic's chart have no removed thread. What the refusal says is only tested.
+- In a thread and its earlier replies, each text is sent just as it was written, unless it's removed. Then the reader gets only whether its author removed it, and the reason if they're staff or its author. That a search can't match removed words, and that no other call gives them away, is only tested.
+- When clearing up after a spammer is accepted, it removes all of that person's threads and replies and nothing else, and leaves earlier records as they were. When it's accepted, and the numbers that staff are told, are only tested.
 - A thread is sent with at most a hundred messages at a time. That the batches have them all, in order, is only tested.
 - The answer fields that are worked out for a form include every question that it's given, in that wording unless an answer has been begun, and all the text in its draft. Keeping the draft and drawing the fields is only tested.
 
@@ -42,20 +50,27 @@ Everything else is only tested:
 
 - Visitors and disabled staff are refused by every route but those for signing in. Demoted staff lose their powers at once.
 - No reply to a researcher or a visitor depends on someone else's email address.
-- Random runs of 120 steps agree with a plain model of the forum (src/routes.tests). That's what checks whose turn it is in a thread.
-- The built server answers promptly when a text or a list in a call to list, read, post, reply or answer is as large as it takes, and a flooded thread can still be opened and closed. Of a researcher's 2,000 long replies, sent 25 at once, it accepts 100 (test/largest.mjs).
+- No reply to another researcher depends on a removed thread's title or texts, on a removed text, or on a reason. Only staff can read a removed text or list what's removed.
+- Random runs of 180 steps agree with a plain model of the forum (src/routes.tests). That's what checks whose turn it is in a thread.
+- The built server answers promptly when a text or a list in a call to list, read, post, reply, answer, move, remove or restore is as large as it takes, and a flooded thread can still be opened and closed. Of a researcher's 2,000 long replies, sent 25 at once, it accepts 100. It removes a spammer's 1,000 long threads and 2,080 long replies in one step (test/largest.mjs).
 - The screens, the search, distinct names and wordings, lost replies, races and restarts.
 
 ## The code
 
-src/rows.stet and src/state.stet have the saved data, src/rules.stet how it may change, and src/access.stet who may do what in a thread. src/details.stet makes every change to a thread's questions and answers. src/chasing.stet says which can be chased, and src/allowance.stet who may still write. src/learning.stet and src/up_front.stet decide what goes up front. The screens are in site/src/. No table is private, since every member reads the whole forum.
+src/rows.stet and src/state.stet have the saved data, src/rules.stet how it may change, and src/access.stet who may do what in a thread. src/details.stet makes every change to a thread's questions and answers. src/chasing.stet says which can be chased, and src/allowance.stet who may still write. src/learning.stet and src/up_front.stet decide what goes up front. src/moving.stet, src/removing.stet and src/spam.stet put things right. The screens are in site/src/. No table is private, since every member reads whatever isn't removed. So a new query has to get its thread from src/access.stet, and pass each text through `texts.shown`.
 
-The page uses Stet's look, data_table, code_view, combobox, dialog and menus. Stet has no part for charts, so those are drawn here. It leaves out tabs, since each screen has its own address, and the People screen is still the starter's list.
+The page uses Stet's look, data_table, code_view, combobox, dialog, menus and toasts. Stet has no part for charts, so those are drawn here. It leaves out tabs, since each screen has its own address, and the People screen is still the starter's list.
 
 ## Putting it online
 Stet's pages are experimental, and `stet doc KNOWN.pages` lists their known bugs.
 
-A researcher may post 10 threads and 100 plain replies in any 24 hours, and staff have no limit. That allowance is for each account, and anyone may join, so a new email address brings a new allowance. Nothing that's posted can be removed. A refused call saves none of its text, but the server keeps about 500 bytes for a day to recognize a repeat, for up to 100,000 calls from each account. If strangers can reach the server, set `anyone_may_join` to false in share/joining.stet.
+A researcher may post 10 threads and 100 plain replies in any 24 hours, and staff have no limit. That allowance is for each account, and anyone may join, so a new email address brings a new allowance. A refused call saves none of its text, but the server keeps about 500 bytes for a day to recognize a repeat, for up to 100,000 calls from each account. If strangers can reach the server, set `anyone_may_join` to false in share/joining.stet.
+
+**Removed words stay on the server and in its backups,** and people may have read them already. So a password that was posted must still be changed. Removing frees no space either.
+
+Clearing up after a spammer is one change, which has to fit in a request's 256 MB. By hand, 2,500 threads of the greatest length and 25,000 replies took 2 seconds. With 3,650 and 36,500, a year's allowance, it was refused and nothing was removed.
+
+Data from earlier builds opens as it is. To go back to one after this build has saved, restore a backup.
 
 For a hosting service, run `stet release --verify --target x86_64-linux-gnu` and then `stet deploy docker`, which adds a Dockerfile and out/backup. Ship everything in out/, and give it these settings. `stet doc DEPLOY BACKUPS` has the rest.
 - HOST=0.0.0.0 serves other machines, and PORT is 8080 by default. HOSTS lists the names that people call it by, separated by commas, such as notes.example.com or a router's nas.lan or nas.fritz.box. The server refuses any other, apart from an address or a local name such as localhost.

@@ -236,8 +236,8 @@ fn set_up_users(name: Str) -> Customer {
     (invited("clerk-{name}", :staff), invited("left-{name}", :staff))
   (disabled, disabled_id) = invited("gone-{name}", :staff)
   admin.send(Server.people.set_disabled(disabled_id, true))
-  fill_forum(name, user, clerk)
   clear_up_after("spam-{name}", clerk)
+  fill_forum(name, user, clerk)
   Customer {
     people: [user],
     staff: [copy admin, copy clerk],  // They may see every user's data.
@@ -285,13 +285,13 @@ fn fill_forum(name: Str, asker: TestClient, clerk: TestClient) {
   clerk.send(asking)
   asker.send(Server.conversation.answer(id, [Answer { question_id, wording: name, text: "Four" }]))
   clerk.send(asking)
-  revision = asker.send(Server.thread_page.get(id)).revision
-  clerk.send(Server.closing.close(id, Seen.of(revision), [], ""))
-  asker.send(Server.closing.reopen(id, Seen.of(revision + 1)))
   clerk.send(Server.moving.move(id, clerk.send(Server.topics.add(TopicText { name: "{name} 2" }))))
   clerk.send(Server.removing.remove_thread(id, name))
   clerk.send(Server.removing.restore_thread(id))
   asker.send(Server.removing.remove_text(id, body_id, ""))
   _ = clerk.send(Server.removing.read_text(id, body_id))
   clerk.send(Server.removing.restore_text(id, body_id))
+  revision = asker.send(Server.thread_page.get(id)).revision
+  clerk.send(Server.closing.close(id, Seen.of(revision), [], ""))
+  asker.send(Server.closing.reopen(id, Seen.of(revision + 1)))
 }

@@ -2,9 +2,9 @@
 
 ## Open questions about the spec
 
-- **Can a thread's title be removed by itself?** We say no, since the ticket doesn't list it as a text. So a password in a title goes only when staff remove the whole thread, and its asker can't do that. The alternative is to make the title a text too.
-- **Can a text be removed or restored while its thread is removed?** We say yes, so that staff can take a password out before they restore the thread. The alternative is that nothing in a removed thread changes.
-- **What does clearing up after a spammer cover?** We say every thread and every reply with words in it, including their replies in their own threads and any that they wrote as staff. Their closing notes stay, and their answers go only with their threads. The alternative is to remove every text of theirs.
+- **Can an answer that's marked as helpful be corrected, once its thread is reopened?** We say no. The ticket lets an asker correct any answer in an open thread, but it doesn't lift the rule that a marked answer never changes. The asker can still reply. The alternative is to allow it, so that the mark stands on words that staff never marked, since dropping the mark would change a tally.
+- **Can a removed answer be corrected?** We say no, until staff restore it, since restoring has to bring back exactly what was written. The alternative is to show the correction, and keep only the versions before it removed.
+- **Can one earlier version be removed by itself?** We say no: an answer is one text, with all of its versions. So a password that's been corrected away can still be read until the whole answer is removed. The alternative is to make each version a text.
 
 ## Rules that always hold
 
@@ -32,6 +32,18 @@ Clarifying questions:
 - Up-front answers only come with their post, at most one for each question. A post that answers one question twice is refused.
 - Topics and questions are never deleted.
 
+Correcting an answer:
+
+- Only the asker corrects an answer, and only while its thread is open. Not even an admin can do it for them.
+- They can correct one that they gave up front or later, even if its question has been reworded or retired, but not one that's marked as helpful or is removed. The field starts with the present answer.
+- The correction takes the answer's place, under the same wording, wherever the thread shows it. It's labeled "Corrected", with the time of the latest correction.
+- A correction loses no earlier version, and touches no other answer. A reader can ask to see the earlier versions, oldest first.
+- A correction has an answer's limit on length. One that's blank, or exactly the present answer, is refused.
+- Each answer can be corrected three times. Refused attempts don't count, and a call that's repeated after a lost reply counts once.
+- Correcting has the effect of answering: the thread needs staff, it moves up the list, any round ends, and a waiting question can be chased. It's a change that a screen must have shown before it can close the thread.
+- A correction never changes a tally, the up-front questions, or a thread's count of rounds. An answer that was given up front still counts as that, and one that was given later still doesn't.
+- The screen offers a correction only where one can be made. A refusal says why, and what was typed stays on the form.
+
 Rounds and chasing:
 
 - A round begins when staff ask or chase a question, and lasts until the asker replies or answers. A thread counts each round once. A reply in plain words never begins one.
@@ -46,7 +58,7 @@ The daily allowance:
 - Nobody gets past their allowance, even by sending several calls at once, and nobody's writing uses up someone else's.
 - One more is refused, with a message that says which allowance is used up and when they can write again. All that they typed stays on the form, up-front answers included.
 - Refused attempts don't count, a call that's repeated after a lost reply counts once, and a restart forgets nothing.
-- Answering clarifying questions, reopening and removing are never counted or limited. What's removed still counts.
+- Answering clarifying questions, correcting answers, reopening and removing use no allowance, and work when it's used up. What's removed still counts.
 - Staff have no allowance, but what someone wrote as staff counts toward theirs once they're demoted.
 
 Moving and removing:
@@ -55,10 +67,13 @@ Moving and removing:
 - Tallies, up-front questions and charts are always what they'd be if every thread had been posted in its present topic, and removed threads had never been posted.
 - Moving, removing and restoring change nobody's words, and restoring brings back exactly what was written.
 - Only staff move a thread, open or closed, and only to a different topic. The thread shows who moved it, when, and between which topics.
-- Only staff remove a thread. It leaves the list and searches, and takes no reply, question, answer, closing, reopening or move until it's restored. At its address, a researcher sees only that it was removed, and its asker also sees why.
-- A text is the body of an opening post, the words of a reply or closing note, or an answer. Staff may remove anyone's, and a researcher their own, even in a closed thread or once it's marked as helpful.
-- Only a removed text's words go, and no search matches them. A line in its place says whether staff or its author removed it. A message still shows its author and what it asked or did, and an answer still counts as given, keeps its mark, and can be marked.
+- Only staff remove a thread. It leaves the list and searches, and takes no reply, question, answer, correction, closing, reopening or move until it's restored. At its address, a researcher sees only that it was removed, and its asker also sees why.
+- A text is the body of an opening post, the words of a reply or closing note, or an answer with all of its earlier versions. Staff may remove anyone's, and a researcher their own, even in a closed thread or once it's marked as helpful.
+- A title isn't a text, so it goes only when staff remove the whole thread.
+- A text can be removed or restored while its thread is removed.
+- Only a removed text's words go, and no search matches them. A line in its place says whether staff or its author removed it. A message still shows its author and what it asked or did, and an answer still counts as given, keeps its mark and its "Corrected" label, and can be marked.
 - Staff can remove all of one researcher's threads and replies in one step, with one reason, once they've been told how many of each. Whatever was already removed keeps its own record.
+- That step covers every thread of theirs and every reply with words in it, including replies in their own threads and any that they wrote as staff. Their closing notes stay, and their answers go only with their threads.
 - Removing asks for confirmation. Staff who remove someone else's writing must give a reason, of up to 200 characters, which only staff and the author see.
 - Only staff read what's removed, list it or restore it. Their list has the newest first, with who removed each thing, when and why. In a thread, they see a removed text only when they ask to.
 - Each thing is restored by itself. Removing what's already removed is refused, and so is restoring what isn't.
@@ -76,6 +91,7 @@ Moving and removing:
 - The picker only offers a waiting question when it can be chased. If it's sent sooner, it's left out of the message. With no other question, that message is a plain reply, or is refused if it has no text.
 - A chased question is marked "Asked again", and its answer shows under each message that asked for it.
 - If staff reword a question that's been answered and ask it afresh, an answer that was typed under the earlier wording is refused. It stays on the form, and clearing it shows the new wording.
+- If an answer is corrected in another tab while a correction is being written, the form shows that before it saves anything.
 - A thread can't be closed or reopened from a screen that hasn't shown its latest change.
 - Staff who leave the dialog for closing a thread find their note and their ticks there when they come back.
 - A closed thread still takes plain replies, which don't reopen it.

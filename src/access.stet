@@ -14,7 +14,7 @@ pub fn is_staff_or_author(user: User, author_id: Str) -> Bool {
   is_staff(user) or user.id == author_id
 }
 
-pub type Action = read | reply | ask | answer | close | reopen | move | remove | restore
+pub type Action = read | reply | ask | answer | correct | close | reopen | move | remove | restore
 
 // Returns why the user may not do this, or none if they may.
 fn refusal(user: User, saved: Thread, action: Action) -> Text? {
@@ -40,18 +40,20 @@ fn removal_notice(reason: Str) -> Text {
 
 // For a thread that isn't removed. The first row that matches wins.
 table reasons(action: Action, staff: Bool, asker: Bool, closed: Bool) -> Str? {
-  :ask            | false | _     | _     => "Only staff can ask a clarifying question."
-  :answer         | _     | false | _     => "Only the person who posted this problem can answer."
+  :ask                        | false | _     | _     => "Only staff can ask a clarifying question."
+  :answer                     | _     | false | _     => "Only the person who posted this problem can answer."
   :ask or :answer | _     | _     | true  => "This thread has been closed. Reopen it first."
-  :close          | false | _     | _     => "Only staff can close a thread."
-  :close          | _     | _     | true  => "This thread has already been closed."
-  :reopen         | false | false | _     => "Only its asker or staff can reopen a thread."
-  :reopen         | _     | _     | false => "This thread is already open."
-  :move           | false | _     | _     => "Only staff can move a thread."
-  :remove         | false | _     | _     => "Only staff can remove a thread."
-  :restore        | false | _     | _     => "Only staff can restore a thread."
-  :restore        | _     | _     | _     => "This thread isn't removed."
-  _               | _     | _     | _     => none
+  :correct | _ | false | _ => "Only the person who gave an answer can correct it."
+  :correct | _ | _ | true => "This thread has been closed. Reopen it first."
+  :close                      | false | _     | _     => "Only staff can close a thread."
+  :close                      | _     | _     | true  => "This thread has already been closed."
+  :reopen                     | false | false | _     => "Only its asker or staff can reopen a thread."
+  :reopen                     | _     | _     | false => "This thread is already open."
+  :move                       | false | _     | _     => "Only staff can move a thread."
+  :remove                     | false | _     | _     => "Only staff can remove a thread."
+  :restore                    | false | _     | _     => "Only staff can restore a thread."
+  :restore                    | _     | _     | _     => "This thread isn't removed."
+  _                           | _     | _     | _     => none
 }
 
 // The page offers just these, so it never shows a button that the server would refuse.
@@ -89,7 +91,7 @@ spec fn may(user: User, saved: Thread, action: Action) -> Bool {
   match action {
     :read | :reply => true
     :ask | :close => by_staff and saved.status != :closed
-    :answer => by_asker and saved.status != :closed
+    :answer | :correct => by_asker and saved.status != :closed
     :reopen => (by_staff or by_asker) and saved.status == :closed
     :move | :remove => by_staff
     :restore => false

@@ -1,4 +1,4 @@
-import calls { Seen }
+import calls { Edit, Seen }
 import extra/data_table { Query }
 import server/access_test { Customer }
 import server/request_search
@@ -7,6 +7,7 @@ import server/two_worlds
 import ./account { address_of, joined, mailed_code, signed_in }
 import ./closing
 import ./conversation { Reply }
+import ./correcting
 import ./helpers { Forum }
 import ./main { play }
 import ./moving
@@ -284,6 +285,8 @@ fn fill_forum(name: Str, asker: TestClient, clerk: TestClient) {
   asking = Server.conversation.reply(id, Reply { question_ids: [question_id] })
   clerk.send(asking)
   asker.send(Server.conversation.answer(id, [Answer { question_id, wording: name, text: "Four" }]))
+  answer_id = asker.send(Server.thread_page.get(id)).details[0].id
+  _ = asker.send(Server.correcting.correct(id, answer_id, Edit.of(name, "{name}!")))
   clerk.send(asking)
   clerk.send(Server.moving.move(id, clerk.send(Server.topics.add(TopicText { name: "{name} 2" }))))
   clerk.send(Server.removing.remove_thread(id, name))

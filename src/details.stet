@@ -1,5 +1,5 @@
-// The four ways in which a thread's details change. Each says exactly what it does to the table,
-// which is how `State.rules` is proved of the mutations that use it.
+// The four ways in which several of a thread's details change at once. Each says exactly what it
+// does to the table, which is how `State.rules` is proved of the mutations that use it.
 import calls
 import server/backend { Tx }
 import server/store

@@ -4,12 +4,13 @@ import server/scenarios { TestClient }
 import ./account { joined }
 import ./closing
 import ./conversation { Reply }
+import ./correcting
 import ./moving
 import ./people { invited }
 import ./posting { Post }
 import ./questions { Answer, QuestionText }
 import ./removing
-import ./rows { Wording }
+import ./rows { Note, Wording }
 import ./tally
 import ./thread_page { ThreadPage }
 import ./topics { TopicText }
@@ -69,6 +70,11 @@ pub fn Forum.answer_to(self, question_id: Str, text: Str = "Four") -> Answer {
 
 pub fn Forum.answer(self, id: Str, question_id: Str) {
   @ann.send(Server.conversation.answer(id, [@answer_to(question_id)]))
+}
+
+// Ann corrects the thread's first answer, unless another's position is given.
+pub fn Forum.correct(self, id: Str, from: Note, to: Note, at: Int = 0) {
+  _ = @ann.send(Server.correcting.correct(id, @thread(id).details[at].id, Edit.of(from, to)))
 }
 
 pub fn Forum.seen(self, id: Str) -> Seen<Int> { Seen.of(@thread(id).revision) }

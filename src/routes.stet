@@ -5,6 +5,7 @@ import ./account
 import ./account_mail
 import ./closing
 import ./conversation
+import ./correcting
 import ./moving
 import ./people
 import ./posting
@@ -32,6 +33,7 @@ pub fn add(edit router: backend.Router) {
   account.add_routes(edit router)
   closing.add_routes(edit router)
   conversation.add_routes(edit router)
+  correcting.add_routes(edit router)
   moving.add_routes(edit router)
   people.add_routes(edit router)
   posting.add_routes(edit router)

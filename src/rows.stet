@@ -84,6 +84,9 @@ pub fn Detail.last_asked_in(self) -> Text? {
   if @chased_in.last() is some(message_id) { message_id } else { @asked_in }
 }
 
+// What a corrected answer said before, oldest first, and when it was last corrected.
+pub data Corrections { earlier: List<Body>, last_at: Moment }
+
 // Whether two names differ only in their capitals, their spacing or marks that can't be seen.
 pub fn read_the_same(first: Str, second: Str) -> Bool { name_key(first) == name_key(second) }
 

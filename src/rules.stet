@@ -195,6 +195,31 @@ fn is_revised(before: State, after: State, thread_id: Str) -> Bool {
   after.threads.get(thread_id) is some(thread) and thread.revision > previous.revision
 }
 
+// ## Corrections
+
+// An answer and its record only change together, so the rules about answers cover the record too.
+pub fn corrections_are_recorded(before: State, after: State, tx: Tx) -> Bool {
+  after.details.all_changes(before.details, (key, old_detail, new_detail) => {
+    old_detail?.answer is none
+      or new_detail?.answer == old_detail?.answer
+      or records_a_correction(before, after, key, tx.now)
+  })
+    and after.corrections.all_changes(
+      before.corrections,
+      (key, _, _) => records_a_correction(before, after, key, tx.now),
+    )
+}
+
+fn records_a_correction(before: State, after: State, key: (Text, Text), now: Moment) -> Bool {
+  replaced = before.details.get(key)?.answer else return false
+  answer = after.details.get(key)?.answer else return false
+  record = after.corrections.get(key) else return false
+  answer != replaced
+    and record.earlier == (before.corrections.get(key)?.earlier else []) + [replaced]
+    and record.earlier.size <= 3
+    and record.last_at == now
+}
+
 // ## Rounds
 
 // The count starts at 0, and moves only by going up 1 as a round begins.

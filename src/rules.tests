@@ -1,6 +1,8 @@
 // These tests break each rule on purpose. The mutations never do, so nothing else would notice if a
 // rule were weakened or removed. Sam is staff, and Ann and Bo are researchers.
-import ./rows { Detail, Event, Message, Problem, Question, Removal, Thread, Topic }
+import ./rows {
+  Body, Corrections, Detail, Event, Message, Problem, Question, Removal, Thread, Topic,
+}
 import ./turns
 
 const storage = Topic { name: "Full storage", summary: "" }
@@ -34,6 +36,10 @@ const helped = Detail { ..asked, answer: "Two", is_helpful: true }
 const as_spam = Removal { by_id: "sam", at: Moment.epoch(), reason: "Spam" }
 const removed = Thread { ..anns_thread, removal: as_spam }
 
+fn corrected_from(earlier: List<Body>) -> Corrections {
+  Corrections { earlier, last_at: Moment.epoch() }
+}
+
 fn sample() -> State {
   var db = State {}
   db.topics.insert("jobs", Topic { name: "Stalled jobs", summary: "" })
@@ -46,6 +52,10 @@ fn sample() -> State {
   db.details.insert(("open", "1"), asked)
   db.details.insert(("open", "2"), Detail { ..asked, answer: "Two" })
   db.details.insert(("open", "3"), helped)
+  db.details.insert(("open", "twice"), Detail { ..asked, answer: "Two" })
+  db.corrections.insert(("open", "twice"), corrected_from(["a", "b"]))
+  db.details.insert(("open", "thrice"), Detail { ..asked, answer: "Two" })
+  db.corrections.insert(("open", "thrice"), corrected_from(["a", "b", "c"]))
   db.threads.insert("waiting", in_round)
   db.messages.insert(("waiting", "1"), sams_asking)
   db.details.insert(("waiting", "1"), asked)
@@ -195,10 +205,44 @@ test "a chase is asking like any other" {
   expect elsewhere == "a round begins with a clarifying question"
 }
 
+// Gives a question this answer, with a true record of any that it replaces.
+fn set_answer(edit db: State, key: (Text, Text), answer: Body) {
+  detail = db.details.get(key) else panic("no detail")
+  db.details.put(key, Detail { ..detail, answer })
+  if detail.answer is some(replaced) {
+    db.corrections.put(key, corrected_from((db.corrections.get(key)?.earlier else []) + [replaced]))
+  }
+}
+
 test "only the asker answers" {
-  answered = Detail { ..asked, answer: "Four" }
-  expect who_may(db => db.details.put(("open", "1"), answered)) == "ann"
-  expect who_may(db => db.details.put(("open", "2"), answered)) == "ann"
+  expect who_may(db => set_answer(edit db, ("open", "1"), "Four")) == "ann"
+  expect who_may(db => set_answer(edit db, ("open", "2"), "Four")) == "ann"
+}
+
+test "an answer is corrected up to three times, and keeps each earlier version" {
+  key: (Text, Text) = ("open", "twice")
+  expect who_may(db => set_answer(edit db, key, "Four")) == "ann"
+  expect who_may(db => set_answer(edit db, ("open", "thrice"), "Four")) == ""
+  expect who_may(db => db.details.put(key, Detail { ..asked, answer: each(some("Four"), none) }))
+    == ""
+
+  untrue = each(
+    corrected_from(["b", "Two"]),
+    corrected_from(["Two", "a", "b"]),
+    corrected_from(["a", "b", "Four"]),
+    Corrections { earlier: ["a", "b", "Two"], last_at: Moment.epoch() + 1ms },
+  )
+  correctors = who_may(db => {
+    set_answer(edit db, key, "Four")
+    db.corrections.put(key, untrue)
+  })
+
+  expect correctors == ""
+}
+
+test "a correction isn't made up or forgotten" {
+  expect who_may(db => db.corrections.put(("open", each("1", "2")), corrected_from(["Two"]))) == ""
+  expect who_may(db => db.corrections.remove(("open", "twice"))) == ""
 }
 
 test "only staff close a thread, and only they or its asker reopen it" {
@@ -218,8 +262,7 @@ test "only staff mark what helped, as they close the thread" {
 }
 
 test "an answer that's marked as helpful stays as staff read it" {
-  edited = Detail { ..helped, answer: "Never mind" }
-  expect who_may(db => db.details.put(("open", "3"), edited)) == ""
+  expect who_may(db => set_answer(edit db, ("open", "3"), "Never mind")) == ""
 }
 
 test "a message only says that it asked, closed or reopened if it did" {
@@ -238,8 +281,8 @@ test "a closed thread takes no new questions or answers" {
   expect broken_by("sam", db => db.details.put(("closed", "new"), asked))
     == "a closed thread takes no new questions or answers"
 
-  key = ("closed", each("1", "2"))  // The second has an answer already.
-  expect who_may(db => db.details.put(key, Detail { ..asked, answer: "Four" })) == ""
+  detail_id = each("1", "2")  // The second has an answer already.
+  expect who_may(db => set_answer(edit db, ("closed", detail_id), "Four")) == ""
 }
 
 test "no wording of a question is forgotten" {
@@ -483,7 +526,7 @@ fn rewrite(edit db: State, id: Str, text_id: Str) {
   match text_id {
     "body" => _ = db.threads.update(id, it => { it.problem.body = "Other" })
     "reply" => db.messages.put((id, text_id), Message { ..bos_reply, text: "Other" })
-    else => db.details.put((id, text_id), Detail { ..asked, answer: "Other" })
+    else => set_answer(edit db, (id, text_id), "Other")
   }
 }
 

@@ -5,7 +5,7 @@ import server/members
 import server/saved_state
 import server/store
 import ./roles { Role }
-import ./rows { Detail, Message, Question, Removal, Thread, Topic }
+import ./rows { Corrections, Detail, Message, Question, Removal, Thread, Topic }
 import ./rules
 
 // A form shows the message that follows each `where`.
@@ -62,6 +62,10 @@ pub type State {
   pub messages: store.Table<(Text, Text), Message, store.InMemory, MessageIndexes> = store.Table(),
   pub details: store.Table<(Text, Text), Detail> = store.Table(),
 
+  // By the key of the answer's detail. These are kept apart from it, so that the tallies and the
+  // charts, which read many details, don't copy every version.
+  pub corrections: store.Table<(Text, Text), Corrections> = store.Table(),
+
   // By thread id, and then the text's id (texts.stet). These are kept apart from the words, so that
   // removing many long replies is still a small change.
   pub removed_texts: store.Table<(Text, Text), Removal> = store.Table(),
@@ -102,6 +106,7 @@ pub State is saved_state.Stored {
       threads: _,
       messages: _,
       details: _,
+      corrections: _,
       removed_texts: _,
     } = after
 
@@ -245,6 +250,12 @@ pub State is saved_state.Stored {
       rules.tidying_changes_nothing_else(before, after),
     )
     proved require kept_the_rest
+
+    kept_versions = tx.keeps_rule(
+      "an answer is corrected up to three times, and keeps each earlier version",
+      rules.corrections_are_recorded(before, after, tx),
+    )
+    proved require kept_versions
 
     kept_revisions = tx.keeps_rule(
       "any change in a thread is a new revision",

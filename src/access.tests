@@ -38,6 +38,7 @@ test "each route keeps users apart" with scenarios {
     :shared_input("POST /_calls/posting/post", "text"),
     :shared("/_calls/thread_page/get"),
     :shared("/_calls/thread_page/earlier"),
+    :shared("/_calls/correcting/earlier_versions"),
     :shared("/_calls/threads/list"),
     :shared("/_calls/conversation/reply"),
     :shared("/_calls/tally/get"),
@@ -287,6 +288,7 @@ fn fill_forum(name: Str, asker: TestClient, clerk: TestClient) {
   asker.send(Server.conversation.answer(id, [Answer { question_id, wording: name, text: "Four" }]))
   answer_id = asker.send(Server.thread_page.get(id)).details[0].id
   _ = asker.send(Server.correcting.correct(id, answer_id, Edit.of(name, "{name}!")))
+  _ = asker.send(Server.correcting.earlier_versions(id, answer_id))
   clerk.send(asking)
   clerk.send(Server.moving.move(id, clerk.send(Server.topics.add(TopicText { name: "{name} 2" }))))
   clerk.send(Server.removing.remove_thread(id, name))

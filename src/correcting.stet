@@ -3,7 +3,7 @@ import calls { Edit }
 import server/backend { Tx, User }
 import ./access
 import ./details { Key }
-import ./rows { Corrections, Detail, Note }
+import ./rows { Body, Corrections, Detail, Note }
 import ./state { State }
 import ./turns
 
@@ -50,4 +50,14 @@ fn refusal(db: State, key: Key, detail: Detail) -> Text? {
   }
 
   none
+}
+
+// Oldest first. They're part of the answer's text, so they go when that's removed.
+export query earlier_versions(user: User, db: State, id: Text, detail_id: Text) -> List<Body> {
+  _ = access.thread(db, user, id, :read)
+  if db.removed_texts.has((id, detail_id)) and not access.is_staff(user) {
+    fail calls.forbidden("This answer has been removed.")
+  }
+
+  db.corrections.get((id, detail_id))?.earlier else []
 }

@@ -33,6 +33,7 @@ pub data ShownDetail {
   asked_in: Text?,
   chased_in: List<Text>,
   answer: ShownText?,
+  corrected_at: Moment?,
   is_helpful: Bool,
 }
 
@@ -166,6 +167,7 @@ fn details_of(db: State, user: User, id: Str, thread: Thread) -> List<ShownDetai
       author_id: thread.asker_id,
       words,
     })),
+    corrected_at: db.corrections.read(key, it => it.last_at),
     is_helpful: detail.is_helpful,
   })
 }

@@ -3,8 +3,10 @@ import calls
 import icons { Icon }
 import widgets/relative_time { RelativeTime }
 import ../../src/removing
+import ../../src/texts { ShownText }
 import ../../src/thread_page { ShownDetail, ShownMessage, ShownRemoval, ThreadPage }
 import ./answer_form { AnswerForm }
+import ./corrections { CorrectedLabel, EarlierVersions }
 import ./layout { Shell }
 import ./reply_form { ReplyForm }
 import ./thread_panel { ThreadPanel }
@@ -139,10 +141,27 @@ view DetailRow(thread_id: Text, detail: ShownDetail, is_chased: Bool) {
     </dt>
     <dd>
       if detail.answer is some(answer) {
-        <ThreadText thread_id={thread_id} text={answer} name="the answer to “{detail.wording}”"/>
+        <GivenAnswer thread_id={thread_id} detail={detail} answer={answer}/>
       } else {
         <span class="muted">"Not answered"</span>
       }
     </dd>
   </div>
+}
+
+view GivenAnswer(thread_id: Text, detail: ShownDetail, answer: ShownText) {
+  live name = "the answer to “{detail.wording}”"
+  live is_removed = answer.content is :removed(_, _)
+
+  <ThreadText thread_id={thread_id} text={answer} name={@name}/>
+  if detail.corrected_at is some(at) {
+    <div class="row answer-history">
+      <CorrectedLabel at={at}/>
+
+      // The key puts them away as the answer is removed, so that staff have to ask again.
+      if not @is_removed or answer.may_restore {
+        <EarlierVersions key={@is_removed} thread_id={thread_id} detail_id={detail.id} name={@name}/>
+      }
+    </div>
+  }
 }

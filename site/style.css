@@ -53,9 +53,12 @@ textarea.tall { min-height: 8rem }
 @media (max-width: 44rem) { .text { grid-template-columns: minmax(0, 1fr) } .text > button { justify-self: end } }
 .removed-line { font-style: italic }
 .removed-words { padding: 0.6rem 0.8rem; border: 1px dashed var(--input); border-radius: var(--radius) }
-.corrected { font-size: 0.85em; font-weight: 400 }
-.answer-history { --gap: 0.25rem 0.5rem; margin-top: 0.25rem }
-.answer-history > button { color: var(--muted-foreground) }
+.corrected { justify-self: start }
+.corrected time { font-weight: 400 }
+.answer-actions { --gap: 0.25rem 0.5rem; margin-top: 0.25rem }
+.answer-actions:empty { display: none }
+.answer-actions > button { color: var(--muted-foreground) }
+.correction { margin-top: 0.5rem }
 .versions { width: 100%; margin: 0; padding: 0.4rem 0.8rem; padding-inline-start: 2rem; border: 1px dashed var(--input); border-radius: var(--radius) }
 .event { padding-inline: 1.25rem }
 @media (min-width: 60rem) { .panel { position: sticky; top: 5rem } }

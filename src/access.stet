@@ -40,20 +40,20 @@ fn removal_notice(reason: Str) -> Text {
 
 // For a thread that isn't removed. The first row that matches wins.
 table reasons(action: Action, staff: Bool, asker: Bool, closed: Bool) -> Str? {
-  :ask                        | false | _     | _     => "Only staff can ask a clarifying question."
-  :answer                     | _     | false | _     => "Only the person who posted this problem can answer."
+  :ask            | false | _     | _     => "Only staff can ask a clarifying question."
+  :answer         | _     | false | _     => "Only the person who posted this problem can answer."
   :ask or :answer | _     | _     | true  => "This thread has been closed. Reopen it first."
-  :correct | _ | false | _ => "Only the person who gave an answer can correct it."
-  :correct | _ | _ | true => "This thread has been closed. Reopen it first."
-  :close                      | false | _     | _     => "Only staff can close a thread."
-  :close                      | _     | _     | true  => "This thread has already been closed."
-  :reopen                     | false | false | _     => "Only its asker or staff can reopen a thread."
-  :reopen                     | _     | _     | false => "This thread is already open."
-  :move                       | false | _     | _     => "Only staff can move a thread."
-  :remove                     | false | _     | _     => "Only staff can remove a thread."
-  :restore                    | false | _     | _     => "Only staff can restore a thread."
-  :restore                    | _     | _     | _     => "This thread isn't removed."
-  _                           | _     | _     | _     => none
+  :correct        | _     | false | _     => "Only the person who gave an answer can correct it."
+  :correct        | _     | _     | true  => "This thread has been closed. Reopen it first."
+  :close          | false | _     | _     => "Only staff can close a thread."
+  :close          | _     | _     | true  => "This thread has already been closed."
+  :reopen         | false | false | _     => "Only its asker or staff can reopen a thread."
+  :reopen         | _     | _     | false => "This thread is already open."
+  :move           | false | _     | _     => "Only staff can move a thread."
+  :remove         | false | _     | _     => "Only staff can remove a thread."
+  :restore        | false | _     | _     => "Only staff can restore a thread."
+  :restore        | _     | _     | _     => "This thread isn't removed."
+  _               | _     | _     | _     => none
 }
 
 // The page offers just these, so it never shows a button that the server would refuse.

@@ -3,7 +3,7 @@ import calls { Edit }
 import server/backend { Tx, User }
 import ./access
 import ./details { Key }
-import ./rows { Body, Corrections, Detail, Note }
+import ./rows { Body, Corrections, Detail, Note, Thread }
 import ./state { State }
 import ./turns
 
@@ -33,6 +33,13 @@ export mutation correct(
   db.details.put(key, Detail { ..detail, answer })
   db.threads.put(id, turns.after(thread, :asker_writes, tx.now))
   answer
+}
+
+// The page offers a correction just where this is true.
+pub fn is_offered(db: State, user: User, thread: Thread, key: Key, detail: Detail) -> Bool {
+  access.allowed(user, thread).has(:correct)
+    and detail.answer is not none
+    and refusal(db, key, detail) is none
 }
 
 // Returns why not even its asker can correct this answer, or none if they can.

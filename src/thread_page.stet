@@ -3,6 +3,7 @@ import server/backend { User }
 import ./access { Action }
 import ./account
 import ./chasing
+import ./correcting
 import ./questions { Prompt }
 import ./roles { Role }
 import ./rows { Event, Status, Thread }
@@ -34,6 +35,7 @@ pub data ShownDetail {
   chased_in: List<Text>,
   answer: ShownText?,
   corrected_at: Moment?,
+  may_correct: Bool,
   is_helpful: Bool,
 }
 
@@ -168,6 +170,7 @@ fn details_of(db: State, user: User, id: Str, thread: Thread) -> List<ShownDetai
       words,
     })),
     corrected_at: db.corrections.read(key, it => it.last_at),
+    may_correct: correcting.is_offered(db, user, thread, key, detail),
     is_helpful: detail.is_helpful,
   })
 }

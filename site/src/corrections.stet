@@ -1,10 +1,51 @@
-// What goes with a corrected answer.
+// The form that corrects an answer, and what goes with one that's been corrected.
+import calls
+import drafts
+import editing { Draft }
 import widgets/relative_time { RelativeTime }
 import ../../src/correcting
+import ../../src/rows { Note }
+import ../../src/thread_page { ShownDetail }
 import ./prose { Prose }
 
+// This stays open if the answer can no longer be corrected, so that what was typed isn't lost.
+pub view CorrectionForm(thread_id: Text, detail: ShownDetail, message_id: Str?, on.close) {
+  live present: Note = if detail.answer?.content is some(:words(words)) { words } else { "" }
+  var draft = Draft.of(@present)
+
+  <form
+    class="roomy correction"
+    edits={edit @draft}
+    key={detail.id}
+    on.submit={
+      // The form would take a removal for a rival correction, and ask which to keep.
+      if @present.is_empty() { fail calls.invalid("This answer has been removed.") }
+      await Server.correcting.correct(thread_id, detail.id, form)
+      await on.close()
+    }
+  >
+    <div><label>"Corrected answer" <textarea value={edit @draft} autofocus></textarea></label></div>
+    <small class="muted">"Anyone who reads this thread can still see what it said before."</small>
+
+    // A chased answer shows under several messages, and two forms can't share a draft.
+    <drafts.Autosave name="correction {detail.id} {message_id else "up front"}"/>
+    <footer>
+      <button class="primary">"Send correction"</button>
+      <button
+        type="button"
+        on.click={
+          form.reset()
+          on.close()
+        }
+      >
+        "Cancel"
+      </button>
+    </footer>
+  </form>
+}
+
 pub view CorrectedLabel(at: Moment) {
-  <span class="muted corrected">"Corrected " <RelativeTime at={at} is_past={true}/></span>
+  <span class="badge corrected">"Corrected " <RelativeTime at={at} is_past={true}/></span>
 }
 
 // `name` tells its button from the others, as in "the answer to “Which queue?”".

@@ -6,7 +6,7 @@ import ../../src/removing
 import ../../src/texts { ShownText }
 import ../../src/thread_page { ShownDetail, ShownMessage, ShownRemoval, ThreadPage }
 import ./answer_form { AnswerForm }
-import ./corrections { CorrectedLabel, EarlierVersions }
+import ./corrections { CorrectedLabel, CorrectionForm, EarlierVersions }
 import ./layout { Shell }
 import ./reply_form { ReplyForm }
 import ./thread_panel { ThreadPanel }
@@ -125,23 +125,23 @@ view Details(thread_id: Text, details: [ShownDetail], message_id: Str? = none) {
   if details.is_empty() { return }
   <dl class="details">
     for detail in details {
-      <DetailRow thread_id={thread_id} detail={detail} is_chased={detail.asked_in != message_id}/>
+      <DetailRow thread_id={thread_id} detail={detail} message_id={message_id}/>
     }
   </dl>
 }
 
-view DetailRow(thread_id: Text, detail: ShownDetail, is_chased: Bool) {
+view DetailRow(thread_id: Text, detail: ShownDetail, message_id: Str?) {
   <div class.unanswered={detail.answer is none} class.helpful={detail.is_helpful}>
     <dt class="row">
       <span class="wording">{detail.wording}</span>
-      if is_chased { <span class="badge">"Asked again"</span> }
+      if detail.asked_in != message_id { <span class="badge">"Asked again"</span> }
       if detail.is_helpful {
         <span class="badge success"><Icon name={icons.check}/>"Helped"</span>
       }
     </dt>
     <dd>
       if detail.answer is some(answer) {
-        <GivenAnswer thread_id={thread_id} detail={detail} answer={answer}/>
+        <GivenAnswer thread_id={thread_id} detail={detail} answer={answer} message_id={message_id}/>
       } else {
         <span class="muted">"Not answered"</span>
       }
@@ -149,19 +149,26 @@ view DetailRow(thread_id: Text, detail: ShownDetail, is_chased: Bool) {
   </div>
 }
 
-view GivenAnswer(thread_id: Text, detail: ShownDetail, answer: ShownText) {
+view GivenAnswer(thread_id: Text, detail: ShownDetail, answer: ShownText, message_id: Str?) {
+  var is_correcting = false
   live name = "the answer to “{detail.wording}”"
   live is_removed = answer.content is :removed(_, _)
 
   <ThreadText thread_id={thread_id} text={answer} name={@name}/>
-  if detail.corrected_at is some(at) {
-    <div class="row answer-history">
-      <CorrectedLabel at={at}/>
+  <div class="row answer-actions">
+    if detail.corrected_at is some(at) { <CorrectedLabel at={at}/> }
+    if detail.may_correct and not @is_correcting {
+      <button class="ghost small" aria-label="Correct {@name}" on.click={@is_correcting = true}>
+        <Icon name={icons.pencil}/>"Correct"
+      </button>
+    }
 
-      // The key puts them away as the answer is removed, so that staff have to ask again.
-      if not @is_removed or answer.may_restore {
-        <EarlierVersions key={@is_removed} thread_id={thread_id} detail_id={detail.id} name={@name}/>
-      }
-    </div>
+    // The key puts them away as the answer is removed, so that staff have to ask again.
+    if detail.corrected_at is not none and (not @is_removed or answer.may_restore) {
+      <EarlierVersions key={@is_removed} thread_id={thread_id} detail_id={detail.id} name={@name}/>
+    }
+  </div>
+  if @is_correcting {
+    <CorrectionForm thread_id={thread_id} detail={detail} message_id={message_id} on.close={@is_correcting = false}/>
   }
 }

@@ -126,20 +126,24 @@ test "another researcher can't tell what's removed, or why" with scenarios {
     for search in ["hunter2", "sesame9"] {
       _ = forum.bo.post_call(Server.threads.list(Query { search }))
     }
+
+    id = forum.sam.send(Server.removed_list.list(Query {})).rows[0].thread_id
+    _ = forum.bo.post_call(Server.correcting.earlier_versions(id, forum.thread(id).details[0].id))
   })
 }
 
-// Each kind of text in a closed thread has these words, and they're the reason for removing it too.
-// Sam removes the whole thread, or else each of its texts.
+// Each kind of text in a closed thread has these words, as does its answer's earlier version, and
+// they're the reason for removing it too. Sam removes the whole thread, or else each of its texts.
 fn write_and_remove(forum: Forum, words: Str, is_whole: Bool) -> scenarios.Reply {
   id = forum.ann.send(Server.posting.post(Post {
     topic_id: forum.jobs,
     title: if is_whole { words } else { "Cannot log in" },
     body: words,
-    answers: [forum.answer_to(forum.nodes, words)],
+    answers: [forum.answer_to(forum.nodes, "{words}?")],
   }))
 
   forum.say(id, words)
+  forum.correct(id, "{words}?", words)
   answer_id = forum.thread(id).details[0].id
   forum.sam.send(Server.closing.close(id, forum.seen(id), [answer_id], words))
   if is_whole {
@@ -174,10 +178,13 @@ test "staff who are demoted or disabled lose their powers at once" with scenario
     if fate is :demoted { admin.send(Server.people.set_role(tess_id, :member)) }
     if fate is :disabled { admin.send(Server.people.set_disabled(tess_id, true)) }
 
+    answer_id = forum.thread(own).details[0].id
     for_members = [
       tess.post_call(Server.thread_page.get(open)),
       tess.post_call(Server.conversation.reply(open, Reply { text: "Still looking." })),
       tess.post_call(Server.conversation.answer(own, [forum.answer_to(forum.nodes)])),
+      tess.post_call(Server.correcting.correct(own, answer_id, Edit.of("Four", "Five"))),
+      tess.post_call(Server.correcting.earlier_versions(own, answer_id)),
     ]
     for_staff = [
       tess.post_call(Server.conversation.reply(open, Reply { question_ids: [forum.nodes] })),

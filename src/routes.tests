@@ -1,10 +1,11 @@
 // The whole forum against a plain model, which is written from NOTES.md and uses none of the
 // server's code. Everyone tries everything, whether or not they may.
-import calls { Seen }
+import calls { Edit, Seen }
 import sim
 import extra/data_table { Query }
 import server/scenarios { TestClient, kill, start, wait }
 import ./conversation { Reply }
+import ./correcting
 import ./helpers { Forum }
 import ./main { play }
 import ./moving
@@ -25,6 +26,7 @@ type Step =
   | reply
   | ask
   | answer
+  | correct
   | close
   | reopen
   | retire
@@ -46,6 +48,7 @@ data PlainDetail {
   answer: PlainText?,
   is_helpful: Bool = false,
   times_chased: Int = 0,
+  earlier: List<Text> = [],
 }
 
 data PlainThread {
@@ -77,7 +80,7 @@ const steps: List<Step> = [
   :post, :post, :post, :post, :ask, :ask, :ask, :ask, :answer, :answer, :answer, :reply, :reply,
   :close, :close, :close, :reopen, :reopen, :retire, :sleep,
   :move, :move, :remove, :restore, :restore, :remove_text, :remove_text, :remove_text,
-  :restore_text,
+  :restore_text, :correct, :correct, :correct,
 ]
 
 test "the server agrees with a plain model of the forum" (_seed: sim.Seed) with scenarios {
@@ -85,7 +88,7 @@ test "the server agrees with a plain model of the forum" (_seed: sim.Seed) with 
   play(() => {
     var model = Model { forum: Forum() }
     model.post(:ann)
-    for number in 0..180 {
+    for number in 0..200 {
       model.step(match number {
         150 => :flood
         100 | 165 => :clear_up
@@ -107,7 +110,7 @@ fn Model.step(edit self, step: Step) {
   at = @threads.size - 1 - Sim.below(min(@threads.size, sim.one_of([2, 2, 20])))
   if step is :clear_up { return @clear_up(sim.one_of([Person.ann, :bo])) }
   var thread = copy @threads[at]
-  usual = if step is :answer {
+  usual = if step is :answer | :correct {
     thread.asker
   } else if step is :ask | :close | :move | :remove | :restore | :restore_text {
     :sam
@@ -122,6 +125,7 @@ fn Model.step(edit self, step: Step) {
     :reply => @reply(edit thread, who)
     :ask => @ask(edit thread, who, question_id)
     :answer => @answer(edit thread, who, question_id)
+    :correct => for _ in 0..sim.one_of([1, 1, 5]) { @correct(edit thread, who) }
     :close => @close(edit thread, who)
     :reopen => @reopen(edit thread, who)
     :move => @move(edit thread, who)
@@ -145,7 +149,7 @@ fn Model.step(edit self, step: Step) {
 
   @check_thread(thread)
   @threads[at] = thread
-  if step is :post | :ask | :close | :retire | :move | :remove | :restore {
+  if step is :post | :ask | :correct | :close | :retire | :move | :remove | :restore {
     @check_topic(@forum.jobs)
   }
 }
@@ -236,6 +240,22 @@ fn Model.answer(self, edit thread: PlainThread, who: Person, question_id: Str) {
     words: given.text,
   }
 
+  thread.asked_since_asker_wrote.clear()
+  thread.status = :needs_staff
+}
+
+fn Model.correct(self, edit thread: PlainThread, who: Person) {
+  if thread.details.is_empty() { return }
+  at = Sim.below(thread.details.size)
+  (detail_id, present) =
+    (@forum.thread(thread.id).details[at].id, thread.details[at].answer?.words else "")
+  words = sim.one_of<Text>([" ", copy present, "{present}!", "0", "Fixed {Sim.below(1000)}"])
+  reply = @client(who)
+    .post_call(Server.correcting.correct(thread.id, detail_id, Edit.of(copy present, copy words)))
+  is_valid = thread.details[at].can_be_corrected() and not words.is_blank() and words != present
+  if is_refused(reply, who == thread.asker and thread.is_open(), is_valid) { return }
+  thread.details[at].earlier.push(present)
+  thread.details[at].answer = PlainText { author: who, words }
   thread.asked_since_asker_wrote.clear()
   thread.status = :needs_staff
 }
@@ -364,6 +384,10 @@ fn PlainThread.waiting(self, question_id: Str) -> Int? {
   @details.find_where(it => it.question_id == question_id and it.answer is none)
 }
 
+fn PlainDetail.can_be_corrected(self) -> Bool {
+  @answer is some(answer) and answer.removed_by is none and not @is_helpful and @earlier.size < 3
+}
+
 fn is_refused(reply: scenarios.Reply, is_allowed: Bool, is_valid: Bool) -> Bool {
   expect reply.status() == (if not is_allowed { 403 } else if is_valid { 200 } else { 400 })
   not (is_allowed and is_valid)
@@ -391,6 +415,19 @@ fn Model.check_thread(self, thread: PlainThread) {
   ) == thread.details.map(it => (it.question_id, it.is_up_front, it.is_helpful, it.times_chased))
   expect shown.details.map(it => it.answer?.content)
     == thread.details.map(it => it.answer?.as_read_by(reader))
+
+  may_correct = reader == thread.asker and thread.is_open()
+  expect shown.details.map(it => (it.may_correct, it.corrected_at is none))
+    == thread.details.map(it => (may_correct and it.can_be_corrected(), it.earlier.is_empty()))
+  for at, detail in thread.details {
+    if detail.earlier.is_empty() { continue }
+    reading = Server.correcting.earlier_versions(thread.id, shown.details[at].id)
+    if detail.answer?.removed_by is none or reader is :sam {
+      expect @client(reader).send(reading) == detail.earlier
+    } else {
+      expect @client(reader).post_call(reading).status() == 403
+    }
+  }
 }
 
 fn PlainText.as_read_by(self, reader: Person) -> Content {

@@ -76,6 +76,7 @@ async function run() {
   await send("conversation/reply", { id, written: { text: "", question_ids: [question_id] } })
   const query = { search: "", filter: "", sort: "", page: 1, page_size: 25 }
   const [moved, removed] = [await send("posting/post", { written }), await send("posting/post", { written })]
+  const [{ id: detail_id }] = (await send("thread_page/get", { id: moved })).details
   const calls = {
     "threads/list": { query },
     "thread_page/get": { id },
@@ -85,6 +86,8 @@ async function run() {
     "posting/post": { written },
     "conversation/reply": { id, written: { text: "Hello.", question_ids: [] } },
     "conversation/answer": { id, answers },
+    "correcting/correct": { id: moved, detail_id, change: { was: "Four", now: "Five" } },
+    "correcting/earlier_versions": { id: moved, detail_id },
     "moving/move": { id: moved, topic_id: (await send("topics/list"))[1].id },
     "removing/remove_text": { id: removed, text_id: "body", reason: "Rude" },
     "removing/read_text": { id: removed, text_id: "body" },
@@ -102,6 +105,8 @@ async function run() {
       assert(status < 500 && status !== 422, `${what} got ${status}`) // 422 is the CPU limit.
     }
   }
+
+  await correctAtLength(topic_id)
 
   // Nor can a flood of replies keep staff out of a thread. JSON takes 6 bytes for this character.
   const flood = { id, written: { text: "\x01".repeat(20_000), question_ids: [] } }
@@ -121,6 +126,22 @@ async function run() {
   assert.equal(await countAccepted("conversation/reply", { ...flood, id: open }, 2_000), 100)
   assert.equal(await countAccepted("posting/post", { written }, 50), 10)
   await clearUpAfterAnn(adminCookie, topic_id, query)
+}
+
+// Every question has the longest answer, and each is corrected as often as it can be.
+async function correctAtLength(topic_id) {
+  const versions = ["😀", "😁", "😂", "😃"].map(face => face.repeat(20_000))
+  const answers = (await send("questions/list")).map(({ id, wording }) => ({ question_id: id, wording, text: versions[0] }))
+  const id = await send("posting/post", { written: { topic_id, title: "Long", body: "Help.", answers } })
+  for (const { id: detail_id } of (await send("thread_page/get", { id })).details) {
+    for (const i of [1, 2, 3]) {
+      await send("correcting/correct", { id, detail_id, change: { was: versions[i - 1], now: versions[i] } })
+    }
+    assert.deepEqual(await send("correcting/earlier_versions", { id, detail_id }), versions.slice(0, 3))
+  }
+
+  const { details } = await send("thread_page/get", { id })
+  assert(details.length === 8 && details.every(detail => detail.corrected_at && !detail.may_correct))
 }
 
 // A hundred days' allowance of the longest threads, and twenty of the longest replies, go in one

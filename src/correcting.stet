@@ -3,9 +3,11 @@ import calls { Edit }
 import server/backend { Tx, User }
 import ./access
 import ./details { Key }
+import ./roles { Role }
 import ./rows { Body, Corrections, Detail, Note, Thread }
 import ./state { State }
 import ./turns
+import ./up_front
 
 const max_corrections = 3
 
@@ -17,6 +19,42 @@ export mutation correct(
   detail_id: Text,
   change: Edit<Note>,
 ) -> Note {
+  spec present = (old db).details.row((id, detail_id))?.answer
+  spec sent = change.over(present else "") catch _ { "" }  // It's blank if the form was stale.
+  claim succeeds
+    == (can_be_corrected(old db, user, (id, detail_id)) and not sent.is_blank() and present != sent)
+
+  // It takes the answer's place, and touches no other answer, or anything else about this one.
+  claim if succeeds {
+    (old db).details.row((id, detail_id)) is some(was)
+      and db.details.row((id, detail_id)) is some(now)
+      and now.answer == sent
+      and identical(now, Detail { ..was, answer: now.answer })
+  }
+
+  claim db.details.differs_only_at((old db).details, (id, detail_id))
+  claim db.corrections.differs_only_at((old db).corrections, (id, detail_id))
+
+  claim if succeeds {
+    (old db).threads.row(id) is some(was)
+      and db.threads.row(id) is some(now)
+      and now.status == :needs_staff
+      and now.active_at == tx.now
+      and not now.is_in_round()
+      and now.rounds == was.rounds
+  }
+
+  // No topic learns anything from it, and it writes nothing that an allowance counts.
+  claim every topic_id: Text {
+    every question_id: Text {
+      up_front.times_needed(db, topic_id, question_id)
+        == up_front.times_needed(old db, topic_id, question_id)
+    }
+  }
+
+  claim identical(db.questions, (old db).questions) and identical(db.messages, (old db).messages)
+  claim db.threads.differs_only_at((old db).threads, id)
+
   thread = access.thread(db, user, id, :correct)
   key: Key = (id, detail_id)
   detail = db.details.get(key) else fail calls.not_found("There's no such answer.")
@@ -32,11 +70,24 @@ export mutation correct(
   db.corrections.put(key, Corrections { earlier: earlier + [replaced], last_at: tx.now })
   db.details.put(key, Detail { ..detail, answer })
   db.threads.put(id, turns.after(thread, :asker_writes, tx.now))
+  prove every topic_id: Text {
+    every question_id: Text {
+      up_front.times_needed(db, topic_id, question_id)
+        == up_front.times_needed(old db, topic_id, question_id)
+    }
+  } by {
+    up_front.tallies_agree(old db, db, topic_id, question_id)
+  }
+
   answer
 }
 
 // The page offers a correction just where this is true.
 pub fn is_offered(db: State, user: User, thread: Thread, key: Key, detail: Detail) -> Bool {
+  proved require identical(db.threads.row(key.0), some(thread))
+  proved require identical(db.details.row(key), some(detail))
+  claim result == can_be_corrected(db, user, key)
+
   access.allowed(user, thread).has(:correct)
     and detail.answer is not none
     and refusal(db, key, detail) is none
@@ -61,10 +112,31 @@ fn refusal(db: State, key: Key, detail: Detail) -> Text? {
 
 // Oldest first. They're part of the answer's text, so they go when that's removed.
 export query earlier_versions(user: User, db: State, id: Text, detail_id: Text) -> List<Body> {
+  claim succeeds
+    == (access.is_open_to(db, user, id, :read)
+      and (db.removed_texts.row((id, detail_id)) is none or user.role >= Role.staff.rank()))
+  claim if succeeds {
+    result == (db.corrections.row((id, detail_id))?.earlier else [])
+  }
+
   _ = access.thread(db, user, id, :read)
   if db.removed_texts.has((id, detail_id)) and not access.is_staff(user) {
     fail calls.forbidden("This answer has been removed.")
   }
 
   db.corrections.get((id, detail_id))?.earlier else []
+}
+
+// ## The rule, in terms of the saved rows
+
+pub spec fn can_be_corrected(db: State, user: User, key: Key) -> Bool {
+  db.threads.row(key.0) is some(thread)
+    and thread.asker_id == user.id
+    and thread.status != :closed
+    and thread.removal is none
+    and db.details.row(key) is some(detail)
+    and detail.answer is not none
+    and not detail.is_helpful
+    and db.removed_texts.row(key) is none
+    and (db.corrections.row(key)?.earlier.size else 0) < 3
 }

@@ -85,6 +85,8 @@ export query get(user: User, db: State, id: Text) -> ThreadPage {
       and have_answers(db, user, id, saved.asker_id, result.details)
   }
 
+  claim if succeeds { have_corrections(db, user, id, result.details) }
+
   thread = access.thread(db, user, id, :read)
   Batch { messages, has_earlier } = batch_of(db, user, id, thread, none)
   body = SavedText { author_id: thread.asker_id, words: thread.problem.body }
@@ -156,7 +158,9 @@ fn move_in(db: State, event: Event) -> ShownMove? {
 }
 
 fn details_of(db: State, user: User, id: Str, thread: Thread) -> List<ShownDetail> {
+  proved require identical(db.threads.row(id), some(thread))
   claim have_answers(db, user, id, thread.asker_id, result)
+  claim have_corrections(db, user, id, result)
 
   saved = db.details.all().under(id).to_list()
   saved.map(((key, detail)) => ShownDetail {
@@ -211,5 +215,12 @@ spec fn have_answers(
         texts.shows(db, user, (id, shown.id), asker_id, words, answer.content)
       else => false
     }
+  }
+}
+
+spec fn have_corrections(db: State, user: User, id: Str, details: [ShownDetail]) -> Bool {
+  every shown in details {
+    shown.corrected_at == db.corrections.row((id, shown.id))?.last_at
+      and shown.may_correct == correcting.can_be_corrected(db, user, (id, shown.id))
   }
 }

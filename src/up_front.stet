@@ -96,3 +96,32 @@ spec fn was_needed(db: State, thread_id: Str, question_id: Str) -> Bool {
       and (detail.asked_in is not none or detail.is_helpful)
   }
 }
+
+// A tally only goes by where each thread counts and what was needed there, and not by any words.
+pub proof fn tallies_agree(was: State, now: State, topic_id: Str, question_id: Str) {
+  require every id: Text { counts_in(now, topic_id, id) == counts_in(was, topic_id, id) }
+  require every id: Text {
+    was_needed(now, id, question_id) == was_needed(was, id, question_id)
+  }
+
+  claim times_needed(now, topic_id, question_id) == times_needed(was, topic_id, question_id)
+
+  same_newest(watched_ids(was, topic_id), watched_ids(now, topic_id), 10)
+}
+
+// Two lists of the newest ten are the same, as far as `count`.
+proof fn same_newest(first: [Text], second: [Text], count: Int) {
+  require 0 <= count <= 10 and is_newest_of(first, second) and is_newest_of(second, first)
+  claim min(count, first.size) == min(count, second.size)
+  claim every i in 0..min(count, first.size) { first[i] == second[i] }
+
+  if count > 0 { same_newest(first, second, count - 1) }
+}
+
+spec fn is_newest_of(ids: [Text], others: [Text]) -> Bool {
+  ids.size <= 10
+    and (every later in 0..ids.size {
+      every earlier in 0..later { ids[earlier] > ids[later] }
+    })
+    and (every id in others { ids.has(id) or (ids.size == 10 and id < ids[9]) })
+}

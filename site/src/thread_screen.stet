@@ -169,6 +169,11 @@ view GivenAnswer(thread_id: Text, detail: ShownDetail, answer: ShownText, messag
     }
   </div>
   if @is_correcting {
-    <CorrectionForm thread_id={thread_id} detail={detail} message_id={message_id} on.close={@is_correcting = false}/>
+    <CorrectionForm
+      thread_id={thread_id}
+      detail={detail}
+      message_id={message_id}
+      on.close={@is_correcting = false}
+    />
   }
 }

@@ -1,6 +1,6 @@
 # What Helpers Always Ask
 
-A help forum for a supercomputer. Researchers post problems, and staff reply with reusable clarifying questions, which they can chase if one is skipped. A question that was needed in three of a topic's last ten threads is put to new askers up front. Each topic shows its tally, and charts the rounds of clarification that its threads take. Staff can move a misfiled thread, remove and restore what shouldn't be there, and clear up after a spammer, and researchers can remove their own words. NOTES.md has the rules.
+A help forum for a supercomputer. Researchers post problems, and staff reply with reusable clarifying questions, which they can chase if one is skipped. An asker can correct a mistyped answer, and its earlier versions are kept. A question that was needed in three of a topic's last ten threads is put to new askers up front. Each topic shows its tally, and charts the rounds of clarification that its threads take. Staff can move a misfiled thread, remove and restore what shouldn't be there, and clear up after a spammer, and researchers can remove their own words. NOTES.md has the rules.
 
     ADMIN_EMAIL=you@example.com ADMIN_PASSWORD=… stet run --watch    # http://127.0.0.1:8081
     stet test
@@ -12,17 +12,18 @@ Both need Node 22.15 or later. Sign in as the admin, choose "Start with the usua
 Proved of every mutation, including any that's added later, and also checked on every write:
 
 - Nobody writes or changes a problem or a reply in someone else's name, and a researcher can't change someone else's name.
-- Only the asker answers a clarifying question. Only staff ask or chase one, never a retired one, and it keeps its wording.
+- Only the asker answers a clarifying question, or corrects the answer. Only staff ask or chase one, never a retired one, and it keeps its wording.
+- An answer changes at most three times. Each time, what it said is added after its earlier versions, with the time of the correction, and nothing else changes that record.
 - A question is only chased while it's waiting, once the round in which it was last asked has ended. Each chase is recorded under a new message that asks.
 - Only staff close a thread, and only they or its asker reopen it. Only staff mark what helped, as they close it, and a marked answer never changes.
-- A closed thread takes no new questions, chases or answers, and up-front answers only come with their post.
+- A closed thread takes no new questions, chases, answers or corrections, and up-front answers only come with their post.
 - Only staff change a topic or a question. None is deleted, and no wording is forgotten.
 - A message is labeled "Staff" just if its author was staff when they wrote it. It only says that it closed, reopened or moved the thread if it did, and only one from staff during a round says that it asked.
-- A thread's count of rounds goes up by one just when staff ask or chase outside a round. Only the asker ends a round. Their reply or answer always does, and closing or reopening never does.
+- A thread's count of rounds goes up by one just when staff ask or chase outside a round. Only the asker ends a round. Their reply, answer or correction always does, and closing or reopening never does.
 - Nothing that a researcher writes takes them past 10 threads or 100 plain replies in 24 hours, by the server's clock. Each thread and message keeps the time that it was written.
 - Only staff move a thread, and each move adds a message that names the two topics.
 - Only staff remove a thread, only they or its author remove a text, and only staff restore either. Each record says truly who and when, has a reason if the writing was someone else's, and stays as it is until the thing is restored.
-- A removed thread takes no message, question, answer, closing, reopening or move, and a removed text keeps its words.
+- A removed thread takes no message, question, answer, correction, closing, reopening or move, and a removed text keeps its words.
 - Moving, removing and restoring change no words, answers, marks, status, rounds or time of last activity. Each is a change that closing and reopening have to have been shown.
 - Each thread's topic exists, and so do the thread and the question that a message, a clarifying question or an answer belongs to. A release also checks that of the rows that it starts with. The other rules here say nothing of what an earlier release saved.
 
@@ -36,6 +37,8 @@ Proved of particular calls:
 - An allowance only refuses a researcher who has 10 threads, or 100 plain replies, of their own that are under 24 hours old, removed or not. The time that the refusal gives, and that the form keeps what was typed, are only tested.
 - A reply that's accepted chases just those of its picked questions that can be chased, and never adds a second copy of one that's waiting. What the picker offers and the thread shows is only tested.
 - When a later answer is accepted, it's saved under the wording that it was sent with. That a fair question, chase or answer is accepted, and that the new questions asked are the ones that staff picked, is only tested.
+- A correction is accepted just when NOTES.md allows it and its form began from the present answer, whatever allowance is left. It takes that answer's place, and the thread then needs staff and was last active just then. It changes no other answer, no wording or mark, no count in a tally, no count of rounds, and not whether the answer was up front. What a refusal says, that a repeated call counts once, and that the form keeps what was typed, are only tested.
+- With each answer in a thread, the server sends the time of its latest correction, and says that the reader may correct it just if they can. Its earlier versions are sent on asking, as they were saved, and never to a researcher while the answer or its thread is removed. Drawing all that is only tested, and so is that a refused correction doesn't give removed words away.
 - The totals of threads and rounds that the server sends for a topic cover all of its closed threads that aren't removed and no others, each once. Its columns are the last thirty of those, and the overview leaves out no topic. Dividing to get the averages, the bars, the figures for the whole forum and the split by up-front answers are only tested.
 - A move, and removing or restoring a thread or a text, are accepted just when NOTES.md allows them, and take effect. Restoring one thing restores no other.
 - A researcher's call for a removed thread or its earlier replies is refused, and the list, the tallies and a topic's chart have no removed thread. What the refusal says is only tested.
@@ -50,23 +53,23 @@ Everything else is only tested:
 
 - Visitors and disabled staff are refused by every route but those for signing in. Demoted staff lose their powers at once.
 - No reply to a researcher or a visitor depends on someone else's email address.
-- No reply to another researcher depends on a removed thread's title or texts, on a removed text, or on a reason. Only staff can read a removed text or list what's removed.
-- Random runs of 180 steps agree with a plain model of the forum (src/routes.tests). That's what checks whose turn it is in a thread.
-- The built server answers promptly when a text or a list in a call to list, read, post, reply, answer, move, remove or restore is as large as it takes, and a flooded thread can still be opened and closed. Of a researcher's 2,000 long replies, sent 25 at once, it accepts 100. It removes a spammer's 1,000 long threads and 2,080 long replies in one step (test/largest.mjs).
+- No reply to another researcher depends on a removed thread's title or texts, on a removed text or its earlier versions, or on a reason. Only staff can read a removed text or list what's removed.
+- Random runs of 200 steps agree with a plain model of the forum (src/routes.tests). That's what checks whose turn it is in a thread.
+- The built server answers promptly when a text or a list in a call to list, read, post, reply, answer, correct, move, remove or restore is as large as it takes, and a flooded thread can still be opened and closed. Of a researcher's 2,000 long replies, sent 25 at once, it accepts 100. It removes a spammer's 1,000 long threads and 2,080 long replies in one step (test/largest.mjs).
 - The screens, the search, distinct names and wordings, lost replies, races and restarts.
 
 ## The code
 
-src/rows.stet and src/state.stet have the saved data, src/rules.stet how it may change, and src/access.stet who may do what in a thread. src/details.stet makes every change to a thread's questions and answers. src/chasing.stet says which can be chased, and src/allowance.stet who may still write. src/learning.stet and src/up_front.stet decide what goes up front. src/moving.stet, src/removing.stet and src/spam.stet put things right. The screens are in site/src/. No table is private, since every member reads whatever isn't removed. So a new query has to get its thread from src/access.stet, and pass each text through `texts.shown`.
+src/rows.stet and src/state.stet have the saved data, src/rules.stet how it may change, and src/access.stet who may do what in a thread. src/details.stet makes every change to a thread's questions and answers, apart from corrections, which are in src/correcting.stet. src/chasing.stet says which can be chased, and src/allowance.stet who may still write. src/learning.stet and src/up_front.stet decide what goes up front. src/moving.stet, src/removing.stet and src/spam.stet put things right. The screens are in site/src/. No table is private, since every member reads whatever isn't removed. So a new query has to get its thread from src/access.stet, and pass each text through `texts.shown`. An answer's earlier versions are removed along with it.
 
-The page uses Stet's look, data_table, code_view, combobox, dialog, menus and toasts. Stet has no part for charts, so those are drawn here. It leaves out tabs, since each screen has its own address, and the People screen is still the starter's list.
+The page uses Stet's look, data_table, code_view, combobox, dialog, menus and toasts. Stet has no part for charts, so those are drawn here. It leaves out tabs, since each screen has its own address, and diff_view, since earlier versions are listed whole, as they were shown, and not compared. The People screen is still the starter's list.
 
 ## Putting it online
 Stet's pages are experimental, and `stet doc KNOWN.pages` lists their known bugs.
 
 A researcher may post 10 threads and 100 plain replies in any 24 hours, and staff have no limit. That allowance is for each account, and anyone may join, so a new email address brings a new allowance. A refused call saves none of its text, but the server keeps about 500 bytes for a day to recognize a repeat, for up to 100,000 calls from each account. If strangers can reach the server, set `anyone_may_join` to false in share/joining.stet.
 
-**Removed words stay on the server and in its backups,** and people may have read them already. So a password that was posted must still be changed. Removing frees no space either.
+**Removed words stay on the server and in its backups,** and people may have read them already. So a password that was posted must still be changed. Removing frees no space either. Correcting an answer hides nothing, since any reader can ask for its earlier versions until the answer is removed.
 
 Clearing up after a spammer is one change, which has to fit in a request's 256 MB. By hand, 2,500 threads of the greatest length and 25,000 replies took 2 seconds. With 3,650 and 36,500, a year's allowance, it was refused and nothing was removed.
 

@@ -9,43 +9,46 @@ Both need Node 22.15 or later. Sign in as the admin, choose "Start with the usua
 
 ## What's proved, and what's tested
 
-Proved of every mutation, including any that's added later, and also checked on every write:
+The proofs are about what the server saves and sends, apart from one about the fields for answers. What a screen draws, what a refusal says, and that a form keeps what was typed, are only tested. REVIEWS.md has the bugs that have been found there.
 
-- Nobody writes or changes a problem or a reply in someone else's name, and a researcher can't change someone else's name.
+Proved of every change to the saved data, including any kind that's added later, and also checked on every write:
+
+- A problem or a reply is only written or changed by its author's own account, and a researcher can't change someone else's name. But names aren't unique, so anyone can join as "Admin".
 - Only the asker answers a clarifying question, or corrects the answer. Only staff ask or chase one, never a retired one, and it keeps its wording.
-- An answer changes at most three times. Each time, what it said is added after its earlier versions, with the time of the correction, and nothing else changes that record.
+- An answer changes at most three times. Each earlier version is kept, in order, and so is the time of the latest correction.
 - A question is only chased while it's waiting, once the round in which it was last asked has ended. Each chase is recorded under a new message that asks.
-- Only staff close a thread, and only they or its asker reopen it. Only staff mark what helped, as they close it, and a marked answer never changes.
+- Only staff close a thread, and only they or its asker reopen it. Only staff mark what helped, as they close it, and an answer never changes while it's marked.
 - A closed thread takes no new questions, chases, answers or corrections, and up-front answers only come with their post.
 - Only staff change a topic or a question. None is deleted, and no wording is forgotten.
-- A message is labeled "Staff" just if its author was staff when they wrote it. It only says that it closed, reopened or moved the thread if it did, and only one from staff during a round says that it asked.
-- A thread's count of rounds goes up by one just when staff ask or chase outside a round. Only the asker ends a round. Their reply, answer or correction always does, and closing or reopening never does.
+- A message is saved as from staff just if its author was staff when they wrote it. It only says that it closed, reopened or moved the thread if it did. It only says that it asked if it's from staff, during a round.
+- A thread's count of rounds goes up by one just when staff ask or chase outside a round. Only the asker ends a round. Their plain reply, answer or correction always does, and closing or reopening never does.
 - Nothing that a researcher writes takes them past 10 threads or 100 plain replies in 24 hours, by the server's clock. Each thread and message keeps the time that it was written.
 - Only staff move a thread, and each move adds a message that names the two topics.
 - Only staff remove a thread, only they or its author remove a text, and only staff restore either. Each record says truly who and when, has a reason if the writing was someone else's, and stays as it is until the thing is restored.
 - A removed thread takes no message, question, answer, correction, closing, reopening or move, and a removed text keeps its words.
-- Moving, removing and restoring change no words, answers, marks, status, rounds or time of last activity. Each is a change that closing and reopening have to have been shown.
+- Moving, removing and restoring change no words, answers, marks, status, rounds or time of last activity. A screen that hasn't shown one of them can't close or reopen the thread.
 - Each thread's topic exists, and so do the thread and the question that a message, a clarifying question or an answer belongs to. A release also checks that of the rows that it starts with. The other rules here say nothing of what an earlier release saved.
 
 Checked on every write, but not proved: a new thread has at most one answer to each question.
 
 Proved of particular calls:
 
-- The up-front questions that the server sends for a topic are just those that aren't retired and were needed in at least three of its last ten threads, each thread counting once. Those are the last ten posted that are now in that topic and aren't removed. Each count in the tally is the true one, and "Up front" is on just those questions. The tally's squares and its order are only tested.
-- A well-formed post is accepted whenever its topic exists, it answers no question twice and its asker has allowance left, whatever the up-front questions are. Its title and body are saved, and so is each answer to a question that exists, with no others. An answer keeps the wording that it was sent with, if the question ever had it.
-- A plain reply, a closing and a reopening are accepted just when NOTES.md allows them. The last two are refused if anything in the thread has changed since it was shown, and closing marks just the answers that were ticked. A reply that's accepted has its text saved.
-- An allowance only refuses a researcher who has 10 threads, or 100 plain replies, of their own that are under 24 hours old, removed or not. The time that the refusal gives, and that the form keeps what was typed, are only tested.
-- A reply that's accepted chases just those of its picked questions that can be chased, and never adds a second copy of one that's waiting. What the picker offers and the thread shows is only tested.
-- When a later answer is accepted, it's saved under the wording that it was sent with. That a fair question, chase or answer is accepted, and that the new questions asked are the ones that staff picked, is only tested.
-- A correction is accepted just when NOTES.md allows it and its form began from the present answer, whatever allowance is left. It takes that answer's place, and the thread then needs staff and was last active just then. It changes no other answer, no wording or mark, no count in a tally, no count of rounds, and not whether the answer was up front. What a refusal says, that a repeated call counts once, and that the form keeps what was typed, are only tested.
-- With each answer in a thread, the server sends the time of its latest correction, and says that the reader may correct it just if they can. Its earlier versions are sent on asking, as they were saved, and never to a researcher while the answer or its thread is removed. Drawing all that is only tested, and so is that a refused correction doesn't give removed words away.
-- The totals of threads and rounds that the server sends for a topic cover all of its closed threads that aren't removed and no others, each once. Its columns are the last thirty of those, and the overview leaves out no topic. Dividing to get the averages, the bars, the figures for the whole forum and the split by up-front answers are only tested.
+- A topic's up-front questions are just those that aren't retired and were needed in at least three of its last ten threads, each thread counting once. Those are the last ten posted that are now in that topic and aren't removed.
+- A tally has every up-front question, marks just those as up front, and has no wrong count. That it lists the other questions that came up, its squares and its order are only tested.
+- A post within the limits on length is accepted whenever its topic exists, it answers no question twice and its asker has allowance left, whatever the up-front questions are. Its title and body are saved, and so is each answer to a question that exists, with no others. An answer keeps the wording that it was sent with, if the question ever had it.
+- A plain reply, a closing and a reopening are accepted just when NOTES.md allows them. The last two are refused if anything in the thread has changed since it was shown, and closing marks just the answers that were ticked. A reply's words are saved. Saving a closing note is only tested.
+- An allowance only refuses a researcher who has 10 threads, or 100 plain replies, of their own that are under 24 hours old, removed or not. The time at which it says that they can write again is only tested.
+- A reply that's accepted chases just those of its picked questions that can be chased, and never adds a second copy of one that's waiting. A later answer that's accepted is saved under the wording that it was sent with. That asking, chasing and answering are accepted when they should be, and that the new questions are the ones that staff picked, is only tested.
+- A correction is accepted just when NOTES.md allows it and its form began from the present answer, whatever allowance is left. It takes that answer's place, and counts as the thread's latest activity, so the thread needs staff. It changes no other answer, no wording or mark, no count in a tally, no count of rounds, and not whether the answer was up front. That a repeated call counts once is only tested.
+- A topic's totals of threads and rounds cover each of its closed threads once, and leave out those that are open or removed. Its columns are the thirty of those that were posted last, and the overview leaves out no topic. The averages, the bars, the figures for the whole forum and the split by up-front answers are only tested.
 - A move, and removing or restoring a thread or a text, are accepted just when NOTES.md allows them, and take effect. Restoring one thing restores no other.
-- A researcher's call for a removed thread or its earlier replies is refused, and the list, the tallies and a topic's chart have no removed thread. What the refusal says is only tested.
-- In a thread and its earlier replies, each text is sent just as it was written, unless it's removed. Then the reader gets only whether its author removed it, and the reason if they're staff or its author. That a search can't match removed words, and that no other call gives them away, is only tested.
-- When clearing up after a spammer is accepted, it removes all of that person's threads and replies and nothing else, and leaves earlier records as they were. When it's accepted, and the numbers that staff are told, are only tested.
-- A thread is sent with at most a hundred messages at a time. That the batches have them all, in order, is only tested.
-- The answer fields that are worked out for a form include every question that it's given, in that wording unless an answer has been begun, and all the text in its draft. Keeping the draft and drawing the fields is only tested.
+- If clearing up after a spammer is accepted, it removes all of that person's threads and replies and nothing else, and leaves earlier records as they were. That it's accepted when it should be, and the numbers that staff are told, are only tested.
+- Each text that's sent with a thread or its earlier replies is just as it was written, unless it's removed. Then the reader gets only whether its author removed it, and the reason if they're staff or its author. At most a hundred messages are sent at a time.
+- Each answer that's sent has the time of its latest correction, and says that the reader may correct it just if they can. Its earlier versions are sent on asking, as they were saved.
+- A researcher is refused a removed thread, its earlier replies, and the earlier versions of an answer that's removed or in such a thread. The list, the tallies and a topic's chart have no removed thread. That no search, refusal or other call gives removed words away is only tested.
+- A form's list of answer fields has every question that it's given, and every answer that's in its draft. A field takes a new wording only while it's empty.
+
+It isn't proved that a thread opens at all, or that it comes with every message, question and answer, in order and under the right names, labels and wordings. Nor is it proved that the list has every thread that it should. Those are only tested.
 
 The proofs take the store's word for what its tables do, and for ids sorting in the order of posting. They take the sign-in's word for who is calling and in what role, and say nothing of a call that panics.
 
@@ -55,7 +58,7 @@ Everything else is only tested:
 - No reply to a researcher or a visitor depends on someone else's email address.
 - No reply to another researcher depends on a removed thread's title or texts, on a removed text or its earlier versions, or on a reason. Only staff can read a removed text or list what's removed.
 - Random runs of 200 steps agree with a plain model of the forum (src/routes.tests). That's what checks whose turn it is in a thread.
-- The built server answers promptly when a text or a list in a call to list, read, post, reply, answer, correct, move, remove or restore is as large as it takes, and a flooded thread can still be opened and closed. Of a researcher's 2,000 long replies, sent 25 at once, it accepts 100. It removes a spammer's 1,000 long threads and 2,080 long replies in one step (test/largest.mjs).
+- The built server answers promptly when a text or a list in a call to list, read, post, reply, answer, correct, move, remove or restore is as large as it takes, and it can still send and close a flooded thread. How long a browser takes to draw one isn't tested. Of a researcher's 2,000 long replies, sent 25 at once, it accepts 100. It removes a spammer's 1,000 long threads and 2,080 long replies in one step (test/largest.mjs).
 - The screens, the search, distinct names and wordings, lost replies, races and restarts.
 
 ## The code

@@ -2,38 +2,13 @@
 // Nothing that a researcher sends may stall the built server. This takes each of their calls, blows
 // up one text or list in it at a time, and fails if the answer is slow or is a server's error.
 import assert from "node:assert/strict"
-import { spawn } from "node:child_process"
-import { randomUUID } from "node:crypto"
-import { once } from "node:events"
-import { mkdtempSync, rmSync } from "node:fs"
-import { createServer } from "node:net"
-import { tmpdir } from "node:os"
-import { join } from "node:path"
-import { createInterface } from "node:readline"
-import { setTimeout as sleep } from "node:timers/promises"
+import { joinAsResearcher, withForum } from "./support/forum.mjs"
 
-const { PORT, PROGRAM, URL } = process.env
-const admin = { email: "admin@example.com", password: "a-long-password" }
-const slowestMs = 5_000 // Each call should take a small part of this, even on a busy machine.
 const sizes = [2_000, 10_000, 20_000, 1_900_000] // The server takes a body of up to 2 MB.
-let cookie = ""
 
-async function call(path, args = {}) {
-  const response = await fetch(`${URL}/_calls/${path}`, {
-    method: "POST",
-    headers: { "content-type": "application/json", "idempotency-key": randomUUID(), cookie },
-    body: JSON.stringify(args),
-    signal: AbortSignal.timeout(slowestMs),
-  })
-  cookie = response.headers.get("set-cookie")?.split(";")[0] ?? cookie
-  return { status: response.status, text: await response.text() }
-}
-
-async function send(path, args) {
-  const { status, text } = await call(path, args)
-  assert(status < 300, `${path} got ${status} ${text}`)
-  return text && JSON.parse(text)
-}
+let caller // whoever is making the calls
+const call = (path, args) => caller.call(path, args)
+const send = (path, args) => caller.send(path, args)
 
 function textOf(size, piece) {
   let text = ""
@@ -61,9 +36,8 @@ function* blownUp(value, name) {
   }
 }
 
-async function run() {
-  await send("account/sign_in", admin)
-  await send("starter_set/load")
+async function run(admin) {
+  caller = admin
   const topic_id = (await send("topics/list"))[0].id
   const [{ id: question_id, wording }] = await send("questions/list")
   const answers = [{ question_id, wording, text: "Four" }]
@@ -121,11 +95,10 @@ async function run() {
 
   // All that was the admin, who has no allowance. A researcher's flood stops at theirs.
   const open = await send("posting/post", { written })
-  const adminCookie = cookie
-  await joinAsResearcher()
+  caller = await joinAsResearcher("Ann")
   assert.equal(await countAccepted("conversation/reply", { ...flood, id: open }, 2_000), 100)
   assert.equal(await countAccepted("posting/post", { written }, 50), 10)
-  await clearUpAfterAnn(adminCookie, topic_id, query)
+  await clearUpAfterAnn(admin, topic_id, query)
 }
 
 // Every question has the longest answer, and each is corrected as often as it can be.
@@ -146,12 +119,12 @@ async function correctAtLength(topic_id) {
 
 // A hundred days' allowance of the longest threads, and twenty of the longest replies, go in one
 // step. Ann is made staff to write them.
-async function clearUpAfterAnn(adminCookie, topic_id, query) {
-  const annCookie = cookie
-  cookie = adminCookie
+async function clearUpAfterAnn(admin, topic_id, query) {
+  const ann = caller
+  caller = admin
   const person_id = (await send("people/list")).find(person => person.name === "Ann").id
   await send("people/set_role", { id: person_id, role: "staff" })
-  cookie = annCookie
+  caller = ann
   const text = "😀".repeat(20_000)
   for (let batch = 0; batch < 99; batch++) {
     await Promise.all(Array.from({ length: 10 }, async () => {
@@ -160,7 +133,7 @@ async function clearUpAfterAnn(adminCookie, topic_id, query) {
     }))
   }
 
-  cookie = adminCookie
+  caller = admin
   await send("people/set_role", { id: person_id, role: "member" })
   const told = await send("spam/count", { person_id })
   assert.deepEqual(told, { threads: 1_000, replies: 2_080 })
@@ -182,47 +155,4 @@ async function countAccepted(path, args, times) {
   return accepted
 }
 
-async function joinAsResearcher() {
-  const ann = { name: "Ann", email: "ann@example.com", password: "another-long-password" }
-  const mailed = once(relay, "code", { signal: AbortSignal.timeout(30_000) })
-  cookie = ""
-  await call("account/join", { ...ann, code: null })
-  await send("account/join", { ...ann, code: (await mailed)[0] })
-}
-
-// A mail relay that agrees to everything. A mail's text begins with its code.
-const relay = createServer(socket => {
-  let lines = null
-  socket.on("error", () => {}).write("220 relay\r\n")
-  createInterface({ input: socket }).on("error", () => {}).on("line", line => {
-    if (lines && line !== ".") return lines.push(line)
-    if (lines) relay.emit("code", lines[lines.indexOf("") + 1])
-    lines = line === "DATA" ? [] : null
-    socket.write(lines ? "354 go on\r\n" : "250 ok\r\n")
-  })
-})
-relay.listen(Number(PORT) + 1, "127.0.0.1").unref()
-
-const data = mkdtempSync(join(tmpdir(), "forum-"))
-const settings = {
-  DATA: data,
-  ADMIN_EMAIL: admin.email,
-  ADMIN_PASSWORD: admin.password,
-  SMTP: `127.0.0.1:${Number(PORT) + 1}`,
-  MAIL_FROM: "app@example.com",
-  SITE_URL: URL,
-}
-const server = spawn(PROGRAM, { env: { ...process.env, ...settings }, stdio: "ignore" })
-const ended = once(server, "exit")
-try {
-  for (let tries = 0; !(await fetch(`${URL}/healthz`).catch(() => null))?.ok; tries++) {
-    assert(tries < 300, "the server didn't start")
-    await sleep(100)
-  }
-
-  await run()
-} finally {
-  server.kill("SIGKILL")
-  await ended
-  rmSync(data, { recursive: true })
-}
+await withForum(run)

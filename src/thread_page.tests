@@ -1,4 +1,4 @@
-import test_tabs { BrowserTab }
+import test_tabs { BrowserTab, css }
 import server/scenarios { wait }
 import ./helpers { Forum }
 import ./main { play }
@@ -48,4 +48,16 @@ test "whatever someone is writing is still there after an interruption" with tes
 
 fn open_form(tab: BrowserTab, writing: Writing) {
   if writing.opener is some(button) { tab.click(button) }
+}
+
+test "a sentence, a command and a log are drawn as those" with test_tabs {
+  play(() => {
+    forum = Forum()
+    (id, log) = (forum.post(), List.filled_by(40, i => "step {i}: ok"))
+    forum.say(id, "It stops after `srun ./a.out` prints this:\n```\n{log.join("\n")}\n```")
+    tab = forum.sam.open_tab("/threads/{id}")
+    expect tab.texts(css(".prose > p")) == ["Help.", "It stops after srun ./a.out prints this:"]
+    expect tab.texts(css(".prose > p > code")) == ["srun ./a.out"]
+    expect log.all(line => tab.screen().contains(line)) and not tab.screen().contains("`")
+  })
 }

@@ -1,0 +1,80 @@
+#!/usr/bin/env node
+// Nothing that a researcher writes may make a thread unusable in a real browser.
+import assert from "node:assert/strict"
+import { withChromium } from "./support/chromium.mjs"
+import { answerAsAsker, closeAsStaff, floodedThread, openThread, post, promptly, reply, replyAsStaff } from "./support/flooding.mjs"
+import { joinAsResearcher, withForum } from "./support/forum.mjs"
+
+const fences = "```\na\n```\n".repeat(2_000)
+const accents = "a" + "\u0301".repeat(19_999)
+const commands = "`a` ".repeat(5_000)
+const blankLines = "a" + "\n".repeat(19_998) + "a"
+
+const floods = [
+  ["a few fences", 10, fences],
+  ["fences", 100, fences],
+  ["accents", 100, accents],
+  ["commands", 100, commands],
+  ["blank lines", 90, blankLines],
+]
+
+async function readAllOf(what, tab, text) {
+  await promptly(`${what}, read in full`, async () => {
+    await tab.click("button", "Show all")
+    await tab.reach(".unfolded")
+    assert(await tab.textOf(".unfolded") === text, "some of it is missing")
+    await tab.reach("button", "Send reply")
+  })
+}
+
+async function floodedByBystanders(ann, staff, annsTab, staffsTab) {
+  for (const [i, [what, count, text]] of floods.entries()) {
+    const bo = await joinAsResearcher(`Bo${i}`)
+    const id = await floodedThread({ ann, staff, bo }, Array(count).fill(text))
+    await answerAsAsker(what, annsTab, id)
+    await readAllOf(what, annsTab, text)
+    await annsTab.visit("/")
+    await promptly(`${what}, opened by staff`, () => openThread(staffsTab, id, "Any news?"))
+    await readAllOf(what, staffsTab, text)
+    await replyAsStaff(what, staffsTab)
+    await closeAsStaff(what, staffsTab)
+  }
+}
+
+async function floodedByItsAsker(ann, staff, tab) {
+  const what = "a post and its answers"
+  const answers = (await ann.send("questions/list"))
+    .map(({ id, wording }, i) => ({ question_id: id, wording, text: [fences, accents, commands, blankLines][i % 4] }))
+  const id = await post(ann, fences, answers)
+  await promptly(`${what}, opened by staff`, () => openThread(tab, id))
+  await replyAsStaff(what, tab)
+  await closeAsStaff(what, tab)
+  await promptly(`${what}, removed`, async () => {
+    await tab.click("button", "Remove thread")
+    await tab.type("dialog input", "Spam")
+    await tab.click("button", "Remove it")
+    await tab.waitFor(".removed-notice")
+  })
+}
+
+// Staff write these, since they have no allowance.
+async function floodedEarlier(ann, staff, tab) {
+  const id = await post(ann)
+  for (let i = 0; i < 300; i++) await reply(staff, id, `${i}${[fences, accents, commands, blankLines][i % 4]}`.slice(0, 20_000))
+  await promptly("three batches, opened", () => openThread(tab, id))
+  for (const count of [200, 300]) {
+    await promptly(`${count} replies, shown`, async () => {
+      await tab.click("button", "Show earlier replies")
+      await tab.waitFor(`.post:nth-of-type(${count + 1})`)
+      await tab.reach("button", "Send reply")
+    })
+  }
+}
+
+await withForum(staff => withChromium(async openTab => {
+  const ann = await joinAsResearcher("Ann")
+  const [annsTab, staffsTab] = [await openTab(ann), await openTab(staff)]
+  await floodedByBystanders(ann, staff, annsTab, staffsTab)
+  await floodedByItsAsker(ann, staff, staffsTab)
+  await floodedEarlier(ann, staff, annsTab)
+}))

@@ -77,8 +77,10 @@ class Tab {
     return result.value
   }
 
+  has(...target) { return this.evaluate(`Boolean(${find(...target)})`) }
+
   async waitFor(...target) {
-    while (!(await this.evaluate(`Boolean(${find(...target)})`))) await sleep(50, null, { ref: false })
+    while (!(await this.has(...target))) await sleep(50, null, { ref: false })
   }
 
   textOf(...target) { return this.evaluate(`${find(...target)}.textContent`) }

@@ -31,8 +31,7 @@ export async function floodedThread({ ann, staff, bo }, replies) {
 // A thread only counts as open once its script has come, which is when a button first works.
 export async function openThread(tab, id, latest) {
   await tab.visit(`/threads/${id}`)
-  await tab.click("button[aria-label='Account menu']")
-  await tab.waitFor("button[aria-label='Account menu'][aria-expanded=true]")
+  while (!(await tab.has("button[aria-expanded=true]"))) await tab.click("button[aria-label='Account menu']")
   await tab.press("Escape")
   await tab.picture()
   if (latest) await tab.reach(".prose", latest)

@@ -52,6 +52,12 @@ Rounds and chasing:
 - A chased question keeps the wording that it's waiting under, even if the library's has changed. The asker has one field for it, with anything that they'd typed, and one answer settles it.
 - Only closed threads are charted.
 
+Floods:
+
+- Nothing that a bystander writes stops someone being helped in their thread.
+- Whatever its texts hold, a thread opens within ten seconds, with its forms, buttons and latest reply in reach. That goes for opening posts, answers and earlier replies too.
+- An extreme text is folded, and a reader can still get at all of it. Ordinary words, commands and logs never are, and no text is refused for being hard to draw.
+
 The daily allowance:
 
 - A researcher may post 10 threads and 100 plain replies in any 24 hours, across all topics and threads. The two are counted apart, and something stops counting when it's exactly 24 hours old.

@@ -21,6 +21,9 @@ h1, h2, h3, dt, label, .reason, .removed-line, .removed-notice { overflow-wrap: 
 .two-lines { display: grid; gap: 0.1rem; padding-block: 0.3rem; overflow-wrap: anywhere }
 .prose { display: grid; gap: 0.75rem; grid-template-columns: minmax(0, 1fr); --code-max-height: 24rem }
 .prose > p { white-space: pre-wrap; overflow-wrap: anywhere }
+.folded { --gap: 0.25rem 0.75rem }
+.excerpt { overflow: hidden; white-space: nowrap; text-overflow: ellipsis }
+.unfolded { max-height: var(--code-max-height); overflow: auto; padding: 0.6rem 0.8rem; border: 1px solid var(--border); border-radius: var(--radius); white-space: pre-wrap; overflow-wrap: anywhere }
 .reading { width: 100%; max-width: 46rem; margin-inline: auto; --gap: 1.5rem }
 .with-aside { display: grid; gap: 1.5rem 2rem; grid-template-columns: minmax(0, 1fr); align-items: start }
 @media (min-width: 60rem) { .with-aside { grid-template-columns: minmax(0, 1fr) 19rem } }
@@ -70,6 +73,12 @@ textarea.tall { min-height: 8rem }
 .helpful-choices .badge { flex: none }
 .suggestions { --gap: 0.4rem }
 .suggestions button { max-width: 100%; white-space: normal; text-align: start }
+
+/* A text that isn't drawn yet. Until just after it is, the window holds on to what's below it. */
+.undrawn { white-space: pre-wrap; overflow-wrap: anywhere }
+.post { transition: overflow-anchor 0.1s step-end allow-discrete }
+.post:has(.undrawn) { overflow-anchor: none; transition: none }
+@media print { .undrawn > div { display: block; content-visibility: visible } }
 
 /* What a topic has learned */
 .topic .eyebrow { margin-top: 0.5rem }

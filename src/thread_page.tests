@@ -61,3 +61,32 @@ test "a sentence, a command and a log are drawn as those" with test_tabs {
     expect log.all(line => tab.screen().contains(line)) and not tab.screen().contains("`")
   })
 }
+
+test "an extreme text is folded wherever it's shown, and can be read whole" with test_tabs {
+  play(() => {
+    (forum, flood) = (Forum(), "{"`a` ".repeat(1_001)}end")
+    id = forum.post(answers: [forum.answer_to(forum.nodes, flood)])
+    forum.correct(id, flood, "Four")
+    forum.say(id, flood)
+    tab = forum.sam.open_tab("/threads/{id}")
+    match each("reply", "earlier version", "removed reply") {
+      "reply" => {}
+      "earlier version" => {
+        tab.click("Show earlier versions of the answer to “How many nodes?”")
+        forum.remove_text(id, forum.thread(id).messages[0].id)
+        wait(15s)
+      }
+      else => {
+        forum.remove_text(id, forum.thread(id).messages[0].id)
+        wait(15s)
+        tab.click("Show Ann's reply")
+      }
+    }
+
+    expect tab.texts(css(".excerpt")) == ["`a` ".repeat(75).trim()]
+    tab.click("Show all")
+    expect tab.texts(css(".unfolded")) == [flood] and tab.count(css(".prose code")) == 0
+    tab.click("Fold it")
+    expect tab.count(css(".unfolded")) == 0
+  })
+}

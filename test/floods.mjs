@@ -57,6 +57,20 @@ async function floodedByItsAsker(ann, staff, tab) {
   })
 }
 
+// These are slow or tall, but aren't folded. Each has to appear as the reader comes to it, without
+// pushing away what's below it.
+async function floodedWithinTheLimits(ann, staff, tab) {
+  for (const [what, text] of [["directions", "a א ".repeat(4_990)], ["lines", "a\n".repeat(1_999)]]) {
+    const replies = Array.from({ length: 100 }, (_, i) => `Reply ${i}: ${text}.`)
+    const id = await floodedThread({ ann, staff, bo: await joinAsResearcher(`Bo-${what}`) }, replies)
+    await answerAsAsker(what, tab, id)
+    await promptly(`${what}, read in the middle`, async () => {
+      await tab.scrollTo(".prose", "Reply 50:")
+      await tab.reach(".prose > p", replies[50])
+    })
+  }
+}
+
 // Staff write these, since they have no allowance.
 async function floodedEarlier(ann, staff, tab) {
   const id = await post(ann)
@@ -75,6 +89,7 @@ await withForum(staff => withChromium(async openTab => {
   const ann = await joinAsResearcher("Ann")
   const [annsTab, staffsTab] = [await openTab(ann), await openTab(staff)]
   await floodedByBystanders(ann, staff, annsTab, staffsTab)
+  await floodedWithinTheLimits(ann, staff, annsTab)
   await floodedByItsAsker(ann, staff, staffsTab)
   await floodedEarlier(ann, staff, annsTab)
 }))

@@ -1,22 +1,35 @@
-// Draws what people write. Logs and job scripts go between lines of three backticks, and commands
-// between single ones. Everything else is shown just as it was typed.
+// Draws what people write. Everything but code and commands is shown just as it was typed.
+import browser
 import extra/code_view
+import ./blocks { blocks_of, pieces_of }
+import ./effort
 
-type Block = words(Text) | code(language: Text, text: Text)
+// `is_crowded` says that this is one of several texts that are too much to draw all at once.
+pub view Prose(text: Str, is_crowded: Bool = false) {
+  var is_due = not is_crowded or effort.is_light(text)
 
-pub view Prose(text: Str) {
   <div class="prose">
-    for i, block in blocks_of(text) key i {
-      match block {
-        :words(words) => <p><Inline text={words}/></p>
-        :code(language, code) => <code_view.Code
-          text={code}
-          language={language}
-          line_numbers={false}
-        />
-      }
+    if effort.is_extreme(text) {
+      <Folded text={text}/>
+    } else if @is_due {
+      <Blocks text={text}/>
+    } else {
+      <Placeholder text={text} on.near={@is_due = true}/>
     }
   </div>
+}
+
+view Blocks(text: Str) {
+  for i, block in blocks_of(text) key i {
+    match block {
+      :words(words) => <p><Inline text={words}/></p>
+      :code(language, code) => <code_view.Code
+        text={code}
+        language={language}
+        line_numbers={false}
+      />
+    }
+  }
 }
 
 // Text in which backticks mark a command.
@@ -26,63 +39,34 @@ pub view Inline(text: Str) {
   }
 }
 
-const backtick = ascii_set("`")
+// Once it's unfolded, the text is plain, and scrolls in a box of its own.
+view Folded(text: Str) {
+  var is_unfolded = false
 
-// Every second piece is a command, which has the same number of backticks on each side.
-fn pieces_of(text: Str) -> List<Text> {
-  var pieces = List<Text>(), done = 0, at = 0
-  while text.bytes[at..].find('`') is some(offset) {
-    opening = at + offset
-    at = text.bytes.skip(opening, backtick)
-    (command, _) = text[at..].cut('`')
-    closing = at + command.size
-    if is_command(command) and text[closing..].starts_with(text[opening..at]) {
-      pieces.push(text[done..opening])
-      pieces.push(command)
-      done = closing + (at - opening)
-      at = done
-    }
+  <div class="row folded">
+    <small class="muted">"This text is folded, since it's too much to draw."</small>
+    <button class="small" on.click={@is_unfolded = not @is_unfolded}>
+      if @is_unfolded { "Fold it" } else { "Show all" }
+    </button>
+  </div>
+  if @is_unfolded {
+    <div class="unfolded" tabindex="0" role="group" aria-label="The whole text">{text}</div>
+  } else {
+    <div class="excerpt">{effort.excerpt(text)}</div>
   }
-
-  pieces.push(text[done..])
-  pieces
 }
 
-// Tools quote names `like this', and what lies between two such backticks isn't a command.
-fn is_command(text: Str) -> Bool {
-  text.trim() == text and not text.has('\n') and not text.cut(' ').0.has('\'')
-}
-
-fn blocks_of(text: Str) -> List<Block> {
-  var blocks = List<Block>(), lines = List<Text>()
-  var language: Text? = none  // This is none outside a block of code.
-  for line in text.lines() {
-    if line.trim().strip_prefix("```") is some(rest) and not rest.has('`') and not rest.has(' ') {
-      add_block(edit blocks, language, lines)
-      lines.clear()
-
-      // Only a plain word on an opening fence names a language. Anything else is the next line.
-      is_named = language is none and rest.bytes.all(it => it is 'a'..='z' | '0'..='9' | '+')
-      language = if language is not none { none } else if is_named { Text(rest) } else { Text("") }
-      if not is_named and not rest.is_empty() { lines.push(rest) }
-    } else {
-      lines.push(line)
-    }
+// Takes about the text's room until the reader scrolls near it. The browser doesn't lay out what's
+// hidden, but its Find still looks there.
+view Placeholder(text: Str, on.near) {
+  fn watch(element: HTMLElement) {
+    IntersectionObserver(
+      entries => if entries.any(it => it.is_intersecting) { on.near() },
+      root_margin: "200px",
+    ).observe(element)
   }
 
-  add_block(edit blocks, language, lines)
-  blocks
-}
-
-fn add_block(edit blocks: List<Block>, language: Text?, lines: [Text]) {
-  first = lines.find_where(line => not line.is_blank()) else {
-    // With no code after it, the word on the fence was the code.
-    if language is some(word) and not word.is_empty() { blocks.push(:code("", word)) }
-    return
-  }
-
-  blocks.push(match language {
-    some(name) => :code(name, lines.join("\n"))
-    none => :words(lines[first..].join("\n").trim_end())
-  })
+  <div class="undrawn" style.min-height="{1 + text.char_count() / 80}em" on.mount={watch(element)}>
+    <div hidden="until-found">{text}</div>
+  </div>
 }

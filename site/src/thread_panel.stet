@@ -10,6 +10,7 @@ import ../../src/rows { Note }
 import ../../src/thread_page { ShownDetail, ThreadPage }
 import ../../src/topics
 import ./corrections { CorrectedLabel }
+import ./effort { excerpt }
 import ./removal_dialog { RemovalDialog }
 import ./thread_text { plain_text }
 
@@ -138,7 +139,7 @@ view HelpfulChoices(answered: [ShownDetail], edit ticked: Draft<List<Text>>) {
         />
         <span>
           <strong>{detail.wording}</strong>
-          <small>{detail.answer.map(it => plain_text(it.content)) else ""}</small>
+          <small>{detail.answer.map(it => excerpt(plain_text(it.content))) else ""}</small>
           if detail.corrected_at is some(at) { <CorrectedLabel at={at}/> }
         </span>
         if detail.asked_in is none { <span class="badge end">"Up front"</span> }

@@ -7,11 +7,12 @@ import ../../src/texts { ShownText }
 import ../../src/thread_page { ShownDetail, ShownMessage, ShownRemoval, ThreadPage }
 import ./answer_form { AnswerForm }
 import ./corrections { CorrectedLabel, CorrectionForm, EarlierVersions }
+import ./effort
 import ./layout { Shell }
 import ./reply_form { ReplyForm }
 import ./thread_panel { ThreadPanel }
 import ./thread_parts { Byline, StatusBadge }
-import ./thread_text { ThreadText }
+import ./thread_text { ThreadText, plain_text }
 
 view ThreadScreen(id: Text) at "/threads/{id}" in Shell {
   live thread = await Server.thread_page.get(id)
@@ -55,18 +56,27 @@ view RemovedNotice(id: Text, removal: ShownRemoval) {
 
 view OpeningPost(thread: ThreadPage) {
   live up_front = thread.details.filter(detail => detail.asked_in is none)
+  live is_crowded = are_too_much([thread.body] + @up_front.filter_map(it => it.answer))
 
   <article class="card stack post">
     <Byline name={thread.asker} at={thread.posted_at}><span class="badge">"Asker"</span></Byline>
-    <ThreadText thread_id={thread.id} text={thread.body} name="the opening post"/>
+    <ThreadText
+      thread_id={thread.id}
+      text={thread.body}
+      name="the opening post"
+      is_crowded={@is_crowded}
+    />
     if not @up_front.is_empty() { <h2 class="eyebrow">"Answered up front"</h2> }
-    <Details thread_id={thread.id} details={@up_front}/>
+    <Details thread_id={thread.id} details={@up_front} is_crowded={@is_crowded}/>
   </article>
 }
 
 // A long thread comes a batch at a time, from its end.
 view Messages(thread: ThreadPage, messages: [ShownMessage], has_earlier: Bool) {
   var shows_earlier = false
+  live is_crowded = are_too_much(messages.flat_map(message => {
+    [message.text] + asked_in(thread, message).filter_map(it => it.answer)
+  }))
 
   if has_earlier and messages.first() is some(first) {
     if @shows_earlier {
@@ -81,7 +91,7 @@ view Messages(thread: ThreadPage, messages: [ShownMessage], has_earlier: Bool) {
     } else if message.event is :reopened {
       <EventLine message={message} words="reopened this thread"/>
     } else {
-      <MessageCard thread={thread} message={message}/>
+      <MessageCard thread={thread} message={message} is_crowded={@is_crowded}/>
     }
   }
 }
@@ -104,9 +114,16 @@ view EventLine(message: ShownMessage, words: Str) {
   </div>
 }
 
-view MessageCard(thread: ThreadPage, message: ShownMessage) {
-  live asked =
-    thread.details.filter(it => it.asked_in == message.id or it.chased_in.has(message.id))
+fn are_too_much(shown: [ShownText]) -> Bool {
+  effort.are_too_much(shown.map(it => plain_text(it.content)))
+}
+
+fn asked_in(thread: ThreadPage, message: ShownMessage) -> List<ShownDetail> {
+  thread.details.filter(it => it.asked_in == message.id or it.chased_in.has(message.id))
+}
+
+view MessageCard(thread: ThreadPage, message: ShownMessage, is_crowded: Bool) {
+  live asked = asked_in(thread, message)
   live noun = if message.event is :closed { "closing note" } else { "reply" }
 
   <article class="card stack post" class.solution={message.event is :closed}>
@@ -116,21 +133,36 @@ view MessageCard(thread: ThreadPage, message: ShownMessage) {
       if message.event is :closed { <span class="success">"closed this thread"</span> }
       if message.event is :asked(round) { <span class="badge warning">"Round {round}"</span> }
     </Byline>
-    <ThreadText thread_id={thread.id} text={message.text} name="{message.author}'s {@noun}"/>
-    <Details thread_id={thread.id} details={@asked} message_id={message.id}/>
+    <ThreadText
+      thread_id={thread.id}
+      text={message.text}
+      name="{message.author}'s {@noun}"
+      is_crowded={is_crowded}
+    />
+    <Details
+      thread_id={thread.id}
+      details={@asked}
+      message_id={message.id}
+      is_crowded={is_crowded}
+    />
   </article>
 }
 
-view Details(thread_id: Text, details: [ShownDetail], message_id: Str? = none) {
+view Details(thread_id: Text, details: [ShownDetail], is_crowded: Bool, message_id: Str? = none) {
   if details.is_empty() { return }
   <dl class="details">
     for detail in details {
-      <DetailRow thread_id={thread_id} detail={detail} message_id={message_id}/>
+      <DetailRow
+        thread_id={thread_id}
+        detail={detail}
+        message_id={message_id}
+        is_crowded={is_crowded}
+      />
     }
   </dl>
 }
 
-view DetailRow(thread_id: Text, detail: ShownDetail, message_id: Str?) {
+view DetailRow(thread_id: Text, detail: ShownDetail, message_id: Str?, is_crowded: Bool) {
   <div class.unanswered={detail.answer is none} class.helpful={detail.is_helpful}>
     <dt class="row">
       <span class="wording">{detail.wording}</span>
@@ -141,7 +173,13 @@ view DetailRow(thread_id: Text, detail: ShownDetail, message_id: Str?) {
     </dt>
     <dd>
       if detail.answer is some(answer) {
-        <GivenAnswer thread_id={thread_id} detail={detail} answer={answer} message_id={message_id}/>
+        <GivenAnswer
+          thread_id={thread_id}
+          detail={detail}
+          answer={answer}
+          message_id={message_id}
+          is_crowded={is_crowded}
+        />
       } else {
         <span class="muted">"Not answered"</span>
       }
@@ -149,12 +187,18 @@ view DetailRow(thread_id: Text, detail: ShownDetail, message_id: Str?) {
   </div>
 }
 
-view GivenAnswer(thread_id: Text, detail: ShownDetail, answer: ShownText, message_id: Str?) {
+view GivenAnswer(
+  thread_id: Text,
+  detail: ShownDetail,
+  answer: ShownText,
+  message_id: Str?,
+  is_crowded: Bool,
+) {
   var is_correcting = false
   live name = "the answer to “{detail.wording}”"
   live is_removed = answer.content is :removed(_, _)
 
-  <ThreadText thread_id={thread_id} text={answer} name={@name}/>
+  <ThreadText thread_id={thread_id} text={answer} name={@name} is_crowded={is_crowded}/>
   <div class="row answer-actions">
     if detail.corrected_at is some(at) { <CorrectedLabel at={at}/> }
     if detail.may_correct and not @is_correcting {

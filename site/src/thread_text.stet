@@ -5,11 +5,11 @@ import ./prose { Prose }
 import ./removal_dialog { RemovalDialog }
 
 // `name` tells its buttons from the others, as in "Ann's reply".
-pub view ThreadText(thread_id: Text, text: ShownText, name: Str) {
+pub view ThreadText(thread_id: Text, text: ShownText, name: Str, is_crowded: Bool) {
   match text.content {
     :words(words) => if not words.is_blank() {
       <div class="text">
-        <Prose text={words}/>
+        <Prose text={words} is_crowded={is_crowded}/>
         if text.may_remove {
           <RemoveButton thread_id={thread_id} text={text} name={name}/>
         }

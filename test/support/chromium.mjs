@@ -85,12 +85,16 @@ class Tab {
 
   textOf(...target) { return this.evaluate(`${find(...target)}.textContent`) }
 
-  // Scrolls to the target, and returns its middle. It fails unless that can then be seen.
-  async reach(...target) {
+  async scrollTo(...target) {
     await this.waitFor(...target)
+    await this.evaluate(`${find(...target)}.scrollIntoView({ block: "center", behavior: "instant" })`)
+  }
+
+  // Scrolls to the target, and returns its middle. It fails unless that's in sight a moment later.
+  async reach(...target) {
+    await this.scrollTo(...target)
     const point = await this.evaluate(`(async () => {
-      ${find(...target)}.scrollIntoView({ block: "center", behavior: "instant" })
-      await new Promise(drawn => requestAnimationFrame(() => setTimeout(drawn)))
+      for (let frame = 0; frame < 4; frame++) await new Promise(requestAnimationFrame)
       const element = ${find(...target)}, box = element.getBoundingClientRect()
       const x = box.x + box.width / 2, y = box.y + box.height / 2
       return element.contains(document.elementFromPoint(x, y)) ? { x, y } : null

@@ -1,12 +1,15 @@
 import tasks
 import test_tabs { css }
 import server/scenarios { becomes_true, wait }
-import ./account { signed_in }
+import ./account { joined, signed_in }
 import ./helpers { Forum }
 import ./main { play }
 import ./people { invited }
+import ./posting { Post }
 import ./questions { QuestionText }
+import ./starter_set
 import ./closing
+import ./topics
 
 with scenarios
 
@@ -244,5 +247,28 @@ test "the asker is told how to find an answer" with test_tabs {
     id = forum.post()
     forum.ask(id, forum.sam.send(Server.questions.add(question)))
     expect forum.ann.open_tab("/threads/{id}").texts(css(".answer-field small")) == ["Run squeue."]
+  })
+}
+
+test "Enter in the search picks a match, and never posts the reply" with test_tabs {
+  play(() => {
+    (admin, ann) = (signed_in("admin"), joined("Ann"))
+    admin.send(Server.starter_set.load())
+    topic_id = ann.send(Server.topics.list())[0].id
+    id = ann.send(Server.posting.post(Post { topic_id, title: "It hangs", body: "Help." }))
+    tab = admin.open_tab("/threads/{id}")
+    tab.type("Your reply", "Could you tell me this?")
+    for (search, picked) in [("job number", 0), ("job ID", 1)] {
+      tab.type("Clarifying questions", search)
+      tab.press("enter")
+      wait(1s)
+      expect tab.count(css(".post")) == 1 and tab.is_visible("Needs staff")
+      expect tab.value("Your reply") == "Could you tell me this?"
+      expect tab.count(css(".chip")) == picked
+      if picked == 0 { expect tab.value("Clarifying questions") == search }
+    }
+
+    tab.click("Send reply")
+    expect tab.texts(css(".details dt")) == ["What is the job ID?"] and tab.is_visible("Round 1")
   })
 }

@@ -272,3 +272,19 @@ test "Enter in the search picks a match, and never posts the reply" with test_ta
     expect tab.texts(css(".details dt")) == ["What is the job ID?"] and tab.is_visible("Round 1")
   })
 }
+
+test "whatever is pressed in the search, nothing is posted and the words stay" with test_tabs {
+  set_time_limit(2m)
+  play(() => {
+    forum = Forum()
+    id = forum.post()
+    tab = forum.sam.open_tab("/threads/{id}")
+    tab.type("Your reply", "Could you tell me this?")
+    tab.type("Clarifying questions", each("", "nodes", "nothing like it"))
+    tab.press(each("end", "down", "escape", "backspace", "enter"))
+    tab.press(each("enter", "shift+enter"))
+    wait(1s)
+    expect forum.thread(id).messages.is_empty()
+    expect tab.value("Your reply") == "Could you tell me this?"
+  })
+}

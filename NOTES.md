@@ -95,6 +95,7 @@ Moving and removing:
 - A thread needs staff until they reply, and again whenever its asker writes. Another researcher's reply changes nothing.
 - The asker may answer some questions now and the rest later. Once one has been answered, staff can ask it afresh, in the library's wording.
 - The picker only offers a waiting question when it can be chased. If it's sent sooner, it's left out of the message. With no other question, that message is a plain reply, or is refused if it has no text.
+- Enter in the search for a question picks a match, if there is one. It never posts the reply.
 - A chased question is marked "Asked again", and its answer shows under each message that asked for it.
 - If staff reword a question that's been answered and ask it afresh, an answer that was typed under the earlier wording is refused. It stays on the form, and clearing it shows the new wording.
 - If an answer is corrected in another tab while a correction is being written, the form shows that before it saves anything.

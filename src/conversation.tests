@@ -280,11 +280,16 @@ test "whatever is pressed in the search, nothing is posted and the words stay" w
     id = forum.post()
     tab = forum.sam.open_tab("/threads/{id}")
     tab.type("Your reply", "Could you tell me this?")
-    tab.type("Clarifying questions", each("", "nodes", "nothing like it"))
-    tab.press(each("end", "down", "escape", "backspace", "enter"))
-    tab.press(each("enter", "shift+enter"))
-    wait(1s)
-    expect forum.thread(id).messages.is_empty()
-    expect tab.value("Your reply") == "Could you tell me this?"
+    search = each("", "nodes", "nothing like it")
+    for first in ["end", "down", "escape", "backspace", "enter"] {
+      for enter in ["enter", "shift+enter"] {
+        tab.type("Clarifying questions", search)
+        tab.press(first)
+        tab.press(enter)
+        wait(1s)
+        expect forum.thread(id).messages.is_empty()
+        expect tab.value("Your reply") == "Could you tell me this?"
+      }
+    }
   })
 }

@@ -66,7 +66,11 @@ view QuestionPicker(thread: ThreadPage, picked: List<Text>, on.pick: List<Text>)
   live chosen =
     picked.filter_map(id => @library.first_where(question => question.id == id).map(as_option))
 
-  <div class="stack picker">
+  // An Enter that picks nothing would go on to send the form.
+  <div
+    class="stack picker"
+    on.keydown={if event.key == "Enter" and event.in_text_field { event.prevent_default() }}
+  >
     <label for="picker">"Clarifying questions"</label>
     <MultiSelect
       id="picker"

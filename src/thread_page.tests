@@ -90,3 +90,39 @@ test "an extreme text is folded wherever it's shown, and can be read whole" with
     expect tab.count(css(".unfolded")) == 0
   })
 }
+
+const unsaved = "You typed this earlier, and it hasn't been saved."
+
+test "an unsent answer is listed with its wording once its form has gone" with test_tabs {
+  play(() => {
+    forum = Forum()
+    id = forum.post()
+    forum.ask(id, forum.nodes)
+    tab = forum.ann.open_tab("/threads/{id}")
+    tab.type("How many nodes?", "Sixteen")
+    wait(2s)
+    match each("closed", "removed", "answered elsewhere") {
+      "closed" => forum.close(id)
+      "removed" => forum.remove(id)
+      else => forum.answer(id, forum.nodes)
+    }
+
+    wait(15s)
+    tab.reload()
+    expect tab.screen().contains("{unsaved}\nHow many nodes?\nSixteen\n[Discard]")
+  })
+}
+
+test "a second tab lists a post with its up-front answers" with test_tabs {
+  play(() => {
+    forum = Forum()
+    forum.need(forum.nodes, times: 3)
+    first = forum.bo.open_tab("/ask")
+    first.click("Stalled jobs")
+    first.type("Title", "Stuck")
+    first.type("How many nodes?", "Sixteen")
+    wait(2s)
+    listed = forum.bo.open_tab("/ask").screen()
+    expect listed.contains("Title\nStuck\n") and listed.contains("How many nodes?\nSixteen\n")
+  })
+}

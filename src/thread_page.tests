@@ -126,3 +126,45 @@ test "a second tab lists a post with its up-front answers" with test_tabs {
     expect listed.contains("Title\nStuck\n") and listed.contains("How many nodes?\nSixteen\n")
   })
 }
+
+type Edit = type_nodes | type_queue | clear_nodes | clear_queue | reword | reload
+
+// A field's row in the draft comes and goes as it's typed in and cleared.
+test "a listed draft has just the answers that its form showed" (edits: [Edit; 6]) with test_tabs {
+  set_time_limit(2m)
+  play(() => {
+    (forum, is_up_front) = (Forum(), each(false, true))
+    id = forum.post()
+    for question_id in [copy forum.nodes, copy forum.queue] {
+      if is_up_front { forum.need(question_id, times: 3) } else { forum.ask(id, question_id) }
+    }
+
+    address = if is_up_front { Text("/ask") } else { "/threads/{id}" }
+    tab = forum.ann.open_tab(address)
+    if is_up_front { tab.click("Stalled jobs") }
+    var wording = Text("How many nodes?")
+    for i, step in edits {
+      labels = tab.texts(css(".answer-field label span"))
+      match step {
+        :type_nodes => tab.type(labels[0], "Answer {i}")
+        :type_queue => tab.type(labels[1], "Answer {i}")
+        :clear_nodes => tab.type(labels[0], "")
+        :clear_queue => tab.type(labels[1], "")
+        :reword => {
+          forum.reword(forum.nodes, wording, "How many, take {i}?")
+          wording = "How many, take {i}?"
+        }
+        :reload => tab.reload()
+      }
+
+      wait(2s)
+    }
+
+    typed = tab.texts(css(".answer-field label span")).filter(label => tab.value(label) != "")
+    listed = forum.ann.open_tab(address).screen().lines()
+    expect listed.count(line => line.starts_with("Answer ") and line.size == 8) == typed.size
+    for label in typed {
+      expect listed.join("\n").contains("\n{label}\n{tab.value(label)}\n")
+    }
+  })
+}

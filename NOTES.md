@@ -28,6 +28,7 @@ Clarifying questions:
 - Only staff mark which details helped, only as they close the thread, and only among those that were answered. An answer that's marked never changes.
 - A closed thread takes no new questions or answers.
 - Up-front questions are optional. A change in them never rejects or erases a post that's being written, and within the allowance a post is accepted whatever they are.
+- Wherever a draft is listed, it shows each typed answer under its question's wording.
 - An answer always stays under the wording that the asker was shown.
 - Up-front answers only come with their post, at most one for each question. A post that answers one question twice is refused.
 - Topics and questions are never deleted.

@@ -1,3 +1,4 @@
+import random
 import test_tabs { BrowserTab, css }
 import server/scenarios { wait }
 import ./helpers { Forum }
@@ -130,7 +131,7 @@ test "a second tab lists a post with its up-front answers" with test_tabs {
 type Edit = type_nodes | type_queue | clear_nodes | clear_queue | reword | reload
 
 // A field's row in the draft comes and goes as it's typed in and cleared.
-test "a listed draft has just the answers that its form showed" (edits: [Edit; 6]) with test_tabs {
+test "a listed draft has just the answers that its form showed" with test_tabs {
   set_time_limit(2m)
   play(() => {
     (forum, is_up_front) = (Forum(), each(false, true))
@@ -143,11 +144,12 @@ test "a listed draft has just the answers that its form showed" (edits: [Edit; 6
     tab = forum.ann.open_tab(address)
     if is_up_front { tab.click("Stalled jobs") }
     var wording = Text("How many nodes?")
-    for i, step in edits {
+    var rng = random.new(each(1, 2, 3))
+    for i in 0..30 {
       labels = tab.texts(css(".answer-field label span"))
-      match step {
-        :type_nodes => tab.type(labels[0], "Answer {i}")
-        :type_queue => tab.type(labels[1], "Answer {i}")
+      match Edit.all[rng.below(Edit.all.size)] {
+        :type_nodes => tab.type(labels[0], "Typed {i}")
+        :type_queue => tab.type(labels[1], "Typed {i}")
         :clear_nodes => tab.type(labels[0], "")
         :clear_queue => tab.type(labels[1], "")
         :reword => {
@@ -158,13 +160,18 @@ test "a listed draft has just the answers that its form showed" (edits: [Edit; 6
       }
 
       wait(2s)
-    }
-
-    typed = tab.texts(css(".answer-field label span")).filter(label => tab.value(label) != "")
-    listed = forum.ann.open_tab(address).screen().lines()
-    expect listed.count(line => line.starts_with("Answer ") and line.size == 8) == typed.size
-    for label in typed {
-      expect listed.join("\n").contains("\n{label}\n{tab.value(label)}\n")
+      expect_listed(tab, forum.ann.open_tab(address))
     }
   })
+}
+
+fn expect_listed(writing: BrowserTab, other: BrowserTab) {
+  typed = writing.texts(css(".answer-field label span")).filter(it => writing.value(it) != "")
+  listed = other.screen()
+  expect listed.lines().count(line => line.starts_with("Typed ")) == typed.size
+  for label in typed {
+    expect listed.contains("\n{label}\n{writing.value(label)}\n")
+  }
+
+  other.close()
 }

@@ -3,6 +3,9 @@ import server/scenarios { wait }
 import ./conversation { Reply }
 import ./helpers { Forum }
 import ./main { play }
+import ./people { invited }
+import ./removing
+import ./closing
 
 with scenarios
 
@@ -70,5 +73,146 @@ test "a chase is stopped by an answer that hasn't reached the screen" with test_
     tab.type("Your reply", "Thanks")
     expect send(tab) == ""
     expect replies(forum, id) == ["Where do I find it?", "Thanks"] and forum.thread(id).rounds == 1
+  })
+}
+
+// Everything that can happen in a thread, and what staff have to be told of it.
+table Happening              | news: Str? {
+  ann_replies                | "replied"
+  ann_answers                | "answered a question"
+  ann_corrects               | "corrected an answer"
+  ann_does_all               | "replied and answered a question and corrected an answer"
+  ann_replies_and_removes_it | "replied"
+  ann_replies_then_bo_floods | "replied"
+  ann_replies_elsewhere      | none
+  ann_removes_her_post       | none
+  ann_reopens                | none
+  bo_replies                 | none
+  staff_reply                | none
+  staff_ask                  | none
+  staff_close                | none
+  staff_move                 | none
+  staff_remove_and_restore   | none
+}
+
+// Ann has answered one question up front, and another is waiting.
+fn under_way(forum: Forum) -> Text {
+  id = forum.post(answers: [forum.answer_to(forum.nodes)])
+  forum.ask(id, forum.queue)
+  id
+}
+
+fn happen(forum: Forum, id: Str, happening: Happening) {
+  plain = Server.conversation.reply(id, Reply { text: "Hello." })
+  match happening {
+    :ann_replies => forum.say(id)
+    :ann_answers => forum.answer(id, forum.queue)
+    :ann_corrects => forum.correct(id, "Four", "Five")
+    :ann_does_all => for part in [Happening.ann_corrects, :ann_answers, :ann_replies] {
+      happen(forum, id, part)
+    }
+    :ann_replies_and_removes_it => {
+      forum.say(id)
+      forum.ann.send(Server.removing.remove_text(id, forum.thread(id).messages[1].id, ""))
+    }
+    :ann_replies_then_bo_floods => {
+      forum.say(id)
+      for _ in 0..100 { forum.bo.send(plain) }
+    }
+    :ann_replies_elsewhere => forum.say(forum.post())
+    :ann_removes_her_post => forum.ann.send(Server.removing.remove_text(id, "body", ""))
+    :ann_reopens => {
+      forum.close(id)
+      forum.ann.send(Server.closing.reopen(id, forum.seen(id)))
+    }
+    :bo_replies => invited("Cy").0.send(plain)
+    :staff_reply => forum.sam.send(plain)
+    :staff_ask => forum.ask(id, forum.nodes)
+    :staff_close => forum.close(id)
+    :staff_move => forum.move(id, forum.storage)
+    :staff_remove_and_restore => {
+      forum.remove(id)
+      forum.restore(id)
+    }
+  }
+}
+
+// A Send that's stopped changes nothing and loses nothing, and the next one posts the reply.
+fn expect_posted(forum: Forum, id: Str, tab: BrowserTab, after_warning: Text?) {
+  before = forum.thread(id)
+  if after_warning is some(warning) {
+    expect send(tab) == warning and tab.value("Your reply") == "My words."
+    expect forum.thread(id) == before
+  }
+
+  expect send(tab) == "" and tab.value("Your reply") == ""
+  expect replies(forum, id).count(it => it == "My words.") == 1
+}
+
+test "whatever happens while someone is writing, they're stopped just if they should be"
+    with test_tabs {
+  set_time_limit(2m)
+  play(() => {
+    (forum, happening, writer) = (Forum(), each(Happening.all), each("staff", "bystander"))
+    id = under_way(forum)
+    client = if writer == "staff" { copy forum.sam } else { invited("Di").0 }
+    tab = client.open_tab("/threads/{id}")
+    tab.type("Your reply", "My words.")
+    happen(forum, id, happening)
+    wait(2s)
+    expect_posted(forum, id, tab, if writer == "staff" { happening.news.map(missed) } else { none })
+  })
+}
+
+type Beginning = types | types_and_clears | searches | takes_a_suggestion | writes_a_question
+
+test "a reply begins with the first thing that's typed or picked" with test_tabs {
+  set_time_limit(2m)
+  play(() => {
+    (forum, beginning) = (Forum(), each(Beginning.all))
+    forum.need(forum.nodes)
+    id = forum.post()
+    tab = forum.sam.open_tab("/threads/{id}")
+    forum.say(id, "Before they began.")
+    wait(15s)
+    match beginning {
+      :types => tab.type("Your reply", "M")
+      :types_and_clears => for text in ["M", ""] { tab.type("Your reply", text) }
+      :searches => tab.type("Clarifying questions", "zzz")
+      :takes_a_suggestion => tab.click("How many nodes?")
+      :writes_a_question => {
+        tab.click("Write a new question")
+        tab.type("Question", "Which compiler?")
+      }
+    }
+
+    is_overtaken = each(false, true)
+    if is_overtaken { forum.say(id) }
+    wait(15s)
+    if beginning is :writes_a_question { tab.click("Save") }
+    tab.type("Your reply", "My words.")
+    expect_posted(forum, id, tab, if is_overtaken { missed("replied") } else { none })
+
+    // The next reply has its own beginning.
+    forum.say(id)
+    wait(15s)
+    tab.type("Your reply", "More.")
+    expect send(tab) == ""
+  })
+}
+
+test "a draft that's put away and comes back is stopped, and only once" with test_tabs {
+  play(() => {
+    forum = Forum()
+    id = forum.post()
+    tab = forum.sam.open_tab("/threads/{id}")
+    tab.type("Your reply", "My words.")
+    tab.click("Topics")
+    forum.say(id)
+    if each(false, true) { tab.back() } else { tab.visit("/threads/{id}") }
+    wait(2s)
+    expect send(tab) == missed("replied")
+    tab.reload()
+    expect_posted(forum, id, tab, none)
   })
 }

@@ -53,6 +53,12 @@ Rounds and chasing:
 - A chased question keeps the wording that it's waiting under, even if the library's has changed. The asker has one field for it, with anything that they'd typed, and one answer settles it.
 - Only closed threads are charted.
 
+Replies that are overtaken:
+
+- When staff are writing in someone else's thread, and its asker replies, answers or corrects after they first typed or picked a question, their next Send posts nothing, even if the news hadn't reached their screen. The form says what the asker did.
+- Sending again posts the reply, unless the asker has written again. Nobody else's writing stops it.
+- A Send that's stopped changes nothing, uses no allowance, and loses nothing that was typed or picked.
+
 Floods:
 
 - Nothing that a bystander writes stops someone being helped in their thread.
@@ -97,6 +103,8 @@ Moving and removing:
 - The asker may answer some questions now and the rest later. Once one has been answered, staff can ask it afresh, in the library's wording.
 - The picker only offers a waiting question when it can be chased. If it's sent sooner, it's left out of the message. With no other question, that message is a plain reply, or is refused if it has no text.
 - Enter in the search for a question picks a match, if there is one. It never posts the reply.
+- A reply begins with the first thing that's typed or picked for it, including a search for a question or a new one's wording. Its draft remembers that through a reload or a visit to another screen. Clearing the words by hand doesn't begin it afresh, but discarding the draft does.
+- A direct call that doesn't say when its reply was begun is never stopped as overtaken.
 - A chased question is marked "Asked again", and its answer shows under each message that asked for it.
 - If staff reword a question that's been answered and ask it afresh, an answer that was typed under the earlier wording is refused. It stays on the form, and clearing it shows the new wording.
 - If an answer is corrected in another tab while a correction is being written, the form shows that before it saves anything.

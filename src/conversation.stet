@@ -5,17 +5,26 @@ import ./access
 import ./allowance
 import ./chasing
 import ./details
+import ./overtaking
 import ./questions { Answer }
-import ./rows { Detail, Event, Message, Note }
+import ./rows { Detail, Event, Message, Note, Thread }
 import ./state { State }
-import ./turns
+import ./turns { Move }
 
-pub data Reply { text: Note = "", question_ids: List<Text> = [] }
+// `begun_at` is the thread's revision as its writer began. A reply that has none is never
+// overtaken.
+pub data Reply { text: Note = "", question_ids: List<Text> = [], begun_at: Int? = none }
 
 export mutation reply(user: User, edit db: State, edit tx: Tx, id: Text, written: Reply) {
+  spec is_overtaken = written.begun_at is some(begun_at)
+    and (old db).threads.row(id) is some(saved)
+    and overtaking.is_overtaken(user, saved, begun_at)
+
+  claim if is_overtaken { fails and identical(db, old db) }
   claim if written.question_ids.is_empty() {
     succeeds
       == (access.is_open_to(old db, user, id, :reply)
+        and not is_overtaken
         and not written.text.is_blank()
         and allowance.has_room(old db, user, :replies, tx.now))
   }
@@ -50,6 +59,10 @@ export mutation reply(user: User, edit db: State, edit tx: Tx, id: Text, written
     }
   }
 
+  if written.begun_at is some(revision) {
+    overtaking.check(user, access.thread(db, user, id, :reply), revision)
+  }
+
   if not written.question_ids.is_empty() { return ask(edit db, edit tx, user, id, written) }
   if written.text.is_blank() { fail calls.invalid("Write a reply first.") }
   say(edit db, edit tx, user, id, written.text)
@@ -58,7 +71,7 @@ export mutation reply(user: User, edit db: State, edit tx: Tx, id: Text, written
 fn say(edit db: State, edit tx: Tx, user: User, id: Str, text: Note) {
   thread = access.thread(db, user, id, :reply)
   allowance.check(db, user, :replies, tx.now)
-  db.threads.put(id, turns.after(thread, access.reply_move(user, thread), tx.now))
+  db.threads.put(id, after_reply(thread, user, access.reply_move(user, thread), tx.now))
   spec counted = allowance.recent_replies(db, user.id, tx.now)
   message_id = add_message(edit db, edit tx, user, id, :replied, text)
   proof pigeonhole(
@@ -89,12 +102,19 @@ fn ask(edit db: State, edit tx: Tx, user: User, id: Str, written: Reply) {
     questions.check_is_in_use(questions.find(db, detail.question_id))
   }
 
-  thread = turns.after(saved, :staff_ask, tx.now)
+  thread = after_reply(saved, user, :staff_ask, tx.now)
   db.threads.put(id, thread)
   message_id = add_message(edit db, edit tx, user, id, :asked(thread.rounds), written.text)
   asked = details_to_ask(db, new_ids, message_id)
   details.chase(edit db.details, chased, message_id)
   details.add(edit db.details, edit tx, id, asked)
+}
+
+// An asker who is staff can ask questions, and that's a reply of theirs too.
+fn after_reply(saved: Thread, user: User, move: Move, now: Moment) -> Thread {
+  thread = turns.after(saved, move, now)
+  is_askers = access.reply_move(user, saved) is :asker_writes
+  if is_askers { overtaking.noted(thread, :replied) } else { thread }
 }
 
 fn details_to_ask(db: State, question_ids: Set<Text>, message_id: Str) -> List<Detail> {
@@ -132,7 +152,7 @@ export mutation answer(user: User, edit db: State, edit tx: Tx, id: Text, answer
   }
 
   details.fill_in(edit db.details, id, answers)
-  db.threads.put(id, turns.after(thread, :asker_writes, tx.now))
+  db.threads.put(id, overtaking.noted(turns.after(thread, :asker_writes, tx.now), :answered))
 }
 
 // Returns the message's id.

@@ -1,9 +1,11 @@
+import tasks
 import test_tabs { BrowserTab, css }
 import server/scenarios { wait }
 import ./conversation { Reply }
 import ./helpers { Forum }
 import ./main { play }
 import ./people { invited }
+import ./posting { Post }
 import ./removing
 import ./closing
 
@@ -214,5 +216,60 @@ test "a draft that's put away and comes back is stopped, and only once" with tes
     expect send(tab) == missed("replied")
     tab.reload()
     expect_posted(forum, id, tab, none)
+  })
+}
+
+test "a double press is one Send, so it doesn't get past the warning" with test_tabs {
+  play(() => {
+    forum = Forum()
+    id = forum.post()
+    tab = forum.sam.open_tab("/threads/{id}")
+    tab.type("Your reply", "My words.")
+    forum.say(id)
+    tab.double_click("Send reply")
+    wait(5s)
+    expect tab.texts(css(".form-error")) == [missed("replied")] and replies(forum, id) == ["Hello."]
+  })
+}
+
+test "a draft that's emptied or discarded leaves nothing behind" with test_tabs {
+  play(() => {
+    (forum, is_discarded) = (Forum(), each(false, true))
+    id = forum.post()
+    tab = forum.sam.open_tab("/threads/{id}")
+    tab.type("Your reply", "First thoughts.")
+    if not is_discarded { tab.type("Your reply", "") }
+    wait(2s)
+    tab.reload()
+    forum.say(id)
+    wait(15s)
+    if is_discarded { tab.click("Discard") }
+    wait(2s)
+    expect not tab.is_visible("Discard") and tab.stored_keys(:unsent).is_empty()
+    tab.type("Your reply", "My words.")
+    expect_posted(forum, id, tab, none)
+  })
+}
+
+test "when staff and the asker send at once, staff never have the last word unwarned" {
+  play(() => {
+    forum = Forum()
+    id = forum.post()
+    writers = [copy forum.sam, copy forum.ann, invited("Tess", :staff).0]
+    sending = Server.conversation.reply(id, Reply { text: "Hello.", begun_at: 0 })
+    simulate(only: [], () => { _ = tasks.map_index(3, i => writers[i].post_call(sending)) })
+    thread = forum.thread(id)
+    expect thread.messages.last()?.author == "Ann" and thread.status is :needs_staff
+  })
+}
+
+test "staff are the asker in a thread of their own, even when they ask a question" {
+  play(() => {
+    (forum, (tess, _)) = (Forum(), invited("Tess", :staff))
+    id = tess.send(Server.posting.post(Post { topic_id: forum.jobs, title: "Mine", body: "Help." }))
+    tess.send(Server.conversation.reply(id, Reply { question_ids: [forum.nodes] }))
+    sending = Server.conversation.reply(id, Reply { text: "Hello.", begun_at: 0 })
+    expect forum.sam.send(sending) fails e and e.message == missed("replied")
+    tess.send(sending)
   })
 }

@@ -42,6 +42,9 @@ pub data Removal { by_id: Text, at: Moment, reason: Reason }
 // Whose turn it is in a thread.
 pub type Status = needs_staff | needs_details | replied | closed
 
+// The revision in which the asker last did each of these, or 0 if none is recorded.
+pub data Milestones { replied: Int = 0, answered: Int = 0, corrected: Int = 0 }
+
 pub data Thread {
   topic_id: Text,
   asker_id: Text,
@@ -55,6 +58,7 @@ pub data Thread {
   // Staff closed the thread in the middle of a round, and its asker hasn't written since.
   is_round_paused: Bool = false,
   removal: Removal? = none,
+  latest: Milestones = Milestones {},
 }
 
 // Whether staff have asked for details, and the asker hasn't written since.

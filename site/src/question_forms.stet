@@ -4,8 +4,8 @@ import widgets/dialog { Dialog }
 import ../../src/questions { ListedQuestion, QuestionText }
 import ./layout { Field, SaveOrCancel }
 
-// `on.add` is given the new question's id.
-pub view NewQuestion(on.add: Text, on.close) {
+// `on.add` is given the new question's id, and `on.input` hears of any typing.
+pub view NewQuestion(on.add: Text, on.close, on.input) {
   var draft = Draft<QuestionText>.blank()
 
   <Dialog aria-label="New question" on.close={on.close()}>
@@ -13,6 +13,7 @@ pub view NewQuestion(on.add: Text, on.close) {
     <form
       edits={edit @draft}
       key={1}
+      on.input={on.input()}
       on.submit={
         id = await Server.questions.add(form)
         await on.add(id)

@@ -1,0 +1,48 @@
+// A reply is overtaken if something that its writer has to know happens while they're writing it.
+// Its Send is then stopped, and they're told what.
+import calls
+import server/backend { User }
+import /share/overtaken
+import ./access
+import ./roles { Role }
+import ./rows { Thread }
+
+pub type Milestone = replied | answered | corrected
+
+// Records that this is what brought the thread to its present revision.
+pub fn noted(thread: Thread, milestone: Milestone) -> Thread {
+  var latest = thread.latest
+  match milestone {
+    :replied => latest.replied = thread.revision
+    :answered => latest.answered = thread.revision
+    :corrected => latest.corrected = thread.revision
+  }
+
+  Thread { ..thread, latest }
+}
+
+// `begun_at` is the revision that the user's screen showed as they began.
+pub fn check(user: User, thread: Thread, begun_at: Int) {
+  claim fails == is_overtaken(user, thread, begun_at)
+
+  message = warning(user, thread, begun_at) else return
+  fail calls.invalid(message).with_code(overtaken.code_for(thread.revision))
+}
+
+fn warning(user: User, thread: Thread, begun_at: Int) -> Text? {
+  if access.reply_move(user, thread) is not :staff_reply { return none }
+  var news = List<Text>()
+  if thread.latest.replied > begun_at { news.push("replied") }
+  if thread.latest.answered > begun_at { news.push("answered a question") }
+  if thread.latest.corrected > begun_at { news.push("corrected an answer") }
+  if news.is_empty() { return none }
+  "The asker {news.join(" and ")} while you were writing, so nothing was posted. "
+    + "Read that, and send again."
+}
+
+// ## The rule, in terms of the saved rows
+
+pub spec fn is_overtaken(user: User, thread: Thread, begun_at: Int) -> Bool {
+  last_written = max(thread.latest.replied, max(thread.latest.answered, thread.latest.corrected))
+  user.id != thread.asker_id and user.role >= Role.staff.rank() and last_written > begun_at
+}

@@ -273,3 +273,44 @@ test "staff are the asker in a thread of their own, even when they ask a questio
     tess.send(sending)
   })
 }
+
+const was_closed = "This thread was closed while you were writing, so nothing was posted. "
+  + "Reopen it and send, or send again to leave it closed."
+
+const stays_closed = "This thread is closed, and a reply won't reopen it. "
+  + "If you still need help, choose “Reopen” before you send."
+
+test "an asker is stopped if her thread is closed as she writes, and keeps her last reply"
+    with test_tabs {
+  play(() => {
+    (forum, reopens) = (Forum(), each(true, false))
+    (other, id) = (forum.post(), forum.post())
+    for _ in 0..99 { forum.say(other) }
+    tab = forum.ann.open_tab("/threads/{id}")
+    tab.type("Your reply", "It's still broken!")
+    expect not tab.is_visible(stays_closed)
+    forum.close(id)
+    expect send(tab) == was_closed and tab.value("Your reply") == "It's still broken!"
+    expect replies(forum, id).is_empty() and tab.is_visible(stays_closed)
+
+    if reopens { tab.click("Reopen") }
+    expect send(tab) == "" and replies(forum, id) == ["It's still broken!"]
+    expect forum.thread(id).status == (if reopens { :needs_staff } else { :closed })
+    expect forum.say(id) fails e and e.message.contains("allowance")
+  })
+}
+
+test "a closed thread takes a reply that was begun there, or a bystander's" with test_tabs {
+  play(() => {
+    forum = Forum()
+    id = forum.post()
+    bo = forum.bo.open_tab("/threads/{id}")
+    bo.type("Your reply", "Mine too.")
+    forum.close(id)
+    ann = forum.ann.open_tab("/threads/{id}")
+    expect ann.is_visible(stays_closed)
+    ann.type("Your reply", "Thanks")
+    expect send(ann) == "" and send(bo) == "" and not bo.is_visible(stays_closed)
+    expect replies(forum, id) == ["Thanks", "Mine too."] and forum.thread(id).status is :closed
+  })
+}

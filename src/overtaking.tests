@@ -79,23 +79,27 @@ test "a chase is stopped by an answer that hasn't reached the screen" with test_
 }
 
 // Everything that can happen in a thread, and what staff have to be told of it.
-table Happening              | news: Str? {
-  ann_replies                | "replied"
-  ann_answers                | "answered a question"
-  ann_corrects               | "corrected an answer"
-  ann_does_all               | "replied and answered a question and corrected an answer"
-  ann_replies_and_removes_it | "replied"
-  ann_replies_then_bo_floods | "replied"
-  ann_replies_elsewhere      | none
-  ann_removes_her_post       | none
-  ann_reopens                | none
-  bo_replies                 | none
-  staff_reply                | none
-  staff_ask                  | none
-  staff_close                | none
-  staff_move                 | none
-  staff_remove_and_restore   | none
+table Happening               | news: Str? {
+  ann_replies                 | "replied"
+  ann_answers                 | "answered a question"
+  ann_corrects                | "corrected an answer"
+  ann_does_all                | "replied and answered a question and corrected an answer"
+  ann_replies_and_removes_it  | "replied"
+  ann_replies_then_bo_floods  | "replied"
+  ann_replies_elsewhere       | none
+  ann_removes_her_post        | none
+  ann_reopens                 | none
+  bo_replies                  | none
+  staff_reply                 | none
+  staff_ask                   | none
+  staff_close                 | none
+  staff_close_then_bo_replies | none
+  staff_close_and_reopen      | none
+  staff_move                  | none
+  staff_remove_and_restore    | none
 }
+
+type Writer = staff | asker | bystander
 
 // Ann has answered one question up front, and another is waiting.
 fn under_way(forum: Forum) -> Text {
@@ -131,6 +135,14 @@ fn happen(forum: Forum, id: Str, happening: Happening) {
     :staff_reply => forum.sam.send(plain)
     :staff_ask => forum.ask(id, forum.nodes)
     :staff_close => forum.close(id)
+    :staff_close_then_bo_replies => {
+      forum.close(id)
+      forum.bo.send(plain)
+    }
+    :staff_close_and_reopen => {
+      forum.close(id)
+      forum.sam.send(Server.closing.reopen(id, forum.seen(id)))
+    }
     :staff_move => forum.move(id, forum.storage)
     :staff_remove_and_restore => {
       forum.remove(id)
@@ -155,14 +167,23 @@ test "whatever happens while someone is writing, they're stopped just if they sh
     with test_tabs {
   set_time_limit(2m)
   play(() => {
-    (forum, happening, writer) = (Forum(), each(Happening.all), each("staff", "bystander"))
+    (forum, happening, writer) = (Forum(), each(Happening.all), each(Writer.all))
     id = under_way(forum)
-    client = if writer == "staff" { copy forum.sam } else { invited("Di").0 }
+    client = match writer {
+      :staff => copy forum.sam
+      :asker => copy forum.ann
+      :bystander => invited("Di").0
+    }
+
     tab = client.open_tab("/threads/{id}")
     tab.type("Your reply", "My words.")
     happen(forum, id, happening)
     wait(2s)
-    expect_posted(forum, id, tab, if writer == "staff" { happening.news.map(missed) } else { none })
+    expect_posted(forum, id, tab, match writer {
+      :staff => happening.news.map(missed)
+      :asker if forum.thread(id).status is :closed => Text(was_closed)
+      else => none
+    })
   })
 }
 
@@ -312,5 +333,24 @@ test "a closed thread takes a reply that was begun there, or a bystander's" with
     ann.type("Your reply", "Thanks")
     expect send(ann) == "" and send(bo) == "" and not bo.is_visible(stays_closed)
     expect replies(forum, id) == ["Thanks", "Mine too."] and forum.thread(id).status is :closed
+  })
+}
+
+test "each closing stops the asker once, whatever her tab has been through" with test_tabs {
+  play(() => {
+    forum = Forum()
+    id = forum.post()
+    tab = forum.ann.open_tab("/threads/{id}")
+    tab.type("Your reply", "My words.")
+    wait(2s)
+    tab.set_network(:offline)
+    forum.close(id)
+    tab.set_network(:ok)
+    if each(false, true) { tab.reload() }
+    expect send(tab) == was_closed
+
+    tab.click("Reopen")
+    forum.close(id)
+    expect_posted(forum, id, tab, was_closed)
   })
 }

@@ -57,6 +57,8 @@ Replies that are overtaken:
 
 - When staff are writing in someone else's thread, and its asker replies, answers or corrects after they first typed or picked a question, their next Send posts nothing, even if the news hadn't reached their screen. The form says what the asker did.
 - Sending again posts the reply, unless the asker has written again. Nobody else's writing stops it.
+- If a thread was open when its asker began a reply, and is closed when they send it, that Send posts nothing, and the form says why. They can reopen and send, or send again, which leaves it closed.
+- On any closed thread, the asker's form says that a reply won't reopen it, and how to do so.
 - A Send that's stopped changes nothing, uses no allowance, and loses nothing that was typed or picked.
 
 Floods:
@@ -104,6 +106,7 @@ Moving and removing:
 - The picker only offers a waiting question when it can be chased. If it's sent sooner, it's left out of the message. With no other question, that message is a plain reply, or is refused if it has no text.
 - Enter in the search for a question picks a match, if there is one. It never posts the reply.
 - A reply begins with the first thing that's typed or picked for it, including a search for a question or a new one's wording. Its draft remembers that through a reload or a visit to another screen. Clearing the words by hand doesn't begin it afresh, but discarding the draft does.
+- Each closing stops the asker's reply once. So if the thread is reopened and closed again as they write, they're stopped, even if they began while it was closed.
 - A direct call that doesn't say when its reply was begun is never stopped as overtaken.
 - A chased question is marked "Asked again", and its answer shows under each message that asked for it.
 - If staff reword a question that's been answered and ask it afresh, an answer that was typed under the earlier wording is refused. It stays on the form, and clearing it shows the new wording.

@@ -7,7 +7,7 @@ import ./access
 import ./roles { Role }
 import ./rows { Thread }
 
-pub type Milestone = replied | answered | corrected
+pub type Milestone = replied | answered | corrected | closed
 
 // Records that this is what brought the thread to its present revision.
 pub fn noted(thread: Thread, milestone: Milestone) -> Thread {
@@ -16,6 +16,7 @@ pub fn noted(thread: Thread, milestone: Milestone) -> Thread {
     :replied => latest.replied = thread.revision
     :answered => latest.answered = thread.revision
     :corrected => latest.corrected = thread.revision
+    :closed => latest.closed = thread.revision
   }
 
   Thread { ..thread, latest }
@@ -30,7 +31,20 @@ pub fn check(user: User, thread: Thread, begun_at: Int) {
 }
 
 fn warning(user: User, thread: Thread, begun_at: Int) -> Text? {
-  if access.reply_move(user, thread) is not :staff_reply { return none }
+  match access.reply_move(user, thread) {
+    :asker_writes => warning_for_asker(thread, begun_at)
+    :staff_reply => warning_for_staff(thread, begun_at)
+    else => none
+  }
+}
+
+fn warning_for_asker(thread: Thread, begun_at: Int) -> Text? {
+  if thread.status != :closed or thread.latest.closed <= begun_at { return none }
+  "This thread was closed while you were writing, so nothing was posted. "
+    + "Reopen it and send, or send again to leave it closed."
+}
+
+fn warning_for_staff(thread: Thread, begun_at: Int) -> Text? {
   var news = List<Text>()
   if thread.latest.replied > begun_at { news.push("replied") }
   if thread.latest.answered > begun_at { news.push("answered a question") }
@@ -43,6 +57,10 @@ fn warning(user: User, thread: Thread, begun_at: Int) -> Text? {
 // ## The rule, in terms of the saved rows
 
 pub spec fn is_overtaken(user: User, thread: Thread, begun_at: Int) -> Bool {
+  if user.id == thread.asker_id {
+    return thread.status == :closed and thread.latest.closed > begun_at
+  }
+
   last_written = max(thread.latest.replied, max(thread.latest.answered, thread.latest.corrected))
-  user.id != thread.asker_id and user.role >= Role.staff.rank() and last_written > begun_at
+  user.role >= Role.staff.rank() and last_written > begun_at
 }

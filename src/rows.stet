@@ -42,8 +42,9 @@ pub data Removal { by_id: Text, at: Moment, reason: Reason }
 // Whose turn it is in a thread.
 pub type Status = needs_staff | needs_details | replied | closed
 
-// The revision in which the asker last did each of these, or 0 if none is recorded.
-pub data Milestones { replied: Int = 0, answered: Int = 0, corrected: Int = 0 }
+// The revisions in which the asker last replied, answered and corrected, and in which staff last
+// closed the thread. Each is 0 if none is recorded.
+pub data Milestones { replied: Int = 0, answered: Int = 0, corrected: Int = 0, closed: Int = 0 }
 
 pub data Thread {
   topic_id: Text,

@@ -57,6 +57,12 @@ pub view ReplyForm(thread: ThreadPage) {
     }
   >
     <div><label>"Your reply" <textarea value={edit @draft.text}></textarea></label></div>
+    if thread.is_own and thread.status is :closed {
+      <p class="alert">
+        "This thread is closed, and a reply won't reopen it. "
+        "If you still need help, choose “Reopen” before you send."
+      </p>
+    }
 
     // If the thread is closed meanwhile, what was picked stays in view, so that it can be removed.
     if @may_ask or not @picked.is_empty() {

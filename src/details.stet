@@ -85,8 +85,14 @@ pub fn fill_in(edit details: Details, thread_id: Str, answers: [Answer]) {
     }
   }
 
+  claim if succeeds {
+    answers.all(given => given.text.is_blank()) or fills_one_in(old details, details, thread_id)
+  }
+
   for done, given in answers {
     invariant fills_in_only(old details, details, thread_id, answers)
+    invariant answers[..done].all(earlier => earlier.text.is_blank())
+      or fills_one_in(old details, details, thread_id)
     invariant every earlier in answers[..done] {
       earlier.text.is_blank() or has_answer(details, thread_id, earlier)
     }
@@ -113,6 +119,12 @@ spec fn fills_in_only(was: Details, now: Details, thread_id: Str, answers: [Answ
         and now.row(key) is some(detail)
         and identical(detail, Detail { ..asked, answer: detail.answer })
         and any given in answers { is_saved_as(given, detail) })
+  }
+}
+
+spec fn fills_one_in(was: Details, now: Details, thread_id: Str) -> Bool {
+  any key: Key {
+    key.0 == thread_id and was.row(key)?.answer is none and now.row(key)?.answer is not none
   }
 }
 

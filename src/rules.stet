@@ -3,7 +3,7 @@
 import server/saved_state { Tx }
 import ./allowance
 import ./roles { Role }
-import ./rows { Detail, Removal, Thread }
+import ./rows { Detail, Milestones, Removal, Thread }
 import ./state { State }
 import ./texts { body_id }
 
@@ -193,6 +193,46 @@ pub fn changes_are_revisions(before: State, after: State) -> Bool {
 fn is_revised(before: State, after: State, thread_id: Str) -> Bool {
   previous = before.threads.get(thread_id) else return true
   after.threads.get(thread_id) is some(thread) and thread.revision > previous.revision
+}
+
+// ## Milestones
+
+// A reply is stopped by these, so each moves just when that happens. Nothing that the asker writes
+// can then be missed, and nothing that a bystander writes can stop anyone.
+pub fn true_milestones(before: State, after: State) -> Bool {
+  after.threads.all_changes(before.threads, (id, old_thread, new_thread) => {
+    thread = new_thread else return true
+    previous = old_thread else return thread.latest == Milestones {}
+    (was, now) = (previous.latest, thread.revision)
+    closes = thread.status == :closed and previous.status != :closed
+    thread.latest == Milestones {
+      replied: if adds_a_reply(before, after, id, thread.asker_id) { now } else { was.replied },
+      answered: if adds_an_answer(before, after, id) { now } else { was.answered },
+      corrected: if changes_an_answer(before, after, id) { now } else { was.corrected },
+      closed: if closes { now } else { was.closed },
+    }
+  })
+}
+
+fn adds_a_reply(before: State, after: State, thread_id: Str, author_id: Str) -> Bool {
+  not after.messages.all_changes(before.messages, (key, old_message, new_message) => {
+    key.0 != thread_id
+      or old_message is not none
+      or new_message?.author_id != author_id
+      or new_message?.event is not some(:replied | :asked(_))
+  })
+}
+
+fn adds_an_answer(before: State, after: State, thread_id: Str) -> Bool {
+  not after.details.all_changes(before.details, (key, old_detail, new_detail) => {
+    key.0 != thread_id or old_detail?.answer is not none or new_detail?.answer is none
+  })
+}
+
+fn changes_an_answer(before: State, after: State, thread_id: Str) -> Bool {
+  not after.details.all_changes(before.details, (key, old_detail, new_detail) => {
+    key.0 != thread_id or old_detail?.answer is none or new_detail?.answer == old_detail?.answer
+  })
 }
 
 // ## Corrections

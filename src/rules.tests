@@ -1,7 +1,7 @@
 // These tests break each rule on purpose. The mutations never do, so nothing else would notice if a
 // rule were weakened or removed. Sam is staff, and Ann and Bo are researchers.
 import ./rows {
-  Body, Corrections, Detail, Event, Message, Problem, Question, Removal, Thread, Topic,
+  Body, Corrections, Detail, Event, Message, Milestones, Problem, Question, Removal, Thread, Topic,
 }
 import ./turns
 
@@ -87,8 +87,17 @@ fn sample() -> State {
   db
 }
 
-// Returns the name of the first rule that this edit breaks, if it breaks any.
+const milestones_rule =
+  "a thread records just when its asker last wrote, and when it was last closed"
+
+// Most edits here don't record their milestones. That rule comes last, so it hides no other.
 fn broken_by(user_id: Str, make_edit: fn(edit State), revises: Bool = true) -> Text? {
+  rule = first_broken_by(user_id, make_edit, revises)
+  if rule == milestones_rule { none } else { rule }
+}
+
+// Returns the name of the first rule that this edit breaks, if it breaks any.
+fn first_broken_by(user_id: Str, make_edit: fn(edit State), revises: Bool = true) -> Text? {
   (before, role) = (sample(), if user_id == "sam" { Role.staff } else { Role.member })
   var after = copy before, tx = saved_state.fake_tx(user_id, Moment.epoch(), role.rank())
   make_edit(edit after)
@@ -541,4 +550,40 @@ test "a text keeps its words as it's removed, and while it is" {
   })
 
   expect as_it_goes == "moving, removing and restoring change nothing else"
+}
+
+test "a thread records just when its asker last wrote, and when it was last closed" {
+  happened = each("nothing", "Bo's reply", "replied", "answered", "corrected", "closed")
+  recorded = each("nothing", "replied", "answered", "corrected", "closed")
+  user_id = match happened {
+    "closed" => "sam"
+    "Bo's reply" => "bo"
+    else => "ann"
+  }
+
+  rule = first_broken_by(user_id, db => {
+    match happened {
+      "Bo's reply" | "replied" =>
+        db.messages.put(("open", "new"), Message { ..bos_reply, author_id: user_id })
+      "answered" => set_answer(edit db, ("open", "1"), "Two")
+      "corrected" => {
+        set_answer(edit db, ("open", "2"), "Three")
+        db.corrections.put(("open", "2"), corrected_from(["Two"]))
+      }
+      "closed" => db.threads.put("open", Thread { ..anns_thread, status: :closed })
+      else => {}
+    }
+
+    _ = db.threads.update("open", it => {
+      it.latest = Milestones {
+        replied: if recorded == "replied" { 1 } else { 0 },
+        answered: if recorded == "answered" { 1 } else { 0 },
+        corrected: if recorded == "corrected" { 1 } else { 0 },
+        closed: if recorded == "closed" { 1 } else { 0 },
+      }
+    })
+  })
+
+  is_true = recorded == (if happened == "Bo's reply" { "nothing" } else { happened })
+  expect rule == (if is_true { none } else { Text(milestones_rule) })
 }

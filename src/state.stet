@@ -274,6 +274,12 @@ pub State is saved_state.Stored {
       rules.within_allowance(before, after, tx),
     )
     proved require kept_allowance
+
+    kept_milestones = tx.keeps_rule(
+      "a thread records just when its asker last wrote, and when it was last closed",
+      rules.true_milestones(before, after),
+    )
+    proved require kept_milestones
   }
 
   // A release also tests this on the rows that it starts with.

@@ -39,7 +39,12 @@ pub view AnswerFields(prompts: [Prompt], edit answers: Draft<List<Answer>>, kept
       // A listed draft only shows the fields that say which part of it they edit.
       <label>
         <span>{field.wording}</span>
-        <textarea rows="1" form-part={edit @answers} value={field.text} on.input={enter(field, value)}></textarea>
+        <textarea
+          rows="1"
+          form-part={edit @answers}
+          value={field.text}
+          on.input={enter(field, value)}
+        ></textarea>
       </label>
 
       // A message about this answer goes here. The field itself may not have a row to name.

@@ -23,6 +23,7 @@ type Person = ann | bo | sam  // Sam is staff.
 
 type Step =
   | post
+  | begin
   | reply
   | ask
   | answer
@@ -51,6 +52,9 @@ data PlainDetail {
   earlier: List<Text> = [],
 }
 
+// A reply that someone has begun, and what has happened since they did or were last warned.
+data PlainDraft { who: Person, begun_at: Int, asker_wrote: Bool = false, was_closed: Bool = false }
+
 data PlainThread {
   id: Text,
   topic_id: Text,
@@ -62,6 +66,7 @@ data PlainThread {
   asked_since_asker_wrote: List<Text> = [],  // the questions' ids
   messages: List<PlainText> = [],
   is_removed: Bool = false,
+  drafts: List<PlainDraft> = [],
 }
 
 // `step` is :post or :reply.
@@ -80,7 +85,7 @@ const steps: List<Step> = [
   :post, :post, :post, :post, :ask, :ask, :ask, :ask, :answer, :answer, :answer, :reply, :reply,
   :close, :close, :close, :reopen, :reopen, :retire, :sleep,
   :move, :move, :remove, :restore, :restore, :remove_text, :remove_text, :remove_text,
-  :restore_text, :correct, :correct, :correct,
+  :restore_text, :correct, :correct, :correct, :begin, :begin,
 ]
 
 test "the server agrees with a plain model of the forum" (_seed: sim.Seed) with scenarios {
@@ -122,11 +127,15 @@ fn Model.step(edit self, step: Step) {
   question_id = sim.one_of([copy @forum.nodes, copy @forum.queue])
   match step {
     :post => @post(who)
+    :begin => for person in Person.all { @begin(edit thread, person) }
     :reply => @reply(edit thread, who)
     :ask => @ask(edit thread, who, question_id)
     :answer => @answer(edit thread, who, question_id)
     :correct => for _ in 0..sim.one_of([1, 1, 5]) { @correct(edit thread, who) }
-    :close => @close(edit thread, who)
+    :close => {
+      @close(edit thread, who)
+      if Sim.below(4) == 0 { @reply(edit thread, copy thread.asker) }
+    }
     :reopen => @reopen(edit thread, who)
     :move => @move(edit thread, who)
     :remove | :restore => @set_removed(edit thread, who, step is :remove)
@@ -189,17 +198,44 @@ fn Model.post(edit self, who: Person) {
   })
 
   body = PlainText { author: who, words: "Help." }
-  @threads.push(PlainThread { id, topic_id, asker: who, body, details })
+  drafts = Person.all.map(person => PlainDraft { who: person, begun_at: 0 })
+  @threads.push(PlainThread { id, topic_id, asker: who, body, details, drafts })
+}
+
+fn Model.begin(self, edit thread: PlainThread, who: Person) {
+  if thread.drafts.any(it => it.who == who) { return }
+  thread.drafts.push(PlainDraft { who, begun_at: @forum.thread(thread.id).revision })
+}
+
+// Sends this as their draft, which is begun now if they have none. If it's stopped, they usually
+// send it again, and otherwise this returns none.
+fn Model.send(self, edit thread: PlainThread, who: Person, written: Reply) -> scenarios.Reply? {
+  @begin(edit thread, who)
+  draft = thread.drafts.remove(thread.drafts.find_where(it => it.who == who) else panic("begun"))
+  before = @forum.thread(thread.id)
+  reply = @client(who)
+    .post_call(Server.conversation.reply(thread.id, Reply { ..written, begun_at: draft.begun_at }))
+  is_stopped = if who == thread.asker {
+    draft.was_closed and thread.status is :closed
+  } else {
+    who is :sam and draft.asker_wrote
+  }
+
+  if thread.is_removed or not is_stopped { return reply }
+  expect reply.status() == 400 and @forum.thread(thread.id) == before
+  @begin(edit thread, who)
+  if Sim.below(4) == 0 { none } else { @send(edit thread, who, written) }
 }
 
 fn Model.reply(edit self, edit thread: PlainThread, who: Person) {
-  reply = @client(who).post_call(Server.conversation.reply(thread.id, Reply { text: "Hello." }))
+  reply = @send(edit thread, who, Reply { text: "Hello." }) else return
   if is_refused(reply, not thread.is_removed and @takes_allowance(who, :reply, 100), true) {
     return
   }
 
   thread.messages.push(PlainText { author: who, words: "Hello." })
   if who == thread.asker {
+    thread.tell_drafts()
     thread.asked_since_asker_wrote.clear()
     if thread.status != :closed { thread.status = :needs_staff }
   } else if who is :sam and thread.status is :needs_staff {
@@ -208,8 +244,7 @@ fn Model.reply(edit self, edit thread: PlainThread, who: Person) {
 }
 
 fn Model.ask(self, edit thread: PlainThread, who: Person, question_id: Str) {
-  reply = @client(who)
-    .post_call(Server.conversation.reply(thread.id, Reply { question_ids: [question_id] }))
+  reply = @send(edit thread, who, Reply { question_ids: [question_id] }) else return
   if is_refused(
     reply,
     who is :sam and thread.is_open(),
@@ -240,6 +275,7 @@ fn Model.answer(self, edit thread: PlainThread, who: Person, question_id: Str) {
     words: given.text,
   }
 
+  thread.tell_drafts()
   thread.asked_since_asker_wrote.clear()
   thread.status = :needs_staff
 }
@@ -256,6 +292,7 @@ fn Model.correct(self, edit thread: PlainThread, who: Person) {
   if is_refused(reply, who == thread.asker and thread.is_open(), is_valid) { return }
   thread.details[at].earlier.push(present)
   thread.details[at].answer = PlainText { author: who, words }
+  thread.tell_drafts()
   thread.asked_since_asker_wrote.clear()
   thread.status = :needs_staff
 }
@@ -273,6 +310,7 @@ fn Model.close(self, edit thread: PlainThread, who: Person) {
   for i, is_ticked in ticks { thread.details[i].is_helpful = is_ticked }
   thread.messages.push(PlainText { author: who })
   thread.status = :closed
+  for edit draft in thread.drafts { draft.was_closed = true }
 }
 
 fn Model.reopen(self, edit thread: PlainThread, who: Person) {
@@ -379,6 +417,10 @@ fn Model.takes_allowance(edit self, who: Person, step: Step, limit: Int) -> Bool
 }
 
 fn PlainThread.is_open(self) -> Bool { @status != :closed and not @is_removed }
+
+fn PlainThread.tell_drafts(edit self) {
+  for edit draft in @drafts { draft.asker_wrote = true }
+}
 
 fn PlainThread.waiting(self, question_id: Str) -> Int? {
   @details.find_where(it => it.question_id == question_id and it.answer is none)

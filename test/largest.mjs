@@ -58,7 +58,7 @@ async function run(admin) {
     "tally/get": { topic_id },
     "rounds/trend": { topic_id },
     "posting/post": { written },
-    "conversation/reply": { id, written: { text: "Hello.", question_ids: [] } },
+    "conversation/reply": { id, written: { text: "Hello.", question_ids: [], begun_at: 0 } },
     "conversation/answer": { id, answers },
     "correcting/correct": { id: moved, detail_id, change: { was: "Four", now: "Five" } },
     "correcting/earlier_versions": { id: moved, detail_id },

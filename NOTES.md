@@ -2,9 +2,7 @@
 
 ## Open questions about the spec
 
-- **Can an answer that's marked as helpful be corrected, once its thread is reopened?** We say no. The ticket lets an asker correct any answer in an open thread, but it doesn't lift the rule that a marked answer never changes. The asker can still reply. The alternative is to allow it, so that the mark stands on words that staff never marked, since dropping the mark would change a tally.
-- **Can a removed answer be corrected?** We say no, until staff restore it, since restoring has to bring back exactly what was written. The alternative is to show the correction, and keep only the versions before it removed.
-- **Can one earlier version be removed by itself?** We say no: an answer is one text, with all of its versions. So a password that's been corrected away can still be read until the whole answer is removed. The alternative is to make each version a text.
+None.
 
 ## Rules that always hold
 
@@ -36,7 +34,9 @@ Clarifying questions:
 Correcting an answer:
 
 - Only the asker corrects an answer, and only while its thread is open. Not even an admin can do it for them.
-- They can correct one that they gave up front or later, even if its question has been reworded or retired, but not one that's marked as helpful or is removed. The field starts with the present answer.
+- They can correct one that they gave up front or later, even if its question has been reworded or retired, and the field starts with the present answer.
+- An answer that's marked as helpful can't be corrected, even once its thread is reopened. The asker can still reply.
+- A removed answer can't be corrected until staff restore it.
 - The correction takes the answer's place, under the same wording, wherever the thread shows it. It's labeled "Corrected", with the time of the latest correction.
 - A correction loses no earlier version, and touches no other answer. A reader can ask to see the earlier versions, oldest first.
 - A correction has an answer's limit on length. One that's blank, or exactly the present answer, is refused.
@@ -78,12 +78,13 @@ The daily allowance:
 
 Moving and removing:
 
-- While something is removed, no researcher is sent its words or can find them out, by any screen, search, chart or direct call. That includes its author.
+- While something is removed, no researcher is sent its words or can find them out, by any screen, search, chart or direct call. That includes its author, except that a repeated correction may get back the words that it carried, and an unsent one may keep the old answer on their device.
 - Tallies, up-front questions and charts are always what they'd be if every thread had been posted in its present topic, and removed threads had never been posted.
 - Moving, removing and restoring change nobody's words, and restoring brings back exactly what was written.
 - Only staff move a thread, open or closed, and only to a different topic. The thread shows who moved it, when, and between which topics.
 - Only staff remove a thread. It leaves the list and searches, and takes no reply, question, answer, correction, closing, reopening or move until it's restored. At its address, a researcher sees only that it was removed, and its asker also sees why.
 - A text is the body of an opening post, the words of a reply or closing note, or an answer with all of its earlier versions. Staff may remove anyone's, and a researcher their own, even in a closed thread or once it's marked as helpful.
+- One earlier version can't be removed by itself. So a password that's been corrected away can be read until the whole answer is removed.
 - A title isn't a text, so it goes only when staff remove the whole thread.
 - A text can be removed or restored while its thread is removed.
 - Only a removed text's words go, and no search matches them. A line in its place says whether staff or its author removed it. A message still shows its author and what it asked or did, and an answer still counts as given, keeps its mark and its "Corrected" label, and can be marked.
@@ -111,7 +112,7 @@ Moving and removing:
 - A chased question is marked "Asked again", and its answer shows under each message that asked for it.
 - If staff reword a question that's been answered and ask it afresh, an answer that was typed under the earlier wording is refused. It stays on the form, and clearing it shows the new wording.
 - If an answer is corrected in another tab while a correction is being written, the form shows that before it saves anything.
-- A thread can't be closed or reopened from a screen that hasn't shown its latest change.
+- A thread can't be closed or reopened from a screen that hasn't shown its latest change. So a bystander's reply can make either take a second press.
 - Staff who leave the dialog for closing a thread find their note and their ticks there when they come back.
 - A closed thread still takes plain replies, which don't reopen it.
 - A reopened thread keeps its helpful marks until staff close it again.

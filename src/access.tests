@@ -290,6 +290,7 @@ fn fill_forum(name: Str, asker: TestClient, clerk: TestClient) {
   answers =
     [copy question_id, other_id].map(it => Answer { question_id: it, wording: name, text: name })
   id = asker.send(Server.posting.post(Post { topic_id, title: name, body: name, answers }))
+  asker.send(Server.conversation.reply(id, Reply { text: name, begun_at: 0 }))
   asking = Server.conversation.reply(id, Reply { question_ids: [question_id] })
   clerk.send(asking)
   asker.send(Server.conversation.answer(id, [Answer { question_id, wording: name, text: "Four" }]))

@@ -169,7 +169,7 @@ test "staff who are demoted or disabled lose their powers at once" with scenario
     }))
 
     forum.ask(own, forum.nodes)
-    tess.send(Server.conversation.reply(open, Reply { text: "Looking." }))
+    forum.say(open, "Looking.", by: tess)
     forum.close(closed)
 
     ann_id = id_of(admin, "Ann")

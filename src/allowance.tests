@@ -2,7 +2,6 @@ import tasks
 import test_tabs { BrowserTab, css, open_blank_tab }
 import server/scenarios { TestClient, kill, start, wait }
 import ./account { sign_in_by_form, signed_in }
-import ./closing
 import ./conversation { Reply }
 import ./helpers { Forum }
 import ./main { play }
@@ -107,7 +106,7 @@ test "answering and reopening are never counted or limited, and threads are coun
       forum.ask(own, forum.nodes)
       forum.answer(own, forum.nodes)
       forum.close(own)
-      forum.ann.send(Server.closing.reopen(own, forum.seen(own)))
+      forum.reopen(own)
       write_many(forum, forum.ann, :replies, id, 50)
     }
 
@@ -121,7 +120,7 @@ test "answering and reopening are never counted or limited, and threads are coun
     write_many(forum, forum.ann, :threads, own, 9)
     forum.answer(own, forum.nodes)
     forum.close(own)
-    forum.ann.send(Server.closing.reopen(own, forum.seen(own)))
+    forum.reopen(own)
   })
 }
 

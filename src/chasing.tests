@@ -1,7 +1,6 @@
 import tasks
 import test_tabs { BrowserTab, css }
 import server/scenarios { becomes_true, kill, start, wait }
-import ./closing
 import ./conversation { Reply }
 import ./helpers { Forum }
 import ./main { play }
@@ -25,9 +24,9 @@ test "a question can't be chased until the asker has written, and reopening isn'
     forum = Forum()
     id = forum.post()
     forum.ask(id, forum.queue)
-    forum.bo.send(Server.conversation.reply(id, Reply { text: "Mine too." }))
+    forum.say(id, "Mine too.", by: forum.bo)
     forum.close(id)
-    each(forum.sam, forum.ann).send(Server.closing.reopen(id, forum.seen(id)))
+    forum.reopen(id, by: each(forum.sam, forum.ann))
     expect forum.ask(id, forum.queue) fails e and e.message == still_waiting
     expect forum.thread(id).rounds == 1
 
@@ -91,7 +90,7 @@ test "only staff chase a question, in an open thread, and only the asker answers
     forum.close(id)
     expect forum.sam.send(chasing) fails e and e.message.contains("Reopen it first")
 
-    forum.sam.send(Server.closing.reopen(id, forum.seen(id)))
+    forum.reopen(id, by: forum.sam)
     forum.sam.send(chasing)
     for other in [copy forum.sam, copy forum.bo] {
       expect other.post_call(answering).status() == 403

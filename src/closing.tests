@@ -56,7 +56,7 @@ test "staff who go back to read a late reply keep their note and their ticks" wi
     tab.click("Close thread")
     tab.click("How many nodes? helped")
     tab.type("What solved it?", "The queue was drained.")
-    forum.bo.send(Server.conversation.reply(id, Reply { text: "Mine too." }))
+    forum.say(id, "Mine too.", by: forum.bo)
     expect becomes_true(15s, () => tab.is_visible("Mine too."))
     tab.click("Close it")
     expect tab.has_text(css("dialog"), "Please check it")
@@ -94,7 +94,7 @@ test "only staff close, once, and a bystander can't reopen" with test_tabs {
     forum.close(id)
     expect forum.close(id) fails e and e.message == "This thread has already been closed."
     expect not forum.bo.open_tab("/threads/{id}").is_visible("Reopen")
-    expect forum.bo.send(Server.closing.reopen(id, forum.seen(id))) fails e and e.kind is :forbidden
+    expect forum.reopen(id, by: forum.bo) fails e and e.kind is :forbidden
   })
 }
 
@@ -146,7 +146,7 @@ test "a thread isn't closed or reopened over a bystander's reply that hasn't bee
     id = forum.post()
     if is_closed { forum.close(id) }
     seen = forum.seen(id)
-    forum.bo.send(Server.conversation.reply(id, Reply { text: "Mine too." }))
+    forum.say(id, "Mine too.", by: forum.bo)
     deciding = if is_closed {
       Server.closing.reopen(id, seen)
     } else {

@@ -8,7 +8,6 @@ import ./people { invited }
 import ./posting { Post }
 import ./questions { QuestionText }
 import ./starter_set
-import ./closing
 import ./topics
 
 with scenarios
@@ -18,9 +17,9 @@ test "replies reach everyone who is reading, and pass the turn" with test_tabs {
     forum = Forum()
     id = forum.post()
     ann = forum.ann.open_tab("/threads/{id}")
-    forum.bo.send(Server.conversation.reply(id, Reply { text: "Mine too." }))
+    forum.say(id, "Mine too.", by: forum.bo)
     expect forum.thread(id).status is :needs_staff
-    forum.sam.send(Server.conversation.reply(id, Reply { text: "Try now." }))
+    forum.say(id, "Try now.", by: forum.sam)
     expect becomes_true(15s, () => ann.is_visible("Staff replied"))
 
     ann.type("Your reply", "Still stuck.")
@@ -37,11 +36,11 @@ test "a long thread opens at its end, and all of it can be read in order" with t
   play(() => {
     (forum, count, texts) = (Forum(), each(100, 201), css(".post .prose"))
     (other, id) = (forum.post(), forum.post())
-    forum.bo.send(Server.conversation.reply(other, Reply { text: "Elsewhere." }))
+    forum.say(other, "Elsewhere.", by: forum.bo)
     said = List.filled_by(count, i => "{i}")
     for i, text in said {
       if i % 100 == 0 { wait(24h) }  // for a new allowance
-      forum.bo.send(Server.conversation.reply(id, Reply { text }))
+      forum.say(id, text, by: forum.bo)
     }
 
     tab = forum.ann.open_tab("/threads/{id}")
@@ -50,7 +49,7 @@ test "a long thread opens at its end, and all of it can be read in order" with t
     expect tab.texts(texts)[1..] == said and not tab.is_visible("Show earlier replies")
     if count == 100 { return }
 
-    forum.bo.send(Server.conversation.reply(id, Reply { text: "Last." }))
+    forum.say(id, "Last.", by: forum.bo)
     expect becomes_true(15s, () => tab.texts(texts)[1..] == said + ["Last."])
   })
 }
@@ -105,8 +104,7 @@ test "a reply is refused if it's empty, or asks what its writer may not" with te
   play(() => {
     forum = Forum()
     id = forum.post()
-    expect forum.sam.send(Server.conversation.reply(id, Reply { text: " " })) fails e
-      and e.message == "Write a reply first."
+    expect forum.say(id, " ", by: forum.sam) fails e and e.message == "Write a reply first."
 
     expect not forum.bo.open_tab("/threads/{id}").is_visible("Clarifying questions")
     expect forum.bo.send(Server.conversation.reply(id, Reply {
@@ -179,11 +177,9 @@ test "closing and reopening don't end a round, but the asker's reply to a closed
     id = forum.post()
     forum.ask(id, forum.nodes)
     forum.close(id)
-    if asker_writes {
-      forum.ann.send(Server.conversation.reply(id, Reply { text: "Not yet." }))
-    }
+    if asker_writes { forum.say(id, "Not yet.") }
 
-    each(forum.sam, forum.ann).send(Server.closing.reopen(id, forum.seen(id)))
+    forum.reopen(id, by: each(forum.sam, forum.ann))
     forum.ask(id, forum.queue)
 
     (thread, rounds) = (forum.thread(id), if asker_writes { 2 } else { 1 })

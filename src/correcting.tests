@@ -63,7 +63,7 @@ test "a correction ends the round, even one that was paused, so a question can b
     forum.ask(id, forum.queue)
     if each(false, true) {
       forum.close(id)
-      forum.ann.send(Server.closing.reopen(id, forum.seen(id)))
+      forum.reopen(id)
     }
 
     expect forum.correct(id, "Four", "Four") fails e and e.message.contains("already says")
@@ -81,12 +81,12 @@ test "an answer that's marked as helpful can't be corrected while it has its mar
     id = forum.post(answers: [forum.answer_to(forum.nodes)])
     forum.close(id, all_helped: true)
     expect forum.correct(id, "Four", "Five") fails e and e.message.contains("has been closed")
-    forum.ann.send(Server.closing.reopen(id, forum.seen(id)))
+    forum.reopen(id)
     expect forum.correct(id, "Four", "Five") fails e and e.message.contains("marked this answer")
     expect forum.tally(forum.jobs, forum.nodes) == (1, 1)
 
     forum.close(id)
-    forum.ann.send(Server.closing.reopen(id, forum.seen(id)))
+    forum.reopen(id)
     forum.correct(id, "Four", "Five")
     expect answers(forum, id) == [:words("Five")]
   })
@@ -226,7 +226,7 @@ test "an up-front answer that's corrected needs staff, and still counts as up fr
   play(() => {
     forum = Forum()
     id = forum.post(answers: [forum.answer_to(forum.nodes, "48213")])
-    forum.sam.send(Server.conversation.reply(id, Reply { text: "Looking." }))
+    forum.say(id, "Looking.", by: forum.sam)
     later = forum.post("Posted later")
     (ann, bo) = (forum.ann.open_tab("/threads/{id}"), forum.bo.open_tab("/threads/{id}"))
     expect bo.count(css(".corrected")) == 0 and not bo.is_visible(show_versions)
@@ -356,7 +356,7 @@ test "a correction is only offered to the asker, and only where she can make it"
       1 => forum.remove_text(id, forum.thread(id).details[0].id)
       else => {
         forum.close(id, all_helped: true)
-        forum.ann.send(Server.closing.reopen(id, forum.seen(id)))
+        forum.reopen(id)
       }
     }
 

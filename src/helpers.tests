@@ -57,9 +57,9 @@ pub fn Forum.ask(self, id: Str, question_id: Str) {
   @sam.send(Server.conversation.reply(id, Reply { question_ids: [question_id] }))
 }
 
-// Ann replies in plain words.
-pub fn Forum.say(self, id: Str, text: Str = "Hello.") {
-  @ann.send(Server.conversation.reply(id, Reply { text }))
+// A reply in plain words, which is Ann's unless someone else is given.
+pub fn Forum.say(self, id: Str, text: Str = "Hello.", by: TestClient? = none) {
+  (by else @ann).send(Server.conversation.reply(id, Reply { text }))
 }
 
 // An answer under the wording that the question began with.
@@ -82,6 +82,11 @@ pub fn Forum.seen(self, id: Str) -> Seen<Int> { Seen.of(@thread(id).revision) }
 pub fn Forum.close(self, id: Str, all_helped: Bool = false) {
   helpful = @thread(id).details.filter(detail => all_helped and detail.answer is not none)
   @sam.send(Server.closing.close(id, @seen(id), helpful.map(detail => detail.id), ""))
+}
+
+// Ann reopens it, unless someone else is given.
+pub fn Forum.reopen(self, id: Str, by: TestClient? = none) {
+  (by else @ann).send(Server.closing.reopen(id, @seen(id)))
 }
 
 pub fn Forum.move(self, id: Str, topic_id: Str) { @sam.send(Server.moving.move(id, topic_id)) }

@@ -7,7 +7,6 @@ import ./main { play }
 import ./people { invited }
 import ./posting { Post }
 import ./removing
-import ./closing
 
 with scenarios
 
@@ -44,7 +43,7 @@ test "staff are stopped each time that the asker has written, and not for anyone
     forum.say(id, "Sorry.")
     expect send(tab) == missed("replied") and tab.value("Your reply") == "48213 isn't a job."
 
-    forum.bo.send(Server.conversation.reply(id, Reply { text: "Mine too." }))
+    forum.say(id, "Mine too.", by: forum.bo)
     tab.set_network(each(:ok, :lost_reply(1), :repeat(5s)))
     tab.click("Send reply")
     wait(45s)
@@ -109,7 +108,6 @@ fn under_way(forum: Forum) -> Text {
 }
 
 fn happen(forum: Forum, id: Str, happening: Happening) {
-  plain = Server.conversation.reply(id, Reply { text: "Hello." })
   match happening {
     :ann_replies => forum.say(id)
     :ann_answers => forum.answer(id, forum.queue)
@@ -123,25 +121,25 @@ fn happen(forum: Forum, id: Str, happening: Happening) {
     }
     :ann_replies_then_bo_floods => {
       forum.say(id)
-      for _ in 0..100 { forum.bo.send(plain) }
+      for _ in 0..100 { forum.say(id, by: forum.bo) }
     }
     :ann_replies_elsewhere => forum.say(forum.post())
     :ann_removes_her_post => forum.ann.send(Server.removing.remove_text(id, "body", ""))
     :ann_reopens => {
       forum.close(id)
-      forum.ann.send(Server.closing.reopen(id, forum.seen(id)))
+      forum.reopen(id)
     }
-    :bo_replies => invited("Cy").0.send(plain)
-    :staff_reply => forum.sam.send(plain)
+    :bo_replies => forum.say(id, by: invited("Cy").0)
+    :staff_reply => forum.say(id, by: forum.sam)
     :staff_ask => forum.ask(id, forum.nodes)
     :staff_close => forum.close(id)
     :staff_close_then_bo_replies => {
       forum.close(id)
-      forum.bo.send(plain)
+      forum.say(id, by: forum.bo)
     }
     :staff_close_and_reopen => {
       forum.close(id)
-      forum.sam.send(Server.closing.reopen(id, forum.seen(id)))
+      forum.reopen(id, by: forum.sam)
     }
     :staff_move => forum.move(id, forum.storage)
     :staff_remove_and_restore => {

@@ -1,7 +1,6 @@
 import test_tabs { css }
 import server/scenarios { kill, start, wait }
 import ./closing
-import ./conversation { Reply }
 import ./helpers { Forum }
 import ./main { play }
 import ./removing
@@ -12,7 +11,7 @@ test "staff list what's removed, newest first, with who removed it, when and why
   play(() => {
     forum = Forum()
     (copy_id, id) = (forum.post("Again"), forum.post(answers: [forum.answer_to(forum.nodes)]))
-    forum.bo.send(Server.conversation.reply(id, Reply { text: "Fool." }))
+    forum.say(id, "Fool.", by: forum.bo)
     forum.sam.send(Server.closing.close(id, forum.seen(id), [], "Whatever."))
     thread = forum.thread(id)
     forum.remove_text(id, thread.messages[1].id, "")

@@ -2,7 +2,6 @@ import test_tabs { css }
 import extra/data_table { Query }
 import server/scenarios { becomes_true, kill, start, wait }
 import ./closing
-import ./conversation { Reply }
 import ./helpers { Forum }
 import ./main { play }
 import ./posting { Post }
@@ -78,8 +77,7 @@ test "a removed thread takes nothing and sends nothing, and comes back as it was
     for (who, told) in [(copy forum.ann, "{notice}\nReason: Duplicate"), (copy forum.bo, notice)] {
       expect who.send(Server.thread_page.get(id)) fails e and e.message == told
       expect who.send(Server.thread_page.earlier(id, "z")) fails e and e.message == told
-      expect who.send(Server.conversation.reply(id, Reply { text: "Hi." })) fails e
-        and e.message == told
+      expect forum.say(id, "Hi.", by: who) fails e and e.message == told
       expect who.send(Server.removing.restore_thread(id)) fails e and e.message == told
     }
 
@@ -108,8 +106,7 @@ test "a closed thread leaves the charts while it's removed, and can't be reopene
     forum.remove(id)
     expect forum.bo.send(Server.rounds.overview()).figures.all.threads == 0
     expect forum.bo.send(Server.rounds.trend(forum.jobs)).latest.is_empty()
-    expect forum.sam.send(Server.closing.reopen(id, forum.seen(id))) fails e
-      and e.kind is :forbidden
+    expect forum.reopen(id, by: forum.sam) fails e and e.kind is :forbidden
 
     forum.restore(id)
     expect forum.bo.send(Server.rounds.overview()) == charts

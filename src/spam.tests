@@ -28,9 +28,7 @@ test "staff are told what will go, and each thing then has a record of its own" 
     forum = Forum()
     anns = [forum.post(), forum.post()]
     bos = List.filled_by(3, _ => post_junk(forum, forum.bo))
-    for i in 0..5 {
-      forum.bo.send(Server.conversation.reply(anns[i % 2], Reply { text: "Buy." }))
-    }
+    for i in 0..5 { forum.say(anns[i % 2], "Buy.", by: forum.bo) }
 
     forum.say(anns[0], "Go away.")
     forum.remove_text(anns[1], forum.thread(anns[1]).messages[0].id, "Rude")
@@ -66,9 +64,7 @@ test "it covers replies in their own threads, in removed ones and from when they
   play(() => {
     (forum, (tess, tess_id)) = (Forum(), invited("Tess", :staff))
     (own, gone, anns) = (post_junk(forum, tess), post_junk(forum, tess), forum.post())
-    for id in [copy own, copy gone] {
-      tess.send(Server.conversation.reply(id, Reply { text: "Buy." }))
-    }
+    for id in [copy own, copy gone] { forum.say(id, "Buy.", by: tess) }
 
     tess.send(Server.conversation.reply(anns, Reply { text: "Buy.", question_ids: [forum.nodes] }))
     tess.send(Server.conversation.reply(anns, Reply { question_ids: [forum.queue] }))

@@ -70,9 +70,7 @@ test "removing isn't writing, and earlier replies don't bring removed words back
     expect forum.sam.send(Server.closing.close(id, seen, [], "")) fails e
       and e.code == "changed_elsewhere"
 
-    for _ in 0..100 {
-      forum.bo.send(Server.conversation.reply(id, Reply { text: "Mine too." }))
-    }
+    for _ in 0..100 { forum.say(id, "Mine too.", by: forum.bo) }
 
     earlier = Server.thread_page.earlier(id, forum.thread(id).messages[0].id)
     expect forum.bo.send(earlier).messages[1].text.content == :removed(false, "")
@@ -81,8 +79,7 @@ test "removing isn't writing, and earlier replies don't bring removed words back
 
     // Nor does removing a reply give its author another.
     forum.bo.send(Server.removing.remove_text(id, forum.thread(id).messages[0].id, ""))
-    expect forum.bo.send(Server.conversation.reply(id, Reply { text: "Again." })) fails e
-      and e.message.contains("allowance")
+    expect forum.say(id, "Again.", by: forum.bo) fails e and e.message.contains("allowance")
   })
 }
 
@@ -150,7 +147,7 @@ test "a message keeps its author and what it did, and only staff and the author 
   play(() => {
     forum = Forum()
     id = forum.post()
-    forum.bo.send(Server.conversation.reply(id, Reply { text: "Fool." }))
+    forum.say(id, "Fool.", by: forum.bo)
     forum.sam.send(Server.conversation.reply(id, Reply {
       text: "Sigh.",
       question_ids: [forum.nodes],
@@ -197,7 +194,7 @@ test "a removed answer keeps its mark and its count, and can be marked again" wi
     ann.click("Reopen")
     forum.close(id)
     expect forum.up_front(forum.jobs).is_empty()
-    forum.ann.send(Server.closing.reopen(id, forum.seen(id)))
+    forum.reopen(id)
     sam = forum.sam.open_tab("/threads/{id}")
     sam.click("Close thread")
     expect sam.texts(css(".choice small")) == ["Removed by its author."]
@@ -229,9 +226,7 @@ test "words go from earlier replies that are already on the screen" with test_ta
     id = forum.post()
     forum.say(id, "I typed hunter2.")
     reply_id = forum.thread(id).messages[0].id
-    for _ in 0..100 {
-      forum.sam.send(Server.conversation.reply(id, Reply { text: "Looking." }))
-    }
+    for _ in 0..100 { forum.say(id, "Looking.", by: forum.sam) }
 
     bo = forum.bo.open_tab("/threads/{id}")
     bo.click("Show earlier replies")

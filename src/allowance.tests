@@ -3,7 +3,7 @@ import test_tabs { BrowserTab, css, open_blank_tab }
 import server/scenarios { TestClient, kill, start, wait }
 import ./account { sign_in_by_form, signed_in }
 import ./conversation { Reply }
-import ./helpers { Forum }
+import ./helpers { Forum, refusal_in }
 import ./main { play }
 import ./people { invited }
 import ./posting { Post }
@@ -156,11 +156,6 @@ test "of five that are sent at once with room for one, just one is accepted" {
 }
 
 // ## On the page
-
-// A draft that's been restored has an alert too. Some browsers put a narrow space before AM and PM.
-fn refusal_in(tab: BrowserTab) -> Text {
-  (tab.texts(css("form [role=alert]")).last() else "").replace("\u{202f}", " ")
-}
 
 test "a refused post stays on the form, and is accepted once there's room" with test_tabs {
   set_time_limit(2m)

@@ -1,5 +1,7 @@
 // What the scenes share.
 import calls { Edit, Seen }
+import test_tabs { BrowserTab, css }
+import extra/data_table { Query }
 import server/scenarios { TestClient }
 import ./account { joined }
 import ./closing
@@ -13,6 +15,7 @@ import ./removing
 import ./rows { Note, Wording }
 import ./tally
 import ./thread_page { ThreadPage }
+import ./threads
 import ./topics { TopicText }
 
 // Sam is staff, and Ann and Bo are researchers. The rest are the ids of two topics and two
@@ -126,4 +129,14 @@ pub fn Forum.reword(self, question_id: Str, from: Wording, to: Wording) {
 // Has Sam ask a question in that many new threads under "Stalled jobs".
 pub fn Forum.need(self, question_id: Str, times: Int = 1) {
   for _ in 0..times { @ask(@post(), question_id) }
+}
+
+// The titles that the list of threads has for this person.
+pub fn listed_titles(who: TestClient, query: Query) -> List<Text> {
+  who.send(Server.threads.list(query)).rows.map(row => row.title)
+}
+
+// Why a form was refused, or "" if none was. Some browsers put a narrow space before AM and PM.
+pub fn refusal_in(tab: BrowserTab) -> Text {
+  tab.texts(css("form .form-error[role=alert]")).join(" ").replace("\u{202f}", " ")
 }

@@ -2,7 +2,7 @@ import tasks
 import test_tabs { BrowserTab, css }
 import server/scenarios { wait }
 import ./conversation { Reply }
-import ./helpers { Forum }
+import ./helpers { Forum, refusal_in }
 import ./main { play }
 import ./people { invited }
 import ./posting { Post }
@@ -14,7 +14,7 @@ with scenarios
 fn send(tab: BrowserTab) -> Text {
   tab.click("Send reply")
   wait(1s)
-  tab.texts(css(".form-error")).join(" ")
+  refusal_in(tab)
 }
 
 fn missed(what: Str) -> Text {
@@ -247,7 +247,7 @@ test "a double press is one Send, so it doesn't get past the warning" with test_
     forum.say(id)
     tab.double_click("Send reply")
     wait(5s)
-    expect tab.texts(css(".form-error")) == [missed("replied")] and replies(forum, id) == ["Hello."]
+    expect refusal_in(tab) == missed("replied") and replies(forum, id) == ["Hello."]
   })
 }
 

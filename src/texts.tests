@@ -4,7 +4,7 @@ import server/scenarios { TestClient, becomes_true, wait }
 import ./account { signed_in }
 import ./closing
 import ./conversation { Reply }
-import ./helpers { Forum }
+import ./helpers { Forum, listed_titles }
 import ./main { play }
 import ./people { invited }
 import ./posting { Post }
@@ -14,10 +14,6 @@ import ./thread_page
 import ./threads
 
 with scenarios
-
-fn found(who: TestClient, search: Str) -> List<Text> {
-  who.send(Server.threads.list(Query { search })).rows.map(row => row.title)
-}
 
 test "an asker removes a password, which nobody finds until staff restore it" {
   play(() => {
@@ -34,7 +30,8 @@ test "an asker removes a password, which nobody finds until staff restore it" {
     forum.ann.send(removal)
     expect forum.remove_text(id, body_id) fails e and e.message == "That has already been removed."
     for who in [copy forum.ann, copy forum.bo, copy forum.sam] {
-      expect found(who, "hunter2").is_empty() and found(who, "cannot") == ["Cannot log in"]
+      expect listed_titles(who, Query { search: "hunter2" }).is_empty()
+      expect listed_titles(who, Query { search: "cannot" }) == ["Cannot log in"]
       expect who.send(Server.thread_page.get(id)).body.content == :removed(true, "")
     }
 
@@ -45,7 +42,7 @@ test "an asker removes a password, which nobody finds until staff restore it" {
     expect forum.sam.send(reading) == post.body
 
     forum.restore_text(id, body_id)
-    expect found(forum.bo, "hunter2") == ["Cannot log in"]
+    expect listed_titles(forum.bo, Query { search: "hunter2" }) == ["Cannot log in"]
     expect forum.thread(id).body.content == :words(post.body)
   })
 }

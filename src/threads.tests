@@ -1,6 +1,6 @@
 import test_tabs { css }
 import server/scenarios { wait }
-import ./helpers { Forum }
+import ./helpers { Forum, listed_titles }
 import ./main { play }
 import ./posting { Post }
 
@@ -50,10 +50,10 @@ test "a reply moves a thread up, and the list narrows by status and by all of a 
     (first, _) = (forum.post("Job hangs"), forum.post("Job fails"))
     wait(1m)
     forum.ask(first, forum.nodes)
-    expect titles(forum, Query {}) == ["Job hangs", "Job fails"]
-    expect titles(forum, Query { sort: "active_at" }) == ["Job fails", "Job hangs"]
-    expect titles(forum, Query { filter: "status:needs_staff" }) == ["Job fails"]
-    expect titles(forum, Query { search: "job fails" }) == ["Job fails"]
+    expect listed_titles(forum.bo, Query {}) == ["Job hangs", "Job fails"]
+    expect listed_titles(forum.bo, Query { sort: "active_at" }) == ["Job fails", "Job hangs"]
+    expect listed_titles(forum.bo, Query { filter: "status:needs_staff" }) == ["Job fails"]
+    expect listed_titles(forum.bo, Query { search: "job fails" }) == ["Job fails"]
   })
 }
 
@@ -75,10 +75,6 @@ test "a long error message can be searched for, with 250 topics ticked" {
     _ = forum.bo.send(Server.posting.post(Post { topic_id: forum.jobs, title: "MPI", body: error }))
     topic_ids = List.filled_by(249, i => i.zero_pad(32)) + [copy forum.jobs]
     filter = topic_ids.map(id => "topic:{id}").join(",")
-    expect titles(forum, Query { search: error.replace("é", "E"), filter }) == ["MPI"]
+    expect listed_titles(forum.bo, Query { search: error.replace("é", "E"), filter }) == ["MPI"]
   })
-}
-
-fn titles(forum: Forum, query: Query) -> List<Text> {
-  forum.bo.send(Server.threads.list(query)).rows.map(row => row.title)
 }

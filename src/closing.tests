@@ -156,3 +156,13 @@ test "a thread isn't closed or reopened over a bystander's reply that hasn't bee
     expect forum.sam.send(deciding) fails e and e.code == "changed_elsewhere"
   })
 }
+
+test "the dialog shows how a long answer begins, on one line" with test_tabs {
+  play(() => {
+    forum = Forum()
+    id = forum.post(answers: [forum.answer_to(forum.nodes, "ok\n".repeat(1_000))])
+    tab = forum.sam.open_tab("/threads/{id}")
+    tab.click("Close thread")
+    expect tab.texts(css(".choice small")) == [List.filled(100, "ok").join(" ")]
+  })
+}

@@ -1,3 +1,4 @@
+import calls { Edit }
 import test_tabs { css }
 import extra/data_table { Query }
 import server/scenarios { becomes_true, wait }
@@ -6,6 +7,7 @@ import ./helpers { Forum }
 import ./main { play }
 import ./rounds
 import ./threads
+import ./topics { TopicText }
 
 with scenarios
 
@@ -97,6 +99,18 @@ test "a thread shows who moved it, when, and between which topics" with test_tab
     forum.move(id, forum.jobs)
     back = "moved this thread from “Full storage” to “Stalled jobs”"
     expect becomes_true(15s, () => tab.is_visible(back)) and tab.count(css(".event")) == 2
+  })
+}
+
+test "a move is shown under the topics' present names" with test_tabs {
+  play(() => {
+    forum = Forum()
+    id = forum.post()
+    forum.move(id, forum.storage)
+    renaming = Edit.of(TopicText { name: "Stalled jobs" }, TopicText { name: "Stuck jobs" })
+    _ = forum.sam.send(Server.topics.update(forum.jobs, renaming))
+    tab = forum.bo.open_tab("/threads/{id}")
+    expect tab.is_visible("moved this thread from “Stuck jobs” to “Full storage”")
   })
 }
 

@@ -1,6 +1,7 @@
 import tasks
 import test_tabs { BrowserTab, css }
 import server/scenarios { wait }
+import ./account { signed_in }
 import ./conversation { Reply }
 import ./helpers { Forum, refusal_in }
 import ./main { play }
@@ -350,5 +351,53 @@ test "each closing stops the asker once, whatever her tab has been through" with
     tab.click("Reopen")
     forum.close(id)
     expect_posted(forum, id, tab, was_closed)
+  })
+}
+
+test "an asker hears that her thread was closed before she hears of her allowance" with test_tabs {
+  play(() => {
+    forum = Forum()
+    (other, id) = (forum.post(), forum.post())
+    for _ in 0..100 { forum.say(other) }
+    tab = forum.ann.open_tab("/threads/{id}")
+    tab.type("Your reply", "Still broken")
+    forum.close(id)
+    expect send(tab) == was_closed
+    expect send(tab).starts_with("You've used up your allowance of 100 replies in 24 hours.")
+    expect replies(forum, id).is_empty() and tab.value("Your reply") == "Still broken"
+  })
+}
+
+test "staff hear of the asker's reply before they hear that it's too late to ask" with test_tabs {
+  play(() => {
+    forum = Forum()
+    id = forum.post()
+    tab = forum.sam.open_tab("/threads/{id}")
+    tab.type("Your reply", "Try now.")
+    tab.type("Clarifying questions", "queue")
+    tab.press("enter")
+    tab.press("escape")
+    forum.say(id)
+    forum.close(id)
+    expect send(tab) == missed("replied")
+    expect send(tab) == "This thread has been closed. Reopen it first."
+
+    tab.click("Remove: Which queue?")
+    expect send(tab) == "" and replies(forum, id) == ["Hello.", "Try now."]
+    expect (forum.thread(id).status, forum.thread(id).rounds) == (:closed, 0)
+  })
+}
+
+test "staff who are demoted as they write aren't stopped, and reply as a bystander" with test_tabs {
+  play(() => {
+    (forum, (tess, tess_id)) = (Forum(), invited("Tess", :staff))
+    id = forum.post()
+    tab = tess.open_tab("/threads/{id}")
+    tab.type("Your reply", "My words.")
+    forum.say(id)
+    signed_in("admin").send(Server.people.set_role(tess_id, :member))
+    expect_posted(forum, id, tab, none)
+    expect tab.texts(css(".byline .badge")) == ["Asker", "Asker"]
+    expect forum.thread(id).status is :needs_staff
   })
 }

@@ -87,3 +87,20 @@ test "an up-front answer and a later one to its question are marked apart" with 
     expect counts == [1]
   })
 }
+
+test "a title has up to 140 characters, and a longer one doesn't lose the body" with test_tabs {
+  play(() => {
+    tab = Forum().ann.open_tab("/ask")
+    tab.click("Stalled jobs")
+    tab.type("Title", "é".repeat(141))
+    tab.type("What happened?", "It waits.")
+    tab.click("Post")
+    expect tab.is_visible("Enter a title of up to 140 characters.")
+    expect tab.address() == "/ask" and tab.value("What happened?") == "It waits."
+
+    tab.type("Title", "é".repeat(140))
+    tab.click("Post")
+    expect tab.texts(css("h1")) == ["é".repeat(140)]
+    expect tab.texts(css(".post .prose")) == ["It waits."]
+  })
+}

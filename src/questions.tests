@@ -65,3 +65,15 @@ test "the usual topics and questions load once, beside any that staff wrote" wit
     expect admin.send(Server.questions.list()).size == 8
   })
 }
+
+test "a question has up to 160 characters" with test_tabs {
+  play(() => {
+    (admin, size) = (signed_in("admin"), each(160, 161))
+    tab = admin.open_tab("/questions")
+    tab.click("Add a question")
+    tab.type("Question", "é".repeat(size))
+    tab.click("Save")
+    expect tab.is_visible("Enter a question of up to 160 characters.") == (size == 161)
+    expect admin.send(Server.questions.list()).size == (if size == 160 { 1 } else { 0 })
+  })
+}

@@ -2,6 +2,7 @@ import test_tabs { css }
 import server/scenarios
 import ./helpers { Forum }
 import ./main { play }
+import ./questions { QuestionText }
 
 with scenarios
 
@@ -44,5 +45,22 @@ test "staff are offered the topic's usual questions, less those that the thread 
     tab.click("Which queue?")
     tab.click("Send reply")
     expect tab.texts(css(".unanswered dt")) == ["Which queue?"]
+  })
+}
+
+test "staff are offered the three questions that were needed most, less any that they've picked"
+    with test_tabs {
+  play(() => {
+    forum = Forum()
+    ids = List.filled_by(4, _ => forum.post())
+    for i, wording in ["A?", "B?", "C?", "D?"] {
+      question_id = forum.sam.send(Server.questions.add(QuestionText { wording }))
+      for id in ids[..i + 1] { forum.ask(id, question_id) }
+    }
+
+    (tab, offered) = (forum.sam.open_tab("/threads/{forum.post()}"), css(".suggestions button"))
+    expect tab.texts(offered) == ["D?", "C?", "B?"]
+    tab.click("D?")
+    expect tab.texts(offered) == ["C?", "B?", "A?"]
   })
 }

@@ -45,3 +45,15 @@ test "a topic can't be renamed to another's name, but can change its own capital
     }))).name == "Stalled Jobs"
   })
 }
+
+test "a topic's name has up to 40 characters" with test_tabs {
+  play(() => {
+    (admin, size) = (signed_in("admin"), each(40, 41))
+    tab = admin.open_tab("/topics")
+    tab.click("Add a topic")
+    tab.type("Name", "é".repeat(size))
+    tab.click("Save")
+    expect tab.is_visible("Enter a name of up to 40 characters.") == (size == 41)
+    expect admin.send(Server.topics.list()).size == (if size == 40 { 1 } else { 0 })
+  })
+}

@@ -71,6 +71,32 @@ async function floodedWithinTheLimits(ann, staff, tab) {
   }
 }
 
+// One such answer is drawn at once, but two are too much, whether they were given up front or later.
+// The opening post is tall enough to keep them out of sight.
+async function crowdedByAnswers(asker, staff, tab) {
+  const text = "توقفت المهمة ".repeat(1_000), body = "It hangs.\n".repeat(100)
+  const questions = await asker.send("questions/list")
+  const countOf = selector => tab.evaluate(`document.querySelectorAll("${selector}").length`)
+  for (const [count, isUpFront] of [[1, true], [2, true], [1, false], [2, false]]) {
+    const answers = questions.slice(0, count).map(({ id, wording }) => ({ question_id: id, wording, text }))
+    const id = await post(asker, body, isUpFront ? answers : [])
+    if (!isUpFront) {
+      await reply(staff, id, "", answers.map(answer => answer.question_id))
+      await asker.send("conversation/answer", { id, answers })
+    }
+
+    await promptly(`${count} long answers, given ${isUpFront ? "up front" : "later"}`, async () => {
+      await tab.visit("/")
+      await tab.waitFor("table")
+      await tab.visit(`/threads/${id}`)
+      await tab.waitFor(".details")
+      assert.deepEqual([await countOf(".folded"), await countOf(".undrawn")], [0, count === 1 ? 0 : 2])
+      await tab.scrollTo(".details .prose")
+      await tab.waitFor(".details > :last-child .prose > p", text.trim())
+    })
+  }
+}
+
 // Staff write these, since they have no allowance.
 async function floodedEarlier(ann, staff, tab) {
   const id = await post(ann)
@@ -92,4 +118,5 @@ await withForum(staff => withChromium(async openTab => {
   await floodedWithinTheLimits(ann, staff, annsTab)
   await floodedByItsAsker(ann, staff, staffsTab)
   await floodedEarlier(ann, staff, annsTab)
+  await crowdedByAnswers(await joinAsResearcher("Cy"), staff, staffsTab)
 }))

@@ -1,7 +1,8 @@
 // These tests break each rule on purpose. The mutations never do, so nothing else would notice if a
 // rule were weakened or removed. Sam is staff, and Ann and Bo are researchers.
 import ./rows {
-  Body, Corrections, Detail, Event, Message, Milestones, Problem, Question, Removal, Thread, Topic,
+  Body, Corrections, Detail, Event, Message, Milestones, Problem, Question, Removal, Status, Thread,
+  Topic,
 }
 import ./turns
 
@@ -84,31 +85,59 @@ fn sample() -> State {
 
   db.threads.insert("removed", removed)
   db.details.insert(("removed", "1"), asked)
+  db.threads.insert("removed while waiting", Thread { ..in_round, removal: as_spam })
   db
 }
 
 const milestones_rule =
   "a thread records just when its asker last wrote, and when it was last closed"
 
-// Most edits here don't record their milestones. That rule comes last, so it hides no other.
-fn broken_by(user_id: Str, make_edit: fn(edit State), revises: Bool = true) -> Text? {
-  rule = first_broken_by(user_id, make_edit, revises)
-  if rule == milestones_rule { none } else { rule }
+// Returns the name of the first rule that this edit breaks, if it breaks any. Its revisions and
+// milestones are filled in, so that it can only be refused for what it does itself.
+fn broken_by(user_id: Str, make_edit: fn(edit State)) -> Text? {
+  rule = broken_by_bare(user_id, db => {
+    make_edit(edit db)
+    revise_threads(edit db)
+    record_milestones(sample(), edit db)
+  })
+
+  expect rule != milestones_rule
+  rule
 }
 
-// Returns the name of the first rule that this edit breaks, if it breaks any.
-fn first_broken_by(user_id: Str, make_edit: fn(edit State), revises: Bool = true) -> Text? {
+// The same, with nothing filled in.
+fn broken_by_bare(user_id: Str, make_edit: fn(edit State)) -> Text? {
   (before, role) = (sample(), if user_id == "sam" { Role.staff } else { Role.member })
   var after = copy before, tx = saved_state.fake_tx(user_id, Moment.epoch(), role.rank())
   make_edit(edit after)
-  if revises {
-    for id in after.threads.all().keys() {
-      _ = after.threads.update(id, it => { it.revision += 1 })
-    }
-  }
-
   saved_state.run_rules(before, after, edit tx)
   tx.broken_rule.map(rule => "{rule.text()}")
+}
+
+fn revise_threads(edit db: State) {
+  for id in db.threads.all().keys() {
+    _ = db.threads.update(id, it => { it.revision += 1 })
+  }
+}
+
+fn record_milestones(before: State, edit after: State) {
+  for (id, was) in before.threads.all().to_list() {
+    var thread = after.threads.get(id) else continue
+    if thread.status == :closed and was.status != :closed { thread.latest.closed = thread.revision }
+    for (key, message) in after.messages.all().under(id).to_list() {
+      if before.messages.has(key) or message.author_id != thread.asker_id { continue }
+      if message.event is :replied | :asked(_) { thread.latest.replied = thread.revision }
+    }
+
+    for (key, detail) in after.details.all().under(id).to_list() {
+      match before.details.get(key)?.answer {
+        none => if detail.answer is not none { thread.latest.answered = thread.revision }
+        some(answer) => if detail.answer != answer { thread.latest.corrected = thread.revision }
+      }
+    }
+
+    after.threads.put(id, thread)
+  }
 }
 
 // Returns those of Ann, Bo and Sam whom the rules let make this edit.
@@ -421,10 +450,10 @@ test "every topic, question and thread that a row names exists" {
 test "any change in a thread is a new revision" {
   rule = "any change in a thread is a new revision"
   replied = Thread { ..anns_thread, status: :replied }
-  expect broken_by("sam", db => db.threads.put("open", replied), revises: false) == rule
-  expect broken_by("bo", db => db.messages.put(("open", "2"), bos_reply), revises: false) == rule
-  expect broken_by("sam", db => db.details.put(("waiting", "2"), asked), revises: false) == rule
-  expect broken_by("sam", db => db.removed_texts.remove(("hidden", "body")), revises: false) == rule
+  expect broken_by_bare("sam", db => db.threads.put("open", replied)) == rule
+  expect broken_by_bare("bo", db => db.messages.put(("open", "2"), bos_reply)) == rule
+  expect broken_by_bare("sam", db => db.details.put(("waiting", "2"), asked)) == rule
+  expect broken_by_bare("sam", db => db.removed_texts.remove(("hidden", "body"))) == rule
 }
 
 test "a thread or a message has the time that it was written" {
@@ -449,12 +478,14 @@ test "a researcher stays within their allowance" {
     }
   })
 
-  // Bo has three replies already.
+  written = sample().messages
+    .all()
+    .values()
+    .count(it => { it.author_id == author_id and it.event is :replied })
+
   replying = broken_by(author_id, db => {
     reply = Message { ..bos_reply, author_id, is_from_staff }
-    for i in 0..(if is_from_staff { 100 } else { 97 }) + extra {
-      db.messages.put(("open", "new {i}"), reply)
-    }
+    for i in 0..100 - written + extra { db.messages.put(("open", "new {i}"), reply) }
   })
 
   expect posting == rule and replying == rule
@@ -476,7 +507,9 @@ test "only staff remove or restore a thread, and its record is true" {
 }
 
 test "a removed thread takes nothing new" {
-  expect who_may(db => db.threads.put("removed", Thread { ..removed, status: :closed })) == ""
+  status = each(Status.replied, :closed)
+  expect who_may(db => db.threads.put("removed", Thread { ..removed, status })) == ""
+  expect who_may(db => db.details.put(("removed while waiting", "1"), asked)) == ""
   expect who_may(db => db.messages.put(("removed", "1"), bos_reply)) == ""
   expect who_may(db => db.details.put(("removed", "1"), Detail { ..asked, answer: "Four" })) == ""
 
@@ -489,7 +522,7 @@ test "a removed thread takes nothing new" {
 }
 
 test "moving, removing and restoring change nothing else" {
-  (is_moved, also) = (each(false, true), each(0..3))
+  (is_moved, also) = (each(false, true), each(0..4))
   broken = broken_by("sam", db => {
     var thread = if is_moved { Thread { ..anns_thread, topic_id: "login" } } else { removed }
     if is_moved {
@@ -499,7 +532,8 @@ test "moving, removing and restoring change nothing else" {
     match also {
       0 => thread.status = :replied
       1 => thread.active_at += 1ms
-      else => db.messages.put(("open", "3"), Message { ..sams_asking, event: :replied })
+      2 => db.messages.put(("open", "3"), Message { ..sams_asking, event: :replied })
+      else => db.details.put(("waiting", "new"), asked)
     }
 
     db.threads.put("open", thread)
@@ -561,7 +595,7 @@ test "a thread records just when its asker last wrote, and when it was last clos
     else => "ann"
   }
 
-  rule = first_broken_by(user_id, db => {
+  rule = broken_by_bare(user_id, db => {
     match happened {
       "Bo's reply" | "replied" =>
         db.messages.put(("open", "new"), Message { ..bos_reply, author_id: user_id })
@@ -574,6 +608,7 @@ test "a thread records just when its asker last wrote, and when it was last clos
       else => {}
     }
 
+    revise_threads(edit db)
     _ = db.threads.update("open", it => {
       it.latest = Milestones {
         replied: if recorded == "replied" { 1 } else { 0 },

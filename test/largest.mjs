@@ -2,13 +2,10 @@
 // Nothing that a researcher sends may stall the built server. This takes each of their calls, blows
 // up one text or list in it at a time, and fails if the answer is slow or is a server's error.
 import assert from "node:assert/strict"
+import { post, reply } from "./support/flooding.mjs"
 import { joinAsResearcher, withForum } from "./support/forum.mjs"
 
 const sizes = [2_000, 10_000, 20_000, 1_900_000] // The server takes a body of up to 2 MB.
-
-let caller // whoever is making the calls
-const call = (path, args) => caller.call(path, args)
-const send = (path, args) => caller.send(path, args)
 
 function textOf(size, piece) {
   let text = ""
@@ -36,21 +33,20 @@ function* blownUp(value, name) {
   }
 }
 
+// Staff have no allowance, so the admin writes all but the last of this.
 async function run(admin) {
-  caller = admin
-  const topic_id = (await send("topics/list"))[0].id
-  const [{ id: question_id, wording }] = await send("questions/list")
+  const [{ id: question_id, wording }] = await admin.send("questions/list")
+  const [{ id: topic_id }] = await admin.send("topics/list")
   const answers = [{ question_id, wording, text: "Four" }]
   const written = { topic_id, title: "It hangs", body: textOf(2_000, i => `nœud ${i} `), answers }
-  for (let batch = 0; batch < 40; batch++) {
-    await Promise.all(Array.from({ length: 50 }, () => send("posting/post", { written })))
-  }
+  const newThread = () => post(admin, written.body, answers)
+  for (let batch = 0; batch < 40; batch++) await Promise.all(Array.from({ length: 50 }, newThread))
 
-  const id = await send("posting/post", { written })
-  await send("conversation/reply", { id, written: { text: "", question_ids: [question_id] } })
+  const id = await newThread()
+  await reply(admin, id, "", [question_id])
   const query = { search: "", filter: "", sort: "", page: 1, page_size: 25 }
-  const [moved, removed] = [await send("posting/post", { written }), await send("posting/post", { written })]
-  const [{ id: detail_id }] = (await send("thread_page/get", { id: moved })).details
+  const [moved, removed] = [await newThread(), await newThread()]
+  const [{ id: detail_id }] = (await admin.send("thread_page/get", { id: moved })).details
   const calls = {
     "threads/list": { query },
     "thread_page/get": { id },
@@ -62,7 +58,7 @@ async function run(admin) {
     "conversation/answer": { id, answers },
     "correcting/correct": { id: moved, detail_id, change: { was: "Four", now: "Five" } },
     "correcting/earlier_versions": { id: moved, detail_id },
-    "moving/move": { id: moved, topic_id: (await send("topics/list"))[1].id },
+    "moving/move": { id: moved, topic_id: (await admin.send("topics/list"))[1].id },
     "removing/remove_text": { id: removed, text_id: "body", reason: "Rude" },
     "removing/read_text": { id: removed, text_id: "body" },
     "removing/remove_thread": { id: removed, reason: "Spam" },
@@ -73,80 +69,76 @@ async function run(admin) {
   }
 
   for (const [path, ordinary] of Object.entries(calls)) {
-    await send(path, ordinary)
+    await admin.send(path, ordinary)
     for (const [args, what] of blownUp(ordinary, path)) {
-      const { status } = await call(path, args).catch(error => assert.fail(`${what}: ${error}`))
+      const { status } = await admin.call(path, args).catch(error => assert.fail(`${what}: ${error}`))
       assert(status < 500 && status !== 422, `${what} got ${status}`) // 422 is the CPU limit.
     }
   }
 
-  await correctAtLength(topic_id)
+  await correctAtLength(admin)
 
   // Nor can a flood of replies keep staff out of a thread. JSON takes 6 bytes for this character.
-  const flood = { id, written: { text: "\x01".repeat(20_000), question_ids: [] } }
+  const text = "\x01".repeat(20_000)
   for (let batch = 0; batch < 200; batch++) {
-    await Promise.all(Array.from({ length: 10 }, () => send("conversation/reply", flood)))
+    await Promise.all(Array.from({ length: 10 }, () => reply(admin, id, text)))
   }
 
-  const { revision } = await send("thread_page/get", { id })
-  await send("closing/close", { id, seen: revision, helpful_ids: [], note: "" })
-  await send("topics/list")
-  await send("rounds/overview")
+  const { revision } = await admin.send("thread_page/get", { id })
+  await admin.send("closing/close", { id, seen: revision, helpful_ids: [], note: "" })
+  await admin.send("topics/list")
+  await admin.send("rounds/overview")
 
-  // All that was the admin, who has no allowance. A researcher's flood stops at theirs.
-  const open = await send("posting/post", { written })
-  caller = await joinAsResearcher("Ann")
-  assert.equal(await countAccepted("conversation/reply", { ...flood, id: open }, 2_000), 100)
-  assert.equal(await countAccepted("posting/post", { written }, 50), 10)
-  await clearUpAfterAnn(admin, topic_id, query)
+  // A researcher's flood stops at their allowance.
+  const flood = { id: await newThread(), written: { text, question_ids: [] } }
+  const ann = await joinAsResearcher("Ann")
+  assert.equal(await countAccepted(ann, "conversation/reply", flood, 2_000), 100)
+  assert.equal(await countAccepted(ann, "posting/post", { written }, 50), 10)
+  await clearUpAfterAnn(admin, ann, query)
 }
 
 // Every question has the longest answer, and each is corrected as often as it can be.
-async function correctAtLength(topic_id) {
+async function correctAtLength(asker) {
   const versions = ["😀", "😁", "😂", "😃"].map(face => face.repeat(20_000))
-  const answers = (await send("questions/list")).map(({ id, wording }) => ({ question_id: id, wording, text: versions[0] }))
-  const id = await send("posting/post", { written: { topic_id, title: "Long", body: "Help.", answers } })
-  for (const { id: detail_id } of (await send("thread_page/get", { id })).details) {
+  const answers = (await asker.send("questions/list")).map(({ id, wording }) => ({ question_id: id, wording, text: versions[0] }))
+  const id = await post(asker, "Help.", answers)
+  for (const { id: detail_id } of (await asker.send("thread_page/get", { id })).details) {
     for (const i of [1, 2, 3]) {
-      await send("correcting/correct", { id, detail_id, change: { was: versions[i - 1], now: versions[i] } })
+      await asker.send("correcting/correct", { id, detail_id, change: { was: versions[i - 1], now: versions[i] } })
     }
-    assert.deepEqual(await send("correcting/earlier_versions", { id, detail_id }), versions.slice(0, 3))
+    assert.deepEqual(await asker.send("correcting/earlier_versions", { id, detail_id }), versions.slice(0, 3))
   }
 
-  const { details } = await send("thread_page/get", { id })
+  const { details } = await asker.send("thread_page/get", { id })
   assert(details.length === 8 && details.every(detail => detail.corrected_at && !detail.may_correct))
 }
 
 // A hundred days' allowance of the longest threads, and twenty of the longest replies, go in one
 // step. Ann is made staff to write them.
-async function clearUpAfterAnn(admin, topic_id, query) {
-  const ann = caller
-  caller = admin
-  const person_id = (await send("people/list")).find(person => person.name === "Ann").id
-  await send("people/set_role", { id: person_id, role: "staff" })
-  caller = ann
+async function clearUpAfterAnn(admin, ann, query) {
+  const person_id = (await admin.send("people/list")).find(person => person.name === "Ann").id
+  await admin.send("people/set_role", { id: person_id, role: "staff" })
   const text = "😀".repeat(20_000)
   for (let batch = 0; batch < 99; batch++) {
     await Promise.all(Array.from({ length: 10 }, async () => {
-      const id = await send("posting/post", { written: { topic_id, title: "Junk", body: text, answers: [] } })
-      for (const _ of [1, 2]) await send("conversation/reply", { id, written: { text, question_ids: [] } })
+      const id = await post(ann, text)
+      for (const _ of [1, 2]) await reply(ann, id, text)
     }))
   }
 
-  caller = admin
-  await send("people/set_role", { id: person_id, role: "member" })
-  const told = await send("spam/count", { person_id })
+  await admin.send("people/set_role", { id: person_id, role: "member" })
+  const told = await admin.send("spam/count", { person_id })
   assert.deepEqual(told, { threads: 1_000, replies: 2_080 })
-  await send("spam/remove_all", { person_id, told, reason: "😀".repeat(200) })
-  const { rows, total } = await send("removed_list/list", { query: { ...query, page_size: 1_000 } })
+  await admin.send("spam/remove_all", { person_id, told, reason: "😀".repeat(200) })
+  const { rows, total } = await admin.send("removed_list/list", { query: { ...query, page_size: 1_000 } })
   assert.deepEqual([rows.length, total], [1_000, 3_080])
 }
 
 // Sends the call that many times, 25 at once.
-async function countAccepted(path, args, times) {
+async function countAccepted(person, path, args, times) {
   let accepted = 0
   for (let sent = 0; sent < times; sent += 25) {
-    const replies = await Promise.all(Array.from({ length: 25 }, () => call(path, args)))
+    const replies = await Promise.all(Array.from({ length: 25 }, () => person.call(path, args)))
     for (const { status, text } of replies) {
       if (status === 200) accepted++
       else assert(status === 403 && text.includes("allowance"), `${path} got ${status} ${text}`)

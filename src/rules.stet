@@ -1,5 +1,6 @@
 // The tests behind `State.rules`. Each compares the saved data before a change with the data after
-// it, and returns whether the change is allowed.
+// it, and returns whether the change is allowed. They come in the same order as there, under the
+// same headings, and a helper follows the rule that uses it.
 import server/saved_state { Tx }
 import ./allowance
 import ./roles { Role }
@@ -7,7 +8,7 @@ import ./rows { Detail, Milestones, Removal, Thread }
 import ./state { State }
 import ./texts { body_id }
 
-fn is_by_staff(tx: Tx) -> Bool { tx.role >= Role.staff.rank() }
+// ## Names, topics and questions
 
 pub fn own_name(before: State, after: State, tx: Tx) -> Bool {
   is_by_staff(tx) or after.names.all_changes(before.names, (id, _, _) => id == tx.user_id)
@@ -32,26 +33,14 @@ pub fn wordings_are_kept(before: State, after: State) -> Bool {
   })
 }
 
+// ## Posts and messages
+
 pub fn own_problem(before: State, after: State, tx: Tx) -> Bool {
   after.threads.all_changes(before.threads, (_, old_thread, new_thread) => {
     thread = new_thread else return false
     previous = old_thread else return thread.asker_id == tx.user_id
     thread.asker_id == previous.asker_id
       and (thread.problem == previous.problem or thread.asker_id == tx.user_id)
-  })
-}
-
-pub fn staff_move(before: State, after: State, tx: Tx) -> Bool {
-  after.threads.all_changes(before.threads, (id, old_thread, new_thread) => {
-    old_thread is none
-      or new_thread?.topic_id == old_thread?.topic_id
-      or (is_by_staff(tx) and records_a_move(before, after, id))
-  })
-}
-
-fn records_a_move(before: State, after: State, thread_id: Str) -> Bool {
-  not after.messages.all_changes(before.messages, (key, old_message, new_message) => {
-    key.0 != thread_id or old_message is not none or new_message?.event is not some(:moved(_, _))
   })
 }
 
@@ -86,12 +75,34 @@ pub fn true_events(before: State, after: State, tx: Tx) -> Bool {
   })
 }
 
-pub fn retired_is_not_asked(before: State, after: State) -> Bool {
-  after.details.all_changes(before.details, (_, old_detail, new_detail) => {
-    detail = new_detail else return true
-    not is_asked(old_detail, detail) or after.questions.get(detail.question_id)?.is_retired != true
+// ## The allowance
+
+// Nothing can leave an allowance early, since nothing is deleted or changes its author either.
+pub fn true_dates(before: State, after: State, tx: Tx) -> Bool {
+  threads_are_dated = after.threads.all_changes(before.threads, (_, old_thread, new_thread) => {
+    new_thread?.posted_at == (old_thread?.posted_at else tx.now)
+  })
+
+  threads_are_dated
+    and after.messages.all_changes(before.messages, (_, old_message, new_message) => {
+      new_message?.at == (old_message?.at else tx.now)
+    })
+}
+
+pub fn within_allowance(before: State, after: State, tx: Tx) -> Bool {
+  if is_by_staff(tx) { return true }
+  threads_fit = after.threads.all_changes(before.threads, (_, old_thread, _) => {
+    old_thread is not none or allowance.counted_threads(after, tx.user_id, tx.now).size <= 10
+  })
+
+  threads_fit and after.messages.all_changes(before.messages, (_, old_message, new_message) => {
+    old_message is not none
+      or new_message?.event != :replied
+      or allowance.counted_replies(after, tx.user_id, tx.now).size <= 100
   })
 }
+
+// ## Asking and chasing
 
 pub fn staff_ask(before: State, after: State, tx: Tx) -> Bool {
   after.details.all_changes(before.details, (_, old_detail, new_detail) => {
@@ -101,6 +112,13 @@ pub fn staff_ask(before: State, after: State, tx: Tx) -> Bool {
     detail.question_id == previous.question_id
       and detail.wording == previous.wording
       and detail.asked_in == previous.asked_in
+  })
+}
+
+pub fn retired_is_not_asked(before: State, after: State) -> Bool {
+  after.details.all_changes(before.details, (_, old_detail, new_detail) => {
+    detail = new_detail else return true
+    not is_asked(old_detail, detail) or after.questions.get(detail.question_id)?.is_retired != true
   })
 }
 
@@ -119,6 +137,14 @@ pub fn chased_after_writing_back(before: State, after: State) -> Bool {
       and detail.chased_in == previous.chased_in + [new_id]
   })
 }
+
+// Whether this message asked for details, and the asker hasn't written since.
+fn asks_in_this_round(db: State, thread_id: Str, message_id: Str) -> Bool {
+  thread = db.threads.get(thread_id) else return false
+  thread.is_in_round() and db.messages.get((thread_id, message_id))?.event == :asked(thread.rounds)
+}
+
+// ## Answers and corrections
 
 pub fn asker_answers(before: State, after: State, tx: Tx) -> Bool {
   after.details.all_changes(before.details, (key, old_detail, new_detail) => {
@@ -144,6 +170,31 @@ pub fn answered_once_up_front(before: State, after: State) -> Bool {
     Set.of(question_ids).size == question_ids.size
   })
 }
+
+// An answer and its record only change together, so the rules about answers cover the record too.
+pub fn corrections_are_recorded(before: State, after: State, tx: Tx) -> Bool {
+  after.details.all_changes(before.details, (key, old_detail, new_detail) => {
+    old_detail?.answer is none
+      or new_detail?.answer == old_detail?.answer
+      or records_a_correction(before, after, key, tx.now)
+  })
+    and after.corrections.all_changes(
+      before.corrections,
+      (key, _, _) => records_a_correction(before, after, key, tx.now),
+    )
+}
+
+fn records_a_correction(before: State, after: State, key: (Text, Text), now: Moment) -> Bool {
+  replaced = before.details.get(key)?.answer else return false
+  answer = after.details.get(key)?.answer else return false
+  record = after.corrections.get(key) else return false
+  answer != replaced
+    and record.earlier == (before.corrections.get(key)?.earlier else []) + [replaced]
+    and record.earlier.size <= 3
+    and record.last_at == now
+}
+
+// ## Closing
 
 pub fn staff_close(before: State, after: State, tx: Tx) -> Bool {
   after.threads.all_changes(before.threads, (_, old_thread, new_thread) => {
@@ -177,87 +228,6 @@ pub fn closed_is_settled(before: State, after: State) -> Bool {
       and new_detail?.chased_in == old_detail?.chased_in
     is_just_marked or not (is_closed(before, key.0) or is_closed(after, key.0))
   })
-}
-
-// Closing and reopening go by the revision to tell whether a screen has shown everything.
-pub fn changes_are_revisions(before: State, after: State) -> Bool {
-  after.threads.all_changes(before.threads, (id, _, _) => is_revised(before, after, id))
-    and after.messages.all_changes(before.messages, (key, _, _) => is_revised(before, after, key.0))
-    and after.details.all_changes(before.details, (key, _, _) => is_revised(before, after, key.0))
-    and after.removed_texts.all_changes(
-      before.removed_texts,
-      (key, _, _) => is_revised(before, after, key.0),
-    )
-}
-
-fn is_revised(before: State, after: State, thread_id: Str) -> Bool {
-  previous = before.threads.get(thread_id) else return true
-  after.threads.get(thread_id) is some(thread) and thread.revision > previous.revision
-}
-
-// ## Milestones
-
-// A reply is stopped by these, so each moves just when that happens. Nothing that the asker writes
-// can then be missed, and nothing that a bystander writes can stop anyone.
-pub fn true_milestones(before: State, after: State) -> Bool {
-  after.threads.all_changes(before.threads, (id, old_thread, new_thread) => {
-    thread = new_thread else return true
-    previous = old_thread else return thread.latest == Milestones {}
-    (was, now) = (previous.latest, thread.revision)
-    closes = thread.status == :closed and previous.status != :closed
-    thread.latest == Milestones {
-      replied: if adds_a_reply(before, after, id, thread.asker_id) { now } else { was.replied },
-      answered: if adds_an_answer(before, after, id) { now } else { was.answered },
-      corrected: if changes_an_answer(before, after, id) { now } else { was.corrected },
-      closed: if closes { now } else { was.closed },
-    }
-  })
-}
-
-fn adds_a_reply(before: State, after: State, thread_id: Str, author_id: Str) -> Bool {
-  not after.messages.all_changes(before.messages, (key, old_message, new_message) => {
-    key.0 != thread_id
-      or old_message is not none
-      or new_message?.author_id != author_id
-      or new_message?.event is not some(:replied | :asked(_))
-  })
-}
-
-fn adds_an_answer(before: State, after: State, thread_id: Str) -> Bool {
-  not after.details.all_changes(before.details, (key, old_detail, new_detail) => {
-    key.0 != thread_id or old_detail?.answer is not none or new_detail?.answer is none
-  })
-}
-
-fn changes_an_answer(before: State, after: State, thread_id: Str) -> Bool {
-  not after.details.all_changes(before.details, (key, old_detail, new_detail) => {
-    key.0 != thread_id or old_detail?.answer is none or new_detail?.answer == old_detail?.answer
-  })
-}
-
-// ## Corrections
-
-// An answer and its record only change together, so the rules about answers cover the record too.
-pub fn corrections_are_recorded(before: State, after: State, tx: Tx) -> Bool {
-  after.details.all_changes(before.details, (key, old_detail, new_detail) => {
-    old_detail?.answer is none
-      or new_detail?.answer == old_detail?.answer
-      or records_a_correction(before, after, key, tx.now)
-  })
-    and after.corrections.all_changes(
-      before.corrections,
-      (key, _, _) => records_a_correction(before, after, key, tx.now),
-    )
-}
-
-fn records_a_correction(before: State, after: State, key: (Text, Text), now: Moment) -> Bool {
-  replaced = before.details.get(key)?.answer else return false
-  answer = after.details.get(key)?.answer else return false
-  record = after.corrections.get(key) else return false
-  answer != replaced
-    and record.earlier == (before.corrections.get(key)?.earlier else []) + [replaced]
-    and record.earlier.size <= 3
-    and record.last_at == now
 }
 
 // ## Rounds
@@ -319,7 +289,21 @@ pub fn askers_end_rounds(before: State, after: State, tx: Tx) -> Bool {
   ended_by_the_asker and answers_end_it and messages_agree
 }
 
-// ## Removing
+// ## Moving and removing
+
+pub fn staff_move(before: State, after: State, tx: Tx) -> Bool {
+  after.threads.all_changes(before.threads, (id, old_thread, new_thread) => {
+    old_thread is none
+      or new_thread?.topic_id == old_thread?.topic_id
+      or (is_by_staff(tx) and records_a_move(before, after, id))
+  })
+}
+
+fn records_a_move(before: State, after: State, thread_id: Str) -> Bool {
+  not after.messages.all_changes(before.messages, (key, old_message, new_message) => {
+    key.0 != thread_id or old_message is not none or new_message?.event is not some(:moved(_, _))
+  })
+}
 
 pub fn staff_remove_threads(before: State, after: State, tx: Tx) -> Bool {
   after.threads.all_changes(before.threads, (_, old_thread, new_thread) => {
@@ -386,6 +370,8 @@ pub fn removed_is_settled(before: State, after: State) -> Bool {
     and after.details.all_changes(before.details, (key, _, _) => not is_removed(before, key.0))
 }
 
+fn is_removed(db: State, thread_id: Str) -> Bool { db.threads.get(thread_id)?.removal is not none }
+
 // So nobody's words change, and a thread keeps its status, its rounds, what can be chased and its
 // place in the list.
 pub fn tidying_changes_nothing_else(before: State, after: State) -> Bool {
@@ -421,36 +407,63 @@ fn is_as_it_was(previous: Thread, thread: Thread) -> Bool {
   }
 }
 
-fn is_removed(db: State, thread_id: Str) -> Bool { db.threads.get(thread_id)?.removal is not none }
+// ## Revisions and milestones
 
-// ## The allowance
-
-// Nothing can leave an allowance early, since nothing is deleted or changes its author either.
-pub fn true_dates(before: State, after: State, tx: Tx) -> Bool {
-  threads_are_dated = after.threads.all_changes(before.threads, (_, old_thread, new_thread) => {
-    new_thread?.posted_at == (old_thread?.posted_at else tx.now)
-  })
-
-  threads_are_dated
-    and after.messages.all_changes(before.messages, (_, old_message, new_message) => {
-      new_message?.at == (old_message?.at else tx.now)
-    })
+// Closing and reopening go by the revision to tell whether a screen has shown everything.
+pub fn changes_are_revisions(before: State, after: State) -> Bool {
+  after.threads.all_changes(before.threads, (id, _, _) => is_revised(before, after, id))
+    and after.messages.all_changes(before.messages, (key, _, _) => is_revised(before, after, key.0))
+    and after.details.all_changes(before.details, (key, _, _) => is_revised(before, after, key.0))
+    and after.removed_texts.all_changes(
+      before.removed_texts,
+      (key, _, _) => is_revised(before, after, key.0),
+    )
 }
 
-pub fn within_allowance(before: State, after: State, tx: Tx) -> Bool {
-  if is_by_staff(tx) { return true }
-  threads_fit = after.threads.all_changes(before.threads, (_, old_thread, _) => {
-    old_thread is not none or allowance.counted_threads(after, tx.user_id, tx.now).size <= 10
-  })
+fn is_revised(before: State, after: State, thread_id: Str) -> Bool {
+  previous = before.threads.get(thread_id) else return true
+  after.threads.get(thread_id) is some(thread) and thread.revision > previous.revision
+}
 
-  threads_fit and after.messages.all_changes(before.messages, (_, old_message, new_message) => {
-    old_message is not none
-      or new_message?.event != :replied
-      or allowance.counted_replies(after, tx.user_id, tx.now).size <= 100
+// A reply is stopped by these, so each moves just when that happens. Nothing that the asker writes
+// can then be missed, and nothing that a bystander writes can stop anyone.
+pub fn true_milestones(before: State, after: State) -> Bool {
+  after.threads.all_changes(before.threads, (id, old_thread, new_thread) => {
+    thread = new_thread else return true
+    previous = old_thread else return thread.latest == Milestones {}
+    (was, now) = (previous.latest, thread.revision)
+    closes = thread.status == :closed and previous.status != :closed
+    thread.latest == Milestones {
+      replied: if adds_a_reply(before, after, id, thread.asker_id) { now } else { was.replied },
+      answered: if adds_an_answer(before, after, id) { now } else { was.answered },
+      corrected: if changes_an_answer(before, after, id) { now } else { was.corrected },
+      closed: if closes { now } else { was.closed },
+    }
   })
 }
 
-// ## References
+fn adds_a_reply(before: State, after: State, thread_id: Str, author_id: Str) -> Bool {
+  not after.messages.all_changes(before.messages, (key, old_message, new_message) => {
+    key.0 != thread_id
+      or old_message is not none
+      or new_message?.author_id != author_id
+      or new_message?.event is not some(:replied | :asked(_))
+  })
+}
+
+fn adds_an_answer(before: State, after: State, thread_id: Str) -> Bool {
+  not after.details.all_changes(before.details, (key, old_detail, new_detail) => {
+    key.0 != thread_id or old_detail?.answer is not none or new_detail?.answer is none
+  })
+}
+
+fn changes_an_answer(before: State, after: State, thread_id: Str) -> Bool {
+  not after.details.all_changes(before.details, (key, old_detail, new_detail) => {
+    key.0 != thread_id or old_detail?.answer is none or new_detail?.answer == old_detail?.answer
+  })
+}
+
+// ## References, which `State.invariants` tests
 
 // Topics, questions and threads are never deleted, so only a new reference could be broken.
 pub fn references_hold(before: State, after: State) -> Bool {
@@ -464,16 +477,14 @@ pub fn references_hold(before: State, after: State) -> Bool {
     and after.messages.all_changes(before.messages, (key, _, _) => after.threads.has(key.0))
 }
 
+// ## What several subjects share
+
+fn is_by_staff(tx: Tx) -> Bool { tx.role >= Role.staff.rank() }
+
 // Whether a change asks this question, for the first time or again.
 fn is_asked(old_detail: Detail?, detail: Detail) -> Bool {
   previous = old_detail else return detail.asked_in is not none
   detail.chased_in != previous.chased_in
-}
-
-// Whether this message asked for details, and the asker hasn't written since.
-fn asks_in_this_round(db: State, thread_id: Str, message_id: Str) -> Bool {
-  thread = db.threads.get(thread_id) else return false
-  thread.is_in_round() and db.messages.get((thread_id, message_id))?.event == :asked(thread.rounds)
 }
 
 fn is_in_round(db: State, thread_id: Str) -> Bool {

@@ -145,6 +145,8 @@ fn who_may(make_edit: fn(edit State)) -> Text {
   ["ann", "bo", "sam"].filter(id => broken_by(id, make_edit) is none).join(" ")
 }
 
+// ## Names, topics and questions
+
 test "only staff can set someone else's name" {
   expect who_may(db => db.names.put("ann", "Ann")) == "ann sam"
 }
@@ -161,6 +163,18 @@ test "only staff change questions, and nobody deletes one" {
   expect who_may(db => db.questions.remove("nodes")) == ""
 }
 
+test "no wording of a question is forgotten" {
+  reword = Question { ..nodes, wording: "How many cores?" }
+  both: List<Text> = ["Nodes?", "How many nodes?"]
+  one = each(both)
+  expect who_may(db => db.questions.put("nodes", Question { ..reword, earlier_wordings: both }))
+    == "sam"
+  expect who_may(db => db.questions.put("nodes", Question { ..reword, earlier_wordings: [one] }))
+    == ""
+}
+
+// ## Posts and messages
+
 test "only its asker writes a thread's problem" {
   problem = Problem { title: "It works", body: "Never mind." }
   expect who_may(db => db.threads.put("new", anns_thread)) == "ann"
@@ -175,6 +189,60 @@ test "only its author writes a message" {
     == ""
 }
 
+test "a message is labeled as from staff just if staff wrote it" {
+  (author_id, is_from_staff) = (each("bo", "sam"), each(false, true))
+  message = Message { ..bos_reply, author_id, is_from_staff }
+  is_allowed = broken_by(author_id, db => db.messages.put(("open", "new"), message)) is none
+  expect is_allowed == (is_from_staff == (author_id == "sam"))
+  expect who_may(db => db.messages.put(("open", "1"), Message { ..bos_reply, is_from_staff: true }))
+    == ""
+}
+
+test "a message only says that it asked, closed or reopened if it did" {
+  key = ("open", each("1", "new"))
+  event = each(Event.asked(0), :closed, :reopened)
+  expect who_may(db => db.messages.put(key, Message { ..bos_reply, event })) == ""
+}
+
+// ## The allowance
+
+test "a thread or a message has the time that it was written" {
+  (at, id) = (Moment.epoch() + each(-24h, 1ms), each("open", "new"))
+  expect who_may(db => db.threads.put(id, Thread { ..anns_thread, posted_at: at })) == ""
+  expect who_may(db => db.messages.put(("open", each("1", "new")), Message { ..bos_reply, at }))
+    == ""
+}
+
+test "a researcher stays within their allowance" {
+  (author_id, extra) = (each("bo", "sam"), each(0, 1))
+  is_from_staff = author_id == "sam"
+  rule = if extra > 0 and not is_from_staff {
+    some("a researcher stays within their allowance")
+  } else {
+    none
+  }
+
+  posting = broken_by(author_id, db => {
+    for i in 0..10 + extra {
+      db.threads.put("{i}", Thread { ..anns_thread, asker_id: author_id })
+    }
+  })
+
+  written = sample().messages
+    .all()
+    .values()
+    .count(it => { it.author_id == author_id and it.event is :replied })
+
+  replying = broken_by(author_id, db => {
+    reply = Message { ..bos_reply, author_id, is_from_staff }
+    for i in 0..100 - written + extra { db.messages.put(("open", "new {i}"), reply) }
+  })
+
+  expect posting == rule and replying == rule
+}
+
+// ## Asking and chasing
+
 test "only staff ask a clarifying question, and it stays as it was asked" {
   expect who_may(db => db.details.put(("waiting", "new"), asked)) == "sam"
 
@@ -185,6 +253,11 @@ test "only staff ask a clarifying question, and it stays as it was asked" {
   )
   expect who_may(db => db.details.put(("open", "1"), changed)) == ""
   expect who_may(db => db.details.remove(("open", "1"))) == ""
+}
+
+test "a retired question isn't asked" {
+  expect who_may(db => db.details.put(("waiting", "new"), Detail { ..asked, question_id: "tape" }))
+    == ""
 }
 
 // Sam chases a question in a new message, which begins a round if there's none under way.
@@ -243,6 +316,8 @@ test "a chase is asking like any other" {
   expect elsewhere == "a round begins with a clarifying question"
 }
 
+// ## Answers and corrections
+
 // Gives a question this answer, with a true record of any that it replaces.
 fn set_answer(edit db: State, key: (Text, Text), answer: Body) {
   detail = db.details.get(key) else panic("no detail")
@@ -255,6 +330,31 @@ fn set_answer(edit db: State, key: (Text, Text), answer: Body) {
 test "only the asker answers" {
   expect who_may(db => set_answer(edit db, ("open", "1"), "Four")) == "ann"
   expect who_may(db => set_answer(edit db, ("open", "2"), "Four")) == "ann"
+}
+
+test "an up-front answer only comes with its post" {
+  (up_front, answer) =
+    (Detail { ..asked, asked_in: none, answer: "Four" }, each(some("Four"), none))
+  expect who_may(db => db.details.put(("open", "new"), up_front)) == ""
+
+  posters = who_may(db => {
+    db.threads.put("new", anns_thread)
+    db.details.put(("new", "1"), Detail { ..up_front, answer })
+  })
+
+  expect posters == (if answer is none { "" } else { "ann" })
+}
+
+test "a post answers a question once" {
+  (up_front, question_id) =
+    (Detail { ..asked, asked_in: none, answer: "Four" }, each("nodes", "quota"))
+  posters = who_may(db => {
+    db.threads.put("new", anns_thread)
+    db.details.put(("new", "1"), up_front)
+    db.details.put(("new", "2"), Detail { ..up_front, question_id, answer: "Eight" })
+  })
+
+  expect posters == (if question_id == "nodes" { "" } else { "ann" })
 }
 
 test "an answer is corrected up to three times, and keeps each earlier version" {
@@ -283,6 +383,8 @@ test "a correction isn't made up or forgotten" {
   expect who_may(db => db.corrections.remove(("open", "twice"))) == ""
 }
 
+// ## Closing
+
 test "only staff close a thread, and only they or its asker reopen it" {
   expect who_may(db => db.threads.put("open", Thread { ..anns_thread, status: :closed })) == "sam"
   expect who_may(db => db.threads.put("closed", anns_thread)) == "ann sam"
@@ -303,17 +405,6 @@ test "an answer that's marked as helpful stays as staff read it" {
   expect who_may(db => set_answer(edit db, ("open", "3"), "Never mind")) == ""
 }
 
-test "a message only says that it asked, closed or reopened if it did" {
-  key = ("open", each("1", "new"))
-  event = each(Event.asked(0), :closed, :reopened)
-  expect who_may(db => db.messages.put(key, Message { ..bos_reply, event })) == ""
-}
-
-test "a retired question isn't asked" {
-  expect who_may(db => db.details.put(("waiting", "new"), Detail { ..asked, question_id: "tape" }))
-    == ""
-}
-
 test "a closed thread takes no new questions or answers" {
   expect who_may(db => db.details.put(("closed", "new"), asked)) == ""
   expect broken_by("sam", db => db.details.put(("closed", "new"), asked))
@@ -323,73 +414,7 @@ test "a closed thread takes no new questions or answers" {
   expect who_may(db => set_answer(edit db, ("closed", detail_id), "Four")) == ""
 }
 
-test "no wording of a question is forgotten" {
-  reword = Question { ..nodes, wording: "How many cores?" }
-  both: List<Text> = ["Nodes?", "How many nodes?"]
-  one = each(both)
-  expect who_may(db => db.questions.put("nodes", Question { ..reword, earlier_wordings: both }))
-    == "sam"
-  expect who_may(db => db.questions.put("nodes", Question { ..reword, earlier_wordings: [one] }))
-    == ""
-}
-
-// Returns those who may put Ann's thread in this topic, with a message of their own that says this.
-fn who_may_move(topic_id: Str, event: Event) -> Text {
-  movers = ["ann", "bo", "sam"].filter(author_id => {
-    record = Message { ..bos_reply, author_id, is_from_staff: author_id == "sam", event, text: "" }
-    broken = broken_by(author_id, db => {
-      db.threads.put("open", Thread { ..anns_thread, topic_id })
-      db.messages.put(("open", "new"), record)
-    })
-
-    broken is none
-  })
-
-  movers.join(" ")
-}
-
-test "only staff move a thread, and it shows that they did" {
-  expect who_may_move("login", :moved("jobs", "login")) == "sam"
-  expect who_may(db => db.threads.put("open", Thread { ..anns_thread, topic_id: "login" })) == ""
-
-  untrue = each(Event.replied, :moved("jobs", "other"), :moved("other", "login"))
-  expect who_may_move("login", untrue) == ""
-  expect who_may_move("jobs", :moved("jobs", each("jobs", "login"))) == ""
-}
-
-test "a message is labeled as from staff just if staff wrote it" {
-  (author_id, is_from_staff) = (each("bo", "sam"), each(false, true))
-  message = Message { ..bos_reply, author_id, is_from_staff }
-  is_allowed = broken_by(author_id, db => db.messages.put(("open", "new"), message)) is none
-  expect is_allowed == (is_from_staff == (author_id == "sam"))
-  expect who_may(db => db.messages.put(("open", "1"), Message { ..bos_reply, is_from_staff: true }))
-    == ""
-}
-
-test "an up-front answer only comes with its post" {
-  (up_front, answer) =
-    (Detail { ..asked, asked_in: none, answer: "Four" }, each(some("Four"), none))
-  expect who_may(db => db.details.put(("open", "new"), up_front)) == ""
-
-  posters = who_may(db => {
-    db.threads.put("new", anns_thread)
-    db.details.put(("new", "1"), Detail { ..up_front, answer })
-  })
-
-  expect posters == (if answer is none { "" } else { "ann" })
-}
-
-test "a post answers a question once" {
-  (up_front, question_id) =
-    (Detail { ..asked, asked_in: none, answer: "Four" }, each("nodes", "quota"))
-  posters = who_may(db => {
-    db.threads.put("new", anns_thread)
-    db.details.put(("new", "1"), up_front)
-    db.details.put(("new", "2"), Detail { ..up_front, question_id, answer: "Eight" })
-  })
-
-  expect posters == (if question_id == "nodes" { "" } else { "ann" })
-}
+// ## Rounds
 
 test "a thread counts each round once" {
   rounds = each(-1, 0, 1, 2)
@@ -440,55 +465,30 @@ test "a message has its own round's number" {
     == (if round == 1 { "sam" } else { "" })
 }
 
-test "every topic, question and thread that a row names exists" {
-  expect who_may(db => db.threads.put("new", Thread { ..anns_thread, topic_id: "gone" })) == ""
-  expect who_may(db => db.details.put(("waiting", "new"), Detail { ..asked, question_id: "gone" }))
-    == ""
-  expect who_may(db => db.messages.put(("gone", "1"), bos_reply)) == ""
-}
+// ## Moving and removing
 
-test "any change in a thread is a new revision" {
-  rule = "any change in a thread is a new revision"
-  replied = Thread { ..anns_thread, status: :replied }
-  expect broken_by_bare("sam", db => db.threads.put("open", replied)) == rule
-  expect broken_by_bare("bo", db => db.messages.put(("open", "2"), bos_reply)) == rule
-  expect broken_by_bare("sam", db => db.details.put(("waiting", "2"), asked)) == rule
-  expect broken_by_bare("sam", db => db.removed_texts.remove(("hidden", "body"))) == rule
-}
+// Returns those who may put Ann's thread in this topic, with a message of their own that says this.
+fn who_may_move(topic_id: Str, event: Event) -> Text {
+  movers = ["ann", "bo", "sam"].filter(author_id => {
+    record = Message { ..bos_reply, author_id, is_from_staff: author_id == "sam", event, text: "" }
+    broken = broken_by(author_id, db => {
+      db.threads.put("open", Thread { ..anns_thread, topic_id })
+      db.messages.put(("open", "new"), record)
+    })
 
-test "a thread or a message has the time that it was written" {
-  (at, id) = (Moment.epoch() + each(-24h, 1ms), each("open", "new"))
-  expect who_may(db => db.threads.put(id, Thread { ..anns_thread, posted_at: at })) == ""
-  expect who_may(db => db.messages.put(("open", each("1", "new")), Message { ..bos_reply, at }))
-    == ""
-}
-
-test "a researcher stays within their allowance" {
-  (author_id, extra) = (each("bo", "sam"), each(0, 1))
-  is_from_staff = author_id == "sam"
-  rule = if extra > 0 and not is_from_staff {
-    some("a researcher stays within their allowance")
-  } else {
-    none
-  }
-
-  posting = broken_by(author_id, db => {
-    for i in 0..10 + extra {
-      db.threads.put("{i}", Thread { ..anns_thread, asker_id: author_id })
-    }
+    broken is none
   })
 
-  written = sample().messages
-    .all()
-    .values()
-    .count(it => { it.author_id == author_id and it.event is :replied })
+  movers.join(" ")
+}
 
-  replying = broken_by(author_id, db => {
-    reply = Message { ..bos_reply, author_id, is_from_staff }
-    for i in 0..100 - written + extra { db.messages.put(("open", "new {i}"), reply) }
-  })
+test "only staff move a thread, and it shows that they did" {
+  expect who_may_move("login", :moved("jobs", "login")) == "sam"
+  expect who_may(db => db.threads.put("open", Thread { ..anns_thread, topic_id: "login" })) == ""
 
-  expect posting == rule and replying == rule
+  untrue = each(Event.replied, :moved("jobs", "other"), :moved("other", "login"))
+  expect who_may_move("login", untrue) == ""
+  expect who_may_move("jobs", :moved("jobs", each("jobs", "login"))) == ""
 }
 
 test "only staff remove or restore a thread, and its record is true" {
@@ -504,42 +504,6 @@ test "only staff remove or restore a thread, and its record is true" {
 
   again = Thread { ..removed, removal: Removal { ..as_spam, reason: "Rude" } }
   expect who_may(db => db.threads.put("removed", again)) == ""
-}
-
-test "a removed thread takes nothing new" {
-  status = each(Status.replied, :closed)
-  expect who_may(db => db.threads.put("removed", Thread { ..removed, status })) == ""
-  expect who_may(db => db.details.put(("removed while waiting", "1"), asked)) == ""
-  expect who_may(db => db.messages.put(("removed", "1"), bos_reply)) == ""
-  expect who_may(db => db.details.put(("removed", "1"), Detail { ..asked, answer: "Four" })) == ""
-
-  moving = broken_by("sam", db => {
-    db.threads.put("removed", Thread { ..removed, topic_id: "login" })
-    db.messages.put(("removed", "1"), Message { ..sams_asking, event: :moved("jobs", "login") })
-  })
-
-  expect moving == "a removed thread takes nothing new"
-}
-
-test "moving, removing and restoring change nothing else" {
-  (is_moved, also) = (each(false, true), each(0..4))
-  broken = broken_by("sam", db => {
-    var thread = if is_moved { Thread { ..anns_thread, topic_id: "login" } } else { removed }
-    if is_moved {
-      db.messages.put(("open", "2"), Message { ..sams_asking, event: :moved("jobs", "login") })
-    }
-
-    match also {
-      0 => thread.status = :replied
-      1 => thread.active_at += 1ms
-      2 => db.messages.put(("open", "3"), Message { ..sams_asking, event: :replied })
-      else => db.details.put(("waiting", "new"), asked)
-    }
-
-    db.threads.put("open", thread)
-  })
-
-  expect broken == "moving, removing and restoring change nothing else"
 }
 
 // Returns those who may remove this text in their own name.
@@ -586,6 +550,53 @@ test "a text keeps its words as it's removed, and while it is" {
   expect as_it_goes == "moving, removing and restoring change nothing else"
 }
 
+test "a removed thread takes nothing new" {
+  status = each(Status.replied, :closed)
+  expect who_may(db => db.threads.put("removed", Thread { ..removed, status })) == ""
+  expect who_may(db => db.details.put(("removed while waiting", "1"), asked)) == ""
+  expect who_may(db => db.messages.put(("removed", "1"), bos_reply)) == ""
+  expect who_may(db => db.details.put(("removed", "1"), Detail { ..asked, answer: "Four" })) == ""
+
+  moving = broken_by("sam", db => {
+    db.threads.put("removed", Thread { ..removed, topic_id: "login" })
+    db.messages.put(("removed", "1"), Message { ..sams_asking, event: :moved("jobs", "login") })
+  })
+
+  expect moving == "a removed thread takes nothing new"
+}
+
+test "moving, removing and restoring change nothing else" {
+  (is_moved, also) = (each(false, true), each(0..4))
+  broken = broken_by("sam", db => {
+    var thread = if is_moved { Thread { ..anns_thread, topic_id: "login" } } else { removed }
+    if is_moved {
+      db.messages.put(("open", "2"), Message { ..sams_asking, event: :moved("jobs", "login") })
+    }
+
+    match also {
+      0 => thread.status = :replied
+      1 => thread.active_at += 1ms
+      2 => db.messages.put(("open", "3"), Message { ..sams_asking, event: :replied })
+      else => db.details.put(("waiting", "new"), asked)
+    }
+
+    db.threads.put("open", thread)
+  })
+
+  expect broken == "moving, removing and restoring change nothing else"
+}
+
+// ## Revisions and milestones
+
+test "any change in a thread is a new revision" {
+  rule = "any change in a thread is a new revision"
+  replied = Thread { ..anns_thread, status: :replied }
+  expect broken_by_bare("sam", db => db.threads.put("open", replied)) == rule
+  expect broken_by_bare("bo", db => db.messages.put(("open", "2"), bos_reply)) == rule
+  expect broken_by_bare("sam", db => db.details.put(("waiting", "2"), asked)) == rule
+  expect broken_by_bare("sam", db => db.removed_texts.remove(("hidden", "body"))) == rule
+}
+
 test "a thread records just when its asker last wrote, and when it was last closed" {
   happened = each("nothing", "Bo's reply", "replied", "answered", "corrected", "closed")
   recorded = each("nothing", "replied", "answered", "corrected", "closed")
@@ -621,4 +632,13 @@ test "a thread records just when its asker last wrote, and when it was last clos
 
   is_true = recorded == (if happened == "Bo's reply" { "nothing" } else { happened })
   expect rule == (if is_true { none } else { Text(milestones_rule) })
+}
+
+// ## References
+
+test "every topic, question and thread that a row names exists" {
+  expect who_may(db => db.threads.put("new", Thread { ..anns_thread, topic_id: "gone" })) == ""
+  expect who_may(db => db.details.put(("waiting", "new"), Detail { ..asked, question_id: "gone" }))
+    == ""
+  expect who_may(db => db.messages.put(("gone", "1"), bos_reply)) == ""
 }

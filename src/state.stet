@@ -110,6 +110,8 @@ pub State is saved_state.Stored {
       removed_texts: _,
     } = after
 
+    // ## Names, topics and questions
+
     kept_names =
       tx.keeps_rule("only staff can set someone else's name", rules.own_name(before, after, tx))
     proved require kept_names
@@ -130,17 +132,13 @@ pub State is saved_state.Stored {
       tx.keeps_rule("no wording of a question is forgotten", rules.wordings_are_kept(before, after))
     proved require kept_wordings
 
+    // ## Posts and messages
+
     kept_problems = tx.keeps_rule(
       "only its asker writes a thread's problem",
       rules.own_problem(before, after, tx),
     )
     proved require kept_problems
-
-    kept_moves = tx.keeps_rule(
-      "only staff move a thread, and it shows that they did",
-      rules.staff_move(before, after, tx),
-    )
-    proved require kept_moves
 
     kept_messages =
       tx.keeps_rule("only its author writes a message", rules.own_message(before, after, tx))
@@ -158,9 +156,21 @@ pub State is saved_state.Stored {
     )
     proved require kept_events
 
-    kept_retired =
-      tx.keeps_rule("a retired question isn't asked", rules.retired_is_not_asked(before, after))
-    proved require kept_retired
+    // ## The allowance
+
+    kept_dates = tx.keeps_rule(
+      "a thread or a message has the time that it was written",
+      rules.true_dates(before, after, tx),
+    )
+    proved require kept_dates
+
+    kept_allowance = tx.keeps_rule(
+      "a researcher stays within their allowance",
+      rules.within_allowance(before, after, tx),
+    )
+    proved require kept_allowance
+
+    // ## Asking and chasing
 
     kept_asking = tx.keeps_rule(
       "only staff ask a clarifying question, and it stays as it was asked",
@@ -168,11 +178,17 @@ pub State is saved_state.Stored {
     )
     proved require kept_asking
 
+    kept_retired =
+      tx.keeps_rule("a retired question isn't asked", rules.retired_is_not_asked(before, after))
+    proved require kept_retired
+
     kept_chasing = tx.keeps_rule(
       "a waiting question is only chased once the asker has written back",
       rules.chased_after_writing_back(before, after),
     )
     proved require kept_chasing
+
+    // ## Answers and corrections
 
     kept_answers = tx.keeps_rule("only the asker answers", rules.asker_answers(before, after, tx))
     proved require kept_answers
@@ -184,6 +200,14 @@ pub State is saved_state.Stored {
     proved require kept_up_front
 
     tx.guard_rule("a post answers a question once", rules.answered_once_up_front(before, after))
+
+    kept_versions = tx.keeps_rule(
+      "an answer is corrected up to three times, and keeps each earlier version",
+      rules.corrections_are_recorded(before, after, tx),
+    )
+    proved require kept_versions
+
+    // ## Closing
 
     kept_closing = tx.keeps_rule(
       "only staff close a thread, and only they or its asker reopen it",
@@ -209,6 +233,8 @@ pub State is saved_state.Stored {
     )
     proved require kept_closed
 
+    // ## Rounds
+
     kept_counts =
       tx.keeps_rule("a thread counts each round once", rules.rounds_are_counted(before, after))
     proved require kept_counts
@@ -224,6 +250,14 @@ pub State is saved_state.Stored {
       rules.askers_end_rounds(before, after, tx),
     )
     proved require kept_endings
+
+    // ## Moving and removing
+
+    kept_moves = tx.keeps_rule(
+      "only staff move a thread, and it shows that they did",
+      rules.staff_move(before, after, tx),
+    )
+    proved require kept_moves
 
     kept_thread_removals = tx.keeps_rule(
       "only staff remove or restore a thread, and its record is true",
@@ -251,29 +285,13 @@ pub State is saved_state.Stored {
     )
     proved require kept_the_rest
 
-    kept_versions = tx.keeps_rule(
-      "an answer is corrected up to three times, and keeps each earlier version",
-      rules.corrections_are_recorded(before, after, tx),
-    )
-    proved require kept_versions
+    // ## Revisions and milestones
 
     kept_revisions = tx.keeps_rule(
       "any change in a thread is a new revision",
       rules.changes_are_revisions(before, after),
     )
     proved require kept_revisions
-
-    kept_dates = tx.keeps_rule(
-      "a thread or a message has the time that it was written",
-      rules.true_dates(before, after, tx),
-    )
-    proved require kept_dates
-
-    kept_allowance = tx.keeps_rule(
-      "a researcher stays within their allowance",
-      rules.within_allowance(before, after, tx),
-    )
-    proved require kept_allowance
 
     kept_milestones = tx.keeps_rule(
       "a thread records just when its asker last wrote, and when it was last closed",

@@ -2,6 +2,7 @@
 // it, and returns whether the change is allowed. They come in the same order as there, under the
 // same headings, and a helper follows the rule that uses it.
 import server/saved_state { Tx }
+import server/store
 import ./allowance
 import ./roles { Role }
 import ./rows { Detail, Milestones, Removal, Thread }
@@ -258,8 +259,8 @@ pub fn questions_begin_rounds(before: State, after: State) -> Bool {
 }
 
 fn has_a_chase(before: State, after: State, thread_id: Str) -> Bool {
-  not after.details.all_changes(before.details, (key, old_detail, new_detail) => {
-    key.0 != thread_id or old_detail is none or new_detail?.chased_in == old_detail?.chased_in
+  any_change(before.details, after.details, (key, old_detail, new_detail) => {
+    key.0 == thread_id and old_detail is not none and new_detail?.chased_in != old_detail?.chased_in
   })
 }
 
@@ -300,8 +301,8 @@ pub fn staff_move(before: State, after: State, tx: Tx) -> Bool {
 }
 
 fn records_a_move(before: State, after: State, thread_id: Str) -> Bool {
-  not after.messages.all_changes(before.messages, (key, old_message, new_message) => {
-    key.0 != thread_id or old_message is not none or new_message?.event is not some(:moved(_, _))
+  any_change(before.messages, after.messages, (key, old_message, new_message) => {
+    key.0 == thread_id and old_message is none and new_message?.event is some(:moved(_, _))
   })
 }
 
@@ -317,13 +318,15 @@ pub fn staff_remove_threads(before: State, after: State, tx: Tx) -> Bool {
 pub fn staff_or_author_remove_texts(before: State, after: State, tx: Tx) -> Bool {
   after.removed_texts.all_changes(before.removed_texts, (key, old_removal, new_removal) => {
     removal = new_removal else return is_by_staff(tx)
-    author_id = author_of(before, key) else return false
+    author_id = who_wrote(before, key) else return false
     old_removal is none and is_true_record(removal, author_id, tx)
   })
 }
 
-// Returns none if there's no such text.
-fn author_of(db: State, key: (Text, Text)) -> Text? {
+// Returns none if there's no such body, message or answer. Unlike `texts.author_of`, this names the
+// author of a message with no words, since it's about whose it is and not whether it can be
+// removed.
+fn who_wrote(db: State, key: (Text, Text)) -> Text? {
   if db.messages.get(key) is some(message) { return message.author_id }
   if key.1 != body_id and db.details.get(key)?.answer is none { return none }
   db.threads.get(key.0)?.asker_id
@@ -390,12 +393,12 @@ pub fn tidying_changes_nothing_else(before: State, after: State) -> Bool {
 
 // Whether a change moves, removes or restores anything.
 fn is_tidying(before: State, after: State) -> Bool {
-  threads_stay = after.threads.all_changes(before.threads, (_, old_thread, new_thread) => {
-    (some(previous), some(thread)) = (old_thread, new_thread) else return true
-    thread.topic_id == previous.topic_id and thread.removal == previous.removal
+  tidies_a_thread = any_change(before.threads, after.threads, (_, old_thread, new_thread) => {
+    (some(previous), some(thread)) = (old_thread, new_thread) else return false
+    thread.topic_id != previous.topic_id or thread.removal != previous.removal
   })
 
-  not (threads_stay and after.removed_texts.all_changes(before.removed_texts, (_, _, _) => false))
+  tidies_a_thread or any_change(before.removed_texts, after.removed_texts, (_, _, _) => true)
 }
 
 fn is_as_it_was(previous: Thread, thread: Thread) -> Bool {
@@ -443,23 +446,25 @@ pub fn true_milestones(before: State, after: State) -> Bool {
 }
 
 fn adds_a_reply(before: State, after: State, thread_id: Str, author_id: Str) -> Bool {
-  not after.messages.all_changes(before.messages, (key, old_message, new_message) => {
-    key.0 != thread_id
-      or old_message is not none
-      or new_message?.author_id != author_id
-      or new_message?.event is not some(:replied | :asked(_))
+  any_change(before.messages, after.messages, (key, old_message, new_message) => {
+    key.0 == thread_id
+      and old_message is none
+      and new_message?.author_id == author_id
+      and new_message?.event is some(:replied | :asked(_))
   })
 }
 
 fn adds_an_answer(before: State, after: State, thread_id: Str) -> Bool {
-  not after.details.all_changes(before.details, (key, old_detail, new_detail) => {
-    key.0 != thread_id or old_detail?.answer is not none or new_detail?.answer is none
+  any_change(before.details, after.details, (key, old_detail, new_detail) => {
+    key.0 == thread_id and old_detail?.answer is none and new_detail?.answer is not none
   })
 }
 
 fn changes_an_answer(before: State, after: State, thread_id: Str) -> Bool {
-  not after.details.all_changes(before.details, (key, old_detail, new_detail) => {
-    key.0 != thread_id or old_detail?.answer is none or new_detail?.answer == old_detail?.answer
+  any_change(before.details, after.details, (key, old_detail, new_detail) => {
+    key.0 == thread_id
+      and old_detail?.answer is not none
+      and new_detail?.answer != old_detail?.answer
   })
 }
 
@@ -478,6 +483,16 @@ pub fn references_hold(before: State, after: State) -> Bool {
 }
 
 // ## What several subjects share
+
+// Whether `matches` is true of some row that was added, edited or removed. A table can only say
+// whether something is true of all of them, so this asks whether they all fail to match.
+inline fn any_change<K: store.SavedKey, V: Copy + Equal + Owned, By: store.Indexes<K, V>>(
+  before: store.Table<K, V, store.InMemory, By>,
+  after: store.Table<K, V, store.InMemory, By>,
+  matches: fn(K, V?, V?) -> Bool,
+) -> Bool {
+  not after.all_changes(before, (key, old_row, new_row) => not matches(key, old_row, new_row))
+}
 
 fn is_by_staff(tx: Tx) -> Bool { tx.role >= Role.staff.rank() }
 

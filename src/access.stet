@@ -5,7 +5,7 @@ import server/backend { User }
 import ./roles { Role }
 import ./rows { Thread }
 import ./state { State }
-import ./turns { Move }
+import ./turns { Turn }
 
 pub fn is_staff(user: User) -> Bool { user.role >= Role.staff.rank() }
 
@@ -74,7 +74,7 @@ pub fn thread(db: State, user: User, id: Str, action: Action) -> Thread {
 }
 
 // In a thread of their own, staff reply as its asker.
-pub fn reply_move(user: User, saved: Thread) -> Move {
+pub fn reply_turn(user: User, saved: Thread) -> Turn {
   if saved.asker_id == user.id { return :asker_writes }
   if is_staff(user) { :staff_reply } else { :peer_replies }
 }

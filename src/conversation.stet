@@ -9,7 +9,7 @@ import ./overtaking
 import ./questions { Answer }
 import ./rows { Detail, Event, Message, Note, Thread }
 import ./state { State }
-import ./turns { Move }
+import ./turns { Turn }
 
 // `begun_at` is the thread's revision as its writer began. A reply that has none is never
 // overtaken.
@@ -71,7 +71,7 @@ export mutation reply(user: User, edit db: State, edit tx: Tx, id: Text, written
 fn say(edit db: State, edit tx: Tx, user: User, id: Str, text: Note) {
   thread = access.thread(db, user, id, :reply)
   allowance.check(db, user, :replies, tx.now)
-  db.threads.put(id, after_reply(thread, user, access.reply_move(user, thread), tx.now))
+  db.threads.put(id, after_reply(thread, user, access.reply_turn(user, thread), tx.now))
   spec counted = allowance.recent_replies(db, user.id, tx.now)
   message_id = add_message(edit db, edit tx, user, id, :replied, text)
   proof pigeonhole(
@@ -111,9 +111,9 @@ fn ask(edit db: State, edit tx: Tx, user: User, id: Str, written: Reply) {
 }
 
 // An asker who is staff can ask questions, and that's a reply of theirs too.
-fn after_reply(saved: Thread, user: User, move: Move, now: Moment) -> Thread {
-  thread = turns.after(saved, move, now)
-  is_askers = access.reply_move(user, saved) is :asker_writes
+fn after_reply(saved: Thread, user: User, turn: Turn, now: Moment) -> Thread {
+  thread = turns.after(saved, turn, now)
+  is_askers = access.reply_turn(user, saved) is :asker_writes
   if is_askers { overtaking.noted(thread, :replied) } else { thread }
 }
 

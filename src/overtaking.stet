@@ -31,7 +31,7 @@ pub fn check(user: User, thread: Thread, begun_at: Int) {
 }
 
 fn warning(user: User, thread: Thread, begun_at: Int) -> Text? {
-  match access.reply_move(user, thread) {
+  match access.reply_turn(user, thread) {
     :asker_writes => warning_for_asker(thread, begun_at)
     :staff_reply => warning_for_staff(thread, begun_at)
     else => none

@@ -233,7 +233,7 @@ pub fn closed_is_settled(before: State, after: State) -> Bool {
 
 // ## Rounds
 
-// The count starts at 0, and moves only by going up 1 as a round begins.
+// The count starts at 0, and only changes by going up 1 as a round begins.
 pub fn rounds_are_counted(before: State, after: State) -> Bool {
   after.threads.all_changes(before.threads, (_, old_thread, new_thread) => {
     thread = new_thread else return true
@@ -428,7 +428,7 @@ fn is_revised(before: State, after: State, thread_id: Str) -> Bool {
   after.threads.get(thread_id) is some(thread) and thread.revision > previous.revision
 }
 
-// A reply is stopped by these, so each moves just when that happens. Nothing that the asker writes
+// A reply is stopped by these, so each changes just when that happens. Nothing that the asker writes
 // can then be missed, and nothing that a bystander writes can stop anyone.
 pub fn true_milestones(before: State, after: State) -> Bool {
   after.threads.all_changes(before.threads, (id, old_thread, new_thread) => {

@@ -1,10 +1,10 @@
 // How a thread's status and its count of rounds follow from what people do in it.
 import ./rows { Status, Thread }
 
-pub type Move = asker_writes | staff_ask | staff_reply | peer_replies | close | reopen
+pub type Turn = asker_writes | staff_ask | staff_reply | peer_replies | close | reopen
 
 // The first row that matches wins.
-table status_after(status: Status, move: Move) -> Status {
+table status_after(status: Status, turn: Turn) -> Status {
   _            | :close        => :closed
   _            | :reopen       => :needs_staff
   :closed      | _             => :closed
@@ -14,16 +14,16 @@ table status_after(status: Status, move: Move) -> Status {
   _            | _             => status
 }
 
-pub fn after(thread: Thread, move: Move, now: Moment) -> Thread {
-  claim if move != :staff_ask { result.rounds == thread.rounds }
+pub fn after(thread: Thread, turn: Turn, now: Moment) -> Thread {
+  claim if turn != :staff_ask { result.rounds == thread.rounds }
 
-  status = status_after(thread.status, move)
+  status = status_after(thread.status, turn)
   is_waiting = status == :needs_details
   Thread {
     ..thread,
     status,
     rounds: if is_waiting and not thread.is_in_round() { thread.rounds + 1 } else { thread.rounds },
-    is_round_paused: thread.is_in_round() and not is_waiting and move != :asker_writes,
+    is_round_paused: thread.is_in_round() and not is_waiting and turn != :asker_writes,
     active_at: now,
     revision: thread.revision + 1,
   }
@@ -33,22 +33,22 @@ pub fn after(thread: Thread, move: Move, now: Moment) -> Thread {
 
 // Only the prover uses this. It shows that a thread has a round for each time that staff asked when
 // the asker had had the last word, whatever else happened in between.
-pub fn replay(posted: Thread, moves: [Move], now: Moment) -> Thread {
+pub fn replay(posted: Thread, turns: [Turn], now: Moment) -> Thread {
   require posted.status == :needs_staff and posted.rounds == 0 and not posted.is_round_paused
-  claim result.rounds == rounds_in(moves)
+  claim result.rounds == rounds_in(turns)
 
   // Staff can't be charted as going back and forth more often than the asker came back to them.
-  claim result.rounds <= moves.count(move => move == :asker_writes) + 1
+  claim result.rounds <= turns.count(turn => turn == :asker_writes) + 1
 
   var thread = copy posted
-  for done, move in moves {
-    invariant thread.rounds == rounds_in(moves[..done])
-    invariant thread.is_in_round() == staff_asked_last(moves[..done])
-    invariant (thread.status == :closed) == ends_closed(moves[..done])
+  for done, turn in turns {
+    invariant thread.rounds == rounds_in(turns[..done])
+    invariant thread.is_in_round() == staff_asked_last(turns[..done])
+    invariant (thread.status == :closed) == ends_closed(turns[..done])
     invariant thread.rounds
-      <= moves[..done].count(it => it == :asker_writes) + (if thread.is_in_round() { 1 } else { 0 })
+      <= turns[..done].count(it => it == :asker_writes) + (if thread.is_in_round() { 1 } else { 0 })
 
-    thread = after(thread, move, now)
+    thread = after(thread, turn, now)
   }
 
   thread
@@ -56,38 +56,38 @@ pub fn replay(posted: Thread, moves: [Move], now: Moment) -> Thread {
 
 // Chasing goes by this: whatever follows a question, its round is still under way just if the asker
 // hasn't written since.
-pub fn replay_from_question(asked: Thread, moves: [Move], now: Moment) -> Thread {
+pub fn replay_from_question(asked: Thread, turns: [Turn], now: Moment) -> Thread {
   require asked.is_in_round()
-  claim (result.is_in_round() and result.rounds == asked.rounds) == not moves.has(:asker_writes)
+  claim (result.is_in_round() and result.rounds == asked.rounds) == not turns.has(:asker_writes)
 
   var thread = copy asked
-  for done, move in moves {
+  for done, turn in turns {
     invariant thread.rounds >= asked.rounds
     invariant (thread.is_in_round() and thread.rounds == asked.rounds)
-      == not moves[..done].has(:asker_writes)
+      == not turns[..done].has(:asker_writes)
 
-    thread = after(thread, move, now)
+    thread = after(thread, turn, now)
   }
 
   thread
 }
 
-spec fn rounds_in(moves: [Move]) -> Int {
-  last = moves.last() else return 0
-  earlier = moves[..moves.size - 1]
+spec fn rounds_in(turns: [Turn]) -> Int {
+  last = turns.last() else return 0
+  earlier = turns[..turns.size - 1]
   is_new = last == :staff_ask and not ends_closed(earlier) and not staff_asked_last(earlier)
   rounds_in(earlier) + (if is_new { 1 } else { 0 })
 }
 
 // Whether staff have asked since the asker last wrote. A closed thread takes no questions.
-spec fn staff_asked_last(moves: [Move]) -> Bool {
-  last = moves.last() else return false
-  earlier = moves[..moves.size - 1]
+spec fn staff_asked_last(turns: [Turn]) -> Bool {
+  last = turns.last() else return false
+  earlier = turns[..turns.size - 1]
   if last == :asker_writes { return false }
   (last == :staff_ask and not ends_closed(earlier)) or staff_asked_last(earlier)
 }
 
-spec fn ends_closed(moves: [Move]) -> Bool {
-  last = moves.last() else return false
-  last == :close or (last != :reopen and ends_closed(moves[..moves.size - 1]))
+spec fn ends_closed(turns: [Turn]) -> Bool {
+  last = turns.last() else return false
+  last == :close or (last != :reopen and ends_closed(turns[..turns.size - 1]))
 }

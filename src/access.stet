@@ -75,8 +75,12 @@ pub fn thread(db: State, user: User, id: Str, action: Action) -> Thread {
 
 // In a thread of their own, staff reply as its asker.
 pub fn reply_turn(user: User, saved: Thread) -> Turn {
-  if saved.asker_id == user.id { return :asker_writes }
+  if saved.asker_id == user.id { return :asker_replies }
   if is_staff(user) { :staff_reply } else { :peer_replies }
+}
+
+pub fn asking_turn(user: User, saved: Thread) -> Turn {
+  if saved.asker_id == user.id { :asker_asks } else { :staff_ask }
 }
 
 // ## Who may do what, as NOTES.md says it

@@ -4,7 +4,6 @@ import server/backend { Tx, User }
 import ./access
 import ./conversation { add_message }
 import ./details
-import ./overtaking
 import ./rows { Note }
 import ./state { State }
 import ./turns
@@ -42,7 +41,7 @@ export mutation close(
   }
 
   details.mark(edit db.details, id, helpful_ids)
-  db.threads.put(id, overtaking.noted(turns.after(thread, :close, tx.now), :closed))
+  db.threads.put(id, turns.after(thread, :close, tx.now))
   _ = add_message(edit db, edit tx, user, id, :closed, note)
 }
 

@@ -9,7 +9,7 @@ import ./overtaking
 import ./questions { Answer }
 import ./rows { Detail, Event, Message, Note, Thread }
 import ./state { State }
-import ./turns { Turn }
+import ./turns
 
 // `begun_at` is the thread's revision as its writer began. A reply that has none is never
 // overtaken.
@@ -71,7 +71,7 @@ export mutation reply(user: User, edit db: State, edit tx: Tx, id: Text, written
 fn say(edit db: State, edit tx: Tx, user: User, id: Str, text: Note) {
   thread = access.thread(db, user, id, :reply)
   allowance.check(db, user, :replies, tx.now)
-  db.threads.put(id, after_reply(thread, user, access.reply_turn(user, thread), tx.now))
+  db.threads.put(id, turns.after(thread, access.reply_turn(user, thread), tx.now))
   spec counted = allowance.recent_replies(db, user.id, tx.now)
   message_id = add_message(edit db, edit tx, user, id, :replied, text)
   proof pigeonhole(
@@ -102,19 +102,12 @@ fn ask(edit db: State, edit tx: Tx, user: User, id: Str, written: Reply) {
     questions.check_is_in_use(questions.find(db, detail.question_id))
   }
 
-  thread = after_reply(saved, user, :staff_ask, tx.now)
+  thread = turns.after(saved, access.asking_turn(user, saved), tx.now)
   db.threads.put(id, thread)
   message_id = add_message(edit db, edit tx, user, id, :asked(thread.rounds), written.text)
   asked = details_to_ask(db, new_ids, message_id)
   details.chase(edit db.details, chased, message_id)
   details.add(edit db.details, edit tx, id, asked)
-}
-
-// An asker who is staff can ask questions, and that's a reply of theirs too.
-fn after_reply(saved: Thread, user: User, turn: Turn, now: Moment) -> Thread {
-  thread = turns.after(saved, turn, now)
-  is_askers = access.reply_turn(user, saved) is :asker_writes
-  if is_askers { overtaking.noted(thread, :replied) } else { thread }
 }
 
 fn details_to_ask(db: State, question_ids: Set<Text>, message_id: Str) -> List<Detail> {
@@ -152,7 +145,7 @@ export mutation answer(user: User, edit db: State, edit tx: Tx, id: Text, answer
   }
 
   details.fill_in(edit db.details, id, answers)
-  db.threads.put(id, overtaking.noted(turns.after(thread, :asker_writes, tx.now), :answered))
+  db.threads.put(id, turns.after(thread, :asker_answers, tx.now))
 }
 
 // Returns the message's id.

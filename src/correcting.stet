@@ -3,7 +3,6 @@ import calls { Edit }
 import server/backend { Tx, User }
 import ./access
 import ./details { Key }
-import ./overtaking
 import ./roles { Role }
 import ./rows { Body, Corrections, Detail, Note, Thread }
 import ./state { State }
@@ -70,7 +69,7 @@ export mutation correct(
   earlier = db.corrections.get(key)?.earlier else []
   db.corrections.put(key, Corrections { earlier: earlier + [replaced], last_at: tx.now })
   db.details.put(key, Detail { ..detail, answer })
-  db.threads.put(id, overtaking.noted(turns.after(thread, :asker_writes, tx.now), :corrected))
+  db.threads.put(id, turns.after(thread, :asker_corrects, tx.now))
   prove every topic_id: Text {
     every question_id: Text {
       up_front.times_needed(db, topic_id, question_id)

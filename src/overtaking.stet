@@ -7,21 +7,6 @@ import ./access
 import ./roles { Role }
 import ./rows { Thread }
 
-pub type Milestone = replied | answered | corrected | closed
-
-// Records that this is what brought the thread to its present revision.
-pub fn noted(thread: Thread, milestone: Milestone) -> Thread {
-  var latest = thread.latest
-  match milestone {
-    :replied => latest.replied = thread.revision
-    :answered => latest.answered = thread.revision
-    :corrected => latest.corrected = thread.revision
-    :closed => latest.closed = thread.revision
-  }
-
-  Thread { ..thread, latest }
-}
-
 // `begun_at` is the revision that the user's screen showed as they began.
 pub fn check(user: User, thread: Thread, begun_at: Int) {
   claim fails == is_overtaken(user, thread, begun_at)
@@ -32,7 +17,7 @@ pub fn check(user: User, thread: Thread, begun_at: Int) {
 
 fn warning(user: User, thread: Thread, begun_at: Int) -> Text? {
   match access.reply_turn(user, thread) {
-    :asker_writes => warning_for_asker(thread, begun_at)
+    :asker_replies => warning_for_asker(thread, begun_at)
     :staff_reply => warning_for_staff(thread, begun_at)
     else => none
   }

@@ -428,8 +428,8 @@ fn is_revised(before: State, after: State, thread_id: Str) -> Bool {
   after.threads.get(thread_id) is some(thread) and thread.revision > previous.revision
 }
 
-// A reply is stopped by these, so each changes just when that happens. Nothing that the asker writes
-// can then be missed, and nothing that a bystander writes can stop anyone.
+// A reply is stopped by these, so each changes just when that happens. Nothing that the asker
+// writes can then be missed, and nothing that a bystander writes can stop anyone.
 pub fn true_milestones(before: State, after: State) -> Bool {
   after.threads.all_changes(before.threads, (id, old_thread, new_thread) => {
     thread = new_thread else return true

@@ -11,7 +11,6 @@ import ./posting { Post }
 import ./removing
 import ./rounds
 import ./thread_page
-import ./threads
 
 with scenarios
 

@@ -1,31 +1,56 @@
-// How a thread's status and its count of rounds follow from what people do in it.
-import ./rows { Status, Thread }
+// How a thread's status, its count of rounds and its milestones follow from what people do in it.
+import ./rows { Milestones, Status, Thread }
 
-pub type Turn = asker_writes | staff_ask | staff_reply | peer_replies | close | reopen
+// `asker_asks` is staff asking a question in a thread of their own. That's a reply of the asker's,
+// but it doesn't end a round.
+pub type Turn =
+  | asker_replies
+  | asker_answers
+  | asker_corrects
+  | asker_asks
+  | staff_ask
+  | staff_reply
+  | peer_replies
+  | close
+  | reopen
 
 // The first row that matches wins.
 table status_after(status: Status, turn: Turn) -> Status {
-  _            | :close        => :closed
-  _            | :reopen       => :needs_staff
-  :closed      | _             => :closed
-  _            | :asker_writes => :needs_staff
-  _            | :staff_ask    => :needs_details
-  :needs_staff | :staff_reply  => :replied
-  _            | _             => status
+  _            | :close                    => :closed
+  _            | :reopen                   => :needs_staff
+  :closed      | _                         => :closed
+  _            | :asker_replies or :asker_answers or :asker_corrects => :needs_staff
+  _            | :staff_ask or :asker_asks => :needs_details
+  :needs_staff | :staff_reply              => :replied
+  _            | _                         => status
 }
 
 pub fn after(thread: Thread, turn: Turn, now: Moment) -> Thread {
-  claim if turn != :staff_ask { result.rounds == thread.rounds }
+  claim if not asks(turn) { result.rounds == thread.rounds }
 
   status = status_after(thread.status, turn)
   is_waiting = status == :needs_details
+  ends_round = turn is :asker_replies | :asker_answers | :asker_corrects
+  revision = thread.revision + 1
   Thread {
     ..thread,
     status,
     rounds: if is_waiting and not thread.is_in_round() { thread.rounds + 1 } else { thread.rounds },
-    is_round_paused: thread.is_in_round() and not is_waiting and turn != :asker_writes,
+    is_round_paused: thread.is_in_round() and not is_waiting and not ends_round,
     active_at: now,
-    revision: thread.revision + 1,
+    revision,
+    latest: milestones_after(thread.latest, turn, revision),
+  }
+}
+
+// overtaking.stet goes by these to stop a reply.
+fn milestones_after(latest: Milestones, turn: Turn, revision: Int) -> Milestones {
+  match turn {
+    :asker_replies | :asker_asks => Milestones { ..latest, replied: revision }
+    :asker_answers => Milestones { ..latest, answered: revision }
+    :asker_corrects => Milestones { ..latest, corrected: revision }
+    :close => Milestones { ..latest, closed: revision }
+    :staff_ask | :staff_reply | :peer_replies | :reopen => latest
   }
 }
 
@@ -38,7 +63,7 @@ pub fn replay(posted: Thread, turns: [Turn], now: Moment) -> Thread {
   claim result.rounds == rounds_in(turns)
 
   // Staff can't be charted as going back and forth more often than the asker came back to them.
-  claim result.rounds <= turns.count(turn => turn == :asker_writes) + 1
+  claim result.rounds <= turns.count(writes_back) + 1
 
   var thread = copy posted
   for done, turn in turns {
@@ -46,7 +71,7 @@ pub fn replay(posted: Thread, turns: [Turn], now: Moment) -> Thread {
     invariant thread.is_in_round() == staff_asked_last(turns[..done])
     invariant (thread.status == :closed) == ends_closed(turns[..done])
     invariant thread.rounds
-      <= turns[..done].count(it => it == :asker_writes) + (if thread.is_in_round() { 1 } else { 0 })
+      <= turns[..done].count(writes_back) + (if thread.is_in_round() { 1 } else { 0 })
 
     thread = after(thread, turn, now)
   }
@@ -58,13 +83,13 @@ pub fn replay(posted: Thread, turns: [Turn], now: Moment) -> Thread {
 // hasn't written since.
 pub fn replay_from_question(asked: Thread, turns: [Turn], now: Moment) -> Thread {
   require asked.is_in_round()
-  claim (result.is_in_round() and result.rounds == asked.rounds) == not turns.has(:asker_writes)
+  claim (result.is_in_round() and result.rounds == asked.rounds) == not turns.any(writes_back)
 
   var thread = copy asked
   for done, turn in turns {
     invariant thread.rounds >= asked.rounds
     invariant (thread.is_in_round() and thread.rounds == asked.rounds)
-      == not turns[..done].has(:asker_writes)
+      == not turns[..done].any(writes_back)
 
     thread = after(thread, turn, now)
   }
@@ -72,10 +97,16 @@ pub fn replay_from_question(asked: Thread, turns: [Turn], now: Moment) -> Thread
   thread
 }
 
+spec fn asks(turn: Turn) -> Bool { turn is :staff_ask | :asker_asks }
+
+spec fn writes_back(turn: Turn) -> Bool {
+  turn is :asker_replies | :asker_answers | :asker_corrects
+}
+
 spec fn rounds_in(turns: [Turn]) -> Int {
   last = turns.last() else return 0
   earlier = turns[..turns.size - 1]
-  is_new = last == :staff_ask and not ends_closed(earlier) and not staff_asked_last(earlier)
+  is_new = asks(last) and not ends_closed(earlier) and not staff_asked_last(earlier)
   rounds_in(earlier) + (if is_new { 1 } else { 0 })
 }
 
@@ -83,8 +114,8 @@ spec fn rounds_in(turns: [Turn]) -> Int {
 spec fn staff_asked_last(turns: [Turn]) -> Bool {
   last = turns.last() else return false
   earlier = turns[..turns.size - 1]
-  if last == :asker_writes { return false }
-  (last == :staff_ask and not ends_closed(earlier)) or staff_asked_last(earlier)
+  if writes_back(last) { return false }
+  (asks(last) and not ends_closed(earlier)) or staff_asked_last(earlier)
 }
 
 spec fn ends_closed(turns: [Turn]) -> Bool {

@@ -2,8 +2,8 @@
 import calls { Seen }
 import server/backend { Tx, User }
 import ./access
-import ./conversation { add_message }
 import ./details
+import ./messages
 import ./rows { Note }
 import ./state { State }
 import ./turns
@@ -42,7 +42,7 @@ export mutation close(
 
   details.mark(edit db.details, id, helpful_ids)
   db.threads.put(id, turns.after(thread, :close, tx.now))
-  _ = add_message(edit db, edit tx, user, id, :closed, note)
+  _ = messages.add(edit db, edit tx, user, id, :closed, note)
 }
 
 export mutation reopen(user: User, edit db: State, edit tx: Tx, id: Text, seen: Seen<Int>) {
@@ -52,7 +52,7 @@ export mutation reopen(user: User, edit db: State, edit tx: Tx, id: Text, seen: 
   thread = access.thread(db, user, id, :reopen)
   seen.check_unchanged(thread.revision)
   db.threads.put(id, turns.after(thread, :reopen, tx.now))
-  _ = add_message(edit db, edit tx, user, id, :reopened, "")
+  _ = messages.add(edit db, edit tx, user, id, :reopened, "")
 }
 
 spec fn is_current(db: State, id: Str, seen: Seen<Int>) -> Bool {

@@ -5,9 +5,10 @@ import ./access
 import ./allowance
 import ./chasing
 import ./details
+import ./messages
 import ./overtaking
 import ./questions { Answer }
-import ./rows { Detail, Event, Message, Note, Thread }
+import ./rows { Detail, Note }
 import ./state { State }
 import ./turns
 
@@ -73,7 +74,7 @@ fn say(edit db: State, edit tx: Tx, user: User, id: Str, text: Note) {
   allowance.check(db, user, :replies, tx.now)
   db.threads.put(id, turns.after(thread, access.reply_turn(user, thread), tx.now))
   spec counted = allowance.recent_replies(db, user.id, tx.now)
-  message_id = add_message(edit db, edit tx, user, id, :replied, text)
+  message_id = messages.add(edit db, edit tx, user, id, :replied, text)
   proof pigeonhole(
     allowance.recent_replies(db, user.id, tx.now),
     it => it,
@@ -104,7 +105,7 @@ fn ask(edit db: State, edit tx: Tx, user: User, id: Str, written: Reply) {
 
   thread = turns.after(saved, access.asking_turn(user, saved), tx.now)
   db.threads.put(id, thread)
-  message_id = add_message(edit db, edit tx, user, id, :asked(thread.rounds), written.text)
+  message_id = messages.add(edit db, edit tx, user, id, :asked(thread.rounds), written.text)
   asked = details_to_ask(db, new_ids, message_id)
   details.chase(edit db.details, chased, message_id)
   details.add(edit db.details, edit tx, id, asked)
@@ -146,26 +147,4 @@ export mutation answer(user: User, edit db: State, edit tx: Tx, id: Text, answer
 
   details.fill_in(edit db.details, id, answers)
   db.threads.put(id, turns.after(thread, :asker_answers, tx.now))
-}
-
-// Returns the message's id.
-pub fn add_message(
-  edit db: State,
-  edit tx: Tx,
-  user: User,
-  thread_id: Str,
-  event: Event,
-  text: Note,
-) -> Text {
-  id = tx.new_id()
-  message = Message {
-    author_id: user.id,
-    is_from_staff: access.is_staff(user),
-    at: tx.now,
-    event,
-    text,
-  }
-
-  db.messages.insert((thread_id, id), message)
-  id
 }

@@ -3,7 +3,7 @@
 import calls
 import server/backend { Tx, User }
 import ./access
-import ./conversation { add_message }
+import ./messages
 import ./posting { ChosenTopic }
 import ./rows { Event, Thread }
 import ./state { State }
@@ -21,5 +21,5 @@ export mutation move(user: User, edit db: State, edit tx: Tx, id: Text, topic_id
   if topic_id == thread.topic_id { fail calls.invalid("It's already in “{topic.name}”.") }
 
   db.threads.put(id, Thread { ..thread, topic_id, revision: thread.revision + 1 })
-  _ = add_message(edit db, edit tx, user, id, Event.moved(thread.topic_id, topic_id), "")
+  _ = messages.add(edit db, edit tx, user, id, Event.moved(thread.topic_id, topic_id), "")
 }

@@ -4,6 +4,7 @@ import calls
 import server/backend { User }
 import ./access
 import ./roles { Role }
+import ./rows { PartKey }
 import ./state { State }
 
 const period = 24h
@@ -61,13 +62,13 @@ pub fn counted_threads(db: State, user_id: Str, now: Moment) -> Set<Text> {
   counted
 }
 
-pub fn counted_replies(db: State, user_id: Str, now: Moment) -> Set<(Text, Text)> {
+pub fn counted_replies(db: State, user_id: Str, now: Moment) -> Set<PartKey> {
   spec recent = recent_replies(db, user_id, now)
   claim result.size == recent.size
 
   since = now - period
   keys = db.messages.all_by(it => it.replied).under(user_id).after((user_id, since)).keys()
-  prove every key: (Text, Text) {
+  prove every key: PartKey {
     if db.messages.row(key) is some(message)
         and message.event == :replied
         and message.author_id == user_id
@@ -116,11 +117,11 @@ pub spec fn recent_threads(db: State, user_id: Str, now: Moment) -> [Text] {
     .keys()
 }
 
-pub spec fn recent_replies(db: State, user_id: Str, now: Moment) -> [(Text, Text)] {
+pub spec fn recent_replies(db: State, user_id: Str, now: Moment) -> [PartKey] {
   opaque
 
   claim result.all_distinct(it => it)
-  claim every key: (Text, Text) {
+  claim every key: PartKey {
     result.has(key)
       == (db.messages.row(key) is some(message)
         and message.event == :replied

@@ -1,10 +1,9 @@
 // Which of a thread's waiting questions staff may ask again.
-import ./details { Key }
-import ./rows { Detail, Thread }
+import ./rows { Detail, PartKey, Thread }
 import ./state { State }
 
 // The waiting questions whose asker has replied or answered since they were last asked.
-pub fn chaseable(db: State, id: Str, thread: Thread) -> List<(Key, Detail)> {
+pub fn chaseable(db: State, id: Str, thread: Thread) -> List<(PartKey, Detail)> {
   proved require identical(db.threads.row(id), some(thread))
   claim every found in result {
     found.0.0 == id
@@ -12,7 +11,7 @@ pub fn chaseable(db: State, id: Str, thread: Thread) -> List<(Key, Detail)> {
       and can_be_chased(db, found.0)
   }
 
-  claim every key: Key {
+  claim every key: PartKey {
     if key.0 == id and can_be_chased(db, key) {
       any found in result { found.0 == key }
     }
@@ -31,7 +30,7 @@ fn has_written_since(db: State, id: Str, thread: Thread, detail: Detail) -> Bool
 
 // ## The rule, in terms of the saved rows
 
-pub spec fn can_be_chased(db: State, key: Key) -> Bool {
+pub spec fn can_be_chased(db: State, key: PartKey) -> Bool {
   db.threads.row(key.0) is some(thread)
     and db.details.row(key) is some(detail)
     and detail.answer is none

@@ -4,7 +4,7 @@ import server/backend { Tx, User }
 import ./access
 import ./details
 import ./messages
-import ./rows { Note }
+import ./rows { Note, PartKey }
 import ./state { State }
 import ./turns
 
@@ -29,7 +29,7 @@ export mutation close(
       and are_answers)
   claim if succeeds { db.threads.row(id)?.status == :closed }
   claim if succeeds {
-    every key: details.Key {
+    every key: PartKey {
       if key.0 == id { details.is_marked_as_listed(db.details, key, helpful_ids) }
     }
   }

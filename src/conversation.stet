@@ -8,7 +8,7 @@ import ./details
 import ./messages
 import ./overtaking
 import ./questions { Answer }
-import ./rows { Detail, Note }
+import ./rows { Detail, Note, PartKey }
 import ./state { State }
 import ./turns
 
@@ -39,7 +39,7 @@ export mutation reply(user: User, edit db: State, edit tx: Tx, id: Text, written
 
   // The questions that are chased are just those that were picked, and can be.
   claim if succeeds {
-    every key: details.Key {
+    every key: PartKey {
       if (old db).details.row(key) is some(detail) {
         (db.details.row(key)?.chased_in != detail.chased_in)
           == (key.0 == id
@@ -52,7 +52,7 @@ export mutation reply(user: User, edit db: State, edit tx: Tx, id: Text, written
   // The asker never gets a second field for a question that's waiting, and nor can a new question
   // be chased straight away.
   claim if succeeds {
-    every key: details.Key {
+    every key: PartKey {
       if (old db).details.row(key) is none and db.details.row(key) is some(detail) {
         details.waiting((old db).details, key.0, detail.question_id) is none
           and not chasing.can_be_chased(db, key)

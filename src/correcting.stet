@@ -2,9 +2,8 @@
 import calls { Edit }
 import server/backend { Tx, User }
 import ./access
-import ./details { Key }
 import ./roles { Role }
-import ./rows { Body, Corrections, Detail, Note, Thread }
+import ./rows { Body, Corrections, Detail, Note, PartKey, Thread }
 import ./state { State }
 import ./turns
 import ./up_front
@@ -56,7 +55,7 @@ export mutation correct(
   claim db.threads.differs_only_at((old db).threads, id)
 
   thread = access.thread(db, user, id, :correct)
-  key: Key = (id, detail_id)
+  key: PartKey = (id, detail_id)
   detail = db.details.get(key) else fail calls.not_found("There's no such answer.")
   replaced = detail.answer else fail calls.invalid("That question hasn't been answered yet.")
 
@@ -83,7 +82,7 @@ export mutation correct(
 }
 
 // The page offers a correction just where this is true.
-pub fn is_offered(db: State, user: User, thread: Thread, key: Key, detail: Detail) -> Bool {
+pub fn is_offered(db: State, user: User, thread: Thread, key: PartKey, detail: Detail) -> Bool {
   proved require identical(db.threads.row(key.0), some(thread))
   proved require identical(db.details.row(key), some(detail))
   claim result == can_be_corrected(db, user, key)
@@ -94,7 +93,7 @@ pub fn is_offered(db: State, user: User, thread: Thread, key: Key, detail: Detai
 }
 
 // Returns why not even its asker can correct this answer, or none if they can.
-fn refusal(db: State, key: Key, detail: Detail) -> Text? {
+fn refusal(db: State, key: PartKey, detail: Detail) -> Text? {
   if db.removed_texts.has(key) {
     return "This answer has been removed, so it can't be corrected."
   }
@@ -129,7 +128,7 @@ export query earlier_versions(user: User, db: State, id: Text, detail_id: Text) 
 
 // ## The rule, in terms of the saved rows
 
-pub spec fn can_be_corrected(db: State, user: User, key: Key) -> Bool {
+pub spec fn can_be_corrected(db: State, user: User, key: PartKey) -> Bool {
   db.threads.row(key.0) is some(thread)
     and thread.asker_id == user.id
     and thread.status != :closed

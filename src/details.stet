@@ -4,10 +4,9 @@ import calls
 import server/backend { Tx }
 import server/store
 import ./questions { Answer }
-import ./rows { Detail }
+import ./rows { Detail, PartKey }
 
-pub type Key = (Text, Text)  // the thread's id, and then the detail's
-pub type Details = store.Table<Key, Detail>
+pub type Details = store.Table<PartKey, Detail>
 
 pub fn add(edit details: Details, edit tx: Tx, thread_id: Str, added: [Detail]) {
   claim adds_only(old details, details, thread_id, added)
@@ -36,7 +35,7 @@ pub fn add(edit details: Details, edit tx: Tx, thread_id: Str, added: [Detail]) 
 }
 
 spec fn adds_only(was: Details, now: Details, thread_id: Str, added: [Detail]) -> Bool {
-  now.has_same_origin(was) and every key: Key {
+  now.has_same_origin(was) and every key: PartKey {
     identical(now.row(key), was.row(key))
       or (key.0 == thread_id
         and was.row(key) is none
@@ -46,7 +45,7 @@ spec fn adds_only(was: Details, now: Details, thread_id: Str, added: [Detail]) -
 }
 
 // A chased question stays one row, so it has one wording, one field and one answer.
-pub fn chase(edit details: Details, waiting_rows: [(Key, Detail)], message_id: Str) {
+pub fn chase(edit details: Details, waiting_rows: [(PartKey, Detail)], message_id: Str) {
   proved require every row in waiting_rows { identical(details.row(row.0), some(row.1)) }
   claim chases_just(old details, details, waiting_rows, message_id)
   claim every id: Text {
@@ -63,8 +62,13 @@ pub fn chase(edit details: Details, waiting_rows: [(Key, Detail)], message_id: S
   }
 }
 
-spec fn chases_just(was: Details, now: Details, chased: [(Key, Detail)], message_id: Str) -> Bool {
-  now.has_same_origin(was) and every key: Key {
+spec fn chases_just(
+  was: Details,
+  now: Details,
+  chased: [(PartKey, Detail)],
+  message_id: Str,
+) -> Bool {
+  now.has_same_origin(was) and every key: PartKey {
     if any row in chased { row.0 == key } {
       was.row(key) is some(earlier)
         and now.row(key) is some(detail)
@@ -111,7 +115,7 @@ pub fn fill_in(edit details: Details, thread_id: Str, answers: [Answer]) {
 }
 
 spec fn fills_in_only(was: Details, now: Details, thread_id: Str, answers: [Answer]) -> Bool {
-  now.has_same_origin(was) and every key: Key {
+  now.has_same_origin(was) and every key: PartKey {
     identical(now.row(key), was.row(key))
       or (key.0 == thread_id
         and was.row(key) is some(asked)
@@ -123,13 +127,13 @@ spec fn fills_in_only(was: Details, now: Details, thread_id: Str, answers: [Answ
 }
 
 spec fn fills_one_in(was: Details, now: Details, thread_id: Str) -> Bool {
-  any key: Key {
+  any key: PartKey {
     key.0 == thread_id and was.row(key)?.answer is none and now.row(key)?.answer is not none
   }
 }
 
 pub spec fn has_answer(details: Details, thread_id: Str, given: Answer) -> Bool {
-  any key: Key {
+  any key: PartKey {
     key.0 == thread_id and details.row(key) is some(detail) and is_saved_as(given, detail)
   }
 }
@@ -141,7 +145,7 @@ spec fn is_saved_as(given: Answer, detail: Detail) -> Bool {
 }
 
 // Returns the detail in which this question is waiting for an answer, if there is one.
-pub fn waiting(details: Details, thread_id: Str, question_id: Str) -> (Key, Detail)? {
+pub fn waiting(details: Details, thread_id: Str, question_id: Str) -> (PartKey, Detail)? {
   claim if result is some((key, detail)) {
     key.0 == thread_id
       and identical(details.row(key), some(detail))
@@ -150,7 +154,7 @@ pub fn waiting(details: Details, thread_id: Str, question_id: Str) -> (Key, Deta
   }
 
   claim if result is none {
-    every key: Key {
+    every key: PartKey {
       if key.0 == thread_id and details.row(key) is some(detail) {
         detail.question_id != question_id or detail.answer is not none
       }
@@ -168,7 +172,7 @@ pub fn waiting(details: Details, thread_id: Str, question_id: Str) -> (Key, Deta
 // Afterward, the thread's helpful answers are just those that are listed.
 pub fn mark(edit details: Details, thread_id: Str, helpful_ids: [Text]) {
   claim marks_only(old details, details, thread_id)
-  claim every key: Key {
+  claim every key: PartKey {
     if key.0 == thread_id { is_marked_as_listed(details, key, helpful_ids) }
   }
 
@@ -184,7 +188,7 @@ pub fn mark(edit details: Details, thread_id: Str, helpful_ids: [Text]) {
 }
 
 spec fn marks_only(was: Details, now: Details, thread_id: Str) -> Bool {
-  now.has_same_origin(was) and every key: Key {
+  now.has_same_origin(was) and every key: PartKey {
     identical(now.row(key), was.row(key))
       or (key.0 == thread_id
         and was.row(key) is some(earlier)
@@ -197,7 +201,7 @@ spec fn marks_only(was: Details, now: Details, thread_id: Str) -> Bool {
   }
 }
 
-pub spec fn is_marked_as_listed(details: Details, key: Key, helpful_ids: [Text]) -> Bool {
+pub spec fn is_marked_as_listed(details: Details, key: PartKey, helpful_ids: [Text]) -> Bool {
   detail = details.row(key) else return true
   detail.is_helpful == (detail.answer is not none and helpful_ids.has(key.1))
 }

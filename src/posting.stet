@@ -4,7 +4,7 @@ import server/backend { Tx, User }
 import ./allowance
 import ./details
 import ./questions { Answer }
-import ./rows { Body, Detail, Problem, Question, Thread, Title }
+import ./rows { Body, Detail, PartKey, Problem, Question, Thread, Title }
 import ./state { State }
 import ./topics
 
@@ -40,7 +40,7 @@ export mutation post(user: User, edit db: State, edit tx: Tx, written: Post) -> 
   }
 
   claim if succeeds {
-    every key: details.Key {
+    every key: PartKey {
       if (old db).details.row(key) is none and db.details.row(key) is some(detail) {
         key.0 == result and any given in written.answers {
           db.questions.row(given.question_id) is some(question) and records(detail, given, question)

@@ -65,6 +65,10 @@ pub data Thread {
 // Whether staff have asked for details, and the asker hasn't written since.
 pub fn Thread.is_in_round(self) -> Bool { @status == :needs_details or @is_round_paused }
 
+// The key of a part of a thread, which is a message, a detail or a text: the thread's id, and then
+// the part's.
+pub type PartKey = (Text, Text)
+
 pub type Note = Text where it.char_count() <= 20_000, "Keep this to 20,000 characters."
 
 // What a message did in its thread. A move has the ids of the two topics.

@@ -5,7 +5,7 @@ import server/saved_state { Tx }
 import server/store
 import ./allowance
 import ./roles { Role }
-import ./rows { Detail, Milestones, Removal, Thread }
+import ./rows { Detail, Milestones, PartKey, Removal, Thread }
 import ./state { State }
 import ./texts { body_id }
 
@@ -185,7 +185,7 @@ pub fn corrections_are_recorded(before: State, after: State, tx: Tx) -> Bool {
     )
 }
 
-fn records_a_correction(before: State, after: State, key: (Text, Text), now: Moment) -> Bool {
+fn records_a_correction(before: State, after: State, key: PartKey, now: Moment) -> Bool {
   replaced = before.details.get(key)?.answer else return false
   answer = after.details.get(key)?.answer else return false
   record = after.corrections.get(key) else return false
@@ -326,7 +326,7 @@ pub fn staff_or_author_remove_texts(before: State, after: State, tx: Tx) -> Bool
 // Returns none if there's no such body, message or answer. Unlike `texts.author_of`, this names the
 // author of a message with no words, since it's about whose it is and not whether it can be
 // removed.
-fn who_wrote(db: State, key: (Text, Text)) -> Text? {
+fn who_wrote(db: State, key: PartKey) -> Text? {
   if db.messages.get(key) is some(message) { return message.author_id }
   if key.1 != body_id and db.details.get(key)?.answer is none { return none }
   db.threads.get(key.0)?.asker_id

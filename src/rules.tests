@@ -1,8 +1,8 @@
 // These tests break each rule on purpose. The mutations never do, so nothing else would notice if a
 // rule were weakened or removed. Sam is staff, and Ann and Bo are researchers.
 import ./rows {
-  Body, Corrections, Detail, Event, Message, Milestones, Problem, Question, Removal, Status, Thread,
-  Topic,
+  Body, Corrections, Detail, Event, Message, Milestones, PartKey, Problem, Question, Removal,
+  Status, Thread, Topic,
 }
 import ./turns
 
@@ -319,7 +319,7 @@ test "a chase is asking like any other" {
 // ## Answers and corrections
 
 // Gives a question this answer, with a true record of any that it replaces.
-fn set_answer(edit db: State, key: (Text, Text), answer: Body) {
+fn set_answer(edit db: State, key: PartKey, answer: Body) {
   detail = db.details.get(key) else panic("no detail")
   db.details.put(key, Detail { ..detail, answer })
   if detail.answer is some(replaced) {
@@ -358,7 +358,7 @@ test "a post answers a question once" {
 }
 
 test "an answer is corrected up to three times, and keeps each earlier version" {
-  key: (Text, Text) = ("open", "twice")
+  key: PartKey = ("open", "twice")
   expect who_may(db => set_answer(edit db, key, "Four")) == "ann"
   expect who_may(db => set_answer(edit db, ("open", "thrice"), "Four")) == ""
   expect who_may(db => db.details.put(key, Detail { ..asked, answer: each(some("Four"), none) }))

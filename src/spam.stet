@@ -5,12 +5,11 @@ import server/backend { Staff, Tx }
 import server/store
 import ./removing
 import ./roles { Role }
-import ./rows { Reason, Removal, Thread }
+import ./rows { PartKey, Reason, Removal, Thread }
 import ./state { State, ThreadIndexes }
 
-type Key = (Text, Text)  // the thread's id, and then the message's
 type Threads = store.Table<Text, Thread, store.InMemory, ThreadIndexes>
-type RemovedTexts = store.Table<Key, Removal>
+type RemovedTexts = store.Table<PartKey, Removal>
 
 // How much of someone's writing isn't removed yet.
 pub data Counts { threads: Int, replies: Int }
@@ -42,7 +41,7 @@ export mutation remove_all(
   }
 
   claim if succeeds {
-    every key: Key {
+    every key: PartKey {
       if is_standing_reply(old db, person_id, key) {
         db.removed_texts.row(key)?.reason == reason
       } else {
@@ -77,14 +76,14 @@ fn threads_of(db: State, person_id: Str) -> List<Text> {
   db.threads.all_with_key(it => it.asker, person_id).keys()
 }
 
-fn replies_of(db: State, person_id: Str) -> List<Key> {
-  claim every key: Key { result.has(key) == is_standing_reply(db, person_id, key) }
+fn replies_of(db: State, person_id: Str) -> List<PartKey> {
+  claim every key: PartKey { result.has(key) == is_standing_reply(db, person_id, key) }
 
   keys = db.messages.all_with_key(it => it.author, person_id).keys()
   keys.filter(key => not db.removed_texts.has(key))
 }
 
-spec fn is_standing_reply(db: State, person_id: Str, key: Key) -> Bool {
+spec fn is_standing_reply(db: State, person_id: Str, key: PartKey) -> Bool {
   db.messages.row(key) is some(message)
     and message.author_id == person_id
     and message.event is :replied | :asked(_)
@@ -126,7 +125,7 @@ spec fn revises_just(was: Threads, now: Threads, ids: [Text], removal: Removal?)
   }
 }
 
-fn put_all(edit removed: RemovedTexts, keys: [Key], removal: Removal) {
+fn put_all(edit removed: RemovedTexts, keys: [PartKey], removal: Removal) {
   claim puts_just(old removed, removed, keys, removal)
 
   for done, key in keys {
@@ -136,8 +135,8 @@ fn put_all(edit removed: RemovedTexts, keys: [Key], removal: Removal) {
   }
 }
 
-spec fn puts_just(was: RemovedTexts, now: RemovedTexts, keys: [Key], removal: Removal) -> Bool {
-  now.has_same_origin(was) and every key: Key {
+spec fn puts_just(was: RemovedTexts, now: RemovedTexts, keys: [PartKey], removal: Removal) -> Bool {
+  now.has_same_origin(was) and every key: PartKey {
     identical(now.row(key), if keys.has(key) { some(removal) } else { was.row(key) })
   }
 }

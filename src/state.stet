@@ -5,7 +5,7 @@ import server/members
 import server/saved_state
 import server/store
 import ./roles { Role }
-import ./rows { Corrections, Detail, Message, Question, Removal, Thread, Topic }
+import ./rows { Corrections, Detail, Message, PartKey, Question, Removal, Thread, Topic }
 import ./rules
 
 // A form shows the message that follows each `where`.
@@ -39,8 +39,8 @@ pub ThreadIndexes is store.Indexes<Text, Thread> {
 // words, whether or not it asks.
 pub data MessageIndexes { replied: store.Index<(Text, Moment)>, author: store.Index<Text> }
 
-pub MessageIndexes is store.Indexes<(Text, Text), Message> {
-  fn add_keys(edit self, _key: (Text, Text), message: Message) {
+pub MessageIndexes is store.Indexes<PartKey, Message> {
+  fn add_keys(edit self, _key: PartKey, message: Message) {
     if message.event is :replied { @replied.add((message.author_id, message.at)) }
     if message.event is :replied | :asked(_) and not message.text.is_blank() {
       @author.add(message.author_id)
@@ -58,17 +58,16 @@ pub type State {
   // By id. Ids sort in the order that they were made, so this is the order of posting.
   pub threads: store.Table<Text, Thread, store.InMemory, ThreadIndexes> = store.Table(),
 
-  // These two are by thread id, and then id.
-  pub messages: store.Table<(Text, Text), Message, store.InMemory, MessageIndexes> = store.Table(),
-  pub details: store.Table<(Text, Text), Detail> = store.Table(),
+  pub messages: store.Table<PartKey, Message, store.InMemory, MessageIndexes> = store.Table(),
+  pub details: store.Table<PartKey, Detail> = store.Table(),
 
   // By the key of the answer's detail. These are kept apart from it, so that the tallies and the
   // charts, which read many details, don't copy every version.
-  pub corrections: store.Table<(Text, Text), Corrections> = store.Table(),
+  pub corrections: store.Table<PartKey, Corrections> = store.Table(),
 
-  // By thread id, and then the text's id (texts.stet). These are kept apart from the words, so that
-  // removing many long replies is still a small change.
-  pub removed_texts: store.Table<(Text, Text), Removal> = store.Table(),
+  // By the text's key (texts.stet). These are kept apart from the words, so that removing many long
+  // replies is still a small change.
+  pub removed_texts: store.Table<PartKey, Removal> = store.Table(),
 }
 
 pub State is store.Tables

@@ -4,6 +4,7 @@ import calls
 import server/backend { User }
 import ./access
 import ./roles { Role }
+import ./rows { PartKey }
 import ./state { State }
 
 pub const body_id = "body"
@@ -70,7 +71,7 @@ pub spec fn author_of(db: State, id: Str, text_id: Str) -> Text? {
 pub spec fn shows(
   db: State,
   user: User,
-  key: (Text, Text),
+  key: PartKey,
   author_id: Str,
   words: Str,
   content: Content,

@@ -1,10 +1,9 @@
 // A topic's up-front questions. They're worked out from its threads each time and never saved, so
 // there's no count that could fall out of step.
 import ../share/rule { threads_watched }
-import ./details { Key }
 import ./learning
 import ./questions { Prompt }
-import ./rows { Detail }
+import ./rows { Detail, PartKey }
 import ./state { State }
 
 // The ids of the topic's last threads, newest first. Ids sort in the order of posting.
@@ -89,7 +88,7 @@ pub spec fn times_needed(db: State, topic_id: Str, question_id: Str) -> Int {
 }
 
 spec fn was_needed(db: State, thread_id: Str, question_id: Str) -> Bool {
-  any key: Key {
+  any key: PartKey {
     key.0 == thread_id
       and db.details.row(key) is some(detail)
       and detail.question_id == question_id

@@ -62,9 +62,9 @@ export mutation remove_all(
   }
 
   removal = removing.record(tx, person_id, reason)
-  revise_all(edit db.threads, thread_ids, removal)
-  revise_all(edit db.threads, reply_keys.map(key => key.0), none)
-  put_all(edit db.removed_texts, reply_keys, removal)
+  remove_threads(edit db.threads, thread_ids, removal)
+  revise_threads(edit db.threads, reply_keys.map(key => key.0))
+  remove_texts(edit db.removed_texts, reply_keys, removal)
 }
 
 fn threads_of(db: State, person_id: Str) -> List<Text> {
@@ -93,31 +93,25 @@ spec fn is_standing_reply(db: State, person_id: Str, key: PartKey) -> Bool {
 
 // ## The edits, which each say exactly what they do, so that `State.rules` can be proved of them
 
-// Gives each of these threads a new revision, and the removal if there is one.
-fn revise_all(edit threads: Threads, ids: [Text], removal: Removal?) {
-  claim revises_just(old threads, threads, ids, removal)
+fn remove_threads(edit threads: Threads, ids: [Text], removal: Removal) {
+  claim removes_just_threads(old threads, threads, ids, removal)
 
   for done, id in ids {
-    invariant revises_just(old threads, threads, ids[..done], removal)
+    invariant removes_just_threads(old threads, threads, ids[..done], removal)
 
     var thread = threads.get(id) else panic("a thread is never deleted")
     thread.revision += 1
-    if removal is not none { thread.removal = removal }
+    thread.removal = removal
     threads.put(id, thread)
   }
 }
 
-spec fn revises_just(was: Threads, now: Threads, ids: [Text], removal: Removal?) -> Bool {
+spec fn removes_just_threads(was: Threads, now: Threads, ids: [Text], removal: Removal) -> Bool {
   now.has_same_origin(was) and every id: Text {
     if ids.has(id) {
       was.row(id) is some(earlier)
         and now.row(id) is some(thread)
-        and identical(thread, Thread {
-          ..earlier,
-          removal: thread.removal,
-          revision: thread.revision,
-        })
-        and identical(thread.removal, if removal is none { earlier.removal } else { removal })
+        and identical(thread, Thread { ..earlier, removal, revision: thread.revision })
         and thread.revision > earlier.revision
     } else {
       identical(now.row(id), was.row(id))
@@ -125,17 +119,47 @@ spec fn revises_just(was: Threads, now: Threads, ids: [Text], removal: Removal?)
   }
 }
 
-fn put_all(edit removed: RemovedTexts, keys: [PartKey], removal: Removal) {
-  claim puts_just(old removed, removed, keys, removal)
+fn revise_threads(edit threads: Threads, ids: [Text]) {
+  claim revises_just(old threads, threads, ids)
+
+  for done, id in ids {
+    invariant revises_just(old threads, threads, ids[..done])
+
+    var thread = threads.get(id) else panic("a thread is never deleted")
+    thread.revision += 1
+    threads.put(id, thread)
+  }
+}
+
+spec fn revises_just(was: Threads, now: Threads, ids: [Text]) -> Bool {
+  now.has_same_origin(was) and every id: Text {
+    if ids.has(id) {
+      was.row(id) is some(earlier)
+        and now.row(id) is some(thread)
+        and identical(thread, Thread { ..earlier, revision: thread.revision })
+        and thread.revision > earlier.revision
+    } else {
+      identical(now.row(id), was.row(id))
+    }
+  }
+}
+
+fn remove_texts(edit removed: RemovedTexts, keys: [PartKey], removal: Removal) {
+  claim removes_just_texts(old removed, removed, keys, removal)
 
   for done, key in keys {
-    invariant puts_just(old removed, removed, keys[..done], removal)
+    invariant removes_just_texts(old removed, removed, keys[..done], removal)
 
     removed.put(key, removal)
   }
 }
 
-spec fn puts_just(was: RemovedTexts, now: RemovedTexts, keys: [PartKey], removal: Removal) -> Bool {
+spec fn removes_just_texts(
+  was: RemovedTexts,
+  now: RemovedTexts,
+  keys: [PartKey],
+  removal: Removal,
+) -> Bool {
   now.has_same_origin(was) and every key: PartKey {
     identical(now.row(key), if keys.has(key) { some(removal) } else { was.row(key) })
   }

@@ -4,52 +4,29 @@ import editing { Draft }
 import icons { Icon }
 import text_search
 import widgets/combobox { MultiSelect, Option }
-import /share/overtaken
 import ../../src/conversation { Reply }
 import ../../src/questions
 import ../../src/tally
 import ../../src/thread_page { ThreadPage }
 import ./question_forms { NewQuestion }
 import ./refusals { in_local_time }
+import ./reply_beginning { reply_beginning }
 
 pub view ReplyForm(thread: ThreadPage) {
   var draft = Draft<Reply>.blank()
   var is_writing_question = false
   live picked = @draft.question_ids.value() else []
   live may_ask = thread.allowed.has(:ask)
-  live is_empty = @draft.text.text().is_empty() and @picked.is_empty()
-
-  // The revision that was shown as they first typed or picked, or that they were last warned at.
-  var begun_at: Int? = none
-
-  fn begin() { @begun_at = @begun_at else thread.revision }
-
-  // The draft has a copy, since it outlasts this view. An empty one mustn't, or it would be kept.
-  task date_draft {
-    restart on @is_empty
-
-    if not @is_empty {
-      begin()
-      @draft.begun_at.set(@draft.begun_at.value() else @begun_at)
-    } else if @draft.begun_at.value() is not none {
-      @draft.begun_at.set(none)
-    } else {
-      @begun_at = none  // It has been sent or discarded, and not just cleared by hand.
-    }
-  }
+  live beginning = reply_beginning(@draft, thread.revision, on.change: @draft.begun_at.set(value))
 
   <form
     class="card roomy"
     edits={edit @draft}
     key={thread.id}
-    on.input={begin()}
+    on.input={@beginning.note_typing()}
     on.submit={
       await Server.conversation.reply(thread.id, form) catch e {
-        if overtaken.revision_in(e.code else "") is some(revision) {
-          @begun_at = revision
-          @draft.begun_at.set(revision)
-        }
-
+        @beginning.note_refusal(e)
         fail in_local_time(e)
       }
 
@@ -85,7 +62,7 @@ pub view ReplyForm(thread: ThreadPage) {
         @is_writing_question = false
       }
       on.close={@is_writing_question = false}
-      on.input={begin()}
+      on.input={@beginning.note_typing()}
     />
   }
 }

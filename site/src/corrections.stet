@@ -7,9 +7,10 @@ import ../../src/correcting
 import ../../src/rows { Note }
 import ../../src/thread_page { ShownDetail }
 import ./prose { Prose }
+import ./thread_text { Place }
 
 // This stays open if the answer can no longer be corrected, so that what was typed isn't lost.
-pub view CorrectionForm(thread_id: Text, detail: ShownDetail, message_id: Str?, on.close) {
+pub view CorrectionForm(place: Place, detail: ShownDetail, on.close) {
   live present: Note = if detail.answer?.content is some(:words(words)) { words } else { "" }
   var draft = Draft.of(@present)
 
@@ -20,7 +21,7 @@ pub view CorrectionForm(thread_id: Text, detail: ShownDetail, message_id: Str?, 
     on.submit={
       // The form would take a removal for a rival correction, and ask which to keep.
       if @present.is_empty() { fail calls.invalid("This answer has been removed.") }
-      await Server.correcting.correct(thread_id, detail.id, form)
+      await Server.correcting.correct(place.thread_id, detail.id, form)
       await on.close()
     }
   >
@@ -28,7 +29,7 @@ pub view CorrectionForm(thread_id: Text, detail: ShownDetail, message_id: Str?, 
     <small class="muted">"Anyone who reads this thread can still see what it said before."</small>
 
     // A chased answer shows under several messages, and two forms can't share a draft.
-    <drafts.Autosave name="correction {detail.id} {message_id else "up front"}"/>
+    <drafts.Autosave name="correction {detail.id} {place.message_id else "up front"}"/>
     <footer>
       <button class="primary">"Send correction"</button>
       <button

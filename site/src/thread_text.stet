@@ -4,18 +4,22 @@ import ../../src/texts { Content, ShownText }
 import ./prose { Prose }
 import ./removal_dialog { RemovalDialog }
 
+// Where a text is drawn. `message_id` is none in the opening post. `is_crowded` says that the texts
+// of that post, or of that message's batch, are too much to draw all at once.
+pub data Place { thread_id: Text, message_id: Text?, is_crowded: Bool }
+
 // `name` tells its buttons from the others, as in "Ann's reply".
-pub view ThreadText(thread_id: Text, text: ShownText, name: Str, is_crowded: Bool) {
+pub view ThreadText(place: Place, text: ShownText, name: Str) {
   match text.content {
     :words(words) => if not words.is_blank() {
       <div class="text">
-        <Prose text={words} is_crowded={is_crowded}/>
+        <Prose text={words} is_crowded={place.is_crowded}/>
         if text.may_remove {
-          <RemoveButton thread_id={thread_id} text={text} name={name}/>
+          <RemoveButton thread_id={place.thread_id} text={text} name={name}/>
         }
       </div>
     }
-    :removed(_, _) => <RemovedText thread_id={thread_id} text={text} name={name}/>
+    :removed(_, _) => <RemovedText thread_id={place.thread_id} text={text} name={name}/>
   }
 }
 

@@ -6,7 +6,13 @@
 import unicode
 import ./blocks { blocks_of, pieces_of }
 
-const most_at_once = 20_000
+const most_at_once = 20_000  // about a second
+
+// An unusual character takes one unit, and so does each command or run of words between commands.
+const units_per_code_block = 30
+const lines_per_unit = 4              // outside code
+const highlighted_bytes_per_unit = 4  // in code that names its language
+const bytes_per_unit = 200            // of any kind
 
 // Whether these texts are too much to draw all at once.
 pub fn are_too_much(texts: [Text]) -> Bool { texts.sum(effort_of) > most_at_once }
@@ -16,11 +22,14 @@ pub fn is_light(text: Str) -> Bool { effort_of(text) <= most_at_once / 100 }
 
 fn effort_of(text: Str) -> Int {
   parts = blocks_of(text).sum(block => match block {
-    :words(words) => pieces_of(words).size + words.lines().size / 4
-    :code(language, code) => 30 + (if language.is_empty() { 0 } else { code.size / 4 })
+    :words(words) => pieces_of(words).size + words.lines().size / lines_per_unit
+    :code(language, code) => {
+      highlighting = if language.is_empty() { 0 } else { code.size / highlighted_bytes_per_unit }
+      units_per_code_block + highlighting
+    }
   })
 
-  parts + count_unusual(text) + text.size / 200
+  parts + count_unusual(text) + text.size / bytes_per_unit
 }
 
 // Any character but plain ASCII may need another font, another direction or joining to the next.

@@ -179,7 +179,7 @@ fn details_of(db: State, user: User, id: Str, thread: Thread) -> List<ShownDetai
   })
 }
 
-pub fn unanswered_in(db: State, id: Str) -> List<Prompt> {
+fn unanswered_in(db: State, id: Str) -> List<Prompt> {
   waiting = db.details.all().under(id).values().filter(detail => detail.answer is none)
   waiting.map(detail => Prompt {
     question_id: detail.question_id,

@@ -96,7 +96,7 @@ Topics and questions:
 
 Reading:
 
-- A search looks for all of its words in each thread's title and opening post. It can be up to 2,000 characters long, and about 250 topics can be ticked at once.
+- A search only finds threads that have all of its words. It can be up to 2,000 characters long, and about 250 topics can be ticked at once.
 - A thread opens with its last hundred messages, and "Show earlier replies" adds a hundred at a time.
 - A thread needs staff until they reply, and again whenever its asker writes back. Another researcher's reply doesn't change that.
 
